@@ -1,0 +1,18 @@
+# Notes
+
+## Open questions about the spec
+- **When is a rounded transform singular?** SPEC.md leaves tolerances to the builder. A transform is
+  refused if rounding can't tell it from one that flattens its space. Being small isn't enough, since
+  a scale of 1e-12 may only be a change of units.
+- **Is a quaternion always a rotation?** SPEC.md speaks only of "quaternion rotations", so here it is.
+  It names two spaces as a transform does, and there's no arithmetic on general quaternions.
+
+## Rules that must always hold
+1. A program that mixes two spaces, or composes transforms whose spaces don't meet, doesn't compile.
+2. A tag holds no data: a point is its coordinates and nothing more.
+3. Applying a composed transform gives what applying its parts in turn gives, up to rounding.
+4. An inverse undoes its transform, up to rounding that grows near singularity.
+5. Inverting a singular transform or normalizing a zero vector is refused. Neither ever hands back an
+   infinity or a NaN.
+6. A translation moves points and leaves vectors alone.
+7. A rotation never stretches or mirrors what it turns.
