@@ -1,0 +1,71 @@
+#!/bin/sh
+# Builds small programs that mix spaces, and expects the compiler to refuse each for its types.
+set -e
+
+mkdir -p tmp
+program=tmp/misuse.stet
+trap 'rm -f tmp/misuse tmp/misuse.stet tmp/misuse.log' EXIT
+
+# Builds a program from the given statements. A value's name begins with its spaces.
+build() {
+  cat > $program <<END
+import geometry { Point2, Vector2 }
+
+type Page {}
+type Screen {}
+
+const page_point2 = Point2<F64, Page> { x: 1, y: 2 }
+const screen_point2 = Point2<F64, Screen> { x: 1, y: 2 }
+const page_vector2 = Vector2<F64, Page> { x: 1, y: 2 }
+const screen_vector2 = Vector2<F64, Screen> { x: 1, y: 2 }
+
+fn main() {
+$1
+}
+END
+  stet build $program --dev -o tmp/misuse > tmp/misuse.log 2>&1
+}
+
+# Takes an expression with a ? in it, a value that fits there, and one that doesn't. The one that
+# fits is built at the end, to show that nothing else is wrong with the expression.
+allowed=""
+fits_only() {
+  allowed="$allowed  _ = ${1%%\?*}$2${1#*\?}
+"
+  misuse="${1%%\?*}$3${1#*\?}"
+  if build "  _ = $misuse"; then
+    echo "this compiled: $misuse"
+    exit 1
+  fi
+
+  if ! grep -Eq 'error: (type-mismatch|not-comparable):' tmp/misuse.log; then
+    echo "this was refused for the wrong reason: $misuse"
+    cat tmp/misuse.log
+    exit 1
+  fi
+}
+
+for n in 2; do
+  for method in plus minus dot cross; do
+    fits_only "page_vector$n.$method(?)" page_vector$n screen_vector$n
+  done
+
+  for method in plus minus; do
+    fits_only "page_point$n.$method(?)" page_vector$n screen_vector$n
+    fits_only "page_point$n.$method(?)" page_vector$n page_point$n
+  done
+
+  for method in vector_to squared_distance_to; do
+    fits_only "page_point$n.$method(?)" page_point$n screen_point$n
+  done
+
+  fits_only "page_point$n.lerp(?, 0.5)" page_point$n screen_point$n
+  fits_only "page_vector$n.lerp(?, 0.5)" page_vector$n screen_vector$n
+  fits_only "page_point$n == ?" "screen_point$n.retag<Page>()" screen_point$n
+  fits_only "page_vector$n == ?" "page_point$n.from_origin()" "screen_point$n.from_origin()"
+done
+
+if ! build "$allowed"; then
+  cat tmp/misuse.log
+  exit 1
+fi

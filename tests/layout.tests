@@ -1,0 +1,15 @@
+import bytes
+import geometry { Point2, Vector2 }
+
+// A tag that would be noticed if it were stored.
+type Bulky { name: Text, numbers: [Int; 100] }
+
+// Sizes are rounded up as an allocator would, so this measures enough copies to show one more byte.
+fn room_for<T: Plain>(value: T) -> Int {
+  bytes.memory_size([value; 1000]) else panic("plain numbers can be measured")
+}
+
+test "a point or a vector takes only the room of its coordinates" {
+  expect room_for(Point2<F32, Bulky>.origin()) == room_for([F32(0); 2])
+  expect room_for(Vector2<F32, Bulky>.zero()) == room_for([F32(0); 2])
+}

@@ -1,0 +1,3 @@
+// The spaces that the tests share.
+pub type Page {}
+pub type Screen {}
