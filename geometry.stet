@@ -6,4 +6,4 @@
 
 pub module
 
-part scalar, vector2
+part scalar, vector2, vector3

@@ -9,7 +9,7 @@ trap 'rm -f tmp/misuse tmp/misuse.stet tmp/misuse.log' EXIT
 # Builds a program from the given statements. A value's name begins with its spaces.
 build() {
   cat > $program <<END
-import geometry { Point2, Vector2 }
+import geometry { Point2, Point3, Vector2, Vector3 }
 
 type Page {}
 type Screen {}
@@ -18,6 +18,10 @@ const page_point2 = Point2<F64, Page> { x: 1, y: 2 }
 const screen_point2 = Point2<F64, Screen> { x: 1, y: 2 }
 const page_vector2 = Vector2<F64, Page> { x: 1, y: 2 }
 const screen_vector2 = Vector2<F64, Screen> { x: 1, y: 2 }
+const page_point3 = Point3<F64, Page> { x: 1, y: 2, z: 3 }
+const screen_point3 = Point3<F64, Screen> { x: 1, y: 2, z: 3 }
+const page_vector3 = Vector3<F64, Page> { x: 1, y: 2, z: 3 }
+const screen_vector3 = Vector3<F64, Screen> { x: 1, y: 2, z: 3 }
 
 fn main() {
 $1
@@ -45,7 +49,7 @@ fits_only() {
   fi
 }
 
-for n in 2; do
+for n in 2 3; do
   for method in plus minus dot cross; do
     fits_only "page_vector$n.$method(?)" page_vector$n screen_vector$n
   done

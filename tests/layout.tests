@@ -1,5 +1,5 @@
 import bytes
-import geometry { Point2, Vector2 }
+import geometry { Point2, Point3, Vector2, Vector3 }
 
 // A tag that would be noticed if it were stored.
 type Bulky { name: Text, numbers: [Int; 100] }
@@ -12,4 +12,6 @@ fn room_for<T: Plain>(value: T) -> Int {
 test "a point or a vector takes only the room of its coordinates" {
   expect room_for(Point2<F32, Bulky>.origin()) == room_for([F32(0); 2])
   expect room_for(Vector2<F32, Bulky>.zero()) == room_for([F32(0); 2])
+  expect room_for(Point3<F32, Bulky>.origin()) == room_for([F32(0); 3])
+  expect room_for(Vector3<F32, Bulky>.zero()) == room_for([F32(0); 3])
 }
