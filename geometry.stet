@@ -6,4 +6,4 @@
 
 pub module
 
-part scalar, vector2, vector3
+part scalar, vector2, vector3, transform2, transform3

@@ -9,7 +9,7 @@ trap 'rm -f tmp/misuse tmp/misuse.stet tmp/misuse.log' EXIT
 # Builds a program from the given statements. A value's name begins with its spaces.
 build() {
   cat > $program <<END
-import geometry { Point2, Point3, Vector2, Vector3 }
+import geometry { Point2, Point3, Transform2, Transform3, Vector2, Vector3 }
 
 type Page {}
 type Screen {}
@@ -22,6 +22,10 @@ const page_point3 = Point3<F64, Page> { x: 1, y: 2, z: 3 }
 const screen_point3 = Point3<F64, Screen> { x: 1, y: 2, z: 3 }
 const page_vector3 = Vector3<F64, Page> { x: 1, y: 2, z: 3 }
 const screen_vector3 = Vector3<F64, Screen> { x: 1, y: 2, z: 3 }
+const page_to_screen2 = Transform2<F64, Page, Screen>.identity()
+const screen_to_page2 = Transform2<F64, Screen, Page>.identity()
+const page_to_screen3 = Transform3<F64, Page, Screen>.identity()
+const screen_to_page3 = Transform3<F64, Screen, Page>.identity()
 
 fn main() {
 $1
@@ -67,6 +71,16 @@ for n in 2 3; do
   fits_only "page_vector$n.lerp(?, 0.5)" page_vector$n screen_vector$n
   fits_only "page_point$n == ?" "screen_point$n.retag<Page>()" screen_point$n
   fits_only "page_vector$n == ?" "page_point$n.from_origin()" "screen_point$n.from_origin()"
+
+  fits_only "page_to_screen$n.apply_to_point(?)" page_point$n screen_point$n
+  fits_only "page_to_screen$n.apply_to_point(?)" page_point$n page_vector$n
+  fits_only "page_to_screen$n.apply_to_vector(?)" page_vector$n screen_vector$n
+  fits_only "page_to_screen$n.apply_to_point(page_point$n) == ?" screen_point$n page_point$n
+  fits_only "page_to_screen$n.apply_to_vector(page_vector$n) == ?" screen_vector$n page_vector$n
+  fits_only "page_to_screen$n.then(?)" screen_to_page$n page_to_screen$n
+  fits_only "page_to_screen$n.then(screen_to_page$n).apply_to_point(?)" page_point$n screen_point$n
+  fits_only "page_to_screen$n.then(screen_to_page$n).origin == ?" page_point$n screen_point$n
+  fits_only "Transform$n<F64, Page, Screen>.translation(?)" screen_vector$n page_vector$n
 done
 
 if ! build "$allowed"; then

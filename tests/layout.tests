@@ -1,5 +1,5 @@
 import bytes
-import geometry { Point2, Point3, Vector2, Vector3 }
+import geometry { Point2, Point3, Transform2, Transform3, Vector2, Vector3 }
 
 // A tag that would be noticed if it were stored.
 type Bulky { name: Text, numbers: [Int; 100] }
@@ -14,4 +14,9 @@ test "a point or a vector takes only the room of its coordinates" {
   expect room_for(Vector2<F32, Bulky>.zero()) == room_for([F32(0); 2])
   expect room_for(Point3<F32, Bulky>.origin()) == room_for([F32(0); 3])
   expect room_for(Vector3<F32, Bulky>.zero()) == room_for([F32(0); 3])
+}
+
+test "a transform takes only the room of its columns" {
+  expect room_for(Transform2<F32, Bulky, Bulky>.identity()) == room_for([F32(0); 6])
+  expect room_for(Transform3<F32, Bulky, Bulky>.identity()) == room_for([F32(0); 12])
 }

@@ -1,3 +1,4 @@
 // The spaces that the tests share.
 pub type Page {}
 pub type Screen {}
+pub type Sketch {}

@@ -1,0 +1,60 @@
+import geometry { Point2, Point3, Transform2, Transform3, Vector2, Vector3 }
+import ./spaces { Page, Screen, Sketch }
+
+type Flat = Transform2<Int, Page, Screen>
+type Solid = Transform3<Int, Page, Screen>
+
+const flat = Flat { x_axis: Vector2(1, 2), y_axis: Vector2(3, 4), origin: Point2(500, 600) }
+
+const solid = Solid {
+  x_axis: Vector3(1, 2, 3),
+  y_axis: Vector3(4, 5, 6),
+  z_axis: Vector3(7, 8, 10),
+  origin: Point3(1000, 2000, 3000),
+}
+
+test "the columns say where the axes and the origin land" {
+  expect flat.apply_to_vector(Vector2(1, 10)) == Vector2(31, 42)
+  expect flat.apply_to_point(Point2(1, 10)) == Point2(531, 642)
+  expect solid.apply_to_vector(Vector3(1, 10, 100)) == Vector3(741, 852, 1063)
+  expect solid.apply_to_point(Point3(1, 10, 100)) == Point3(1741, 2852, 4063)
+}
+
+test "the identity changes nothing" {
+  expect Flat.identity().apply_to_point(Point2(3, 4)) == Point2(3, 4)
+  expect Solid.identity().apply_to_point(Point3(3, 4, 5)) == Point3(3, 4, 5)
+}
+
+test "a translation moves points and leaves vectors alone" {
+  shift = Flat.translation(Vector2(10, 20))
+  expect shift.apply_to_point(Point2(3, 4)) == Point2(13, 24)
+  expect shift.apply_to_vector(Vector2(3, 4)) == Vector2(3, 4)
+
+  lift = Solid.translation(Vector3(10, 20, 30))
+  expect lift.apply_to_point(Point3(3, 4, 5)) == Point3(13, 24, 35)
+  expect lift.apply_to_vector(Vector3(3, 4, 5)) == Vector3(3, 4, 5)
+}
+
+test "a scaling stretches each axis by its own factor" {
+  expect Flat.scaling(2, -3).apply_to_point(Point2(3, 4)) == Point2(6, -12)
+  expect Solid.scaling(2, -3, 7).apply_to_point(Point3(3, 4, 5)) == Point3(6, -12, 35)
+}
+
+test "then applies its receiver first" {
+  double = Transform2<Int, Sketch, Page>.scaling(2, 2)
+  expect double.then(Flat.translation(Vector2(10, 20))).apply_to_point(Point2(3, 4))
+    == Point2(16, 28)
+
+  lift = Transform3<Int, Sketch, Page>.translation(Vector3(10, 20, 30))
+  expect lift.then(Solid.scaling(2, 2, 2)).apply_to_point(Point3(3, 4, 5)) == Point3(26, 48, 70)
+}
+
+test "the determinant is the growth in area or volume, and negative for a mirror" {
+  expect Flat.scaling(2, 3).determinant() == 6 and flat.determinant() == -2
+  expect Solid.scaling(2, 3, 4).determinant() == 24 and solid.determinant() == -3
+}
+
+test "retag keeps the numbers" {
+  expect flat.retag<Screen, Sketch>().apply_to_point(Point2(1, 10)) == Point2<Int, Sketch>(531, 642)
+  expect solid.retag<Screen, Sketch>().retag<Page, Screen>() == solid
+}

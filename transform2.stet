@@ -1,0 +1,58 @@
+// Affine transforms in two dimensions.
+part of geometry
+
+// Maps points and vectors from one space to another. It's stored as the columns of its matrix,
+// which say where From's axes and origin land in To.
+pub data Transform2<T: Scalar, From, To> {
+  x_axis: Vector2<T, To>,
+  y_axis: Vector2<T, To>,
+  origin: Point2<T, To>,
+}
+
+// Leaves every coordinate as it is. Between two different spaces, it declares that they coincide.
+pub fn Transform2.identity() -> Transform2<T, From, To> { Transform2.translation(Vector2.zero()) }
+
+// Moves each point by `offset`, and leaves vectors alone.
+pub fn Transform2.translation(offset: Vector2<T, To>) -> Transform2<T, From, To> {
+  Transform2 {
+    x_axis: Vector2.unit_x(),
+    y_axis: Vector2.unit_y(),
+    origin: Point2(offset.x, offset.y),
+  }
+}
+
+// Stretches each axis away from the origin. A negative factor mirrors it.
+pub fn Transform2.scaling(x: T, y: T) -> Transform2<T, From, To> {
+  Transform2 { x_axis: Vector2(x, T.zero()), y_axis: Vector2(T.zero(), y), origin: Point2.origin() }
+}
+
+pub fn Transform2.apply_to_point(self, point: Point2<T, From>) -> Point2<T, To> {
+  @origin.plus(@apply_to_vector(point.from_origin()))
+}
+
+// A vector has no position, so the translation doesn't affect it.
+pub fn Transform2.apply_to_vector(self, vector: Vector2<T, From>) -> Vector2<T, To> {
+  @x_axis.times(vector.x).plus(@y_axis.times(vector.y))
+}
+
+// The transform that applies this one first, and `next` after it.
+pub fn Transform2.then<T: Scalar, From, To, Next>(
+  self,
+  next: Transform2<T, To, Next>,
+) -> Transform2<T, From, Next> {
+  Transform2 {
+    x_axis: next.apply_to_vector(@x_axis),
+    y_axis: next.apply_to_vector(@y_axis),
+    origin: next.apply_to_point(@origin),
+  }
+}
+
+// The factor by which areas grow. It's negative if the transform mirrors.
+pub fn Transform2.determinant(self) -> T { @x_axis.cross(@y_axis) }
+
+// Declares that the same numbers map between two other spaces. Nothing is converted.
+pub fn Transform2.retag<T: Scalar, From, To, NewFrom, NewTo>(
+  self,
+) -> Transform2<T, NewFrom, NewTo> {
+  Transform2 { x_axis: @x_axis.retag(), y_axis: @y_axis.retag(), origin: @origin.retag() }
+}
