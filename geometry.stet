@@ -6,4 +6,21 @@
 
 pub module
 
-part scalar, vector2, vector3, transform2, transform3
+part scalar, vector2, vector3, transform2, transform3, matrix
+
+import arrays
+
+// Why an operation has no answer.
+// - singular: the transform flattens its space, or comes so close that rounding hides the
+//   difference.
+// - out_of_range: an input is infinite or NaN, or the scalar can't hold the answer.
+pub type Refusal = singular | out_of_range
+
+Refusal is Shown {
+  fn text(self) -> Text {
+    match self {
+      :singular => "the transform is singular, so it has no inverse"
+      :out_of_range => "a number isn't finite, or the answer is out of the scalar's range"
+    }
+  }
+}

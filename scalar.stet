@@ -11,7 +11,41 @@ pub trait Scalar: Copy + Owned {
   times(self, other: Self) -> Self
 }
 
+// A Scalar that can also be divided and compared, as inverting a transform needs.
+pub trait Field: Scalar {
+  // The package never divides by zero.
+  over(self, divisor: Self) -> Self
+
+  is_less(self, other: Self) -> Bool
+
+  // The most that one operation can have been rounded by, if it gave this number. That's zero for
+  // exact fractions, and one step for fixed point. It's the only tolerance that the package has.
+  rounding_error(self) -> Self
+
+  // False for an infinity or a NaN. A type that has neither returns true.
+  is_finite(self) -> Bool
+}
+
 fn negative<T: Scalar>(number: T) -> T { T.zero().minus(number) }
+
+fn doubled<T: Scalar>(number: T) -> T { number.plus(number) }
+
+fn is_positive<T: Field>(number: T) -> Bool { T.zero().is_less(number) }
+
+fn magnitude<T: Field>(number: T) -> T {
+  if number.is_less(T.zero()) { negative(number) } else { number }
+}
+
+fn are_finite<T: Field, n>(numbers: [T; n]) -> Bool { numbers.all(number => number.is_finite()) }
+
+fn largest_magnitude<T: Field, n>(numbers: [T; n]) -> T {
+  var largest = T.zero()
+  for number in numbers {
+    if largest.is_less(magnitude(number)) { largest = magnitude(number) }
+  }
+
+  largest
+}
 
 // This form gives exactly `start` at 0 and exactly `end` at 1, which start + (end - start) *
 // fraction doesn't.
@@ -50,4 +84,19 @@ pub F32 is Scalar {
   fn plus(self, other: F32) -> F32 { self + other }
   fn minus(self, other: F32) -> F32 { self - other }
   fn times(self, other: F32) -> F32 { self * other }
+}
+
+// A float's rounding is relative to its size, until it's so small that it underflows.
+pub F64 is Field {
+  fn over(self, divisor: F64) -> F64 { self / divisor }
+  fn is_less(self, other: F64) -> Bool { self < other }
+  fn rounding_error(self) -> F64 { max(@abs() * F64.epsilon(), F64.smallest_normal()) }
+  fn is_finite(self) -> Bool { @abs() <= F64.max_value() }
+}
+
+pub F32 is Field {
+  fn over(self, divisor: F32) -> F32 { self / divisor }
+  fn is_less(self, other: F32) -> Bool { self < other }
+  fn rounding_error(self) -> F32 { max(@abs() * F32.epsilon(), F32.smallest_normal()) }
+  fn is_finite(self) -> Bool { @abs() <= F32.max_value() }
 }

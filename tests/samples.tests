@@ -1,0 +1,57 @@
+// Random values for the tests of rounding, in F32 or F64.
+import geometry { Point2, Point3, Scalar, Transform2, Transform3, Vector2, Vector3 }
+import random { Rng }
+import ./spaces { Page }
+
+pub type Flat<T: Scalar> = Transform2<T, Page, Page>
+pub type Solid<T: Scalar> = Transform3<T, Page, Page>
+
+// A number from -1 to 1.
+pub fn number<T: Float>(edit rng: Rng) -> T { T(2 * rng.float() - 1) }
+
+pub fn vector2<T: Float + Scalar>(edit rng: Rng) -> Vector2<T, Page> {
+  Vector2(number(edit rng), number(edit rng))
+}
+
+pub fn vector3<T: Float + Scalar>(edit rng: Rng) -> Vector3<T, Page> {
+  Vector3(number(edit rng), number(edit rng), number(edit rng))
+}
+
+// A reflection keeps lengths, so it can hide a scaling's axes without changing how singular it is.
+pub fn mirror2<T: Float + Scalar>(edit rng: Rng) -> Flat<T> {
+  normal = vector2<T>(edit rng)
+  push = normal.times(2 / normal.squared_length())
+  Transform2 {
+    x_axis: Vector2<T, Page>.unit_x().minus(push.times(normal.x)),
+    y_axis: Vector2<T, Page>.unit_y().minus(push.times(normal.y)),
+    origin: Point2.origin(),
+  }
+}
+
+pub fn mirror3<T: Float + Scalar>(edit rng: Rng) -> Solid<T> {
+  normal = vector3<T>(edit rng)
+  push = normal.times(2 / normal.squared_length())
+  Transform3 {
+    x_axis: Vector3<T, Page>.unit_x().minus(push.times(normal.x)),
+    y_axis: Vector3<T, Page>.unit_y().minus(push.times(normal.y)),
+    z_axis: Vector3<T, Page>.unit_z().minus(push.times(normal.z)),
+    origin: Point3.origin(),
+  }
+}
+
+// A scaling along random axes, between two random translations.
+pub fn squeeze2<T: Float + Scalar>(edit rng: Rng, x: F64, y: F64) -> Flat<T> {
+  Flat<T>.translation(vector2(edit rng))
+    .then(mirror2<T>(edit rng))
+    .then(Flat<T>.scaling(T(x), T(y)))
+    .then(mirror2<T>(edit rng))
+    .then(Flat<T>.translation(vector2<T>(edit rng).times(T(x))))
+}
+
+pub fn squeeze3<T: Float + Scalar>(edit rng: Rng, x: F64, y: F64, z: F64) -> Solid<T> {
+  Solid<T>.translation(vector3(edit rng))
+    .then(mirror3<T>(edit rng))
+    .then(Solid<T>.scaling(T(x), T(y), T(z)))
+    .then(mirror3<T>(edit rng))
+    .then(Solid<T>.translation(vector3<T>(edit rng).times(T(x))))
+}
