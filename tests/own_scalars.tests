@@ -1,0 +1,91 @@
+import geometry { Point2, Point3, Scalar, Transform2, Transform3, Vector2, Vector3 }
+import ./samples { Flat, Solid }
+import ./scalars { Fixed, Fraction, fixed, fraction }
+import ./spaces { Page }
+
+// Makes a transform from twelve whole numbers, a column at a time.
+fn solid_of<T: Scalar>(numbers: [Int], convert: fn(Int) -> T) -> Solid<T> {
+  entries = numbers.map(convert)
+  Transform3 {
+    x_axis: Vector3(entries[0], entries[1], entries[2]),
+    y_axis: Vector3(entries[3], entries[4], entries[5]),
+    z_axis: Vector3(entries[6], entries[7], entries[8]),
+    origin: Point3(entries[9], entries[10], entries[11]),
+  }
+}
+
+fn check_exact_inverse(numbers: [Int]) {
+  solid = solid_of(numbers, number => fraction(number))
+  if solid.determinant() == fraction(0) {
+    expect solid.inverse() fails :singular
+  } else {
+    inverse = solid.inverse()
+    expect solid.then(inverse) == Solid<Fraction>.identity()
+    expect inverse.then(solid) == Solid<Fraction>.identity()
+  }
+}
+
+test "with fractions, an inverse is exact, and only a determinant of zero is refused" (
+  numbers: [i32; 12],
+) {
+  check_exact_inverse(numbers.map(Int))
+}
+
+test "the same holds in two dimensions, for every matrix of small numbers" {
+  flat = Flat<Fraction> {
+    x_axis: Vector2(fraction(each(-2..=2)), fraction(each(-2..=2))),
+    y_axis: Vector2(fraction(each(-2..=2)), fraction(each(-2..=2))),
+    origin: Point2(fraction(1, 3), fraction(-5)),
+  }
+
+  if flat.determinant() == fraction(0) {
+    expect flat.inverse() fails :singular
+  } else {
+    expect flat.then(flat.inverse()) == Flat<Fraction>.identity()
+    expect flat.inverse().then(flat) == Flat<Fraction>.identity()
+  }
+}
+
+// The digits of `code` pick the nine entries, so counting through the codes reaches every pattern
+// of zeros, and many ties between pivots.
+fn small_matrix(code: Int, choices: [Int]) -> List<Int> {
+  List.filled_by(9, place => choices[code / choices.size.pow(place) % choices.size]) + [1, -2, 3]
+}
+
+test "with fractions, every pattern of zeros is inverted exactly" {
+  for code in 0..512 { check_exact_inverse(small_matrix(code, [0, 3])) }
+}
+
+test "rounded scalars refuse just the small matrices whose exact determinant is zero" {
+  for code in 0..4.pow(9) by 5 {
+    numbers = small_matrix(code, [0, 1, -3, 7])
+    doubles = solid_of(numbers, F64)
+    singles = solid_of(numbers, F32)
+    fixeds = solid_of(numbers, number => fixed(F64(number)))
+    if solid_of(numbers, number => number).determinant() == 0 {
+      expect doubles.inverse() fails :singular
+      expect singles.inverse() fails :singular
+      expect fixeds.inverse() fails :singular
+    } else {
+      expect doubles.inverse() succeeds
+      expect singles.inverse() succeeds
+      expect fixeds.inverse() succeeds
+    }
+  }
+}
+
+test "a fixed-point inverse undoes its transform, to within a few steps" {
+  skew = Flat<Fixed> {
+    x_axis: Vector2(fixed(0.7), fixed(0.3)),
+    y_axis: Vector2(fixed(-0.2), fixed(1.1)),
+    origin: Point2(fixed(2), fixed(-1)),
+  }
+
+  start = Point2<Fixed, Page>(fixed(1.5), fixed(-0.25))
+  gap = start.vector_to(skew.inverse().apply_to_point(skew.apply_to_point(start)))
+  expect gap.x.steps.abs() <= 8 and gap.y.steps.abs() <= 8
+}
+
+test "a fixed-point scale is refused if its reciprocal would round to zero" {
+  expect Flat<Fixed>.scaling(fixed(100_000), fixed(1)).inverse() fails :out_of_range
+}

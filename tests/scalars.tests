@@ -1,0 +1,68 @@
+// Scalars of the kinds that a user might bring. Neither has square roots or trigonometry.
+import big { Integer, Nat }
+import geometry { Field, Scalar }
+
+// An exact number that owns memory. It's kept in lowest terms, so that == compares values.
+pub data Fraction { top: Integer, bottom: Integer }
+
+pub fn fraction(top: Int, bottom: Int = 1) -> Fraction {
+  reduced(Integer.from_int(top), Integer.from_int(bottom))
+}
+
+fn reduced(top: Integer, bottom: Integer) -> Fraction {
+  require not bottom.is_zero()
+
+  common = Integer.from_sign_and_magnitude(bottom.negative, top.magnitude.gcd(bottom.magnitude))
+  Fraction { top: quotient(top, common), bottom: quotient(bottom, common) }
+}
+
+fn quotient(number: Integer, divisor: Integer) -> Integer {
+  number.div_rem_floor(divisor)?.quotient else panic("the divisor isn't zero")
+}
+
+pub Fraction is Scalar, Field {
+  fn zero() -> Fraction { fraction(0) }
+  fn one() -> Fraction { fraction(1) }
+
+  fn plus(self, other: Fraction) -> Fraction {
+    reduced(@top.mul(other.bottom).add(other.top.mul(@bottom)), @bottom.mul(other.bottom))
+  }
+
+  fn minus(self, other: Fraction) -> Fraction {
+    reduced(@top.mul(other.bottom).sub(other.top.mul(@bottom)), @bottom.mul(other.bottom))
+  }
+
+  fn times(self, other: Fraction) -> Fraction {
+    reduced(@top.mul(other.top), @bottom.mul(other.bottom))
+  }
+
+  fn over(self, divisor: Fraction) -> Fraction {
+    reduced(@top.mul(divisor.bottom), @bottom.mul(divisor.top))
+  }
+
+  fn is_less(self, other: Fraction) -> Bool {
+    @top.mul(other.bottom).compare(other.top.mul(@bottom)) < 0
+  }
+
+  fn rounding_error(self) -> Fraction { fraction(0) }
+  fn is_finite(self) -> Bool { true }
+}
+
+// A number in steps of 1/65536. Unlike a float's, its rounding is the same at every size.
+pub data Fixed { steps: Int }
+
+const steps_in_one = 65536
+
+pub fn fixed(number: F64) -> Fixed { Fixed { steps: Int(number * steps_in_one) } }
+
+pub Fixed is Scalar, Field {
+  fn zero() -> Fixed { Fixed { steps: 0 } }
+  fn one() -> Fixed { Fixed { steps: steps_in_one } }
+  fn plus(self, other: Fixed) -> Fixed { Fixed { steps: @steps + other.steps } }
+  fn minus(self, other: Fixed) -> Fixed { Fixed { steps: @steps - other.steps } }
+  fn times(self, other: Fixed) -> Fixed { Fixed { steps: @steps * other.steps / steps_in_one } }
+  fn over(self, divisor: Fixed) -> Fixed { Fixed { steps: @steps * steps_in_one / divisor.steps } }
+  fn is_less(self, other: Fixed) -> Bool { @steps < other.steps }
+  fn rounding_error(self) -> Fixed { Fixed { steps: 1 } }
+  fn is_finite(self) -> Bool { true }
+}
