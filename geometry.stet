@@ -6,20 +6,22 @@
 
 pub module
 
-part scalar, vector2, vector3, transform2, transform3, matrix
+part scalar, vector2, vector3, transform2, transform3, matrix, length
 
 import arrays
 
 // Why an operation has no answer.
 // - singular: the transform flattens its space, or comes so close that rounding hides the
 //   difference.
+// - zero_length: a direction was needed, and the vector is zero.
 // - out_of_range: an input is infinite or NaN, or the scalar can't hold the answer.
-pub type Refusal = singular | out_of_range
+pub type Refusal = singular | zero_length | out_of_range
 
 Refusal is Shown {
   fn text(self) -> Text {
     match self {
       :singular => "the transform is singular, so it has no inverse"
+      :zero_length => "the length is zero, so there's no direction"
       :out_of_range => "a number isn't finite, or the answer is out of the scalar's range"
     }
   }

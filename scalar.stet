@@ -26,6 +26,12 @@ pub trait Field: Scalar {
   is_finite(self) -> Bool
 }
 
+// A Field with square roots, as lengths and directions need.
+pub trait SquareRoot: Field {
+  // The package never asks for the root of a negative number.
+  sqrt(self) -> Self
+}
+
 fn negative<T: Scalar>(number: T) -> T { T.zero().minus(number) }
 
 fn doubled<T: Scalar>(number: T) -> T { number.plus(number) }
@@ -99,4 +105,12 @@ pub F32 is Field {
   fn is_less(self, other: F32) -> Bool { self < other }
   fn rounding_error(self) -> F32 { max(@abs() * F32.epsilon(), F32.smallest_normal()) }
   fn is_finite(self) -> Bool { @abs() <= F32.max_value() }
+}
+
+pub F64 is SquareRoot {
+  fn sqrt(self) -> F64 { @sqrt() }
+}
+
+pub F32 is SquareRoot {
+  fn sqrt(self) -> F32 { @sqrt() }
 }

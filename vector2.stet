@@ -40,6 +40,14 @@ pub fn Vector2.perpendicular(self) -> Vector2<T, Space> { Vector2(negative(@y), 
 
 pub fn Vector2.squared_length(self) -> T { @dot(self) }
 
+pub fn Vector2.length<T: SquareRoot, Space>(self) -> T { length_of([@x, @y]) }
+
+// The same direction, with a length of 1. Any finite vector has one, however short, except zero.
+pub fn Vector2.normalized<T: SquareRoot, Space>(self) -> Vector2<T, Space> fails Refusal {
+  [x, y] = unit_of([@x, @y])
+  Vector2(x, y)
+}
+
 // Goes in a straight line from this vector, at 0, to `end`, at 1, and on past either.
 pub fn Vector2.lerp(self, end: Vector2<T, Space>, fraction: T) -> Vector2<T, Space> {
   Vector2(blend(@x, end.x, fraction), blend(@y, end.y, fraction))
@@ -74,6 +82,10 @@ pub fn Point2.from_origin(self) -> Vector2<T, Space> { Vector2(@x, @y) }
 
 pub fn Point2.squared_distance_to(self, other: Point2<T, Space>) -> T {
   @vector_to(other).squared_length()
+}
+
+pub fn Point2.distance_to<T: SquareRoot, Space>(self, other: Point2<T, Space>) -> T {
+  @vector_to(other).length()
 }
 
 // Goes in a straight line from this point, at 0, to `end`, at 1, and on past either.

@@ -45,6 +45,14 @@ pub fn Vector3.cross(self, other: Vector3<T, Space>) -> Vector3<T, Space> {
 
 pub fn Vector3.squared_length(self) -> T { @dot(self) }
 
+pub fn Vector3.length<T: SquareRoot, Space>(self) -> T { length_of([@x, @y, @z]) }
+
+// The same direction, with a length of 1. Any finite vector has one, however short, except zero.
+pub fn Vector3.normalized<T: SquareRoot, Space>(self) -> Vector3<T, Space> fails Refusal {
+  [x, y, z] = unit_of([@x, @y, @z])
+  Vector3(x, y, z)
+}
+
 // Goes in a straight line from this vector, at 0, to `end`, at 1, and on past either.
 pub fn Vector3.lerp(self, end: Vector3<T, Space>, fraction: T) -> Vector3<T, Space> {
   Vector3(blend(@x, end.x, fraction), blend(@y, end.y, fraction), blend(@z, end.z, fraction))
@@ -81,6 +89,10 @@ pub fn Point3.from_origin(self) -> Vector3<T, Space> { Vector3(@x, @y, @z) }
 
 pub fn Point3.squared_distance_to(self, other: Point3<T, Space>) -> T {
   @vector_to(other).squared_length()
+}
+
+pub fn Point3.distance_to<T: SquareRoot, Space>(self, other: Point3<T, Space>) -> T {
+  @vector_to(other).length()
 }
 
 // Goes in a straight line from this point, at 0, to `end`, at 1, and on past either.

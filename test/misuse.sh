@@ -63,7 +63,7 @@ for n in 2 3; do
     fits_only "page_point$n.$method(?)" page_vector$n page_point$n
   done
 
-  for method in vector_to squared_distance_to; do
+  for method in vector_to distance_to squared_distance_to; do
     fits_only "page_point$n.$method(?)" page_point$n screen_point$n
   done
 

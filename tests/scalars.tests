@@ -1,6 +1,6 @@
-// Scalars of the kinds that a user might bring. Neither has square roots or trigonometry.
-import big { Integer, Nat }
-import geometry { Field, Scalar }
+// Scalars of the kinds that a user might bring. Neither has trigonometry, and only one has roots.
+import big { Integer }
+import geometry { Field, Scalar, SquareRoot }
 
 // An exact number that owns memory. It's kept in lowest terms, so that == compares values.
 pub data Fraction { top: Integer, bottom: Integer }
@@ -65,4 +65,8 @@ pub Fixed is Scalar, Field {
   fn is_less(self, other: Fixed) -> Bool { @steps < other.steps }
   fn rounding_error(self) -> Fixed { Fixed { steps: 1 } }
   fn is_finite(self) -> Bool { true }
+}
+
+pub Fixed is SquareRoot {
+  fn sqrt(self) -> Fixed { Fixed { steps: (@steps * steps_in_one).isqrt() } }
 }

@@ -1,0 +1,49 @@
+// Lengths and directions, for any number of coordinates.
+//
+// The sum of squares can overflow or vanish when the length itself wouldn't. In those cases, the
+// coordinates are first divided by the largest of them.
+part of geometry
+
+fn length_of<T: SquareRoot, n>(numbers: [T; n]) -> T {
+  squared = sum_of_squares(numbers)
+  if has_full_precision(squared) { return squared.sqrt() }
+  if not are_finite(numbers) { return squared }  // It's an infinity or a NaN too.
+
+  scale = largest_magnitude(numbers)
+  if not is_positive(scale) { return T.zero() }
+  sum_of_squares(divided(numbers, scale)).sqrt().times(scale)
+}
+
+// The same direction, with a length of 1.
+fn unit_of<T: SquareRoot, n>(numbers: [T; n]) -> [T; n] fails Refusal {
+  squared = sum_of_squares(numbers)
+  if has_full_precision(squared) { return divided(numbers, squared.sqrt()) }
+
+  moderate = rescaled(numbers)
+  divided(moderate, sum_of_squares(moderate).sqrt())
+}
+
+// The same direction, with a largest coordinate of 1 or -1.
+fn rescaled<T: Field, n>(numbers: [T; n]) -> [T; n] fails Refusal {
+  if not are_finite(numbers) { fail :out_of_range }
+  scale = largest_magnitude(numbers)
+  if not is_positive(scale) { fail :zero_length }
+  divided(numbers, scale)
+}
+
+// Whether a number is above zero, and has as many significant digits as 1 does.
+fn has_full_precision<T: Field>(number: T) -> Bool {
+  is_positive(number)
+    and number.is_finite()
+    and not number.times(T.one().rounding_error()).is_less(number.rounding_error())
+}
+
+fn sum_of_squares<T: Scalar, n>(numbers: [T; n]) -> T {
+  var sum = T.zero()
+  for number in numbers { sum = sum.plus(number.times(number)) }
+  sum
+}
+
+fn divided<T: Field, n>(numbers: [T; n], divisor: T) -> [T; n] {
+  arrays.map(numbers, number => number.over(divisor))
+}

@@ -1,0 +1,72 @@
+import geometry { Point2, Point3, SquareRoot, Vector2, Vector3 }
+import ./scalars { Fixed, fixed }
+import ./spaces { Page }
+
+type Flat = Vector2<F64, Page>
+type Solid = Vector3<F64, Page>
+
+test "lengths and distances" {
+  expect Flat(5, -12).length() == 13 and Flat.zero().length() == 0
+  expect Solid(2, -3, 6).length() == 7 and Solid.zero().length() == 0
+  expect Point2<F32, Page>(1, 2).distance_to(Point2(4, 6)) == 5
+  expect Point3<F32, Page>(1, 2, 3).distance_to(Point3(3, 5, 9)) == 7
+}
+
+test "a length is right even if its square would overflow or vanish" {
+  unit = 1.0.ldexp(each(-1074, -600, -530, 600, 1020))
+  expect Flat(3 * unit, -4 * unit).length() == 5 * unit
+  expect Solid(0, 3 * unit, -4 * unit).length() == 5 * unit
+  expect Flat(3 * unit, -4 * unit).normalized() == Flat(0.6, -0.8)
+  expect Solid(0, 3 * unit, -4 * unit).normalized() == Solid(0, 0.6, -0.8)
+}
+
+test "a length is infinite or NaN if a coordinate is" {
+  expect Flat(1, -F64.infinity()).length() == F64.infinity()
+  expect Solid(0, F64.nan(), 0).length().is_nan()
+}
+
+test "a zero vector has no direction" {
+  expect Flat(0, -0.0).normalized() fails :zero_length
+  expect Solid.zero().normalized() fails :zero_length
+  expect Vector3<Fixed, Page>.zero().normalized() fails :zero_length
+}
+
+test "nor does one that isn't finite" {
+  bad = each(F64.nan(), F64.infinity())
+  expect Flat(bad, 0).normalized() fails :out_of_range
+  expect Solid(1, 1, bad).normalized() fails :out_of_range
+}
+
+fn check_normalized<T: Float + Ordered + SquareRoot>(numbers: [T; 3]) {
+  vector = Vector3<T, Page>(numbers[0], numbers[1], numbers[2])
+  if not numbers.all(number => F64(number).is_finite()) {
+    expect vector.normalized() fails :out_of_range
+  } else if numbers.all(number => number == 0) {
+    expect vector.normalized() fails :zero_length
+  } else {
+    // Bringing the numbers near 1 is exact, and keeps the expected length in range.
+    (_, power) = numbers.map(number => F64(number).abs()).sorted()[2].frexp()
+    moderate = numbers.map(number => F64(number).ldexp(-power))
+    length = moderate[0].hypot(moderate[1]).hypot(moderate[2])
+    unit = vector.normalized()
+    for at, actual in [unit.x, unit.y, unit.z] {
+      expect F64(actual).is_near(moderate[at] / length, 3 * F64(T.epsilon()))
+    }
+  }
+}
+
+test "every other vector is normalized" (doubles: [F64; 3], singles: [F32; 3]) {
+  check_normalized(doubles)
+  check_normalized(singles)
+}
+
+test "even the largest is" {
+  check_normalized([F64.max_value(); 3])
+  check_normalized([F32.max_value(); 3])
+}
+
+test "a fixed-point vector keeps its direction, though its squares round to zero" {
+  tiny = Vector2<Fixed, Page>(Fixed { steps: 3 }, Fixed { steps: 4 })
+  expect tiny.length() == Fixed { steps: 5 }
+  expect tiny.normalized() == Vector2<Fixed, Page>(fixed(0.6), fixed(0.8))
+}
