@@ -32,6 +32,16 @@ pub trait SquareRoot: Field {
   sqrt(self) -> Self
 }
 
+// A Scalar with trigonometry, as anything that takes or gives an angle needs. Angles are in
+// radians.
+pub trait Trigonometry: Scalar {
+  sin(self) -> Self
+  cos(self) -> Self
+
+  // The angle from the x axis to the point (x, self), from -pi to pi.
+  atan2(self, x: Self) -> Self
+}
+
 fn negative<T: Scalar>(number: T) -> T { T.zero().minus(number) }
 
 fn doubled<T: Scalar>(number: T) -> T { number.plus(number) }
@@ -113,4 +123,17 @@ pub F64 is SquareRoot {
 
 pub F32 is SquareRoot {
   fn sqrt(self) -> F32 { @sqrt() }
+}
+
+// A float's own sin and cos give NaN for a huge angle, which these don't.
+pub F64 is Trigonometry {
+  fn sin(self) -> F64 { @sin_full_range() }
+  fn cos(self) -> F64 { @cos_full_range() }
+  fn atan2(self, x: F64) -> F64 { @atan2(x) }
+}
+
+pub F32 is Trigonometry {
+  fn sin(self) -> F32 { F32(F64(self).sin_full_range()) }
+  fn cos(self) -> F32 { F32(F64(self).cos_full_range()) }
+  fn atan2(self, x: F32) -> F32 { @atan2(x) }
 }

@@ -26,6 +26,12 @@ pub fn Transform2.scaling(x: T, y: T) -> Transform2<T, From, To> {
   Transform2 { x_axis: Vector2(x, T.zero()), y_axis: Vector2(T.zero(), y), origin: Point2.origin() }
 }
 
+// Turns about the origin. A positive angle, in radians, turns the x axis toward the y axis.
+pub fn Transform2.rotation<T: Trigonometry, From, To>(angle: T) -> Transform2<T, From, To> {
+  x_axis = Vector2<T, To>(angle.cos(), angle.sin())
+  Transform2 { x_axis, y_axis: x_axis.perpendicular(), origin: Point2.origin() }
+}
+
 pub fn Transform2.apply_to_point(self, point: Point2<T, From>) -> Point2<T, To> {
   @origin.plus(@apply_to_vector(point.from_origin()))
 }

@@ -48,6 +48,20 @@ pub fn Vector2.normalized<T: SquareRoot, Space>(self) -> Vector2<T, Space> fails
   Vector2(x, y)
 }
 
+// The rotation that would turn this vector toward `other`, from -pi to pi.
+pub fn Vector2.angle_to<T: Field + Trigonometry, Space>(self, other: Vector2<T, Space>) -> T
+    fails Refusal {
+  start = @moderated()
+  end = other.moderated()
+  start.cross(end).atan2(start.dot(end))
+}
+
+// The same direction, at a size whose products can't overflow or vanish.
+fn Vector2.moderated<T: Field, Space>(self) -> Vector2<T, Space> {
+  [x, y] = rescaled([@x, @y])
+  Vector2(x, y)
+}
+
 // Goes in a straight line from this vector, at 0, to `end`, at 1, and on past either.
 pub fn Vector2.lerp(self, end: Vector2<T, Space>, fraction: T) -> Vector2<T, Space> {
   Vector2(blend(@x, end.x, fraction), blend(@y, end.y, fraction))

@@ -53,6 +53,16 @@ pub fn Vector3.normalized<T: SquareRoot, Space>(self) -> Vector3<T, Space> fails
   Vector3(x, y, z)
 }
 
+// The angle between two vectors, from 0 to pi.
+pub fn Vector3.angle_to<T: SquareRoot + Trigonometry, Space>(self, other: Vector3<T, Space>) -> T
+    fails Refusal {
+  start = @normalized()
+  end = other.normalized()
+
+  // The arccosine of the dot product would lose half of the digits near 0 and pi.
+  start.cross(end).length().atan2(start.dot(end))
+}
+
 // Goes in a straight line from this vector, at 0, to `end`, at 1, and on past either.
 pub fn Vector3.lerp(self, end: Vector3<T, Space>, fraction: T) -> Vector3<T, Space> {
   Vector3(blend(@x, end.x, fraction), blend(@y, end.y, fraction), blend(@z, end.z, fraction))

@@ -54,7 +54,7 @@ fits_only() {
 }
 
 for n in 2 3; do
-  for method in plus minus dot cross; do
+  for method in plus minus dot cross angle_to; do
     fits_only "page_vector$n.$method(?)" page_vector$n screen_vector$n
   done
 

@@ -1,0 +1,45 @@
+import geometry { Point2, Transform2, Vector2, Vector3 }
+import math { pi }
+import ./spaces { Page, Screen }
+
+type Flat = Vector2<F64, Page>
+type Solid = Vector3<F64, Page>
+
+test "a positive angle turns x toward y" {
+  turn = Transform2<F64, Page, Screen>.rotation(pi / 6)
+  expect turn.apply_to_point(Point2(2, 0)).distance_to(Point2(3.0.sqrt(), 1)) < 1e-15
+  expect turn.apply_to_point(Point2(0, 2)).distance_to(Point2(-1, 3.0.sqrt())) < 1e-15
+
+  quarter = Transform2<F32, Page, Screen>.rotation(F32(pi / 2))
+  expect quarter.apply_to_vector(Vector2(1, 2)).minus(Vector2(-2, 1)).length() < 1e-6
+}
+
+test "a rotation by any finite angle keeps areas" {
+  expect Transform2<F64, Page, Page>.rotation(each(-7.0, 1e300)).determinant().is_near(1, 1e-15)
+  expect Transform2<F32, Page, Page>.rotation(1e30).determinant().is_near(1, 1e-6)
+}
+
+test "angle_to gives back the angle of a rotation, with its sign" {
+  angle = each(-3.0, -1e-3, 0.0, 1.0, 3.0)
+  start = Flat(2, 5).times(each(1e-200, 1.0, 1e200))
+  end = Transform2<F64, Page, Page>.rotation(angle).apply_to_vector(start)
+  expect start.angle_to(end).is_near(angle, 1e-15)
+}
+
+test "in three dimensions an angle goes from 0 to pi" {
+  expect Solid(0, 0, 3).angle_to(Solid(0, 0, 5)) == 0
+  expect Solid(0, 0, 3).angle_to(Solid(0, -2, 2)).is_near(pi / 4, 1e-15)
+  expect Solid(0, 0, 1e200).angle_to(Solid(0, 0, -1e200)) == pi
+  expect Vector3<F32, Page>(1, 0, 0).angle_to(Vector3(0, 7, 0)) == F32(pi / 2)
+}
+
+test "a tiny angle keeps its digits" {
+  expect Solid(1, 0, 0).angle_to(Solid(1, 1e-12, 0)).is_near(1e-12, 1e-27)
+}
+
+test "a zero vector makes no angle" {
+  expect Flat.zero().angle_to(Flat(1, 0)) fails :zero_length
+  expect Flat(1, 0).angle_to(Flat.zero()) fails :zero_length
+  expect Solid.zero().angle_to(Solid(1, 0, 0)) fails :zero_length
+  expect Solid(1, 0, 0).angle_to(Solid.zero()) fails :zero_length
+}
