@@ -6,7 +6,7 @@
 
 pub module
 
-part scalar, vector2, vector3, transform2, transform3, matrix, length
+part scalar, vector2, vector3, transform2, transform3, quaternion, matrix, length
 
 import arrays
 
@@ -14,14 +14,16 @@ import arrays
 // - singular: the transform flattens its space, or comes so close that rounding hides the
 //   difference.
 // - zero_length: a direction was needed, and the vector is zero.
+// - not_unit: parts that should have had a length of 1 didn't.
 // - out_of_range: an input is infinite or NaN, or the scalar can't hold the answer.
-pub type Refusal = singular | zero_length | out_of_range
+pub type Refusal = singular | zero_length | not_unit | out_of_range
 
 Refusal is Shown {
   fn text(self) -> Text {
     match self {
       :singular => "the transform is singular, so it has no inverse"
       :zero_length => "the length is zero, so there's no direction"
+      :not_unit => "the quaternion's length isn't 1"
       :out_of_range => "a number isn't finite, or the answer is out of the scalar's range"
     }
   }

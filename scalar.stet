@@ -46,6 +46,8 @@ fn negative<T: Scalar>(number: T) -> T { T.zero().minus(number) }
 
 fn doubled<T: Scalar>(number: T) -> T { number.plus(number) }
 
+fn halved<T: Field>(number: T) -> T { number.over(doubled(T.one())) }
+
 fn is_positive<T: Field>(number: T) -> Bool { T.zero().is_less(number) }
 
 fn magnitude<T: Field>(number: T) -> T {

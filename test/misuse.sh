@@ -9,7 +9,7 @@ trap 'rm -f tmp/misuse tmp/misuse.stet tmp/misuse.log' EXIT
 # Builds a program from the given statements. A value's name begins with its spaces.
 build() {
   cat > $program <<END
-import geometry { Point2, Point3, Transform2, Transform3, Vector2, Vector3 }
+import geometry { Point2, Point3, Quaternion, Transform2, Transform3, Vector2, Vector3 }
 
 type Page {}
 type Screen {}
@@ -26,6 +26,8 @@ const page_to_screen2 = Transform2<F64, Page, Screen>.identity()
 const screen_to_page2 = Transform2<F64, Screen, Page>.identity()
 const page_to_screen3 = Transform3<F64, Page, Screen>.identity()
 const screen_to_page3 = Transform3<F64, Screen, Page>.identity()
+const page_to_screen_turn = Quaternion<F64, Page, Screen>.identity()
+const screen_to_page_turn = Quaternion<F64, Screen, Page>.identity()
 
 fn main() {
 $1
@@ -84,6 +86,14 @@ for n in 2 3; do
   fits_only "page_to_screen$n.inverse().apply_to_point(?)" screen_point$n page_point$n
   fits_only "page_to_screen$n.inverse().origin == ?" page_point$n screen_point$n
 done
+
+fits_only "page_to_screen_turn.apply_to_point(?)" page_point3 screen_point3
+fits_only "page_to_screen_turn.apply_to_vector(?)" page_vector3 screen_vector3
+fits_only "page_to_screen_turn.apply_to_vector(page_vector3) == ?" screen_vector3 page_vector3
+fits_only "page_to_screen_turn.then(?)" screen_to_page_turn page_to_screen_turn
+fits_only "page_to_screen_turn.inverse() == ?" screen_to_page_turn page_to_screen_turn
+fits_only "page_to_screen_turn.to_transform().then(?)" screen_to_page3 page_to_screen3
+fits_only "Quaternion<F64, Page, Screen>.from_axis_angle(?, 1)" page_vector3 screen_vector3
 
 if ! build "$allowed"; then
   cat tmp/misuse.log

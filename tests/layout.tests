@@ -1,5 +1,5 @@
 import bytes
-import geometry { Point2, Point3, Transform2, Transform3, Vector2, Vector3 }
+import geometry { Point2, Point3, Quaternion, Transform2, Transform3, Vector2, Vector3 }
 
 // A tag that would be noticed if it were stored.
 type Bulky { name: Text, numbers: [Int; 100] }
@@ -19,4 +19,8 @@ test "a point or a vector takes only the room of its coordinates" {
 test "a transform takes only the room of its columns" {
   expect room_for(Transform2<F32, Bulky, Bulky>.identity()) == room_for([F32(0); 6])
   expect room_for(Transform3<F32, Bulky, Bulky>.identity()) == room_for([F32(0); 12])
+}
+
+test "a quaternion takes only the room of its four parts" {
+  expect room_for(Quaternion<F32, Bulky, Bulky>.identity()) == room_for([F32(0); 4])
 }

@@ -1,0 +1,134 @@
+// Rotations in three dimensions.
+part of geometry
+
+// A rotation about the origin, from one space to another, as Hamilton's w + xi + yj + zk.
+//
+// Its length is always 1, up to rounding. Negating all four parts gives the same rotation, but ==
+// compares the parts.
+pub type Quaternion<T: Scalar, From, To> {
+  pub readonly w: T,
+  pub readonly x: T,
+  pub readonly y: T,
+  pub readonly z: T,
+}
+
+Quaternion is Equal
+
+Quaternion<T: Scalar + Shown, From, To> is Shown {
+  fn text(self) -> Text { "Quaternion \{ w: {@w}, x: {@x}, y: {@y}, z: {@z} }" }
+}
+
+// Turns nothing. Between two different spaces, it declares that their axes coincide.
+pub fn Quaternion.identity() -> Quaternion<T, From, To> {
+  Quaternion.joined(T.one(), Vector3.zero())
+}
+
+// Turns by `angle` radians, counterclockwise as seen from the tip of `axis`, which may have any
+// length but zero.
+pub fn Quaternion.from_axis_angle<T: SquareRoot + Trigonometry, From, To>(
+  axis: Vector3<T, From>,
+  angle: T,
+) -> Quaternion<T, From, To> fails Refusal {
+  if not angle.is_finite() { fail :out_of_range }
+  half = halved(angle)
+  Quaternion<T, From, To>.joined(half.cos(), axis.normalized().times(half.sin())).corrected()
+}
+
+// Takes parts of any length but zero, and scales them to 1. Note that w comes first.
+pub fn Quaternion.from_parts<T: SquareRoot, From, To>(
+  w: T,
+  x: T,
+  y: T,
+  z: T,
+) -> Quaternion<T, From, To> fails Refusal {
+  unit = unit_of([w, x, y, z])
+  Quaternion { w: unit[0], x: unit[1], y: unit[2], z: unit[3] }
+}
+
+// How many rounding errors the squared length of a unit quaternion may be from 1.
+const unit_tolerance = 16
+
+// For a scalar with no square root. The parts must already have a length of 1, up to rounding.
+pub fn Quaternion.from_unit_parts<T: Field, From, To>(
+  w: T,
+  x: T,
+  y: T,
+  z: T,
+) -> Quaternion<T, From, To> fails Refusal {
+  if not are_finite([w, x, y, z]) { fail :out_of_range }
+
+  var allowed = T.zero()
+  for _ in 0..unit_tolerance { allowed = allowed.plus(T.one().rounding_error()) }
+  if allowed.is_less(magnitude(sum_of_squares([w, x, y, z]).minus(T.one()))) { fail :not_unit }
+  Quaternion<T, From, To> { w, x, y, z }.corrected()
+}
+
+pub fn Quaternion.apply_to_vector(self, vector: Vector3<T, From>) -> Vector3<T, To> {
+  // This is q v q*, multiplied out.
+  axis = @vector_part()
+  kept = vector.times(@w.times(@w).minus(axis.squared_length()))
+  along = axis.times(doubled(axis.dot(vector)))
+  around = axis.cross(vector).times(doubled(@w))
+  kept.plus(along).plus(around).retag()
+}
+
+pub fn Quaternion.apply_to_point(self, point: Point3<T, From>) -> Point3<T, To> {
+  Point3<T, To>.origin().plus(@apply_to_vector(point.from_origin()))
+}
+
+// The rotation that applies this one first, and `next` after it. However many are composed, the
+// length stays at 1, so there's never a need to normalize.
+pub fn Quaternion.then<T: Field, From, To, Next>(
+  self,
+  next: Quaternion<T, To, Next>,
+) -> Quaternion<T, From, Next> {
+  @raw_then(next).corrected()
+}
+
+// The rotation that undoes this one. There always is one.
+pub fn Quaternion.inverse(self) -> Quaternion<T, To, From> {
+  Quaternion.joined(@w, @vector_part().negated().retag())
+}
+
+// The same rotation as an affine transform, to compose with translations and scalings. It's also
+// quicker to apply to many points.
+pub fn Quaternion.to_transform(self) -> Transform3<T, From, To> {
+  Transform3 {
+    x_axis: @apply_to_vector(Vector3.unit_x()),
+    y_axis: @apply_to_vector(Vector3.unit_y()),
+    z_axis: @apply_to_vector(Vector3.unit_z()),
+    origin: Point3.origin(),
+  }
+}
+
+// Declares that the same numbers map between two other spaces. Nothing is converted.
+pub fn Quaternion.retag<T: Scalar, From, To, NewFrom, NewTo>(
+  self,
+) -> Quaternion<T, NewFrom, NewTo> {
+  Quaternion { w: @w, x: @x, y: @y, z: @z }
+}
+
+fn Quaternion.joined(w: T, vector_part: Vector3<T, From>) -> Quaternion<T, From, To> {
+  Quaternion { w, x: vector_part.x, y: vector_part.y, z: vector_part.z }
+}
+
+fn Quaternion.vector_part(self) -> Vector3<T, From> { Vector3(@x, @y, @z) }
+
+// Hamilton's product of next and self, with its length left as rounding made it.
+internal fn Quaternion.raw_then<T: Scalar, From, To, Next>(
+  self,
+  next: Quaternion<T, To, Next>,
+) -> Quaternion<T, From, Next> {
+  first = @vector_part()
+  second = next.vector_part().retag<From>()
+  w = @w.times(next.w).minus(first.dot(second))
+  Quaternion.joined(w, first.times(next.w).plus(second.times(@w)).plus(second.cross(first)))
+}
+
+// Brings a length that's nearly 1 back to 1, by one step of Newton's method. That needs no square
+// root, and changes nothing if the scalar is exact.
+fn Quaternion.corrected<T: Field, From, To>(self) -> Quaternion<T, From, To> {
+  excess = sum_of_squares([@w, @x, @y, @z]).minus(T.one())
+  factor = T.one().minus(halved(excess))
+  Quaternion.joined(@w.times(factor), @vector_part().times(factor))
+}

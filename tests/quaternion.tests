@@ -1,0 +1,106 @@
+import geometry { Point3, Quaternion, Scalar, SquareRoot, Vector3 }
+import math { pi }
+import random { Rng }
+import ./samples { number, vector3 }
+import ./scalars { Fraction, fraction }
+import ./spaces { Page, Screen }
+
+type Turn<T: Scalar> = Quaternion<T, Page, Page>
+type Vector = Vector3<F64, Page>
+
+fn random_turn<T: Float + SquareRoot>(edit rng: Rng) -> Turn<T> {
+  Quaternion.from_parts(number(edit rng), number(edit rng), number(edit rng), number(edit rng))
+}
+
+test "a quarter turn about each axis is right-handed" {
+  about_x = Turn<F64>.from_axis_angle(Vector(5, 0, 0), pi / 2)
+  about_y = Turn<F64>.from_axis_angle(Vector(0, 5, 0), pi / 2)
+  about_z = Turn<F64>.from_axis_angle(Vector(0, 0, 5), pi / 2)
+  expect about_x.apply_to_point(Point3(1, 2, 3)).distance_to(Point3(1, -3, 2)) < 1e-14
+  expect about_y.apply_to_point(Point3(1, 2, 3)).distance_to(Point3(3, 2, -1)) < 1e-14
+  expect about_z.apply_to_point(Point3(1, 2, 3)).distance_to(Point3(-2, 1, 3)) < 1e-14
+}
+
+test "a turn about any axis agrees with Rodrigues' formula" {
+  var rng = random.new(1)
+  for _ in 0..500 {
+    axis = vector3<F64>(edit rng).normalized()
+    vector = vector3<F64>(edit rng)
+    angle = 10 * number<F64>(edit rng)
+    expected = vector.times(angle.cos())
+      .plus(axis.cross(vector).times(angle.sin()))
+      .plus(axis.times(axis.dot(vector) * (1 - angle.cos())))
+
+    actual = Turn<F64>.from_axis_angle(axis, angle).apply_to_vector(vector)
+    expect actual.minus(expected).length() < 1e-14
+  }
+}
+
+fn check_laws<T: Float + Ordered + SquareRoot>() {
+  var rng = random.new(2)
+  allowed = 16 * T.epsilon()
+  for _ in 0..500 {
+    first = random_turn<T>(edit rng)
+    second = random_turn<T>(edit rng)
+    vector = vector3<T>(edit rng)
+    turned = first.apply_to_vector(vector)
+    at_once = first.then(second).apply_to_vector(vector)
+    expect at_once.minus(second.apply_to_vector(turned)).length() <= allowed
+    expect first.inverse().apply_to_vector(turned).minus(vector).length() <= allowed
+    expect first.to_transform().apply_to_vector(vector).minus(turned).length() <= allowed
+    expect (turned.length() - vector.length()).abs() <= allowed
+    expect (first.to_transform().determinant() - 1).abs() <= allowed
+  }
+}
+
+test "rotations compose, invert, convert and keep lengths, up to rounding" {
+  check_laws<F64>()
+  check_laws<F32>()
+}
+
+test "a long chain of rotations doesn't begin to stretch" {
+  step = Turn<F32>.from_axis_angle(Vector3(1, 2, 3), 0.001)
+  var total = Turn<F32>.identity()
+  for _ in 0..200_000 { total = total.then(step) }
+  expect total.apply_to_vector(Vector3.unit_x()).length().is_near(1, 1e-6)
+}
+
+test "with fractions, rotations are exact and need no square root" {
+  half = fraction(1, 2)
+  cycle = Turn<Fraction>.from_unit_parts(half, half, half, half)
+  tilt = Turn<Fraction>.from_unit_parts(fraction(4, 5), fraction(3, 5), fraction(0), fraction(0))
+  turned = cycle.then(tilt).apply_to_vector(Vector3(fraction(25), fraction(2), fraction(0)))
+  expect turned.x == fraction(0) and turned.y == fraction(127, 25) and turned.z == fraction(614, 25)
+  expect tilt.then(tilt.inverse()) == Turn<Fraction>.identity()
+}
+
+test "parts are scaled to a length of 1, and read back in the same order" {
+  turn = Turn<F64>.from_parts(1, 2, 4, 10)
+  expect [turn.w, turn.x, turn.y, turn.z] == [1.0 / 11, 2.0 / 11, 4.0 / 11, 10.0 / 11]
+  expect "{Turn<F64>.from_parts(0, 0, 3, 4)}" == `Quaternion { w: 0, x: 0, y: 0.6, z: 0.8 }`
+}
+
+test "a quaternion's own parts are accepted as unit parts" {
+  var rng = random.new(3)
+  for _ in 0..500 {
+    turn = random_turn<F32>(edit rng).then(random_turn<F32>(edit rng))
+    expect Turn<F32>.from_unit_parts(turn.w, turn.x, turn.y, turn.z) succeeds
+  }
+}
+
+test "what isn't a rotation is refused" {
+  expect Turn<F64>.from_parts(0, 0, 0, 0) fails :zero_length
+  expect Turn<F64>.from_axis_angle(Vector.zero(), 1) fails :zero_length
+  expect Turn<F64>.from_unit_parts(each(0.0, 0.999, 1 + 1e-14, 1e200), 0, 0, 0) fails :not_unit
+
+  bad = each(F64.nan(), F64.infinity())
+  expect Turn<F64>.from_parts(1, 0, 0, bad) fails :out_of_range
+  expect Turn<F64>.from_unit_parts(1, 0, 0, bad) fails :out_of_range
+  expect Turn<F64>.from_axis_angle(Vector(1, bad, 0), 1) fails :out_of_range
+  expect Turn<F64>.from_axis_angle(Vector.unit_x(), bad) fails :out_of_range
+}
+
+test "retag keeps the numbers" {
+  turn = Turn<F64>.from_parts(1, 2, 4, 10)
+  expect turn.retag<Screen, Page>().retag<Page, Page>() == turn
+}
