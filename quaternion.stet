@@ -101,6 +101,31 @@ pub fn Quaternion.to_transform(self) -> Transform3<T, From, To> {
   }
 }
 
+// How far it turns about `axis()`, from 0 to pi.
+pub fn Quaternion.angle<T: SquareRoot + Trigonometry, From, To>(self) -> T {
+  doubled(@vector_part().length().atan2(magnitude(@w)))
+}
+
+// The line that it turns about, with a length of 1. A rotation that turns nothing has none.
+pub fn Quaternion.axis<T: SquareRoot, From, To>(self) -> Vector3<T, From> fails Refusal {
+  axis = @vector_part().normalized()
+  if @w.is_less(T.zero()) { axis.negated() } else { axis }
+}
+
+// Turns at a steady speed, the shorter way round, from this rotation, at 0, to `end`, at 1, and on
+// past either. It's refused only if the angle isn't finite, as when `fraction` is a NaN.
+pub fn Quaternion.slerp<T: SquareRoot + Trigonometry, From, To>(
+  self,
+  end: Quaternion<T, From, To>,
+  fraction: T,
+) -> Quaternion<T, From, To> fails Refusal {
+  whole_way = @inverse().then(end)
+
+  // When the two ends are the same, the angle is zero, and any axis will do.
+  axis = whole_way.axis() catch :zero_length { Vector3<T, To>.unit_x() }
+  @then(Quaternion<T, To, To>.from_axis_angle(axis, whole_way.angle().times(fraction)))
+}
+
 // Declares that the same numbers map between two other spaces. Nothing is converted.
 pub fn Quaternion.retag<T: Scalar, From, To, NewFrom, NewTo>(
   self,

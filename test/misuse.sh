@@ -91,6 +91,7 @@ fits_only "page_to_screen_turn.apply_to_point(?)" page_point3 screen_point3
 fits_only "page_to_screen_turn.apply_to_vector(?)" page_vector3 screen_vector3
 fits_only "page_to_screen_turn.apply_to_vector(page_vector3) == ?" screen_vector3 page_vector3
 fits_only "page_to_screen_turn.then(?)" screen_to_page_turn page_to_screen_turn
+fits_only "page_to_screen_turn.slerp(?, 0.5)" page_to_screen_turn screen_to_page_turn
 fits_only "page_to_screen_turn.inverse() == ?" screen_to_page_turn page_to_screen_turn
 fits_only "page_to_screen_turn.to_transform().then(?)" screen_to_page3 page_to_screen3
 fits_only "Quaternion<F64, Page, Screen>.from_axis_angle(?, 1)" page_vector3 screen_vector3

@@ -104,3 +104,55 @@ test "retag keeps the numbers" {
   turn = Turn<F64>.from_parts(1, 2, 4, 10)
   expect turn.retag<Screen, Page>().retag<Page, Page>() == turn
 }
+
+test "the axis and the angle describe the shorter way round" {
+  short = Turn<F64>.from_axis_angle(Vector(0, 3, 4), 1)
+  expect short.angle().is_near(1, 1e-15)
+    and short.axis().minus(Vector(0, 0.6, 0.8)).length() < 1e-15
+
+  long = Turn<F64>.from_axis_angle(Vector(0, 3, 4), 2 * pi - 1)
+  expect long.angle().is_near(1, 1e-15) and long.axis().plus(Vector(0, 0.6, 0.8)).length() < 1e-15
+
+  expect Turn<F64>.identity().angle() == 0
+  expect Turn<F64>.identity().axis() fails :zero_length
+}
+
+fn angle_between(start: Turn<F64>, end: Turn<F64>) -> F64 { start.inverse().then(end).angle() }
+
+// On the shortest path, the two legs add up to the whole, and that pins the answer down.
+test "slerp turns at a steady speed along the shortest path" {
+  var rng = random.new(4)
+  fraction = each(0.0, 0.1, 0.5, 1.0)
+  for _ in 0..200 {
+    start = random_turn<F64>(edit rng)
+    end = random_turn<F64>(edit rng)
+    middle = start.slerp(end, fraction)
+    whole = angle_between(start, end)
+    expect angle_between(start, middle).is_near(fraction * whole, 1e-14)
+    expect angle_between(middle, end).is_near((1 - fraction) * whole, 1e-14)
+  }
+}
+
+fn about_z(angle: F64) -> Turn<F64> { Quaternion.from_axis_angle(Vector.unit_z(), angle) }
+
+test "slerp crosses the half turn rather than going back through zero" {
+  expect angle_between(about_z(3).slerp(about_z(-3), 0.5), about_z(pi)) < 1e-15
+}
+
+test "slerp goes on past its ends" {
+  expect angle_between(about_z(0.5).slerp(about_z(1), 3), about_z(2)) < 1e-15
+  expect angle_between(about_z(0.5).slerp(about_z(1), -1), about_z(0)) < 1e-15
+}
+
+test "slerp copes with ends that are equal, nearly equal, negated or half a turn apart" {
+  turn = Turn<F64>.from_parts(1, 2, 4, 10)
+  expect angle_between(turn.slerp(turn, 0.3), turn) < 1e-15
+  expect angle_between(turn.slerp(Quaternion.from_parts(-1, -2, -4, -10), 0.3), turn) < 1e-15
+  expect about_z(0).slerp(about_z(1e-200), 0.5).angle().is_near(5e-201, 1e-215)
+  expect about_z(0).slerp(Quaternion.from_parts(0, 0, 0, 1), 0.5).angle().is_near(pi / 2, 1e-15)
+}
+
+test "slerp refuses a fraction that isn't finite" {
+  expect about_z(0)
+    .slerp(about_z(each(0.0, 1.0)), each(F64.nan(), F64.infinity())) fails :out_of_range
+}
