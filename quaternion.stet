@@ -152,7 +152,7 @@ internal fn Quaternion.raw_then<T: Scalar, From, To, Next>(
 
 // Brings a length that's nearly 1 back to 1, by one step of Newton's method. That needs no square
 // root, and changes nothing if the scalar is exact.
-fn Quaternion.corrected<T: Field, From, To>(self) -> Quaternion<T, From, To> {
+internal fn Quaternion.corrected<T: Field, From, To>(self) -> Quaternion<T, From, To> {
   excess = sum_of_squares([@w, @x, @y, @z]).minus(T.one())
   factor = T.one().minus(halved(excess))
   Quaternion.joined(@w.times(factor), @vector_part().times(factor))

@@ -1,0 +1,159 @@
+// The laws of quaternions. As in proved.stet, they hold for every call that doesn't overflow.
+import ./geometry { Point3, Quaternion, Vector3 }
+import ./proved { A, B, C }
+
+// The only whole quaternions of length 1 are trivial, so the laws for Int are about any length.
+// They show that the formulas are right: where the squared length is 1, each is a law of rotations.
+spec fn squared_length<From, To>(turn: Quaternion<Int, From, To>) -> Int {
+  turn.w * turn.w + turn.x * turn.x + turn.y * turn.y + turn.z * turn.z
+}
+
+// The first row of the textbook's rotation matrix, times (a, b, c). Cycling the axes gives the
+// rest.
+spec fn turned(w: Int, x: Int, y: Int, z: Int, a: Int, b: Int, c: Int) -> Int {
+  (w * w + x * x - y * y - z * z) * a + 2 * (x * y - w * z) * b + 2 * (x * z + w * y) * c
+}
+
+spec fn is_turned<From, To>(
+  q: Quaternion<Int, From, To>,
+  start: Vector3<Int, From>,
+  end: Vector3<Int, To>,
+) -> Bool {
+  end.x == turned(q.w, q.x, q.y, q.z, start.x, start.y, start.z)
+    and end.y == turned(q.w, q.y, q.z, q.x, start.y, start.z, start.x)
+    and end.z == turned(q.w, q.z, q.x, q.y, start.z, start.x, start.y)
+}
+
+pub proof fn applying_is_the_textbook_matrix(
+  turn: Quaternion<Int, A, B>,
+  vector: Vector3<Int, A>,
+  point: Point3<Int, A>,
+) {
+  claim is_turned(turn, vector, turn.apply_to_vector(vector))
+  claim is_turned(turn, vector, turn.to_transform().apply_to_vector(vector))
+  claim is_turned(turn, point.from_origin(), turn.apply_to_point(point).from_origin())
+}
+
+pub proof fn the_product_is_applying_in_turn(
+  first: Quaternion<Int, A, B>,
+  second: Quaternion<Int, B, C>,
+  vector: Vector3<Int, A>,
+) {
+  spec both = first.raw_then(second)
+  spec middle = first.apply_to_vector(vector)
+
+  claim both.apply_to_vector(vector) == second.apply_to_vector(middle) by {
+    prove is_turned(first, vector, middle)
+    prove is_turned(second, middle, second.apply_to_vector(middle))
+    prove is_turned(both, vector, both.apply_to_vector(vector))
+    prove is_turned(both, vector, second.apply_to_vector(middle))
+  }
+}
+
+spec fn is_scaled(start: Vector3<Int, A>, factor: Int, end: Vector3<Int, A>) -> Bool {
+  end.x == start.x * factor and end.y == start.y * factor and end.z == start.z * factor
+}
+
+pub proof fn the_inverse_undoes_it(turn: Quaternion<Int, A, B>, vector: Vector3<Int, A>) {
+  spec there = turn.apply_to_vector(vector)
+  spec back = turn.inverse().apply_to_vector(there)
+
+  claim is_scaled(vector, squared_length(turn) * squared_length(turn), back) by {
+    prove is_turned(turn, vector, there)
+    prove is_turned(turn.inverse(), there, back)
+    the_conjugate_undoes_it(turn, turn.inverse(), vector, there, back)
+  }
+}
+
+proof fn the_conjugate_undoes_it(
+  turn: Quaternion<Int, A, B>,
+  conjugate: Quaternion<Int, B, A>,
+  start: Vector3<Int, A>,
+  there: Vector3<Int, B>,
+  back: Vector3<Int, A>,
+) {
+  require conjugate.w == turn.w,
+    conjugate.x == -turn.x,
+    conjugate.y == -turn.y,
+    conjugate.z == -turn.z
+  require is_turned(turn, start, there), is_turned(conjugate, there, back)
+
+  claim is_scaled(start, squared_length(turn) * squared_length(turn), back)
+}
+
+pub proof fn it_never_stretches_or_mirrors(turn: Quaternion<Int, A, B>, vector: Vector3<Int, A>) {
+  spec growth = squared_length(turn)
+
+  claim turn.apply_to_vector(vector).squared_length() == vector.squared_length() * growth * growth
+  claim turn.to_transform().determinant() == growth * growth * growth
+}
+
+spec fn squares(w: F64, x: F64, y: F64, z: F64) -> F64 { 0.0 + w * w + x * x + y * y + z * z }
+
+spec fn is_unit<From, To>(turn: Quaternion<F64, From, To>, tolerance: F64) -> Bool {
+  (squares(turn.w, turn.x, turn.y, turn.z) - 1.0).abs() <= tolerance
+}
+
+// What comes out is as good as what went in, so this covers a chain of any length.
+pub proof fn float_rotations_never_drift(
+  first: Quaternion<F64, A, B>,
+  second: Quaternion<F64, B, C>,
+) {
+  require is_unit(first, 1e-13), is_unit(second, 1e-13)
+
+  claim is_unit(first.then(second), 1e-13) by {
+    parts_are_small(first)
+    parts_are_small(second)
+    product_is_nearly_unit(first, second)
+    parts_are_small(first.raw_then(second))
+    correcting_restores_the_length(first.raw_then(second))
+  }
+}
+
+spec fn has_small_parts<From, To>(turn: Quaternion<F64, From, To>) -> Bool {
+  turn.w.abs() <= 1.1 and turn.x.abs() <= 1.1 and turn.y.abs() <= 1.1 and turn.z.abs() <= 1.1
+}
+
+proof fn parts_are_small<From, To>(turn: Quaternion<F64, From, To>) {
+  require is_unit(turn, 1e-9)
+
+  claim has_small_parts(turn)
+}
+
+proof fn product_is_nearly_unit(first: Quaternion<F64, A, B>, second: Quaternion<F64, B, C>) {
+  require is_unit(first, 1e-13), is_unit(second, 1e-13)
+  require has_small_parts(first), has_small_parts(second)
+
+  claim is_unit(first.raw_then(second), 1e-9)
+}
+
+proof fn correcting_restores_the_length(turn: Quaternion<F64, A, C>) {
+  require is_unit(turn, 1e-9), has_small_parts(turn)
+
+  spec before = squares(turn.w, turn.x, turn.y, turn.z)
+
+  claim is_unit(turn.corrected(), 1e-13) by {
+    newton_step_converges(before)
+    scaling_scales_the_squares(turn.w, turn.x, turn.y, turn.z, newton_factor(before))
+  }
+}
+
+spec fn newton_factor(squared: F64) -> F64 { 1.0 - (squared - 1.0) / (1.0 + 1.0) }
+
+proof fn newton_step_converges(squared: F64) {
+  require (squared - 1.0).abs() <= 1e-9
+
+  spec factor = newton_factor(squared)
+
+  claim (factor - 1.0).abs() <= 1e-8
+  claim (squared * factor * factor - 1.0).abs() <= 1e-14
+}
+
+proof fn scaling_scales_the_squares(w: F64, x: F64, y: F64, z: F64, factor: F64) {
+  require w.abs() <= 1.1, x.abs() <= 1.1, y.abs() <= 1.1, z.abs() <= 1.1
+  require (factor - 1.0).abs() <= 1e-8
+
+  spec after = squares(w * factor, x * factor, y * factor, z * factor)
+
+  claim (after - squares(w, x, y, z) * factor * factor).abs() <= 2e-14
+}
