@@ -36,7 +36,8 @@ fn Estimate.over(self, divisor: Estimate<T>) -> Estimate<T> {
 
 // Takes a matrix by rows, and returns its inverse by rows.
 fn inverted<T: Field, n>(rows: [[T; n]; n]) -> [[T; n]; n] fails Refusal {
-  // Each row is first scaled so that its largest entry is 1, which makes the units irrelevant.
+  // Each row is first scaled so that its largest entry is 1, so that rows in very different units
+  // don't underflow when they're combined.
   if not rows.all(row => are_finite(row)) { fail :out_of_range }
   scales = arrays.map(rows, row => largest_magnitude(row))
   if not scales.all(scale => is_positive(scale)) { fail :singular }
@@ -51,8 +52,10 @@ fn inverted<T: Field, n>(rows: [[T; n]; n]) -> [[T; n]; n] fails Refusal {
 
   // Where each column of the input is now, since the pivots are swapped onto the diagonal.
   var places: [Int; n] = arrays.filled_by(column => column)
+  var weights = copy scales
   for step in 0..n {
-    (row, column) = find_pivot(left, step) else fail :singular
+    (row, column) = find_pivot(left, weights, step) else fail :singular
+    weights.swap(step, row)
     left.swap(step, row)
     right.swap(step, row)
     for edit entries in left { entries.swap(step, column) }
@@ -79,15 +82,17 @@ fn square<Entry: Copy + Owned, n>(entry_at: fn(Int, Int) -> Entry) -> [[Entry; n
 }
 
 // The row and column of the largest entry that's left, among those that rounding can't account for.
-// If there's none, the matrix may be singular.
-fn find_pivot<T: Field, n>(left: [[Estimate<T>; n]; n], step: Int) -> (Int, Int)? {
+// If there's none, the matrix may be singular. The weights undo the scaling of the rows, which
+// would otherwise make a poor entry in a large column look as good as its best.
+fn find_pivot<T: Field, n>(left: [[Estimate<T>; n]; n], weights: [T; n], step: Int) -> (Int, Int)? {
   var pivot: (Int, Int)? = none, largest = T.zero()
   for row in step..n {
     for column in step..n {
       entry = left[row][column]
-      if entry.is_clear_of_zero() and largest.is_less(magnitude(entry.value)) {
+      size = magnitude(entry.value).times(weights[row])
+      if entry.is_clear_of_zero() and (pivot is none or largest.is_less(size)) {
         pivot = (row, column)
-        largest = magnitude(entry.value)
+        largest = size
       }
     }
   }

@@ -1,4 +1,5 @@
 import geometry { Field, Point2, Point3, Transform2, Transform3, Vector2, Vector3 }
+import math { pi }
 import random
 import ./samples { Flat, Solid, mirror3, squeeze2, squeeze3, vector2, vector3 }
 import ./spaces { Page, Screen }
@@ -69,6 +70,15 @@ test "axes in very different units aren't mistaken for a singular transform" {
   }
 
   expect units.inverse() == unscale
+}
+
+// The turn's tiny entries are large once they're scaled, and mustn't be taken for pivots.
+test "an uneven scale keeps its digits when it's followed by nearly a quarter turn" {
+  units = Flat<F64>.scaling(each(1.0, 1e10, 1e20), each(1.0, 1e10, 1e20))
+  turn = Flat<F64>.rotation(each(0.0, pi / 2) + each(0.0, 1e-9, 1e-5))
+  vector = Vector2<F64, Page>(0.3, 0.7)
+  back = units.then(turn).inverse().apply_to_vector(turn.apply_to_vector(vector))
+  expect units.apply_to_vector(back).minus(vector).length() <= 1e-15
 }
 
 test "a scale of zero is refused" {
