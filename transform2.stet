@@ -53,6 +53,11 @@ pub fn Transform2.then<T: Scalar, From, To, Next>(
   }
 }
 
+// The transform that applies this one first, and then moves each point by `offset`.
+pub fn Transform2.translated(self, offset: Vector2<T, To>) -> Transform2<T, From, To> {
+  Transform2 { ..self, origin: @origin.plus(offset) }
+}
+
 // The factor by which areas grow. It's negative if the transform mirrors.
 pub fn Transform2.determinant(self) -> T { @x_axis.cross(@y_axis) }
 

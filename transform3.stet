@@ -55,6 +55,11 @@ pub fn Transform3.then<T: Scalar, From, To, Next>(
   }
 }
 
+// The transform that applies this one first, and then moves each point by `offset`.
+pub fn Transform3.translated(self, offset: Vector3<T, To>) -> Transform3<T, From, To> {
+  Transform3 { ..self, origin: @origin.plus(offset) }
+}
+
 // The factor by which volumes grow. It's negative if the transform mirrors.
 pub fn Transform3.determinant(self) -> T { @x_axis.cross(@y_axis).dot(@z_axis) }
 

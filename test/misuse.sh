@@ -83,6 +83,7 @@ for n in 2 3; do
   fits_only "page_to_screen$n.then(screen_to_page$n).apply_to_point(?)" page_point$n screen_point$n
   fits_only "page_to_screen$n.then(screen_to_page$n).origin == ?" page_point$n screen_point$n
   fits_only "Transform$n<F64, Page, Screen>.translation(?)" screen_vector$n page_vector$n
+  fits_only "page_to_screen$n.translated(?)" screen_vector$n page_vector$n
   fits_only "page_to_screen$n.inverse().apply_to_point(?)" screen_point$n page_point$n
   fits_only "page_to_screen$n.inverse().origin == ?" page_point$n screen_point$n
 done

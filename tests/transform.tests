@@ -49,6 +49,14 @@ test "then applies its receiver first" {
   expect lift.then(Solid.scaling(2, 2, 2)).apply_to_point(Point3(3, 4, 5)) == Point3(26, 48, 70)
 }
 
+test "translated is short for composing with a translation" {
+  shift = Transform2<Int, Screen, Screen>.translation(Vector2(10, 20))
+  expect flat.translated(Vector2(10, 20)) == flat.then(shift)
+
+  lift = Transform3<Int, Screen, Screen>.translation(Vector3(10, 20, 30))
+  expect solid.translated(Vector3(10, 20, 30)) == solid.then(lift)
+}
+
 test "the determinant is the growth in area or volume, and negative for a mirror" {
   expect Flat.scaling(2, 3).determinant() == 6 and flat.determinant() == -2
   expect Solid.scaling(2, 3, 4).determinant() == 24 and solid.determinant() == -3
