@@ -1,4 +1,6 @@
 import geometry { Point2, Point3, Transform2, Transform3, Vector2, Vector3 }
+import random
+import ./samples { squeeze2, squeeze3, vector2, vector3 }
 import ./spaces { Page, Screen, Sketch }
 
 type Flat = Transform2<Int, Page, Screen>
@@ -65,4 +67,23 @@ test "the determinant is the growth in area or volume, and negative for a mirror
 test "retag keeps the numbers" {
   expect flat.retag<Screen, Sketch>().apply_to_point(Point2(1, 10)) == Point2<Int, Sketch>(531, 642)
   expect solid.retag<Screen, Sketch>().retag<Page, Screen>() == solid
+}
+
+test "in F32, composing differs from applying in turn only by rounding, at any size" {
+  var rng = random.new(1)
+  size = each(1e-10, 1.0, 1e10)
+  allowed = 16 * F32(size) * F32.epsilon()
+  for _ in 0..300 {
+    first2 = squeeze2<F32>(edit rng, 1, 0.3)
+    second2 = squeeze2<F32>(edit rng, size, size / 5)
+    point2 = Point2<F32, Page>.origin().plus(vector2(edit rng))
+    in_turn2 = second2.apply_to_point(first2.apply_to_point(point2))
+    expect first2.then(second2).apply_to_point(point2).distance_to(in_turn2) <= allowed
+
+    first3 = squeeze3<F32>(edit rng, 1, 0.7, 0.3)
+    second3 = squeeze3<F32>(edit rng, size, size / 2, size / 5)
+    point3 = Point3<F32, Page>.origin().plus(vector3(edit rng))
+    in_turn3 = second3.apply_to_point(first3.apply_to_point(point3))
+    expect first3.then(second3).apply_to_point(point3).distance_to(in_turn3) <= allowed
+  }
 }
