@@ -16,3 +16,13 @@
    infinity or a NaN.
 6. A translation moves points and leaves vectors alone.
 7. A rotation never stretches or mirrors what it turns.
+
+## Other rules
+- An inverse is judged from the numbers in the transform. If earlier rounding has already turned a
+  flattening into a very thin scale along an axis, that scale is inverted.
+- A transform may be refused as singular if the entries in one row of its matrix differ by more than
+  the scalar's range (about 1e307 for F64, and 1e37 for F32).
+- `from_unit_parts` accepts a squared length that's within 16 of the scalar's rounding errors of 1.
+- `slerp` and `lerp` carry on past their ends, for a fraction outside 0 to 1. At 1, `slerp` may give
+  the end's negation, which is the same rotation.
+- Asking for the angle to a zero vector, or for the axis of a rotation that turns nothing, is refused.

@@ -2,3 +2,102 @@
 
 Points, vectors, quaternions and affine transforms in two and three dimensions. They're generic over
 their scalar, and tagged so that mixing coordinate spaces doesn't compile.
+
+Add it to a program with `stet add PATH/TO/THIS/FOLDER local/geometry`, and declare a type for each
+of your spaces.
+
+```stet
+import local/geometry { Point2, Transform2, Vector2 }
+
+type Page {}
+type Screen {}
+
+fn main() {
+  view = Transform2<F64, Page, Screen>.scaling(4, -4).translated(Vector2(100, 900))
+  click = Point2<F64, Screen>(500, 300)
+
+  // view.apply_to_point(click) wouldn't compile, since a click isn't on the page.
+  on_page = view.inverse().apply_to_point(click)
+  Console.print("{on_page.x}, {on_page.y}")  // 100, 150
+}
+```
+
+demo/main.stet goes on to relate a robot arm's joints to its camera.
+
+## Types and scalars
+The types are `Point2<T, Space>`, `Vector2<T, Space>` and `Transform2<T, From, To>`, the same three
+ending in 3, and `Quaternion<T, From, To>`. Each operation asks no more of the scalar T than it needs.
+
+| If T is | Points have | Vectors have | Transforms have | Quaternions have |
+|-|-|-|-|-|
+| `Scalar` | `origin`, `plus` and `minus` a vector, `vector_to`, `from_origin`, `squared_distance_to`, `lerp` | `zero`, `unit_x` and so on, `plus`, `minus`, `negated`, `times`, `dot`, `cross`, `squared_length`, `lerp`, `perpendicular` (2D) | `identity`, `translation`, `scaling`, `apply_to_point`, `apply_to_vector`, `then`, `translated`, `determinant` | `identity`, `apply_to_point`, `apply_to_vector`, `inverse`, `to_transform` |
+| `Field` | | | `inverse`* | `then`, `from_unit_parts`* |
+| `SquareRoot` | `distance_to` | `length`, `normalized`* | | `from_parts`\*, `axis`\* |
+| `Trigonometry` | | `angle_to`* (2D, and `Field`) | `rotation` (2D) | |
+| The last two | | `angle_to`* (3D) | | `from_axis_angle`\*, `angle`, `slerp`\* |
+
+A call with a * can fail with a `Refusal`: `:singular`, `:zero_length`, `:not_unit`, or
+`:out_of_range` for a number that isn't finite or an answer that T can't hold. Other calls just do
+T's arithmetic, so a NaN passes through them, and an integer that overflows panics.
+
+F32 and F64 have all four traits, and Int and i32 are `Scalar`. To bring your own, give it a line for
+each trait that you need. scalar.stet describes them, and tests/scalars.tests has exact fractions and
+fixed point.
+
+```stet
+import local/geometry { Scalar, Vector2 }
+
+data Parity { is_odd: Bool }
+
+Parity is Scalar {
+  fn zero() -> Parity { Parity { is_odd: false } }
+  fn one() -> Parity { Parity { is_odd: true } }
+  fn plus(self, other: Parity) -> Parity { Parity { is_odd: @is_odd != other.is_odd } }
+  fn minus(self, other: Parity) -> Parity { @plus(other) }
+  fn times(self, other: Parity) -> Parity { Parity { is_odd: @is_odd and other.is_odd } }
+}
+
+type Board {}
+
+expect Vector2<Parity, Board>.unit_x().squared_length().is_odd
+```
+
+## Conventions
+- **Handedness.** Axes are right-handed, and angles are in radians. A positive angle turns x toward
+  y, which looks clockwise on a screen whose y goes down.
+- **Order.** `a.then(b)` applies a first.
+- **Storage.** A transform is the columns of its matrix, in the public fields `x_axis`, `y_axis`,
+  `z_axis` (3D) and `origin`. A quaternion is `w`, `x`, `y` and `z`, and keeps its length at 1.
+- **Tolerances.** `==` is exact. `inverse` keeps track of its own rounding, through T's
+  `rounding_error`, and refuses a transform that it can't tell from a singular one. So scaling by
+  1e-200 inverts, and squeezing an oblique axis to 1e-16 of the others doesn't. With an exact T, only
+  a determinant of zero is refused. `normalized` takes any finite vector but zero.
+- **Interpolation.** `slerp` turns at a steady speed, the shorter way round.
+- **Changing a tag.** `point.retag<Screen>()` and `transform.retag<Page, Screen>()` keep the numbers
+  and change the spaces. A constructor also takes your word for its spaces, so `identity()` between
+  two of them says that they coincide.
+
+## What's proved
+The code is the same for every scalar, and the proofs are for Int and F64.
+
+- With Int, unless it overflows, applying a composed transform gives exactly what applying its parts
+  in turn gives. With F64, each coordinate of the two points is within 1e-5, if the axes' entries are
+  within ±10, and the translations' and the point's coordinates are within ±1,000,000.
+- A translation adds its offset to a point and leaves a vector as it was, with Int or finite F64s.
+- With F64, `normalized` is refused just when the vector is zero or isn't finite. Neither it nor a
+  transform's `inverse` panics.
+- With Int, unless it overflows, the quaternion formulas are right. Applying one is the textbook's
+  rotation matrix, and the product applies its parts in turn. Apart from scaling by the quaternion's
+  own squared length, nothing is stretched or mirrored, and the inverse undoes it.
+- With F64, if two quaternions have a squared length within 1e-13 of 1, so does their composition.
+
+That a transform's inverse is finite is checked on every call.
+
+## What's only tested
+- Mixed spaces don't compile (test/misuse.sh), and tags take no room.
+- An inverse undoes its transform. That's exact with fractions. With floats, the error stays within
+  16 epsilons times the ratio of the largest stretch to the smallest, for points and translations of
+  about the unit size.
+- Singular transforms are refused, with floats, fractions and fixed point.
+- The values of lengths, directions and angles, making a quaternion, and `slerp`.
+- That `then` doesn't turn a quaternion as it corrects its length, and all other rounding.
