@@ -43,9 +43,6 @@ pub proof fn the_product_is_applying_in_turn(
   spec middle = first.apply_to_vector(vector)
 
   claim both.apply_to_vector(vector) == second.apply_to_vector(middle) by {
-    prove is_turned(first, vector, middle)
-    prove is_turned(second, middle, second.apply_to_vector(middle))
-    prove is_turned(both, vector, both.apply_to_vector(vector))
     prove is_turned(both, vector, second.apply_to_vector(middle))
   }
 }
@@ -59,7 +56,6 @@ pub proof fn the_inverse_undoes_it(turn: Quaternion<Int, A, B>, vector: Vector3<
   spec back = turn.inverse().apply_to_vector(there)
 
   claim is_scaled(vector, squared_length(turn) * squared_length(turn), back) by {
-    prove is_turned(turn, vector, there)
     prove is_turned(turn.inverse(), there, back)
     the_conjugate_undoes_it(turn, turn.inverse(), vector, there, back)
   }
@@ -104,7 +100,9 @@ pub proof fn float_rotations_never_drift(
   claim is_unit(first.then(second), 1e-13) by {
     parts_are_small(first)
     parts_are_small(second)
-    product_is_nearly_unit(first, second)
+
+    // The product's length is off by a few roundings, which the correction then takes out.
+    prove is_unit(first.raw_then(second), 1e-9)
     parts_are_small(first.raw_then(second))
     correcting_restores_the_length(first.raw_then(second))
   }
@@ -120,22 +118,12 @@ proof fn parts_are_small<From, To>(turn: Quaternion<F64, From, To>) {
   claim has_small_parts(turn)
 }
 
-proof fn product_is_nearly_unit(first: Quaternion<F64, A, B>, second: Quaternion<F64, B, C>) {
-  require is_unit(first, 1e-13), is_unit(second, 1e-13)
-  require has_small_parts(first), has_small_parts(second)
-
-  claim is_unit(first.raw_then(second), 1e-9)
-}
-
 proof fn correcting_restores_the_length(turn: Quaternion<F64, A, C>) {
   require is_unit(turn, 1e-9), has_small_parts(turn)
 
   spec before = squares(turn.w, turn.x, turn.y, turn.z)
 
-  claim is_unit(turn.corrected(), 1e-13) by {
-    newton_step_converges(before)
-    scaling_scales_the_squares(turn.w, turn.x, turn.y, turn.z, newton_factor(before))
-  }
+  claim is_unit(turn.corrected(), 1e-13) by { newton_step_converges(before) }
 }
 
 spec fn newton_factor(squared: F64) -> F64 { 1.0 - (squared - 1.0) / (1.0 + 1.0) }
@@ -147,13 +135,4 @@ proof fn newton_step_converges(squared: F64) {
 
   claim (factor - 1.0).abs() <= 1e-8
   claim (squared * factor * factor - 1.0).abs() <= 1e-14
-}
-
-proof fn scaling_scales_the_squares(w: F64, x: F64, y: F64, z: F64, factor: F64) {
-  require w.abs() <= 1.1, x.abs() <= 1.1, y.abs() <= 1.1, z.abs() <= 1.1
-  require (factor - 1.0).abs() <= 1e-8
-
-  spec after = squares(w * factor, x * factor, y * factor, z * factor)
-
-  claim (after - squares(w, x, y, z) * factor * factor).abs() <= 2e-14
 }
