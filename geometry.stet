@@ -8,8 +8,6 @@ pub module
 
 part scalar, vector2, vector3, transform2, transform3, quaternion, matrix, length
 
-import arrays
-
 // Why an operation has no answer.
 // - singular: the transform flattens its space, or comes so close that rounding hides the
 //   difference.

@@ -45,5 +45,7 @@ fn sum_of_squares<T: Scalar, n>(numbers: [T; n]) -> T {
 }
 
 fn divided<T: Field, n>(numbers: [T; n], divisor: T) -> [T; n] {
-  arrays.map(numbers, number => number.over(divisor))
+  var quotients = copy numbers
+  for edit number in quotients { number = number.over(divisor) }
+  quotients
 }

@@ -39,7 +39,7 @@ fn inverted<T: Field, n>(rows: [[T; n]; n]) -> [[T; n]; n] fails Refusal {
   // Each row is first scaled so that its largest entry is 1, so that rows in very different units
   // don't underflow when they're combined.
   if not rows.all(row => are_finite(row)) { fail :out_of_range }
-  scales = arrays.map(rows, row => largest_magnitude(row))
+  scales = array_by<T, n>(row => largest_magnitude(rows[row]))
   if not scales.all(scale => is_positive(scale)) { fail :singular }
   if not scales.all(scale => has_reciprocal(scale)) { fail :out_of_range }
 
@@ -51,7 +51,7 @@ fn inverted<T: Field, n>(rows: [[T; n]; n]) -> [[T; n]; n] fails Refusal {
   var right = square<T, n>((row, column) => if row == column { T.one() } else { T.zero() })
 
   // Where each column of the input is now, since the pivots are swapped onto the diagonal.
-  var places: [Int; n] = arrays.filled_by(column => column)
+  var places = array_by<Int, n>(column => column)
   var weights = copy scales
   for step in 0..n {
     (row, column) = find_pivot(left, weights, step) else fail :singular
@@ -78,7 +78,13 @@ fn has_reciprocal<T: Field>(number: T) -> Bool {
 }
 
 fn square<Entry: Copy + Owned, n>(entry_at: fn(Int, Int) -> Entry) -> [[Entry; n]; n] {
-  arrays.filled_by(row => arrays.filled_by(column => entry_at(row, column)))
+  array_by<[Entry; n], n>(row => array_by<Entry, n>(column => entry_at(row, column)))
+}
+
+fn array_by<Item: Copy + Owned, n>(item_at: fn(Int) -> Item) -> [Item; n] {
+  var items = [item_at(0); n]
+  for at in 1..n { items[at] = item_at(at) }
+  items
 }
 
 // The row and column of the largest entry that's left, among those that rounding can't account for.
