@@ -94,7 +94,8 @@ The code is the same for every scalar, and the proofs are for Int and F64.
 That a transform's inverse is finite is checked on every call.
 
 ## What's only tested
-- Mixed spaces don't compile (test/misuse.sh), and tags take no room.
+- Mixing spaces doesn't compile, and nor does setting a quaternion's parts (test/misuse.sh). Tags
+  take no room.
 - An inverse undoes its transform. That's exact with fractions. With floats, the error stays within
   16 epsilons times the ratio of the largest stretch to the smallest, for points and translations of
   about the unit size.

@@ -1,5 +1,6 @@
 #!/bin/sh
-# Builds small programs that mix spaces, and expects the compiler to refuse each for its types.
+# Builds small programs that mix spaces or forge a quaternion, and expects the compiler to refuse
+# each for the right reason.
 set -e
 
 mkdir -p tmp
@@ -36,23 +37,27 @@ END
   stet build $program --dev -o tmp/misuse > tmp/misuse.log 2>&1
 }
 
+# Takes the error codes that are expected, and statements that must be refused with one of them.
+refused() {
+  if build "  $2"; then
+    echo "this compiled: $2"
+    exit 1
+  fi
+
+  if ! grep -Eq "error: ($1):" tmp/misuse.log; then
+    echo "this was refused for the wrong reason: $2"
+    cat tmp/misuse.log
+    exit 1
+  fi
+}
+
 # Takes an expression with a ? in it, a value that fits there, and one that doesn't. The one that
 # fits is built at the end, to show that nothing else is wrong with the expression.
 allowed=""
 fits_only() {
   allowed="$allowed  _ = ${1%%\?*}$2${1#*\?}
 "
-  misuse="${1%%\?*}$3${1#*\?}"
-  if build "  _ = $misuse"; then
-    echo "this compiled: $misuse"
-    exit 1
-  fi
-
-  if ! grep -Eq 'error: (type-mismatch|not-comparable):' tmp/misuse.log; then
-    echo "this was refused for the wrong reason: $misuse"
-    cat tmp/misuse.log
-    exit 1
-  fi
+  refused 'type-mismatch|not-comparable' "_ = ${1%%\?*}$3${1#*\?}"
 }
 
 for n in 2 3; do
@@ -96,6 +101,20 @@ fits_only "page_to_screen_turn.slerp(?, 0.5)" page_to_screen_turn screen_to_page
 fits_only "page_to_screen_turn.inverse() == ?" screen_to_page_turn page_to_screen_turn
 fits_only "page_to_screen_turn.to_transform().then(?)" screen_to_page3 page_to_screen3
 fits_only "Quaternion<F64, Page, Screen>.from_axis_angle(?, 1)" page_vector3 screen_vector3
+
+# A user can read a quaternion's parts. One who could set any of them could make it stretch.
+for part in w x y z; do
+  allowed="$allowed  _ = page_to_screen_turn.$part
+"
+  refused private-field "var turn = page_to_screen_turn; turn.$part = 2; _ = turn"
+done
+
+refused private-field "_ = Quaternion<F64, Page, Screen> { w: 2, x: 0, y: 0, z: 0 }"
+refused private-field "_ = Quaternion { ..page_to_screen_turn, w: 2 }"
+
+# Nor can they call the helpers that leave the length unchecked.
+refused not-public "_ = Quaternion<F64, Page, Screen>.joined(2, page_vector3)"
+refused not-public "_ = page_to_screen_turn.raw_then(screen_to_page_turn)"
 
 if ! build "$allowed"; then
   cat tmp/misuse.log
