@@ -81,8 +81,9 @@ expect Vector2<Parity, Board>.unit_x().squared_length().is_odd
 The code is the same for every scalar, and the proofs are for Int and F64.
 
 - With Int, unless it overflows, applying a composed transform gives exactly what applying its parts
-  in turn gives. With F64, each coordinate of the two points is within 1e-5, if the axes' entries are
-  within ±10, and the translations' and the point's coordinates are within ±1,000,000.
+  in turn gives. With F64, each coordinate of the two points or vectors is within 1e-5, if the
+  axes' entries are within ±10 and the input's coordinates are within ±1,000,000. For a point, the
+  translations have to be within ±1,000,000 too.
 - A translation adds its offset to a point and leaves a vector as it was, with Int or finite F64s.
 - With F64, `normalized` is refused just when the vector is zero or isn't finite. Neither it nor a
   transform's `inverse` panics.

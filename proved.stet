@@ -87,17 +87,23 @@ spec fn is_within3(x: F64, y: F64, z: F64, limit: F64) -> Bool {
   is_within2(x, y, limit) and z.abs() <= limit
 }
 
-spec fn is_in_range2<From, To>(t: Transform2<F64, From, To>) -> Bool {
+spec fn has_axes_in_range2<From, To>(t: Transform2<F64, From, To>) -> Bool {
   is_within2(t.x_axis.x, t.x_axis.y, largest_factor)
     and is_within2(t.y_axis.x, t.y_axis.y, largest_factor)
-    and is_within2(t.origin.x, t.origin.y, largest_coordinate)
 }
 
-spec fn is_in_range3<From, To>(t: Transform3<F64, From, To>) -> Bool {
+spec fn has_axes_in_range3<From, To>(t: Transform3<F64, From, To>) -> Bool {
   is_within3(t.x_axis.x, t.x_axis.y, t.x_axis.z, largest_factor)
     and is_within3(t.y_axis.x, t.y_axis.y, t.y_axis.z, largest_factor)
     and is_within3(t.z_axis.x, t.z_axis.y, t.z_axis.z, largest_factor)
-    and is_within3(t.origin.x, t.origin.y, t.origin.z, largest_coordinate)
+}
+
+spec fn is_in_range2<From, To>(t: Transform2<F64, From, To>) -> Bool {
+  has_axes_in_range2(t) and is_within2(t.origin.x, t.origin.y, largest_coordinate)
+}
+
+spec fn is_in_range3<From, To>(t: Transform3<F64, From, To>) -> Bool {
+  has_axes_in_range3(t) and is_within3(t.origin.x, t.origin.y, t.origin.z, largest_coordinate)
 }
 
 pub proof fn float_composing_only_rounds2(
@@ -124,6 +130,35 @@ pub proof fn float_composing_only_rounds3(
 
   spec at_once = first.then(second).apply_to_point(point)
   spec in_turn = second.apply_to_point(first.apply_to_point(point))
+
+  claim is_within3(at_once.x - in_turn.x, at_once.y - in_turn.y, at_once.z - in_turn.z, largest_gap)
+}
+
+// Translations don't reach a vector, so these hold whatever the origins are, even NaNs.
+pub proof fn float_composing_only_rounds_vectors2(
+  first: Transform2<F64, A, B>,
+  second: Transform2<F64, B, C>,
+  vector: Vector2<F64, A>,
+) {
+  require has_axes_in_range2(first), has_axes_in_range2(second)
+  require is_within2(vector.x, vector.y, largest_coordinate)
+
+  spec at_once = first.then(second).apply_to_vector(vector)
+  spec in_turn = second.apply_to_vector(first.apply_to_vector(vector))
+
+  claim is_within2(at_once.x - in_turn.x, at_once.y - in_turn.y, largest_gap)
+}
+
+pub proof fn float_composing_only_rounds_vectors3(
+  first: Transform3<F64, A, B>,
+  second: Transform3<F64, B, C>,
+  vector: Vector3<F64, A>,
+) {
+  require has_axes_in_range3(first), has_axes_in_range3(second)
+  require is_within3(vector.x, vector.y, vector.z, largest_coordinate)
+
+  spec at_once = first.then(second).apply_to_vector(vector)
+  spec in_turn = second.apply_to_vector(first.apply_to_vector(vector))
 
   claim is_within3(at_once.x - in_turn.x, at_once.y - in_turn.y, at_once.z - in_turn.z, largest_gap)
 }
