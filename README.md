@@ -87,6 +87,9 @@ The code is the same for every scalar, and the proofs are for Int and F64.
 - A translation adds its offset to a point and leaves a vector as it was, with Int or finite F64s.
 - With F64, `normalized` is refused just when the vector is zero or isn't finite. Neither it nor a
   transform's `inverse` panics.
+- With F64, `normalized` and `from_parts` never give zero, an infinity or a NaN. If the input's
+  largest number is from 1e-20 to 1e20 in size, the answer points the same way, to within 1e-15, and
+  its squared length is within 1e-14 of 1. The length is also proved below 1e-148 and above 1e155.
 - With Int, unless it overflows, the quaternion formulas are right. Applying one is the textbook's
   rotation matrix, and the product applies its parts in turn. Apart from scaling by the quaternion's
   own squared length, nothing is stretched or mirrored, and the inverse undoes it.

@@ -15,7 +15,7 @@ fn length_of<T: SquareRoot, n>(numbers: [T; n]) -> T {
 }
 
 // The same direction, with a length of 1.
-fn unit_of<T: SquareRoot, n>(numbers: [T; n]) -> [T; n] fails Refusal {
+internal fn unit_of<T: SquareRoot, n>(numbers: [T; n]) -> [T; n] fails Refusal {
   squared = sum_of_squares(numbers)
   if has_full_precision(squared) { return divided(numbers, squared.sqrt()) }
 
@@ -24,7 +24,7 @@ fn unit_of<T: SquareRoot, n>(numbers: [T; n]) -> [T; n] fails Refusal {
 }
 
 // The same direction, with a largest coordinate of 1 or -1.
-fn rescaled<T: Field, n>(numbers: [T; n]) -> [T; n] fails Refusal {
+internal fn rescaled<T: Field, n>(numbers: [T; n]) -> [T; n] fails Refusal {
   if not are_finite(numbers) { fail :out_of_range }
   scale = largest_magnitude(numbers)
   if not is_positive(scale) { fail :zero_length }
@@ -32,19 +32,19 @@ fn rescaled<T: Field, n>(numbers: [T; n]) -> [T; n] fails Refusal {
 }
 
 // Whether a number is above zero, and has as many significant digits as 1 does.
-fn has_full_precision<T: Field>(number: T) -> Bool {
+internal fn has_full_precision<T: Field>(number: T) -> Bool {
   is_positive(number)
     and number.is_finite()
     and not number.times(T.one().rounding_error()).is_less(number.rounding_error())
 }
 
-fn sum_of_squares<T: Scalar, n>(numbers: [T; n]) -> T {
+internal fn sum_of_squares<T: Scalar, n>(numbers: [T; n]) -> T {
   var sum = T.zero()
   for number in numbers { sum = sum.plus(number.times(number)) }
   sum
 }
 
-fn divided<T: Field, n>(numbers: [T; n], divisor: T) -> [T; n] {
+internal fn divided<T: Field, n>(numbers: [T; n], divisor: T) -> [T; n] {
   var quotients = copy numbers
   for edit number in quotients { number = number.over(divisor) }
   quotients

@@ -14,6 +14,7 @@ spec fn is_finite3<Space>(vector: Vector3<F64, Space>) -> Bool {
 pub fn normalize2(vector: Vector2<F64, A>) -> Vector2<F64, A> {
   claim never panics
   claim succeeds == (is_finite2(vector) and (vector.x != 0 or vector.y != 0))
+  claim if vector.x == 0 and vector.y == 0 { fails :zero_length }
 
   vector.normalized()
 }
@@ -21,6 +22,7 @@ pub fn normalize2(vector: Vector2<F64, A>) -> Vector2<F64, A> {
 pub fn normalize3(vector: Vector3<F64, A>) -> Vector3<F64, A> {
   claim never panics
   claim succeeds == (is_finite3(vector) and (vector.x != 0 or vector.y != 0 or vector.z != 0))
+  claim if vector.x == 0 and vector.y == 0 and vector.z == 0 { fails :zero_length }
 
   vector.normalized()
 }

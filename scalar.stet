@@ -56,7 +56,7 @@ fn magnitude<T: Field>(number: T) -> T {
 
 fn are_finite<T: Field, n>(numbers: [T; n]) -> Bool { numbers.all(number => number.is_finite()) }
 
-fn largest_magnitude<T: Field, n>(numbers: [T; n]) -> T {
+internal fn largest_magnitude<T: Field, n>(numbers: [T; n]) -> T {
   var largest = T.zero()
   for number in numbers {
     if largest.is_less(magnitude(number)) { largest = magnitude(number) }

@@ -1,4 +1,4 @@
-import geometry { Point2, Point3, SquareRoot, Vector2, Vector3 }
+import geometry { Point2, Point3, Quaternion, SquareRoot, Vector2, Vector3 }
 import ./scalars { Fixed, fixed }
 import ./spaces { Page }
 
@@ -63,6 +63,31 @@ test "every other vector is normalized" (doubles: [F64; 3], singles: [F32; 3]) {
 test "even the largest is" {
   check_normalized([F64.max_value(); 3])
   check_normalized([F32.max_value(); 3])
+}
+
+// Each set of numbers has a whole length. This passes through the sizes that the proofs leave out,
+// and the two at which the code begins to rescale.
+fn check_every_size<T: Float + Ordered + SquareRoot>(lowest_power: Int, highest_power: Int) {
+  for power in lowest_power..=highest_power {
+    size = T(1.0.ldexp(power))
+    flat = Vector2<T, Page>(-5 * size, 12 * size).normalized()
+    solid = Vector3<T, Page>(2 * size, -3 * size, 6 * size).normalized()
+    turn = Quaternion<T, Page, Page>.from_parts(size, 2 * size, -4 * size, 10 * size)
+    expect are_near([flat.x, flat.y], [-5, 12], 13)
+    expect are_near([solid.x, solid.y, solid.z], [2, -3, 6], 7)
+    expect are_near([turn.w, turn.x, turn.y, turn.z], [1, 2, -4, 10], 11)
+  }
+}
+
+fn are_near<T: Float + Ordered>(unit: [T], numbers: [Int], length: F64) -> Bool {
+  every at in 0..unit.size {
+    F64(unit[at]).is_near(F64(numbers[at]) / length, F64(T.epsilon()))
+  }
+}
+
+test "a direction is the same at every size" {
+  check_every_size<F64>(-1074, 1020)
+  check_every_size<F32>(-149, 124)
 }
 
 test "a fixed-point vector keeps its direction, though its squares round to zero" {
