@@ -93,7 +93,10 @@ The code is the same for every scalar, and the proofs are for Int and F64.
 - With Int, unless it overflows, the quaternion formulas are right. Applying one is the textbook's
   rotation matrix, and the product applies its parts in turn. Apart from scaling by the quaternion's
   own squared length, nothing is stretched or mirrored, and the inverse undoes it.
-- With F64, if two quaternions have a squared length within 1e-13 of 1, so does their composition.
+- With F64, a quaternion's squared length is within 1e-13 of 1 when it's made, and stays so through
+  any chain of `then`, `inverse`, `slerp` and `retag`. For `from_parts` and `from_axis_angle`, that
+  covers parts and axes whose largest number is from 1e-20 to 1e20 in size. The proofs of
+  `from_axis_angle` and `slerp` suppose that sin² + cos² is within 1e-14 of 1, which is only tested.
 
 That a transform's inverse is finite is checked on every call.
 

@@ -9,25 +9,18 @@ part proofs/directions
 
 // The numbers in a vector or a quaternion. A vector is padded with zeros, so that one proof serves
 // all three sizes.
-pub spec data Parts { a: F64, b: F64, c: F64, d: F64 }
+pub spec data Parts { a: F64, b: F64, c: F64 = 0.0, d: F64 = 0.0 }
 
-pub spec fn parts<n>(numbers: [F64; n]) -> Parts {
-  Parts {
-    a: numbers.get(0) else 0.0,
-    b: numbers.get(1) else 0.0,
-    c: numbers.get(2) else 0.0,
-    d: numbers.get(3) else 0.0,
-  }
+pub spec fn parts2<Space>(vector: Vector2<F64, Space>) -> Parts {
+  Parts { a: vector.x, b: vector.y }
 }
 
-spec fn parts2<Space>(vector: Vector2<F64, Space>) -> Parts { parts([vector.x, vector.y]) }
-
 pub spec fn parts3<Space>(vector: Vector3<F64, Space>) -> Parts {
-  parts([vector.x, vector.y, vector.z])
+  Parts { a: vector.x, b: vector.y, c: vector.z }
 }
 
 pub spec fn parts4<From, To>(turn: Quaternion<F64, From, To>) -> Parts {
-  parts([turn.w, turn.x, turn.y, turn.z])
+  Parts { a: turn.w, b: turn.x, c: turn.y, d: turn.z }
 }
 
 pub spec fn Parts.squared_length(self) -> F64 { 0.0 + @a * @a + @b * @b + @c * @c + @d * @d }
@@ -85,7 +78,7 @@ pub proof fn normalizing_gives_the_direction3<Space>(vector: Vector3<F64, Space>
 }
 
 pub proof fn from_parts_gives_the_direction(w: F64, x: F64, y: F64, z: F64) {
-  spec input = parts([w, x, y, z])
+  spec input = Parts { a: w, b: x, c: y, d: z }
 
   claim if Quaternion<F64, A, B>.from_parts(w, x, y, z) returns turn {
     parts4(turn).is_direction_of(input)

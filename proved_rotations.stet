@@ -1,4 +1,4 @@
-// The laws of quaternions. As in proved.stet, they hold for every call that doesn't overflow.
+// The formulas of quaternions. As in proved.stet, they hold for every call that doesn't overflow.
 import ./geometry { Point3, Quaternion, Vector3 }
 import ./proved { A, B, C }
 
@@ -82,57 +82,4 @@ pub proof fn it_never_stretches_or_mirrors(turn: Quaternion<Int, A, B>, vector: 
 
   claim turn.apply_to_vector(vector).squared_length() == vector.squared_length() * growth * growth
   claim turn.to_transform().determinant() == growth * growth * growth
-}
-
-spec fn squares(w: F64, x: F64, y: F64, z: F64) -> F64 { 0.0 + w * w + x * x + y * y + z * z }
-
-spec fn is_unit<From, To>(turn: Quaternion<F64, From, To>, tolerance: F64) -> Bool {
-  (squares(turn.w, turn.x, turn.y, turn.z) - 1.0).abs() <= tolerance
-}
-
-// What comes out is as good as what went in, so this covers a chain of any length.
-pub proof fn float_rotations_never_drift(
-  first: Quaternion<F64, A, B>,
-  second: Quaternion<F64, B, C>,
-) {
-  require is_unit(first, 1e-13), is_unit(second, 1e-13)
-
-  claim is_unit(first.then(second), 1e-13) by {
-    parts_are_small(first)
-    parts_are_small(second)
-
-    // The product's length is off by a few roundings, which the correction then takes out.
-    prove is_unit(first.raw_then(second), 1e-9)
-    parts_are_small(first.raw_then(second))
-    correcting_restores_the_length(first.raw_then(second))
-  }
-}
-
-spec fn has_small_parts<From, To>(turn: Quaternion<F64, From, To>) -> Bool {
-  turn.w.abs() <= 1.1 and turn.x.abs() <= 1.1 and turn.y.abs() <= 1.1 and turn.z.abs() <= 1.1
-}
-
-proof fn parts_are_small<From, To>(turn: Quaternion<F64, From, To>) {
-  require is_unit(turn, 1e-9)
-
-  claim has_small_parts(turn)
-}
-
-proof fn correcting_restores_the_length(turn: Quaternion<F64, A, C>) {
-  require is_unit(turn, 1e-9), has_small_parts(turn)
-
-  spec before = squares(turn.w, turn.x, turn.y, turn.z)
-
-  claim is_unit(turn.corrected(), 1e-13) by { newton_step_converges(before) }
-}
-
-spec fn newton_factor(squared: F64) -> F64 { 1.0 - (squared - 1.0) / (1.0 + 1.0) }
-
-proof fn newton_step_converges(squared: F64) {
-  require (squared - 1.0).abs() <= 1e-9
-
-  spec factor = newton_factor(squared)
-
-  claim (factor - 1.0).abs() <= 1e-8
-  claim (squared * factor * factor - 1.0).abs() <= 1e-14
 }

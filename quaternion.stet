@@ -45,9 +45,6 @@ pub fn Quaternion.from_parts<T: SquareRoot, From, To>(
   Quaternion { w: unit[0], x: unit[1], y: unit[2], z: unit[3] }
 }
 
-// How many rounding errors the squared length of a unit quaternion may be from 1.
-const unit_tolerance = 16
-
 // For a scalar with no square root. The parts must already have a length of 1, up to rounding.
 pub fn Quaternion.from_unit_parts<T: Field, From, To>(
   w: T,
@@ -57,8 +54,8 @@ pub fn Quaternion.from_unit_parts<T: Field, From, To>(
 ) -> Quaternion<T, From, To> fails Refusal {
   if not are_finite([w, x, y, z]) { fail :out_of_range }
 
-  var allowed = T.zero()
-  for _ in 0..unit_tolerance { allowed = allowed.plus(T.one().rounding_error()) }
+  // The squared length may be 16 rounding errors from 1.
+  allowed = doubled(doubled(doubled(doubled(T.one().rounding_error()))))
   if allowed.is_less(magnitude(sum_of_squares([w, x, y, z]).minus(T.one()))) { fail :not_unit }
   Quaternion<T, From, To> { w, x, y, z }.corrected()
 }
@@ -133,7 +130,7 @@ pub fn Quaternion.retag<T: Scalar, From, To, NewFrom, NewTo>(
   Quaternion { w: @w, x: @x, y: @y, z: @z }
 }
 
-fn Quaternion.joined(w: T, vector_part: Vector3<T, From>) -> Quaternion<T, From, To> {
+internal fn Quaternion.joined(w: T, vector_part: Vector3<T, From>) -> Quaternion<T, From, To> {
   Quaternion { w, x: vector_part.x, y: vector_part.y, z: vector_part.z }
 }
 

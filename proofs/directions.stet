@@ -19,6 +19,15 @@ spec fn Parts.normalized(self) -> Parts {
   if @has_precise_square() { @over_length() } else { @over(@largest()).over_length() }
 }
 
+spec fn parts<n>(numbers: [F64; n]) -> Parts {
+  Parts {
+    a: numbers.get(0) else 0.0,
+    b: numbers.get(1) else 0.0,
+    c: numbers.get(2) else 0.0,
+    d: numbers.get(3) else 0.0,
+  }
+}
+
 proof fn follows_the_model<n>(numbers: [F64; n]) {
   spec input = parts(numbers)
 

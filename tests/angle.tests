@@ -19,6 +19,17 @@ test "a rotation by any finite angle keeps areas" {
   expect Transform2<F32, Page, Page>.rotation(1e30).determinant().is_near(1, 1e-6)
 }
 
+// proved_float_rotations.stet supposes this of F64.
+test "a rotation's cosine and sine lie on the circle" (double: F64, single: F32) {
+  if double.is_finite() {
+    expect Transform2<F64, Page, Page>.rotation(double).x_axis.squared_length().is_near(1, 1e-15)
+  }
+
+  if single.is_finite() {
+    expect Transform2<F32, Page, Page>.rotation(single).x_axis.squared_length().is_near(1, 1e-6)
+  }
+}
+
 test "angle_to gives back the angle of a rotation, with its sign" {
   angle = each(-3.0, -1e-3, 0.0, 1.0, 3.0)
   start = Flat(2, 5).times(each(1e-200, 1.0, 1e200))

@@ -1,4 +1,4 @@
-import geometry { Point3, Quaternion, Scalar, SquareRoot, Vector3 }
+import geometry { Point3, Quaternion, Scalar, SquareRoot, Trigonometry, Vector3 }
 import math { pi }
 import random { Rng }
 import ./samples { number, vector3 }
@@ -85,6 +85,40 @@ test "a quaternion's own parts are accepted as unit parts" {
   for _ in 0..500 {
     turn = random_turn<F32>(edit rng).then(random_turn<F32>(edit rng))
     expect Turn<F32>.from_unit_parts(turn.w, turn.x, turn.y, turn.z) succeeds
+  }
+}
+
+test "unit parts may have a squared length that's 16 rounding errors from 1, and no more" {
+  expect Turn<F64>.from_unit_parts(1 + 8 * F64.epsilon(), 0, 0, 0) == Turn<F64>.identity()
+  expect Turn<F64>.from_unit_parts(1 - 8 * F64.epsilon(), 0, 0, 0) == Turn<F64>.identity()
+  expect Turn<F64>.from_unit_parts(1 + each(-9.0, 9.0) * F64.epsilon(), 0, 0, 0) fails :not_unit
+}
+
+fn check_unit<T: Float + Ordered + Scalar>(turn: Turn<T>) {
+  squared = [turn.w, turn.x, turn.y, turn.z].map(part => F64(part) * F64(part)).sum()
+  expect squared.is_near(1, 4 * F64(T.epsilon()))
+}
+
+// The proofs leave out F32, and axes that are very long or very short.
+fn check_lengths<T: Float + Ordered + SquareRoot + Trigonometry>(size: F64, angle: F64) {
+  var rng = random.new(5)
+  for _ in 0..20 {
+    turn = Turn<T>.from_axis_angle(vector3<T>(edit rng).times(T(size)), T(angle))
+    check_unit(turn)
+    check_unit(turn.inverse())
+    check_unit(turn.slerp(random_turn<T>(edit rng), T(angle)))
+    check_unit(Turn<T>.identity().slerp(turn, number(edit rng)))
+  }
+}
+
+test "a rotation has a length of 1, whatever the size of its axis or its angle" {
+  if each(true, false) {
+    check_lengths<F64>(
+      each(1e-310, 1e-100, 1.0, 1e100, 1e308),
+      each(0.0, 1e-310, 1e-100, pi, 1e300),
+    )
+  } else {
+    check_lengths<F32>(each(1e-40, 1e-15, 1.0, 1e19, 1e38), each(0.0, 1e-40, 1e-20, pi, 1e37))
   }
 }
 

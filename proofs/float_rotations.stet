@@ -1,0 +1,91 @@
+// The steps behind the claims on a quaternion's length.
+part of proved_float_rotations
+
+spec fn is_nearly_unit<From, To>(turn: Quaternion<F64, From, To>) -> Bool {
+  parts4(turn).is_unit(1e-9)
+}
+
+// The bounds on rounding need a range for each part.
+spec fn has_small_parts<From, To>(turn: Quaternion<F64, From, To>) -> Bool {
+  parts4(turn).are_within(1.1)
+}
+
+proof fn joining_gives_nearly_a_unit(cos: F64, sin: F64, x: F64, y: F64, z: F64) {
+  require is_on_the_circle(cos, sin), cos.abs() <= 1.1, sin.abs() <= 1.1
+  require (Parts { a: x, b: y, c: z }).is_unit(1e-14),
+    x.abs() <= 1.1,
+    y.abs() <= 1.1,
+    z.abs() <= 1.1
+
+  claim (Parts { a: cos, b: x * sin, c: y * sin, d: z * sin }).is_unit(1e-9)
+}
+
+proof fn the_product_is_nearly_a_unit<From, To, Next>(
+  first: Quaternion<F64, From, To>,
+  second: Quaternion<F64, To, Next>,
+) {
+  require is_unit(first), is_unit(second), has_small_parts(first), has_small_parts(second)
+
+  claim is_nearly_unit(first.raw_then(second))
+}
+
+proof fn correcting_restores_the_length<From, To>(turn: Quaternion<F64, From, To>) {
+  require is_nearly_unit(turn)
+
+  claim is_unit(turn.corrected()) by {
+    a_unit_is_ordinary(parts4(turn))
+    newton_step_converges(parts4(turn).squared_length())
+    scaling_scales_the_length(
+      turn.w,
+      turn.x,
+      turn.y,
+      turn.z,
+      newton_factor(parts4(turn).squared_length()),
+    )
+  }
+}
+
+proof fn scaling_scales_the_length(a: F64, b: F64, c: F64, d: F64, factor: F64) {
+  spec start = Parts { a, b, c, d }
+  spec end = Parts { a: a * factor, b: b * factor, c: c * factor, d: d * factor }
+
+  require start.are_within(1.1), (factor - 1.0).abs() <= 1e-8
+  require (start.squared_length() * factor * factor - 1.0).abs() <= 1e-14
+
+  claim end.is_unit(1e-13)
+}
+
+spec fn newton_factor(squared: F64) -> F64 { 1.0 - (squared - 1.0) / (1.0 + 1.0) }
+
+proof fn newton_step_converges(squared: F64) {
+  require (squared - 1.0).abs() <= 1e-9
+
+  spec factor = newton_factor(squared)
+
+  claim (factor - 1.0).abs() <= 1e-8
+  claim (squared * factor * factor - 1.0).abs() <= 1e-14
+}
+
+proof fn negating_keeps_the_square(part: F64) {
+  require part.abs() <= 1.1
+
+  claim (0.0 - part) * (0.0 - part) == part * part by {
+    if part != 0 {
+      prove identical(0.0 - part, -part)
+      prove part * part == (-part) * (-part)
+    }
+  }
+}
+
+proof fn axes_are_ordinary(turn: Quaternion<F64, B, B>) {
+  claim if turn.axis() returns axis { parts3(axis).is_ordinary() } by {
+    vector = Vector3<F64, B>(turn.x, turn.y, turn.z)
+    normalizing_gives_the_direction3(vector)
+    if vector.normalized() returns unit {
+      prove parts3(unit).is_ordinary()
+      prove (0.0 - unit.x).abs() == unit.x.abs()
+      prove (0.0 - unit.y).abs() == unit.y.abs()
+      prove (0.0 - unit.z).abs() == unit.z.abs()
+    }
+  }
+}
