@@ -97,6 +97,10 @@ The code is the same for every scalar, and the proofs are for Int and F64.
   any chain of `then`, `inverse`, `slerp` and `retag`. For `from_parts` and `from_axis_angle`, that
   covers parts and axes whose largest number is from 1e-20 to 1e20 in size. The proofs of
   `from_axis_angle` and `slerp` suppose that sin² + cos² is within 1e-14 of 1, which is only tested.
+- Such a quaternion doesn't mirror. For a vector whose coordinates are within ±1, it keeps the
+  squared length to within 1e-11, and its inverse brings each coordinate back to within 1e-11.
+  Composing two is within 1e-10 of applying them in turn. Given the same fact about sin and cos, a
+  plane `rotation` doesn't stretch or mirror either.
 
 That a transform's inverse is finite is checked on every call.
 
@@ -108,4 +112,4 @@ That a transform's inverse is finite is checked on every call.
   about the unit size.
 - Singular transforms are refused, with floats, fractions and fixed point.
 - The values of lengths, directions and angles, making a quaternion, and `slerp`.
-- That `then` doesn't turn a quaternion as it corrects its length, and all other rounding.
+- All other rounding.

@@ -1,5 +1,5 @@
-// With F64, each way to make a quaternion gives it a length of 1.
-import ./geometry { Quaternion, Vector3 }
+// With F64, each way to make a quaternion gives it a length of 1, and then it's a rotation.
+import ./geometry { Quaternion, Transform2, Transform3, Vector2, Vector3 }
 import ./proved { A, B, C }
 import ./proved_directions {
   a_unit_is_ordinary, from_parts_gives_the_direction, normalizing_gives_the_direction3, Parts,
@@ -116,5 +116,96 @@ pub proof fn slerp_keeps_it_unit(
       from_axis_angle_is_unit<B, B>(axis, angle)
       float_rotations_never_drift(start, Quaternion<F64, B, B>.from_axis_angle(axis, angle))
     }
+  }
+}
+
+// The rest are about a vector whose coordinates are within 1 and -1. Rounding scales with its size.
+spec fn is_small<Space>(vector: Vector3<F64, Space>) -> Bool { parts3(vector).are_within(1) }
+
+spec fn is_near<Space>(a: Vector3<F64, Space>, b: Vector3<F64, Space>, gap: F64) -> Bool {
+  (a.x - b.x).abs() <= gap and (a.y - b.y).abs() <= gap and (a.z - b.z).abs() <= gap
+}
+
+spec fn squared<Space>(v: Vector3<F64, Space>) -> F64 { v.x * v.x + v.y * v.y + v.z * v.z }
+
+spec fn is_right_handed(t: Transform3<F64, A, B>) -> Bool {
+  (t.x_axis.y * t.y_axis.z - t.x_axis.z * t.y_axis.y - t.z_axis.x).abs() <= 1e-11
+    and (t.x_axis.z * t.y_axis.x - t.x_axis.x * t.y_axis.z - t.z_axis.y).abs() <= 1e-11
+    and (t.x_axis.x * t.y_axis.y - t.x_axis.y * t.y_axis.x - t.z_axis.z).abs() <= 1e-11
+}
+
+pub proof fn a_float_rotation_never_stretches(
+  turn: Quaternion<F64, A, B>,
+  vector: Vector3<F64, A>,
+) {
+  require is_unit(turn), is_small(vector)
+
+  claim (squared(turn.apply_to_vector(vector)) - squared(vector)).abs() <= 1e-11 by {
+    a_unit_is_ordinary(parts4(turn))
+    turning_scales_by_the_length(turn, vector)
+    growth_is_negligible(
+      parts4(turn).squared_length(),
+      squared(vector),
+      squared(turn.apply_to_vector(vector)),
+    )
+  }
+}
+
+pub proof fn a_float_rotation_never_mirrors(turn: Quaternion<F64, A, B>) {
+  require is_unit(turn)
+
+  claim is_right_handed(turn.to_transform()) by {
+    a_unit_is_ordinary(parts4(turn))
+    small_parts_keep_the_hand(turn)
+  }
+}
+
+pub proof fn a_float_rotation_is_undone(turn: Quaternion<F64, A, B>, vector: Vector3<F64, A>) {
+  require is_unit(turn), is_small(vector)
+
+  spec back = turn.inverse().apply_to_vector(turn.apply_to_vector(vector))
+
+  claim is_near(back, vector, 1e-11) by {
+    a_unit_is_ordinary(parts4(turn))
+    undoing_scales_by_the_length(turn, vector)
+    growth_is_negligible(parts4(turn).squared_length(), vector.x, back.x)
+    growth_is_negligible(parts4(turn).squared_length(), vector.y, back.y)
+    growth_is_negligible(parts4(turn).squared_length(), vector.z, back.z)
+  }
+}
+
+pub proof fn composing_float_rotations_only_rounds(
+  first: Quaternion<F64, A, B>,
+  second: Quaternion<F64, B, C>,
+  vector: Vector3<F64, A>,
+) {
+  require is_unit(first), is_unit(second), is_small(vector)
+
+  spec at_once = first.then(second).apply_to_vector(vector)
+  spec in_turn = second.apply_to_vector(first.apply_to_vector(vector))
+
+  claim is_near(at_once, in_turn, 1e-10) by {
+    product = first.raw_then(second)
+    a_unit_is_ordinary(parts4(first))
+    a_unit_is_ordinary(parts4(second))
+    the_product_is_nearly_a_unit(first, second)
+    a_unit_is_ordinary(parts4(product))
+    the_product_only_rounds(first, second, vector)
+    scaling_barely_moves_it(product, newton_factor(parts4(product).squared_length()), vector)
+    gaps_add_up(at_once, product.apply_to_vector(vector), in_turn)
+  }
+}
+
+pub proof fn a_plane_rotation_never_stretches_or_mirrors(angle: F64, x: F64, y: F64) {
+  require sines_lie_on_the_circle(), angle.is_finite(), x.abs() <= 1, y.abs() <= 1
+
+  spec turn = Transform2<F64, A, B>.rotation(angle)
+  spec end = turn.apply_to_vector(Vector2(x, y))
+
+  claim (end.x * end.x + end.y * end.y - (x * x + y * y)).abs() <= 1e-13
+      and (turn.x_axis.x * turn.y_axis.y - turn.x_axis.y * turn.y_axis.x - 1.0).abs() <= 1e-13 by {
+    prove is_on_the_circle(angle.cos_full_range(), angle.sin_full_range())
+    a_unit_is_ordinary(Parts { a: angle.cos_full_range(), b: angle.sin_full_range() })
+    the_circle_keeps_lengths(angle.cos_full_range(), angle.sin_full_range(), x, y)
   }
 }

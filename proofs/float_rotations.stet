@@ -1,4 +1,4 @@
-// The steps behind the claims on a quaternion's length.
+// The steps behind the claims on F64's rotations.
 part of proved_float_rotations
 
 spec fn is_nearly_unit<From, To>(turn: Quaternion<F64, From, To>) -> Bool {
@@ -26,7 +26,7 @@ proof fn the_product_is_nearly_a_unit<From, To, Next>(
 ) {
   require is_unit(first), is_unit(second), has_small_parts(first), has_small_parts(second)
 
-  claim is_nearly_unit(first.raw_then(second))
+  claim parts4(first.raw_then(second)).is_unit(5e-13)
 }
 
 proof fn correcting_restores_the_length<From, To>(turn: Quaternion<F64, From, To>) {
@@ -88,4 +88,89 @@ proof fn axes_are_ordinary(turn: Quaternion<F64, B, B>) {
       prove (0.0 - unit.z).abs() == unit.z.abs()
     }
   }
+}
+
+// Any quaternion scales a vector by its own squared length, which for a unit is too near 1 to show.
+spec fn is_grown(growth: F64, start: F64, end: F64) -> Bool {
+  (end - growth * growth * start).abs() <= 5e-12
+}
+
+proof fn growth_is_negligible(growth: F64, start: F64, end: F64) {
+  require (growth - 1.0).abs() <= 1e-13, start.abs() <= 3.1, is_grown(growth, start, end)
+
+  claim (end - start).abs() <= 1e-11
+}
+
+proof fn turning_scales_by_the_length(turn: Quaternion<F64, A, B>, vector: Vector3<F64, A>) {
+  require has_small_parts(turn), is_small(vector)
+
+  claim is_grown(
+    parts4(turn).squared_length(),
+    squared(vector),
+    squared(turn.apply_to_vector(vector)),
+  )
+}
+
+proof fn undoing_scales_by_the_length(turn: Quaternion<F64, A, B>, vector: Vector3<F64, A>) {
+  require has_small_parts(turn), is_small(vector)
+
+  spec growth = parts4(turn).squared_length()
+  spec back = turn.inverse().apply_to_vector(turn.apply_to_vector(vector))
+
+  claim is_grown(growth, vector.x, back.x)
+  claim is_grown(growth, vector.y, back.y)
+  claim is_grown(growth, vector.z, back.z)
+}
+
+proof fn small_parts_keep_the_hand(turn: Quaternion<F64, A, B>) {
+  require is_unit(turn), has_small_parts(turn)
+
+  claim is_right_handed(turn.to_transform())
+}
+
+proof fn the_product_only_rounds(
+  first: Quaternion<F64, A, B>,
+  second: Quaternion<F64, B, C>,
+  vector: Vector3<F64, A>,
+) {
+  require has_small_parts(first), has_small_parts(second), is_small(vector)
+
+  spec in_turn = second.apply_to_vector(first.apply_to_vector(vector))
+  spec at_once = first.raw_then(second).apply_to_vector(vector)
+
+  claim (at_once.x - in_turn.x).abs() <= 4e-11
+  claim (at_once.y - in_turn.y).abs() <= 4e-11
+  claim (at_once.z - in_turn.z).abs() <= 4e-11
+}
+
+proof fn scaling_barely_moves_it(
+  turn: Quaternion<F64, A, C>,
+  factor: F64,
+  vector: Vector3<F64, A>,
+) {
+  require has_small_parts(turn), (factor - 1.0).abs() <= 5e-13, is_small(vector)
+
+  spec scaled = Quaternion<F64, A, C>.joined(
+    turn.w * factor,
+    Vector3<F64, A>(turn.x, turn.y, turn.z).times(factor),
+  )
+
+  claim is_near(scaled.apply_to_vector(vector), turn.apply_to_vector(vector), 4e-11)
+  claim parts3(turn.apply_to_vector(vector)).are_within(100)
+}
+
+proof fn gaps_add_up(start: Vector3<F64, C>, middle: Vector3<F64, C>, end: Vector3<F64, C>) {
+  require parts3(middle).are_within(100), is_near(start, middle, 4e-11), is_near(middle, end, 4e-11)
+
+  claim is_near(start, end, 1e-10)
+}
+
+proof fn the_circle_keeps_lengths(cos: F64, sin: F64, x: F64, y: F64) {
+  require is_on_the_circle(cos, sin), cos.abs() <= 1.1, sin.abs() <= 1.1, x.abs() <= 1, y.abs() <= 1
+
+  spec across = cos * x + (0.0 - sin) * y
+  spec up = sin * x + cos * y
+
+  claim (across * across + up * up - (x * x + y * y)).abs() <= 1e-13
+  claim (cos * cos - sin * (0.0 - sin) - 1.0).abs() <= 1e-13
 }
