@@ -85,6 +85,10 @@ The code is the same for every scalar, and the proofs are for Int and F64.
   axes' entries are within ±10 and the input's coordinates are within ±1,000,000. For a point, the
   translations have to be within ±1,000,000 too.
 - A translation adds its offset to a point and leaves a vector as it was, with Int or finite F64s.
+- With F64, a transform that's well clear of singular is inverted, and `t.then(t.inverse())` has
+  axes within 1e-8 of the identity's and an origin of exactly zero. Well clear means that each row's
+  largest entry is from 1e-9 to 1e9 in size, and the determinant is at least a thousandth of their
+  product. The translation has to be within ±1e30.
 - With F64, `normalized` is refused just when the vector is zero or isn't finite. Neither it nor a
   transform's `inverse` panics.
 - With F64, `normalized` and `from_parts` never give zero, an infinity or a NaN. If the input's

@@ -7,6 +7,7 @@
 pub module
 
 part scalar, vector2, vector3, transform2, transform3, quaternion, matrix, length
+part proofs/matrix
 
 // Why an operation has no answer.
 // - singular: the transform flattens its space, or comes so close that rounding hides the

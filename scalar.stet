@@ -50,11 +50,13 @@ fn halved<T: Field>(number: T) -> T { number.over(doubled(T.one())) }
 
 fn is_positive<T: Field>(number: T) -> Bool { T.zero().is_less(number) }
 
-fn magnitude<T: Field>(number: T) -> T {
+internal fn magnitude<T: Field>(number: T) -> T {
   if number.is_less(T.zero()) { negative(number) } else { number }
 }
 
-fn are_finite<T: Field, n>(numbers: [T; n]) -> Bool { numbers.all(number => number.is_finite()) }
+internal fn are_finite<T: Field, n>(numbers: [T; n]) -> Bool {
+  numbers.all(number => number.is_finite())
+}
 
 internal fn largest_magnitude<T: Field, n>(numbers: [T; n]) -> T {
   var largest = T.zero()
