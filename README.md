@@ -89,6 +89,8 @@ The code is the same for every scalar, and the proofs are for Int and F64.
   axes within 1e-8 of the identity's and an origin of exactly zero. Well clear means that each row's
   largest entry is from 1e-9 to 1e9 in size, and the determinant is at least a thousandth of their
   product. The translation has to be within ±1e30.
+- With F64, `inverse` refuses a scale of zero, and any matrix with a column or a row of zeros. In 2D
+  it refuses every determinant of zero, if each entry is zero or from 1e-9 to 1e9 in size.
 - With F64, `normalized` is refused just when the vector is zero or isn't finite. Neither it nor a
   transform's `inverse` panics.
 - With F64, `normalized` and `from_parts` never give zero, an infinity or a NaN. If the input's

@@ -1,7 +1,7 @@
 // Scales the input for proofs/elimination.stet, and carries its answer back to a transform.
 part of proved_inverses
 
-type Matrix<n> = [[F64; n]; n]
+pub type Matrix<n> = [[F64; n]; n]
 
 spec fn rows_of2(t: Transform2<F64, A, B>) -> Matrix<2> {
   [[t.x_axis.x, t.y_axis.x], [t.x_axis.y, t.y_axis.y]]
@@ -122,7 +122,7 @@ proof fn scales_are_the_largest_entries<n>(rows: Matrix<n>) {
   }
 }
 
-spec fn is_start<n>(
+pub spec fn is_start<n>(
   rows: Matrix<n>,
   scales: [F64; n],
   start: geometry.Elimination<F64, n>,
@@ -135,7 +135,7 @@ spec fn is_start<n>(
   }
 }
 
-proof fn starting_scales_each_row<n>(rows: Matrix<n>, scales: [F64; n]) {
+pub proof fn starting_scales_each_row<n>(rows: Matrix<n>, scales: [F64; n]) {
   claim is_start(rows, scales, geometry.Elimination<F64, n>.start(rows, scales))
 }
 
