@@ -4,6 +4,10 @@
 - **When is a rounded transform singular?** SPEC.md leaves tolerances to the builder. A transform is
   refused if rounding can't tell it from one that flattens its space. Being small isn't enough, since
   a scale of 1e-12 may only be a change of units.
+- **Is a chain that has a singular step itself singular?** On paper it is, but two or more rounded
+  turns after a flattening can leave the numbers of a very thin scale, which is inverted. In 2D, with
+  turns in multiples of 10 degrees, that's about one chain in ten. Refusing those would mean refusing
+  axes in very different units, or storing more in a transform than its columns.
 - **Is a quaternion always a rotation?** SPEC.md speaks only of "quaternion rotations", so here it is.
   It names two spaces as a transform does, and there's no arithmetic on general quaternions.
 

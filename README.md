@@ -72,6 +72,10 @@ expect Vector2<Parity, Board>.unit_x().squared_length().is_odd
   `rounding_error`, and refuses a transform that it can't tell from a singular one. So scaling by
   1e-200 inverts, and squeezing an oblique axis to 1e-16 of the others doesn't. With an exact T, only
   a determinant of zero is refused. `normalized` takes any finite vector but zero.
+- **A flattening can be lost to rounding.** `inverse` judges the numbers that it's given, and not
+  how they were made. A turn of 30 degrees, then `scaling(1, 0)`, then turns of 10 and 80 degrees
+  leaves noise where a row of zeros should be. That looks just like a very thin scale, so it's
+  inverted, with entries near 1e17. If a step may be singular, invert it before you compose it.
 - **Interpolation.** `slerp` turns at a steady speed, the shorter way round.
 - **Changing a tag.** `point.retag<Screen>()` and `transform.retag<Page, Screen>()` keep the numbers
   and change the spaces. A constructor also takes your word for its spaces, so `identity()` between
@@ -116,6 +120,9 @@ That a transform's inverse is finite is checked on every call.
 - An inverse undoes its transform. That's exact with fractions. With floats, the error stays within
   16 epsilons times the ratio of the largest stretch to the smallest, for points and translations of
   about the unit size.
-- Singular transforms are refused, with floats, fractions and fixed point.
+- Other transforms whose numbers are singular are refused, with floats, fractions and fixed point.
+  So is a flattening that's followed by one turn or reflection. After two or more turns it may be
+  inverted instead. In the tests, that inverse is always right for the rounded numbers to within an
+  eighth of its size, which is at least 1e14.
 - The values of lengths, directions and angles, making a quaternion, and `slerp`.
 - All other rounding.

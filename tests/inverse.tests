@@ -98,7 +98,8 @@ test "a singular transform is refused when its determinant rounds to something e
   expect tenths.inverse() fails :singular
 }
 
-test "a flattening is refused after it's composed with other transforms" {
+// flattening.tests has longer chains, which aren't always refused.
+test "a flattening is refused when it's composed between two reflections" {
   var rng = random.new(3)
   for _ in 0..2000 {
     expect squeeze2<F64>(edit rng, 3, 0).inverse() fails :singular

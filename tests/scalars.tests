@@ -9,6 +9,15 @@ pub fn fraction(top: Int, bottom: Int = 1) -> Fraction {
   reduced(Integer.from_int(top), Integer.from_int(bottom))
 }
 
+// A float's value, to the last bit.
+pub fn exactly(number: F64) -> Fraction {
+  (digits, power) = number.frexp()
+  whole = Integer.from_float(digits.ldexp(53)) else panic("the number is finite")
+  reduced(whole.shl(max(power - 53, 0)), Integer.from_int(1).shl(max(53 - power, 0)))
+}
+
+pub fn Fraction.rounded(self) -> F64 { @top.divide_to_float(@bottom) else panic("it fits a float") }
+
 fn reduced(top: Integer, bottom: Integer) -> Fraction {
   require not bottom.is_zero()
 

@@ -1,0 +1,100 @@
+// A flattening that's followed by two or more steps can be rounded into a transform that's only
+// very thin, and is then inverted. These tests say how far that goes.
+import geometry { Quaternion, Vector3 }
+import math { pi }
+import random { Rng }
+import ./samples { Flat, Solid, vector3 }
+import ./scalars { Fraction, exactly, fraction }
+import ./spaces { Page }
+
+fn turn2(degrees: Int) -> Flat<F64> { Flat<F64>.rotation(F64(degrees) * pi / 180) }
+
+// Turns about one axis often add up to a quarter turn, which is when a flattening is most easily
+// lost.
+fn turn3(edit rng: Rng) -> Solid<F64> {
+  axis = if rng.below(2) == 0 { Vector3<F64, Page>.unit_x() } else { vector3<F64>(edit rng) }
+  Quaternion<F64, Page, Page>.from_axis_angle(axis, F64(rng.below(36)) * pi / 18).to_transform()
+}
+
+fn axes2(flat: Flat<F64>) -> List<Vector3<F64, Page>> {
+  [
+    Vector3(flat.x_axis.x, flat.x_axis.y, 0),
+    Vector3(flat.y_axis.x, flat.y_axis.y, 0),
+    Vector3.unit_z(),
+  ]
+}
+
+fn axes3(solid: Solid<F64>) -> List<Vector3<F64, Page>> {
+  [solid.x_axis, solid.y_axis, solid.z_axis]
+}
+
+fn coordinates(vector: Vector3<F64, Page>) -> [F64; 3] { [vector.x, vector.y, vector.z] }
+
+// The numbers as they're stored have to have an inverse, which Cramer's rule gives exactly. The
+// answer has to be near that, and so large that it can't be taken for an ordinary transform.
+fn check_thin(axes: [Vector3<F64, Page>], inverse: [Vector3<F64, Page>]) {
+  exact =
+    axes.map(axis => Vector3<Fraction, Page>(exactly(axis.x), exactly(axis.y), exactly(axis.z)))
+  volume = exact[0].cross(exact[1]).dot(exact[2])
+  expect volume != fraction(0)
+
+  largest = inverse.map(axis => axis.length()).max() else panic("there are three axes")
+  expect largest >= 1e14
+  for row in 0..3 {
+    normal = exact[(row + 1) % 3].cross(exact[(row + 2) % 3])
+    for column, part in [normal.x, normal.y, normal.z] {
+      expect coordinates(inverse[column])[row].is_near(part.over(volume).rounded(), largest / 8)
+    }
+  }
+}
+
+test "a flattening is refused after one more turn, whatever the angles" {
+  for before in 0..360 by 5 {
+    for after in 0..360 by 5 {
+      expect turn2(before)
+        .then(Flat<F64>.scaling(1, 0))
+        .then(turn2(after))
+        .inverse() fails :singular
+    }
+  }
+}
+
+test "two turns can leave the same numbers as a very thin scale, which is inverted" {
+  blurred = turn2(30).then(Flat<F64>.scaling(1, 0)).then(turn2(10)).then(turn2(80))
+  expect blurred.x_axis.x.abs() < 1e-15 and blurred.y_axis.x.abs() < 1e-15
+  check_thin(axes2(blurred), axes2(blurred.inverse()))
+}
+
+test "after more turns, a flattening is refused or has a huge inverse that fits its numbers" {
+  var rng = random.new(1), inverted2 = 0, inverted3 = 0
+  steps = each(2, 3, 10, 100)
+  for _ in 0..500 {
+    var flat = turn2(10 * rng.below(36)).then(Flat<F64>.scaling(1, 0))
+    var solid = turn3(edit rng).then(Solid<F64>.scaling(1, 1, 0))
+    for _ in 0..steps {
+      flat = flat.then(turn2(10 * rng.below(36)))
+      solid = solid.then(turn3(edit rng))
+    }
+
+    if inverse2(flat) is some(inverse) {
+      check_thin(axes2(flat), axes2(inverse))
+      inverted2 += 1
+    }
+
+    if inverse3(solid) is some(inverse) {
+      check_thin(axes3(solid), axes3(inverse))
+      inverted3 += 1
+    }
+  }
+
+  // Both kinds of case were reached, and most were refused.
+  expect 0 < inverted2 < 100 and 0 < inverted3 < 100
+}
+
+fn inverse2(flat: Flat<F64>) -> Flat<F64>? {
+  flat.inverse() catch :singular { return none }
+}
+
+fn inverse3(solid: Solid<F64>) -> Solid<F64>? {
+  solid.inverse() catch :singular { return none }
+}
