@@ -32,6 +32,11 @@ pub proof fn applying_is_the_textbook_matrix(
   claim is_turned(turn, vector, turn.apply_to_vector(vector))
   claim is_turned(turn, vector, turn.to_transform().apply_to_vector(vector))
   claim is_turned(turn, point.from_origin(), turn.apply_to_point(point).from_origin())
+  claim is_turned(
+    turn,
+    point.from_origin(),
+    turn.to_transform().apply_to_point(point).from_origin(),
+  )
 }
 
 pub proof fn the_product_is_applying_in_turn(

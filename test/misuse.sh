@@ -79,7 +79,16 @@ for n in 2 3; do
   fits_only "page_point$n == ?" "screen_point$n.retag<Page>()" screen_point$n
   fits_only "page_vector$n == ?" "page_point$n.from_origin()" "screen_point$n.from_origin()"
 
+  # What comes out keeps its space too.
+  for call in "normalized()" "negated()" "times(2)" "plus(page_vector$n)"; do
+    fits_only "page_vector$n.$call == ?" page_vector$n screen_vector$n
+  done
+
+  fits_only "page_point$n.vector_to(page_point$n) == ?" page_vector$n screen_vector$n
+  fits_only "page_point$n.plus(page_vector$n) == ?" page_point$n screen_point$n
+
   fits_only "page_to_screen$n.apply_to_point(?)" page_point$n screen_point$n
+  fits_only "page_to_screen$n.apply_to_vector(?)" page_vector$n page_point$n
   fits_only "page_to_screen$n.apply_to_point(?)" page_point$n page_vector$n
   fits_only "page_to_screen$n.apply_to_vector(?)" page_vector$n screen_vector$n
   fits_only "page_to_screen$n.apply_to_point(page_point$n) == ?" screen_point$n page_point$n
@@ -96,6 +105,10 @@ done
 fits_only "page_to_screen_turn.apply_to_point(?)" page_point3 screen_point3
 fits_only "page_to_screen_turn.apply_to_vector(?)" page_vector3 screen_vector3
 fits_only "page_to_screen_turn.apply_to_vector(page_vector3) == ?" screen_vector3 page_vector3
+fits_only "page_to_screen_turn.apply_to_point(page_point3) == ?" screen_point3 page_point3
+fits_only "page_to_screen_turn.axis() == ?" page_vector3 screen_vector3
+fits_only "page_to_screen_turn.then(screen_to_page_turn).apply_to_point(page_point3) == ?" \
+  page_point3 screen_point3
 fits_only "page_to_screen_turn.then(?)" screen_to_page_turn page_to_screen_turn
 fits_only "page_to_screen_turn.slerp(?, 0.5)" page_to_screen_turn screen_to_page_turn
 fits_only "page_to_screen_turn.inverse() == ?" screen_to_page_turn page_to_screen_turn

@@ -136,7 +136,9 @@ test "what isn't a rotation is refused" {
 
 test "retag keeps the numbers" {
   turn = Turn<F64>.from_parts(1, 2, 4, 10)
-  expect turn.retag<Screen, Page>().retag<Page, Page>() == turn
+  retagged = turn.retag<Screen, Page>()
+  expect [retagged.w, retagged.x, retagged.y, retagged.z] == [turn.w, turn.x, turn.y, turn.z]
+  expect retagged.retag<Page, Page>() == turn
 }
 
 test "the axis and the angle describe the shorter way round" {

@@ -66,6 +66,8 @@ test "the determinant is the growth in area or volume, and negative for a mirror
 
 test "retag keeps the numbers" {
   expect flat.retag<Screen, Sketch>().apply_to_point(Point2(1, 10)) == Point2<Int, Sketch>(531, 642)
+  expect solid.retag<Screen, Sketch>().apply_to_point(Point3(1, 10, 100))
+    == Point3<Int, Sketch>(1741, 2852, 4063)
   expect solid.retag<Screen, Sketch>().retag<Page, Screen>() == solid
 }
 
