@@ -2,7 +2,7 @@
 import ./geometry { Quaternion, Vector2, Vector3 }
 import ./proved { A, B }
 import ./proofs/float_order {
-  products_keep_order, roots_keep_order, squares_keep_order, sums_keep_order,
+  largest_becomes_one, products_keep_order, roots_keep_order, squares_keep_order, sums_keep_order,
 }
 
 part proofs/directions

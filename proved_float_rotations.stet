@@ -91,9 +91,6 @@ pub proof fn float_rotations_never_drift<From, To, Next>(
   require is_unit(first), is_unit(second)
 
   claim is_unit(first.then(second)) by {
-    a_unit_is_ordinary(parts4(first))
-    a_unit_is_ordinary(parts4(second))
-
     // The product's length is off by a few roundings, which the correction then takes out.
     the_product_is_nearly_a_unit(first, second)
     correcting_restores_the_length(first.raw_then(second))
@@ -141,7 +138,6 @@ pub proof fn a_float_rotation_never_stretches(
   require is_unit(turn), is_small(vector)
 
   claim (squared(turn.apply_to_vector(vector)) - squared(vector)).abs() <= 1e-11 by {
-    a_unit_is_ordinary(parts4(turn))
     turning_scales_by_the_length(turn, vector)
     growth_is_negligible(
       parts4(turn).squared_length(),
@@ -154,10 +150,7 @@ pub proof fn a_float_rotation_never_stretches(
 pub proof fn a_float_rotation_never_mirrors(turn: Quaternion<F64, A, B>) {
   require is_unit(turn)
 
-  claim is_right_handed(turn.to_transform()) by {
-    a_unit_is_ordinary(parts4(turn))
-    small_parts_keep_the_hand(turn)
-  }
+  claim is_right_handed(turn.to_transform()) by { small_parts_keep_the_hand(turn) }
 }
 
 pub proof fn a_float_rotation_is_undone(turn: Quaternion<F64, A, B>, vector: Vector3<F64, A>) {
@@ -166,8 +159,9 @@ pub proof fn a_float_rotation_is_undone(turn: Quaternion<F64, A, B>, vector: Vec
   spec back = turn.inverse().apply_to_vector(turn.apply_to_vector(vector))
 
   claim is_near(back, vector, 1e-11) by {
-    a_unit_is_ordinary(parts4(turn))
     undoing_scales_by_the_length(turn, vector)
+
+    // Each coordinate comes back scaled by a number that's nearly 1.
     growth_is_negligible(parts4(turn).squared_length(), vector.x, back.x)
     growth_is_negligible(parts4(turn).squared_length(), vector.y, back.y)
     growth_is_negligible(parts4(turn).squared_length(), vector.z, back.z)
@@ -204,7 +198,6 @@ pub proof fn a_plane_rotation_never_stretches_or_mirrors(angle: F64, x: F64, y: 
 
   claim (end.x * end.x + end.y * end.y - (x * x + y * y)).abs() <= 1e-13
       and (turn.x_axis.x * turn.y_axis.y - turn.x_axis.y * turn.y_axis.x - 1.0).abs() <= 1e-13 by {
-    prove is_on_the_circle(angle.cos_full_range(), angle.sin_full_range())
     a_unit_is_ordinary(Parts { a: angle.cos_full_range(), b: angle.sin_full_range() })
     the_circle_keeps_lengths(angle.cos_full_range(), angle.sin_full_range(), x, y)
   }

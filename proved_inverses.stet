@@ -4,6 +4,7 @@ import ./proved { A, B }
 import ./proofs/elimination {
   a_step_stays_on_track, column_of, holds_at, is_on_track, is_scaled, limits_at, minor, row_of,
 }
+import ./proofs/float_order { largest_becomes_one }
 import ./proofs/row_operations { Triple, determinant2, determinant3 }
 
 part proofs/inverses

@@ -60,26 +60,7 @@ pub proof fn the_inverse_undoes_it(turn: Quaternion<Int, A, B>, vector: Vector3<
   spec there = turn.apply_to_vector(vector)
   spec back = turn.inverse().apply_to_vector(there)
 
-  claim is_scaled(vector, squared_length(turn) * squared_length(turn), back) by {
-    prove is_turned(turn.inverse(), there, back)
-    the_conjugate_undoes_it(turn, turn.inverse(), vector, there, back)
-  }
-}
-
-proof fn the_conjugate_undoes_it(
-  turn: Quaternion<Int, A, B>,
-  conjugate: Quaternion<Int, B, A>,
-  start: Vector3<Int, A>,
-  there: Vector3<Int, B>,
-  back: Vector3<Int, A>,
-) {
-  require conjugate.w == turn.w,
-    conjugate.x == -turn.x,
-    conjugate.y == -turn.y,
-    conjugate.z == -turn.z
-  require is_turned(turn, start, there), is_turned(conjugate, there, back)
-
-  claim is_scaled(start, squared_length(turn) * squared_length(turn), back)
+  claim is_scaled(vector, squared_length(turn) * squared_length(turn), back)
 }
 
 pub proof fn it_never_stretches_or_mirrors(turn: Quaternion<Int, A, B>, vector: Vector3<Int, A>) {

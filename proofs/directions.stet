@@ -122,17 +122,6 @@ proof fn rescaling_makes_them_ordinary(input: Parts) {
   }
 }
 
-proof fn largest_becomes_one(part: F64, largest: F64) {
-  require part.abs() <= largest, largest > 0, largest.is_finite()
-
-  claim (part / largest).abs() <= 1
-  claim if part.abs() == largest { (part / largest).abs() == 1 } by {
-    prove (part / largest).abs() == part.abs() / largest
-    prove identical(part.abs(), largest)
-    prove largest / largest == 1.0
-  }
-}
-
 proof fn ordinary_parts_are_normalized(input: Parts) {
   require input.is_ordinary()
 
@@ -204,8 +193,6 @@ proof fn stays_ordinary_in_band(input: Parts, low: F64, high: F64) {
     squared_length_is_above(input, low)
     squared_length_is_below(input, high)
     roots_keep_order(low * low, input.squared_length())
-    roots_keep_order(input.squared_length(), min(Parts.all(high).squared_length(), F64.max_value()))
-    roots_keep_order(min(Parts.all(high).squared_length(), F64.max_value()), F64.max_value())
     quotient_is_in_band(input.a, length, low, high, shortest, longest)
     quotient_is_in_band(input.b, length, low, high, shortest, longest)
     quotient_is_in_band(input.c, length, low, high, shortest, longest)
@@ -233,7 +220,6 @@ proof fn quotient_is_in_band(
   }
 
   claim if part.abs() >= low { (part / length).abs() >= low / longest } by {
-    prove (part / length).abs() == part.abs() / length
     prove part.abs() / length >= low / length
   }
 }
@@ -242,17 +228,16 @@ proof fn squared_length_is_below(input: Parts, high: F64) {
   require input.are_within(high), high.is_finite()
 
   claim 0 <= input.squared_length() <= Parts.all(high).squared_length() by {
+    // Each square is at most the largest, and so is each partial sum of them.
     squares_keep_order(input.a, high)
     squares_keep_order(input.b, high)
     squares_keep_order(input.c, high)
     squares_keep_order(input.d, high)
     one = 0.0 + input.a * input.a
     two = one + input.b * input.b
-    three = two + input.c * input.c
     most = high * high
     sums_keep_order(one, 0.0 + most, input.b * input.b, most)
     sums_keep_order(two, 0.0 + most + most, input.c * input.c, most)
-    sums_keep_order(three, 0.0 + most + most + most, input.d * input.d, most)
   }
 }
 

@@ -149,13 +149,7 @@ spec fn has_small_entries<n>(work: Work<n>, step: Int) -> Bool {
 proof fn entries_are_limited<n>(work: Work<n>, start: Work<n>, step: Int, limits: Limits) {
   require 0 <= step < n, holds(work, start, step, limits), limits.entry == limits_at(step, 1).entry
 
-  claim has_entries_within(work, step, limits) by {
-    prove every r in 0..n {
-      every c in step..n { limits.allow(work.left[r][c]) }
-    } by {
-      prove holds_at(work, start, step, limits, r, c)
-    }
-  }
+  claim has_entries_within(work, step, limits)
 
   claim has_small_entries(work, step)
 }
@@ -174,7 +168,7 @@ proof fn minors_are_bounded<n>(work: Work<n>, step: Int) {
 proof fn limits_are_modest(step: Int, size: F64) {
   require 0 <= step < 3, least_minor(step) <= size <= 9
 
-  claim limits_at(step, size).are_modest() by { cases step }
+  claim limits_at(step, size).are_modest()
 }
 
 proof fn unclear_entries_are_tiny(limits: Limits, entry: Estimate<F64>) {
@@ -233,15 +227,7 @@ proof fn weights_cancel(weight: F64, pivot: F64, entry: F64) {
   require 1e-9 <= weight <= 1e9, pivot.abs() <= 5, entry.abs() <= 5
 
   claim is_led_by(pivot, entry)
-      or geometry.magnitude(pivot) * weight < geometry.magnitude(entry) * weight by {
-    if not is_led_by(pivot, entry) {
-      row_operations.weighting_keeps_order(
-        weight,
-        geometry.magnitude(entry),
-        geometry.magnitude(pivot),
-      )
-    }
-  }
+    or geometry.magnitude(pivot) * weight < geometry.magnitude(entry) * weight
 }
 
 proof fn swapping_keeps_the_limits<n>(
@@ -430,8 +416,6 @@ proof fn eliminating_keeps_the_limits<n>(
   require is_scaled(start), limits.are_modest(), holds(before, start, step, limits)
 
   claim holds_at(after, start, step + 1, limits.after(pivot.value), r, c) by {
-    prove holds_at(before, start, step, limits, step, step)
-    prove holds_at(before, start, step, limits, r, step)
     row_operations.the_pivot_row_is_no_worse(limits, pivot.value)
     the_pivot_row_keeps_the_limits(before, after, start, step, limits, c)
     if r != step {
@@ -451,33 +435,7 @@ proof fn entries_are_combined<n>(before: Work<n>, after: Work<n>, step: Int, r: 
   require 0 < pivot.abs() <= 5, factor.abs() <= 5
 
   claim combined.is_nan() or entry_at(after, step + 1, r, c) == combined by {
-    prove geometry.is_eliminated_row(before, after, step, step)
-    prove geometry.is_eliminated_row(before, after, step, r)
     row_operations.cleared_columns_need_no_work(factor, 0.0)
-    if c > step { prove identical(entry_at(after, step + 1, r, c), combined) }
-    cases c < step, r == step, r == c
-  }
-}
-
-proof fn rows_are_limited<n>(
-  work: Work<n>,
-  start: Work<n>,
-  step: Int,
-  limits: Limits,
-  r: Int,
-  place: Int,
-) {
-  require 0 <= r < n,
-    0 <= place < n,
-    limits.entry >= 1,
-    every c in 0..n { holds_at(work, start, step, limits, r, c) }
-
-  claim row_of(work.right[r]).is_within(limits.right)
-      and entry_at(work, step, r, place).abs() <= limits.entry by {
-    prove holds_at(work, start, step, limits, r, 0)
-    prove holds_at(work, start, step, limits, r, 1)
-    prove holds_at(work, start, step, limits, r, n - 1)
-    prove holds_at(work, start, step, limits, r, place)
   }
 }
 
@@ -498,9 +456,6 @@ proof fn the_pivot_row_keeps_the_limits<n>(
   require is_scaled(start), limits.are_modest(), holds(before, start, step, limits)
 
   claim holds_at(after, start, step + 1, limits.of_pivot_row(pivot.value), step, c) by {
-    prove geometry.is_eliminated_row(before, after, step, step)
-    prove holds_at(before, start, step, limits, step, step)
-    prove holds_at(before, start, step, limits, step, c)
     if c > step {
       row_operations.dividing_an_estimate(limits, before.left[step][c], pivot)
     }
@@ -510,9 +465,7 @@ proof fn the_pivot_row_keeps_the_limits<n>(
     place = before.places[c]
     entry = entry_at(before, step, step, place)
     row = row_of(before.right[step])
-    rows_are_limited(before, start, step, limits, step, place)
     row_operations.dividing_keeps_the_gap(limits, pivot.value, row, column_of(start, c), entry)
-    prove identical(row_of(after.right[step]), row.over(pivot.value))
     entries_are_combined(before, after, step, step, place)
     row_operations.equal_entries_have_equal_gaps(
       row.over(pivot.value).dot(column_of(start, c)),
@@ -547,9 +500,6 @@ proof fn other_rows_keep_the_limits<n>(
   claim holds_at(after, start, step + 1, limits.after(pivot), r, c) by {
     prove geometry.is_eliminated_row(before, after, step, step)
     prove geometry.is_eliminated_row(before, after, step, r)
-    prove holds_at(before, start, step, limits, step, step)
-    prove holds_at(before, start, step, limits, r, step)
-    prove holds_at(before, start, step, limits, r, c)
     prove every at in 0..n { holds_at(after, start, step + 1, divided, step, at) } by {
       the_pivot_row_keeps_the_limits(before, after, start, step, limits, at)
     }
@@ -579,8 +529,6 @@ proof fn other_rows_keep_the_limits<n>(
     ratio = entry_at(after, step + 1, step, place)
     row = row_of(before.right[r])
     pivot_row = row_of(after.right[step])
-    rows_are_limited(before, start, step, limits, r, place)
-    rows_are_limited(after, start, step + 1, divided, step, place)
     row_operations.subtracting_keeps_the_gap(
       limits,
       pivot,

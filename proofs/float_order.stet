@@ -5,7 +5,6 @@ pub proof fn squares_keep_order(small: F64, large: F64) {
 
   claim 0 <= small * small <= large * large by {
     squaring_ignores_the_sign(small)
-    squaring_ignores_the_sign(large)
     products_keep_order(small.abs(), large.abs(), small.abs())
     products_keep_order(small.abs(), large.abs(), large.abs())
   }
@@ -15,12 +14,7 @@ proof fn squaring_ignores_the_sign(x: F64) {
   require x.is_finite()
 
   claim x * x == x.abs() * x.abs() by {
-    if x < 0 {
-      prove identical(x.abs(), -x)
-      prove x * x == (-x) * (-x)
-    } else if x > 0 {
-      prove identical(x.abs(), x)
-    }
+    if x < 0 { prove x * x == (-x) * (-x) }
   }
 }
 
@@ -40,4 +34,14 @@ pub proof fn products_keep_order(low: F64, high: F64, factor: F64) {
   require 0 <= low <= high, high.is_finite(), 0 <= factor, factor.is_finite()
 
   claim low * factor <= high * factor
+}
+
+pub proof fn largest_becomes_one(part: F64, largest: F64) {
+  require part.abs() <= largest, largest > 0, largest.is_finite()
+
+  claim (part / largest).abs() <= 1
+  claim if part.abs() == largest { (part / largest).abs() == 1 } by {
+    prove (part / largest).abs() == part.abs() / largest
+    prove largest / largest == 1.0
+  }
 }

@@ -70,10 +70,7 @@ proof fn negating_keeps_the_square(part: F64) {
   require part.abs() <= 1.1
 
   claim (0.0 - part) * (0.0 - part) == part * part by {
-    if part != 0 {
-      prove identical(0.0 - part, -part)
-      prove part * part == (-part) * (-part)
-    }
+    if part != 0 { prove part * part == (-part) * (-part) }
   }
 }
 

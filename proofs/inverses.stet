@@ -76,13 +76,7 @@ proof fn the_matrix_is_undone<n>(rows: Matrix<n>) {
 proof fn an_answer_is_finite<n>(inverse: Matrix<n>, rows: Matrix<n>) {
   require undoes(inverse, rows)
 
-  claim geometry.are_all_finite(inverse) by {
-    prove every r in 0..n {
-      every c in 0..n { inverse[r][c].is_finite() }
-    } by {
-      prove undoes_at(inverse, rows, r, c)
-    }
-  }
+  claim geometry.are_all_finite(inverse)
 }
 
 proof fn finishing_stays_on_track<n>(start: geometry.Elimination<F64, n>) {
@@ -152,8 +146,7 @@ proof fn starting_is_on_track<n>(
         start.left[r][c].value.abs() <= 1 and 0 <= start.left[r][c].error <= 2.3e-16
       }
     } by {
-      prove rows[r][c].abs() <= scales[r]
-      prove (rows[r][c] / scales[r]).abs() <= 1
+      largest_becomes_one(rows[r][c], scales[r])
       row_operations.rounding_is_small(rows[r][c] / scales[r])
     }
 
@@ -202,9 +195,7 @@ proof fn scaling2(a: F64, b: F64, c: F64, d: F64, upper: F64, lower: F64) {
   require 1e-9 <= lower <= 1e9, c.abs() <= lower, d.abs() <= lower
   require determinant2(a, b, c, d).abs() >= 1e-3 * upper * lower
 
-  claim 9.5e-4 <= determinant2(a / upper, b / upper, c / lower, d / lower).abs() <= 9 by {
-    cases determinant2(a, b, c, d) < 0
-  }
+  claim 9.5e-4 <= determinant2(a / upper, b / upper, c / lower, d / lower).abs() <= 9
 }
 
 spec fn are_ordinary(scales: Triple) -> Bool {
@@ -250,7 +241,7 @@ proof fn the_quotient_is_clear(whole: F64, volume: F64, scaled: F64) {
   require 1e-28 <= volume <= 1e28, 9.9e-4 * volume <= whole.abs() <= 1e28, scaled.abs() <= 9
   require (scaled * volume - whole).abs() <= 1e-6 * volume
 
-  claim scaled.abs() >= 9.5e-4 by { cases whole < 0 }
+  claim scaled.abs() >= 9.5e-4
 }
 
 proof fn ending_undoes_the_matrix<n>(
@@ -377,19 +368,11 @@ spec fn cancels(moved: F64) -> Bool { (0.0 - moved).is_finite() and 0.0 - moved 
 proof fn origins_cancel2(a: F64, b: F64, x: F64, y: F64) {
   require a.abs() <= 1e15, b.abs() <= 1e15, x.abs() <= 1e30, y.abs() <= 1e30
 
-  claim cancels(a * x + b * y) by { negating_is_exact(a * x + b * y) }
+  claim cancels(a * x + b * y)
 }
 
 proof fn origins_cancel3(row: Triple, origin: Triple) {
   require row.is_within(1e15), origin.is_within(1e30)
 
-  claim cancels(row.dot(origin)) by { negating_is_exact(row.dot(origin)) }
-}
-
-proof fn negating_is_exact(moved: F64) {
-  require moved.abs() <= 1e46
-
-  claim cancels(moved) by {
-    if moved != 0 { prove identical(0.0 - moved, -moved) }
-  }
+  claim cancels(row.dot(origin))
 }

@@ -63,10 +63,7 @@ pub proof fn dividing_an_estimate(limits: Limits, entry: Estimate<F64>, pivot: E
 
   claim limits.of_pivot_row(pivot.value).allow(entry.over(pivot)) by {
     prove ratio.abs() <= 1.02
-    rounding_is_small(ratio)
-    magnitude_is_abs(pivot.value)
     prove identical(geometry.magnitude(pivot.value), pivot.value.abs())
-    magnitude_is_abs(ratio)
     error_of_a_quotient(
       limits.error,
       entry.error,
@@ -87,12 +84,6 @@ pub proof fn rounding_is_small(x: F64) {
   claim if x.abs() <= 1.02 { rounding(x) <= 2.3e-16 }
 }
 
-pub proof fn magnitude_is_abs(x: F64) {
-  require x.is_finite()
-
-  claim geometry.magnitude(x) == x.abs()
-}
-
 proof fn error_of_a_quotient(
   most: F64,
   top: F64,
@@ -104,12 +95,7 @@ proof fn error_of_a_quotient(
   require 1e-14 <= most <= 1e-7, 0 <= top <= most, 0 <= bottom <= most
   require 1e-5 <= pivot <= 5, 0 <= ratio <= 1.02, 0 <= rounded <= 2.3e-16
 
-  claim 0 <= (top + bottom * ratio) / (pivot - bottom) + rounded <= 2.2 * most / pivot by {
-    prove pivot - bottom >= 0.989 * pivot
-    prove top + bottom * ratio <= 2.03 * most
-    prove (top + bottom * ratio) / (pivot - bottom) <= 2.03 * most / (pivot - bottom)
-    prove 2.03 * most / (pivot - bottom) <= 2.03 * most / (0.989 * pivot)
-  }
+  claim 0 <= (top + bottom * ratio) / (pivot - bottom) + rounded <= 2.2 * most / pivot
 }
 
 pub proof fn subtracting_an_estimate(
@@ -126,12 +112,8 @@ pub proof fn subtracting_an_estimate(
 
   claim limits.after(pivot).allow(entry.minus(factor.times(ratio))) by {
     the_pivot_row_is_no_worse(limits, pivot)
-    the_pivot_row_is_not_much_better(limits, pivot)
     prove product.abs() <= 5.2 and (entry.value - product).abs() <= 2.1 * limits.entry
-    rounding_is_small(product)
     rounding_is_small(entry.value - product)
-    magnitude_is_abs(factor.value)
-    magnitude_is_abs(ratio.value)
     error_of_a_difference(
       limits,
       limits.of_pivot_row(pivot).error,
@@ -162,29 +144,13 @@ proof fn error_of_a_difference(
 
   spec product = errors.y * (ratio + errors.z) + errors.z * factor + first
 
-  claim 0 <= errors.x + product + second <= 2.3 * limits.entry * most by {
-    prove errors.y * (ratio + errors.z) <= 1.06 * limits.error
-    prove errors.z * factor <= 1.001 * limits.entry * most + 1e-20
-  }
-}
-
-proof fn the_pivot_row_is_not_much_better(limits: Limits, pivot: F64) {
-  require limits.are_modest(), limits.allow_pivot(pivot)
-
-  spec divided = limits.of_pivot_row(pivot)
-
-  claim 0 <= divided.error and 2.19 * limits.error <= limits.entry * divided.error by {
-    cases pivot < 0
-  }
-
-  claim 0.2 <= divided.right and limits.right <= limits.entry * divided.right by { cases pivot < 0 }
-  claim 0 <= divided.gap <= 1 and limits.gap <= limits.entry * divided.gap by { cases pivot < 0 }
+  claim 0 <= errors.x + product + second <= 2.3 * limits.entry * most
 }
 
 pub proof fn dividing_a_number(limits: Limits, pivot: F64, number: F64) {
   require limits.are_modest(), limits.allow_pivot(pivot), number.abs() <= limits.right
 
-  claim (number / pivot).abs() <= limits.of_pivot_row(pivot).right by { cases pivot < 0 }
+  claim (number / pivot).abs() <= limits.of_pivot_row(pivot).right
 }
 
 pub proof fn subtracting_a_number(
@@ -199,7 +165,7 @@ pub proof fn subtracting_a_number(
     ratio.abs() <= limits.of_pivot_row(pivot).right,
     ratio.abs() <= 1e12
 
-  claim (number - factor * ratio).abs() <= limits.after(pivot).right by { cases pivot < 0 }
+  claim (number - factor * ratio).abs() <= limits.after(pivot).right
 }
 
 pub proof fn dividing_keeps_the_gap(
@@ -245,8 +211,6 @@ pub proof fn subtracting_keeps_the_gap(
 
   claim (row.minus(factor, pivot_row).dot(column) - (entry - factor * ratio)).abs()
       <= limits.after(pivot).gap by {
-    the_pivot_row_is_not_much_better(limits, pivot)
-    the_pivot_row_is_no_worse(limits, pivot)
     gaps_combine(limits, divided, column, row, entry, factor, pivot_row, ratio)
   }
 }
@@ -273,13 +237,7 @@ proof fn gaps_combine(
 
   spec gap = (row.minus(factor, pivot_row).dot(column) - (entry - factor * ratio)).abs()
 
-  claim gap <= 2.05 * limits.entry * (divided.gap + 5e-15 * divided.right) by {
-    prove gap
-      <= 1.001 * limits.gap
-        + 1.001 * limits.entry * divided.gap
-        + 3e-15 * limits.right
-        + 6e-15 * limits.entry * divided.right
-  }
+  claim gap <= 2.05 * limits.entry * (divided.gap + 5e-15 * divided.right)
 }
 
 pub proof fn the_pivot_row_is_no_worse(limits: Limits, pivot: F64) {
@@ -292,12 +250,6 @@ pub proof fn the_pivot_row_is_no_worse(limits: Limits, pivot: F64) {
   claim divided.error <= after.error and divided.error <= 0.03
   claim divided.right <= after.right and divided.right <= 1e12
   claim divided.gap <= after.gap
-}
-
-pub proof fn weighting_keeps_order(weight: F64, entry: F64, pivot: F64) {
-  require 1e-9 <= weight <= 1e9, 1e-14 <= entry <= 5, 0 <= pivot <= 5, 1.005 * pivot < entry
-
-  claim pivot * weight < entry * weight
 }
 
 pub spec fn determinant2(a: F64, b: F64, c: F64, d: F64) -> F64 { a * d - b * c }
@@ -356,7 +308,6 @@ pub proof fn swapping3(a: Triple, b: Triple, c: Triple, column: Int) {
   claim determinant3(top, middle, bottom).abs() >= least
       and determinant3(middle, top, bottom).abs() >= least
       and determinant3(bottom, middle, top).abs() >= least by {
-    swapping_negates(a, b, c)
     swapping_negates(top, middle, bottom)
     negating_twice(
       determinant3(a, b, c),
@@ -387,15 +338,13 @@ proof fn swapping_negates(a: Triple, b: Triple, c: Triple) {
 proof fn negating_twice(first: F64, second: F64, third: F64) {
   require identical(first, second) or is_negation(first, second), is_negation(second, third)
 
-  claim second.abs() >= first.abs() - 1e-7 and third.abs() >= first.abs() - 1e-7 by {
-    cases identical(first, second)
-  }
+  claim second.abs() >= first.abs() - 1e-7 and third.abs() >= first.abs() - 1e-7
 }
 
 pub proof fn equal_entries_have_equal_gaps(product: F64, one: F64, other: F64, gap: F64) {
   require one == other, (product - one).abs() <= gap
 
-  claim (product - other).abs() <= gap by { cases one == 0 }
+  claim (product - other).abs() <= gap
 }
 
 // The columns that the code doesn't update are what the same arithmetic would have made them.
