@@ -82,27 +82,35 @@ expect Vector2<Parity, Board>.unit_x().squared_length().is_odd
   two of them says that they coincide.
 
 ## What's proved
-The code is the same for every scalar, and the proofs are for Int and F64.
+The code is the same for every scalar, and the proofs are for Int and F64. Those for Int cover the
+calls that don't overflow. The claims are in the proved*.stet files, and their steps are in proofs/.
 
-- With Int, unless it overflows, applying a composed transform gives exactly what applying its parts
-  in turn gives. With F64, each coordinate of the two points or vectors is within 1e-5, if the
-  axes' entries are within ±10 and the input's coordinates are within ±1,000,000. For a point, the
-  translations have to be within ±1,000,000 too.
+**Composing and translating**
+- With Int, applying a composed transform gives exactly what applying its parts in turn gives. With
+  F64, each coordinate of the two points or vectors is within 1e-5, if the axes' entries are within
+  ±10 and the input's coordinates are within ±1,000,000. For a point, the translations have to be
+  within ±1,000,000 too.
 - A translation adds its offset to a point and leaves a vector as it was, with Int or finite F64s.
-- With F64, a transform that's well clear of singular is inverted, and `t.then(t.inverse())` has
-  axes within 1e-8 of the identity's and an origin of exactly zero. Well clear means that each row's
-  largest entry is from 1e-9 to 1e9 in size, and the determinant is at least a thousandth of their
-  product. The translation has to be within ±1e30.
-- With F64, `inverse` refuses a scale of zero, and any matrix with a column or a row of zeros. In 2D
-  it refuses every determinant of zero, if each entry is zero or from 1e-9 to 1e9 in size.
-- With F64, `normalized` is refused just when the vector is zero or isn't finite. Neither it nor a
-  transform's `inverse` panics.
-- With F64, `normalized` and `from_parts` never give zero, an infinity or a NaN. If the input's
-  largest number is from 1e-20 to 1e20 in size, the answer points the same way, to within 1e-15, and
-  its squared length is within 1e-14 of 1. The length is also proved below 1e-148 and above 1e155.
-- With Int, unless it overflows, the quaternion formulas are right. Applying one is the textbook's
-  rotation matrix, and the product applies its parts in turn. Apart from scaling by the quaternion's
-  own squared length, nothing is stretched or mirrored, and the inverse undoes it.
+
+**Inverting, with F64**
+- A transform that's well clear of singular is inverted, and `t.then(t.inverse())` has axes within
+  1e-8 of the identity's and an origin of exactly zero. Well clear means that each row's largest
+  entry is from 1e-9 to 1e9 in size, and the determinant is at least a thousandth of their product.
+  The translation has to be within ±1e30.
+- A scale of zero is refused, as is any matrix with a column or a row of zeros. In 2D so is every
+  determinant of zero, if each entry is zero or from 1e-9 to 1e9 in size.
+- `inverse` never panics. That its answer is finite is checked on every call.
+
+**Normalizing, with F64**
+- `normalized` is refused just when the vector is zero or isn't finite, and never panics.
+- `normalized` and `from_parts` never give zero, an infinity or a NaN. If the input's largest number
+  is from 1e-20 to 1e20 in size, the answer points the same way, to within 1e-15, and its squared
+  length is within 1e-14 of 1. That length is also proved below 1e-148 and above 1e155.
+
+**Rotating**
+- With Int, the quaternion formulas are right. Applying one is the textbook's rotation matrix, and
+  the product applies its parts in turn. Apart from scaling by the quaternion's own squared length,
+  nothing is stretched or mirrored, and the inverse undoes it.
 - With F64, a quaternion's squared length is within 1e-13 of 1 when it's made, and stays so through
   any chain of `then`, `inverse`, `slerp` and `retag`. For `from_parts` and `from_axis_angle`, that
   covers parts and axes whose largest number is from 1e-20 to 1e20 in size. The proofs of
@@ -110,19 +118,20 @@ The code is the same for every scalar, and the proofs are for Int and F64.
 - Such a quaternion doesn't mirror. For a vector whose coordinates are within ±1, it keeps the
   squared length to within 1e-11, and its inverse brings each coordinate back to within 1e-11.
   Composing two is within 1e-10 of applying them in turn. Given the same fact about sin and cos, a
-  plane `rotation` doesn't stretch or mirror either.
-
-That a transform's inverse is finite is checked on every call.
+  plane `rotation` keeps such a vector's squared length to within 1e-13, and doesn't mirror.
 
 ## What's only tested
 - Mixing spaces doesn't compile, and nor does setting a quaternion's parts (test/misuse.sh). Tags
   take no room.
-- An inverse undoes its transform. That's exact with fractions. With floats, the error stays within
-  16 epsilons times the ratio of the largest stretch to the smallest, for points and translations of
-  about the unit size.
+- An inverse undoes its transform outside the proved range, in the other order, and with other
+  scalars. That's exact with fractions. With floats, the error stays within 16 epsilons times the
+  ratio of the largest stretch to the smallest, for points and translations of about the unit size.
 - Other transforms whose numbers are singular are refused, with floats, fractions and fixed point.
-  So is a flattening that's followed by one turn or reflection. After two or more turns it may be
-  inverted instead. In the tests, that inverse is always right for the rounded numbers to within an
-  eighth of its size, which is at least 1e14.
-- The values of lengths, directions and angles, making a quaternion, and `slerp`.
+  That includes three axes in an oblique plane.
+- A flattening that's followed by one turn or reflection is refused. After two or more turns it may
+  be inverted instead. In the tests, with F64, that inverse is at least 1e14 in size, and is right
+  for the rounded numbers to within an eighth of that size.
+- Directions and quaternions have a length of 1 at the sizes that the proofs leave out, and in F32.
+- The values of lengths and angles, which rotation `from_axis_angle`, `from_unit_parts`, `rotation`
+  and `slerp` give, and that `slerp` isn't refused.
 - All other rounding.

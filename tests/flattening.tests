@@ -59,6 +59,14 @@ test "a flattening is refused after one more turn, whatever the angles" {
   }
 }
 
+test "the same holds in three dimensions" {
+  var rng = random.new(2)
+  for _ in 0..2000 {
+    flattened = turn3(edit rng).then(Solid<F64>.scaling(1, 1, 0))
+    expect flattened.then(turn3(edit rng)).inverse() fails :singular
+  }
+}
+
 test "two turns can leave the same numbers as a very thin scale, which is inverted" {
   blurred = turn2(30).then(Flat<F64>.scaling(1, 0)).then(turn2(10)).then(turn2(80))
   expect blurred.x_axis.x.abs() < 1e-15 and blurred.y_axis.x.abs() < 1e-15
