@@ -1,6 +1,6 @@
-// Scalars of the kinds that a user might bring. Neither has trigonometry, and only one has roots.
+// Scalars of the kinds that a user might bring, each with different traits.
 import big { Integer }
-import geometry { Field, Scalar, SquareRoot }
+import geometry { Field, Scalar, SquareRoot, Trigonometry }
 
 // An exact number that owns memory. It's kept in lowest terms, so that == compares values.
 pub data Fraction { top: Integer, bottom: Integer }
@@ -78,4 +78,37 @@ pub Fixed is Scalar, Field {
 
 pub Fixed is SquareRoot {
   fn sqrt(self) -> Fixed { Fixed { steps: (@steps * steps_in_one).isqrt() } }
+}
+
+// The same steps in 32 bits, as a small processor would have them, so it ends just short of ±32768.
+// A result beyond that panics. Code that never does so also suits a type that wraps or saturates.
+pub data Fixed32 { steps: Steps }
+
+pub type Steps = Int where -0x7fff_ffff <= it <= 0x7fff_ffff
+
+pub fn fixed32(number: F64) -> Fixed32 { Fixed32 { steps: fixed(number).steps } }
+
+pub fn Fixed32.float(self) -> F64 { F64(@steps) / steps_in_one }
+
+pub Fixed32 is Scalar, Field, SquareRoot, Trigonometry {
+  fn zero() -> Fixed32 { Fixed32 { steps: 0 } }
+  fn one() -> Fixed32 { Fixed32 { steps: steps_in_one } }
+  fn plus(self, other: Fixed32) -> Fixed32 { Fixed32 { steps: @steps + other.steps } }
+  fn minus(self, other: Fixed32) -> Fixed32 { Fixed32 { steps: @steps - other.steps } }
+
+  fn times(self, other: Fixed32) -> Fixed32 {
+    Fixed32 { steps: @steps * other.steps / steps_in_one }
+  }
+
+  fn over(self, divisor: Fixed32) -> Fixed32 {
+    Fixed32 { steps: @steps * steps_in_one / divisor.steps }
+  }
+
+  fn is_less(self, other: Fixed32) -> Bool { @steps < other.steps }
+  fn rounding_error(self) -> Fixed32 { Fixed32 { steps: 1 } }
+  fn is_finite(self) -> Bool { true }
+  fn sqrt(self) -> Fixed32 { Fixed32 { steps: (@steps * steps_in_one).isqrt() } }
+  fn sin(self) -> Fixed32 { fixed32(@float().sin()) }
+  fn cos(self) -> Fixed32 { fixed32(@float().cos()) }
+  fn atan2(self, x: Fixed32) -> Fixed32 { fixed32(@float().atan2(x.float())) }
 }
