@@ -1,9 +1,10 @@
 // Directions in a scalar that has no infinity, and can't hold the square of most of its numbers.
-import geometry { Quaternion, Vector2 }
-import ./scalars { Fixed32, fixed32 }
+import geometry { Quaternion, Vector2, Vector3 }
+import ./scalars { Fixed32, Steps, fixed32 }
 import ./spaces { Page }
 
 type Flat = Vector2<Fixed32, Page>
+type Solid = Vector3<Fixed32, Page>
 type Turn = Quaternion<Fixed32, Page, Page>
 
 test "a vector is normalized though its squares don't fit the scalar" {
@@ -12,4 +13,84 @@ test "a vector is normalized though its squares don't fit the scalar" {
 
 test "parts whose squares don't fit the scalar aren't unit parts" {
   expect Turn.from_unit_parts(fixed32(256), fixed32(1), fixed32(0), fixed32(0)) fails :not_unit
+}
+
+const step = 1.0 / 65536
+
+// Each check is tried on the drawn numbers, and on their halves, quarters and so on down to zero.
+fn at_every_size(steps: [Steps], check: fn([Fixed32])) {
+  for halvings in 0..=31 {
+    check(steps.map(count => Fixed32 { steps: count / 2.pow(halvings) }))
+  }
+}
+
+fn length(numbers: [Fixed32]) -> F64 {
+  numbers.map(number => number.float() * number.float()).sum().sqrt()
+}
+
+fn check_direction(numbers: [Fixed32], unit: [Fixed32], size: F64 = 1) {
+  for at, number in numbers {
+    expect unit[at].float().is_near(size * number.float() / length(numbers), 8 * step)
+  }
+}
+
+test "every vector but zero has a direction" (steps: [Steps; 3]) {
+  at_every_size(steps, numbers => {
+    if length(numbers[..2]) > 0 {
+      flat = Flat(numbers[0], numbers[1]).normalized()
+      check_direction(numbers[..2], [flat.x, flat.y])
+    }
+
+    if length(numbers) > 0 {
+      solid = Solid(numbers[0], numbers[1], numbers[2]).normalized()
+      check_direction(numbers, [solid.x, solid.y, solid.z])
+    }
+  })
+}
+
+test "every vector but zero makes an angle" (steps: [Steps; 3]) {
+  at_every_size(steps, numbers => {
+    [x, y, z] = numbers else panic("three were drawn")
+    if length([x, y]) > 0 {
+      expect Flat.unit_x()
+        .angle_to(Flat(x, y))
+        .float()
+        .abs()
+        .is_near(y.float().atan2(x.float()).abs(), 8 * step)
+      expect Solid.unit_x()
+        .angle_to(Solid(x, y, z))
+        .float()
+        .is_near(length([y, z]).atan2(x.float()), 8 * step)
+    }
+  })
+}
+
+test "any parts or axis but zero make the right rotation" (steps: [Steps; 4]) {
+  at_every_size(steps, numbers => {
+    [w, x, y, z] = numbers else panic("four were drawn")
+    if length(numbers) > 0 {
+      turn = Turn.from_parts(w, x, y, z)
+      check_direction(numbers, [turn.w, turn.x, turn.y, turn.z])
+    }
+
+    if length([x, y, z]) > 0 {
+      turn = Turn.from_axis_angle(Solid(x, y, z), fixed32(2))
+      check_direction([x, y, z], [turn.x, turn.y, turn.z], 1.0.sin())
+    }
+  })
+}
+
+// The squared length is allowed 16 steps, and rounding its four squares takes up to 4 more or less.
+test "unit parts are accepted, and no others" (steps: [Steps; 4]) {
+  at_every_size(steps, numbers => {
+    [w, x, y, z] = numbers else panic("four were drawn")
+    if not length(numbers).powi(2).is_near(1, 20 * step) {
+      expect Turn.from_unit_parts(w, x, y, z) fails :not_unit
+    }
+
+    if length(numbers) > 0 {
+      unit = numbers.map(number => fixed32(number.float() / length(numbers)))
+      expect Turn.from_unit_parts(unit[0], unit[1], unit[2], unit[3]) succeeds
+    }
+  })
 }
