@@ -103,18 +103,17 @@ calls that don't overflow. The claims are in the proved*.stet files, and their s
 
 **Normalizing, with F64**
 - `normalized` is refused just when the vector is zero or isn't finite, and never panics.
-- `normalized` and `from_parts` never give zero, an infinity or a NaN. If the input's largest number
-  is from 1e-20 to 1e20 in size, the answer points the same way, to within 1e-15, and its squared
-  length is within 1e-14 of 1. That length is also proved below 1e-148 and above 1e155.
+- At any size, `normalized` and `from_parts` give a squared length that's within 1e-14 of 1. The
+  answer points the same way as the input divided by its largest number, to within 1e-15. If that
+  number is from 1e-20 to 1e20 in size, the same holds of the input itself, to within 2e-15.
 
 **Rotating**
 - With Int, the quaternion formulas are right. Applying one is the textbook's rotation matrix, and
   the product applies its parts in turn. Apart from scaling by the quaternion's own squared length,
   nothing is stretched or mirrored, and the inverse undoes it.
 - With F64, a quaternion's squared length is within 1e-13 of 1 when it's made, and stays so through
-  any chain of `then`, `inverse`, `slerp` and `retag`. For `from_parts` and `from_axis_angle`, that
-  covers parts and axes whose largest number is from 1e-20 to 1e20 in size. The proofs of
-  `from_axis_angle` and `slerp` suppose that sin² + cos² is within 1e-14 of 1, which is only tested.
+  any chain of `then`, `inverse`, `slerp` and `retag`. The proofs of `from_axis_angle` and `slerp`
+  suppose that sin² + cos² is within 1e-14 of 1, which is only tested.
 - Such a quaternion doesn't mirror. For a vector whose coordinates are within ±1, it keeps the
   squared length to within 1e-11, and its inverse brings each coordinate back to within 1e-11.
   Composing two is within 1e-10 of applying them in turn. Given the same fact about sin and cos, a
@@ -131,7 +130,7 @@ calls that don't overflow. The claims are in the proved*.stet files, and their s
 - A flattening that's followed by one turn or reflection is refused. After two or more turns it may
   be inverted instead. In the tests, with F64, that inverse is at least 1e14 in size, and is right
   for the rounded numbers to within an eighth of that size.
-- Directions and quaternions have a length of 1 at the sizes that the proofs leave out, and in F32.
+- Directions and quaternions have a length of 1 in F32, and over the range of 32-bit fixed point.
 - The values of lengths and angles, which rotation `from_axis_angle`, `from_unit_parts`, `rotation`
   and `slerp` give, and that `slerp` isn't refused.
 - All other rounding.

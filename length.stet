@@ -1,9 +1,8 @@
 // Lengths and directions, for any number of coordinates.
-//
-// The sum of squares can overflow or vanish when the length itself wouldn't. In those cases, the
-// coordinates are first divided by the largest of them.
 part of geometry
 
+// If the sum of squares vanishes or is infinite, the coordinates are first divided by the largest
+// of them. Always doing so would cost a long fixed-point length its last digits.
 fn length_of<T: SquareRoot, n>(numbers: [T; n]) -> T {
   squared = sum_of_squares(numbers)
   if has_full_precision(squared) { return squared.sqrt() }
@@ -14,11 +13,9 @@ fn length_of<T: SquareRoot, n>(numbers: [T; n]) -> T {
   sum_of_squares(divided(numbers, scale)).sqrt().times(scale)
 }
 
-// The same direction, with a length of 1.
+// The same direction, with a length of 1. It's always rescaled first, since in a scalar that has no
+// infinity, a square that overflowed would panic or pass for a good number.
 internal fn unit_of<T: SquareRoot, n>(numbers: [T; n]) -> [T; n] fails Refusal {
-  squared = sum_of_squares(numbers)
-  if has_full_precision(squared) { return divided(numbers, squared.sqrt()) }
-
   moderate = rescaled(numbers)
   divided(moderate, sum_of_squares(moderate).sqrt())
 }
@@ -32,7 +29,7 @@ internal fn rescaled<T: Field, n>(numbers: [T; n]) -> [T; n] fails Refusal {
 }
 
 // Whether a number is above zero, and has as many significant digits as 1 does.
-internal fn has_full_precision<T: Field>(number: T) -> Bool {
+fn has_full_precision<T: Field>(number: T) -> Bool {
   is_positive(number)
     and number.is_finite()
     and not number.times(T.one().rounding_error()).is_less(number.rounding_error())

@@ -1,9 +1,7 @@
 // What normalizing gives with F64. proved_refusals.stet says when it's refused.
 import ./geometry { Quaternion, Vector2, Vector3 }
 import ./proved { A, B }
-import ./proofs/float_order {
-  largest_becomes_one, products_keep_order, roots_keep_order, squares_keep_order, sums_keep_order,
-}
+import ./proofs/float_order { largest_becomes_one }
 
 part proofs/directions
 
@@ -43,24 +41,31 @@ pub spec fn Parts.is_sized(self, low: F64, high: F64) -> Bool { @reach(low) and 
 // The prover only follows rounding for numbers of about these sizes.
 pub spec fn Parts.is_ordinary(self) -> Bool { @is_sized(1e-20, 1e20) }
 
-// The squares of these vanish or overflow, so the code first scales them to an ordinary size.
-spec fn Parts.is_extreme(self) -> Bool { @are_within(1e-148) or @reach(1e155) }
+spec fn Parts.largest(self) -> F64 { max(max(@a.abs(), @b.abs()), max(@c.abs(), @d.abs())) }
 
-// Whether multiplying by the input's length gives the input back.
-spec fn Parts.points_along(self, input: Parts) -> Bool {
-  length = input.squared_length().sqrt()
-  (@a * length - input.a).abs() <= 1e-15 * length
-    and (@b * length - input.b).abs() <= 1e-15 * length
-    and (@c * length - input.c).abs() <= 1e-15 * length
-    and (@d * length - input.d).abs() <= 1e-15 * length
+// Whether the parts are finite, and aren't all zero.
+pub spec fn Parts.has_direction(self) -> Bool { @are_within(F64.max_value()) and @largest() > 0 }
+
+spec fn Parts.over(self, divisor: F64) -> Parts {
+  Parts { a: @a / divisor, b: @b / divisor, c: @c / divisor, d: @d / divisor }
 }
 
-// A direction is never zero, an infinity or a NaN. Its length for an input that's neither ordinary
-// nor extreme is only tested, and so is which way it points for one that isn't ordinary.
+// Whether multiplying by the input's length gives the input back, to within `gap` of that length.
+spec fn Parts.points_along(self, input: Parts, gap: F64) -> Bool {
+  length = input.squared_length().sqrt()
+  (@a * length - input.a).abs() <= gap * length
+    and (@b * length - input.b).abs() <= gap * length
+    and (@c * length - input.c).abs() <= gap * length
+    and (@d * length - input.d).abs() <= gap * length
+}
+
+// A direction has a length of 1, and points the way that the input does. An input whose own length
+// might overflow or vanish is only compared after it's been divided by its largest part.
 pub spec fn Parts.is_direction_of(self, input: Parts) -> Bool {
   @is_ordinary()
-    and (if input.is_ordinary() or input.is_extreme() { @is_unit(1e-14) } else { true })
-    and (if input.is_ordinary() { @points_along(input) } else { true })
+    and @is_unit(1e-14)
+    and @points_along(input.over(input.largest()), 1e-15)
+    and (if input.is_ordinary() { @points_along(input, 2e-15) } else { true })
 }
 
 pub proof fn normalizing_gives_the_direction2(vector: Vector2<F64, A>) {
@@ -71,6 +76,10 @@ pub proof fn normalizing_gives_the_direction2(vector: Vector2<F64, A>) {
 }
 
 pub proof fn normalizing_gives_the_direction3<Space>(vector: Vector3<F64, Space>) {
+  claim if parts3(vector).has_direction() { vector.normalized() succeeds } by {
+    if parts3(vector).has_direction() { a_direction_is_found([vector.x, vector.y, vector.z]) }
+  }
+
   claim if vector.normalized() returns unit { parts3(unit).is_direction_of(parts3(vector)) } by {
     follows_the_model([vector.x, vector.y, vector.z])
     the_model_gives_the_direction(parts3(vector))

@@ -25,7 +25,7 @@ spec fn is_on_the_circle(cos: F64, sin: F64) -> Bool { Parts { a: cos, b: sin }.
 pub proof fn the_identity_is_unit() { claim is_unit(Quaternion<F64, A, B>.identity()) }
 
 pub proof fn from_parts_is_unit(w: F64, x: F64, y: F64, z: F64) {
-  require Parts { a: w, b: x, c: y, d: z }.is_ordinary()
+  require Parts { a: w, b: x, c: y, d: z }.has_direction()
 
   claim is_unit(Quaternion<F64, A, B>.from_parts(w, x, y, z)) by {
     from_parts_gives_the_direction(w, x, y, z)
@@ -35,6 +35,8 @@ pub proof fn from_parts_is_unit(w: F64, x: F64, y: F64, z: F64) {
 pub proof fn from_unit_parts_is_unit(w: F64, x: F64, y: F64, z: F64) {
   claim if (Parts { a: w, b: x, c: y, d: z }.is_unit(1e-15)) {
     Quaternion<F64, A, B>.from_unit_parts(w, x, y, z) succeeds
+  } by {
+    if (Parts { a: w, b: x, c: y, d: z }.is_unit(1e-15)) { no_part_exceeds_a_unit(w, x, y, z) }
   }
 
   claim if Quaternion<F64, A, B>.from_unit_parts(w, x, y, z) returns turn { is_unit(turn) } by {
@@ -45,7 +47,7 @@ pub proof fn from_unit_parts_is_unit(w: F64, x: F64, y: F64, z: F64) {
 }
 
 pub proof fn from_axis_angle_is_unit<From, To>(axis: Vector3<F64, From>, angle: F64) {
-  require sines_lie_on_the_circle(), parts3(axis).is_ordinary(), angle.is_finite()
+  require sines_lie_on_the_circle(), parts3(axis).has_direction(), angle.is_finite()
 
   claim is_unit(Quaternion<F64, From, To>.from_axis_angle(axis, angle)) by {
     normalizing_gives_the_direction3(axis)

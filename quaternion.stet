@@ -54,8 +54,10 @@ pub fn Quaternion.from_unit_parts<T: Field, From, To>(
 ) -> Quaternion<T, From, To> fails Refusal {
   if not are_finite([w, x, y, z]) { fail :out_of_range }
 
-  // The squared length may be 16 rounding errors from 1.
+  // The squared length may be 16 rounding errors from 1. A part that's too large by itself is
+  // refused first, since its square might overflow.
   allowed = doubled(doubled(doubled(doubled(T.one().rounding_error()))))
+  if T.one().plus(allowed).is_less(largest_magnitude([w, x, y, z])) { fail :not_unit }
   if allowed.is_less(magnitude(sum_of_squares([w, x, y, z]).minus(T.one()))) { fail :not_unit }
   Quaternion<T, From, To> { w, x, y, z }.corrected()
 }

@@ -1,23 +1,9 @@
 // Shows that the code follows a model on four numbers, and then that the model gives a direction.
 part of proved_directions
 
-spec fn Parts.over(self, divisor: F64) -> Parts {
-  Parts { a: @a / divisor, b: @b / divisor, c: @c / divisor, d: @d / divisor }
-}
-
 spec fn Parts.over_length(self) -> Parts { @over(@squared_length().sqrt()) }
 
-spec fn Parts.largest(self) -> F64 { max(max(@a.abs(), @b.abs()), max(@c.abs(), @d.abs())) }
-
-spec fn Parts.has_direction(self) -> Bool { @are_within(F64.max_value()) and @largest() > 0 }
-
-spec fn Parts.has_precise_square(self) -> Bool {
-  @squared_length().is_finite() and @squared_length() * F64.epsilon() >= F64.smallest_normal()
-}
-
-spec fn Parts.normalized(self) -> Parts {
-  if @has_precise_square() { @over_length() } else { @over(@largest()).over_length() }
-}
+spec fn Parts.normalized(self) -> Parts { @over(@largest()).over_length() }
 
 spec fn parts<n>(numbers: [F64; n]) -> Parts {
   Parts {
@@ -34,12 +20,8 @@ proof fn follows_the_model<n>(numbers: [F64; n]) {
   claim if geometry.unit_of(numbers) returns unit {
     input.has_direction() and identical(parts(unit), input.normalized())
   } by {
-    summing_follows_the_model(numbers)
     rescaling_follows_the_model(numbers)
-    if input.has_precise_square() {
-      prove input.has_direction()
-      dividing_follows_the_model(numbers, input.squared_length().sqrt())
-    } else if geometry.rescaled(numbers) returns moderate {
+    if geometry.rescaled(numbers) returns moderate {
       summing_follows_the_model(moderate)
       rescaling_makes_them_ordinary(input)
       dividing_follows_the_model(moderate, parts(moderate).squared_length().sqrt())
@@ -55,9 +37,6 @@ proof fn summing_follows_the_model<n>(numbers: [F64; n]) {
     prove identical(two + 0.0, two)
     prove identical(three + 0.0, three)
   }
-
-  claim geometry.has_full_precision(parts(numbers).squared_length())
-    == parts(numbers).has_precise_square()
 }
 
 proof fn dividing_follows_the_model<n>(numbers: [F64; n], divisor: F64) {
@@ -81,40 +60,93 @@ proof fn rescaling_follows_the_model<n>(numbers: [F64; n]) {
   }
 }
 
+proof fn a_direction_is_found<n>(numbers: [F64; n]) {
+  require parts(numbers).has_direction()
+
+  claim geometry.unit_of(numbers) succeeds by {
+    prove geometry.largest_magnitude(numbers) == parts(numbers).largest()
+  }
+}
+
 proof fn the_model_gives_the_direction(input: Parts) {
   require input.has_direction()
 
   claim input.normalized().is_direction_of(input) by {
-    if input.has_precise_square() {
-      precise_squares_are_not_extreme(input)
-      stays_ordinary_in_band(input, 1e-148, 1e-129)
-      stays_ordinary_in_band(input, 1e-129, 1e-110)
-      stays_ordinary_in_band(input, 1e-110, 1e-91)
-      stays_ordinary_in_band(input, 1e-91, 1e-72)
-      stays_ordinary_in_band(input, 1e-72, 1e-53)
-      stays_ordinary_in_band(input, 1e-53, 1e-34)
-      stays_ordinary_in_band(input, 1e-34, 1e-20)
-      if input.is_ordinary() { ordinary_parts_are_normalized(input) }
-      stays_ordinary_in_band(input, 1e20, 1e39)
-      stays_ordinary_in_band(input, 1e39, 1e58)
-      stays_ordinary_in_band(input, 1e58, 1e77)
-      stays_ordinary_in_band(input, 1e77, 1e96)
-      stays_ordinary_in_band(input, 1e96, 1e115)
-      stays_ordinary_in_band(input, 1e115, 1e134)
-      stays_ordinary_in_band(input, 1e134, 1e153)
-      stays_ordinary_in_band(input, 1e153, 1e155)
-    } else {
-      if input.is_ordinary() { ordinary_parts_are_normalized(input) }
-      rescaling_makes_them_ordinary(input)
-      ordinary_parts_are_normalized(input.over(input.largest()))
-    }
+    rescaling_makes_them_ordinary(input)
+    ordinary_parts_are_normalized(input.over(input.largest()))
+    if input.is_ordinary() { rescaling_keeps_the_direction(input) }
+  }
+}
+
+proof fn rescaling_keeps_the_direction(input: Parts) {
+  require input.is_ordinary()
+
+  claim input.normalized().points_along(input, 2e-15) by {
+    scale = input.largest()
+    moderate = input.over(scale)
+    rescaling_makes_them_ordinary(input)
+    prove 1e-20 <= scale <= 1e20 and input.are_within(scale)
+    prove 1e-41 <= input.squared_length() <= 1e41
+    prove 0.99 <= moderate.squared_length() <= 5
+    rescaling_scales_the_square(input.a, input.b, input.c, input.d, scale)
+    rescaling_is_undone(input.a, scale, input.squared_length(), moderate.squared_length())
+    rescaling_is_undone(input.b, scale, input.squared_length(), moderate.squared_length())
+    rescaling_is_undone(input.c, scale, input.squared_length(), moderate.squared_length())
+    rescaling_is_undone(input.d, scale, input.squared_length(), moderate.squared_length())
+  }
+}
+
+// These take the squared lengths before and after the parts were divided by `scale`.
+spec fn are_in_range(scale: F64, before: F64, after: F64) -> Bool {
+  1e-20 <= scale <= 1e20 and 1e-41 <= before <= 1e41 and 0.99 <= after <= 5
+}
+
+spec fn are_in_proportion(scale: F64, before: F64, after: F64) -> Bool {
+  (after * scale * scale - before).abs() <= 2e-15 * before
+}
+
+proof fn rescaling_scales_the_square(a: F64, b: F64, c: F64, d: F64, scale: F64) {
+  spec input = Parts { a, b, c, d }
+  spec after = input.over(scale).squared_length()
+
+  require input.are_within(scale), are_in_range(scale, input.squared_length(), after)
+
+  claim are_in_proportion(scale, input.squared_length(), after)
+}
+
+proof fn rescaling_is_undone(part: F64, scale: F64, before: F64, after: F64) {
+  require are_in_range(scale, before, after), are_in_proportion(scale, before, after)
+  require part.abs() <= scale
+
+  spec length = before.sqrt()
+
+  claim (part / scale / after.sqrt() * length - part).abs() <= 2e-15 * length by {
+    roots_are_in_proportion(scale, before, after)
+    prove 1e-21 <= length <= 1e21 and 0.99 <= after.sqrt() <= 3
+    both_divisions_are_undone(part, scale, length, after.sqrt())
+  }
+}
+
+proof fn roots_are_in_proportion(scale: F64, before: F64, after: F64) {
+  require 1e-20 <= scale <= 1e20, 1e-41 <= before <= 1e41, 0.9 <= after <= 5
+  require are_in_proportion(scale, before, after)
+
+  claim (after.sqrt() * scale - before.sqrt()).abs() <= 1.5e-15 * before.sqrt()
+}
+
+proof fn both_divisions_are_undone(part: F64, scale: F64, length: F64, divisor: F64) {
+  require 1e-20 <= scale <= 1e20, 1e-21 <= length <= 1e21, 0.99 <= divisor <= 3
+  require part.abs() <= scale, (divisor * scale - length).abs() <= 1.5e-15 * length
+
+  claim (part / scale / divisor * length - part).abs() <= 2e-15 * length by {
+    prove part.abs() <= 1.02 * length
   }
 }
 
 proof fn rescaling_makes_them_ordinary(input: Parts) {
   require input.has_direction()
 
-  claim input.over(input.largest()).is_ordinary() by {
+  claim input.over(input.largest()).is_sized(1, 1) by {
     largest_becomes_one(input.a, input.largest())
     largest_becomes_one(input.b, input.largest())
     largest_becomes_one(input.c, input.largest())
@@ -128,10 +160,7 @@ proof fn ordinary_parts_are_normalized(input: Parts) {
   spec squared = input.squared_length()
   spec unit = input.over_length()
 
-  claim input.has_precise_square()
-      and unit.is_unit(1e-14)
-      and unit.is_ordinary()
-      and unit.points_along(input) by {
+  claim unit.is_unit(1e-14) and unit.is_ordinary() and unit.points_along(input, 1e-15) by {
     prove 1e-41 <= squared <= 1e41
     dividing_gives_a_length_of_one(input.a, input.b, input.c, input.d)
     dividing_is_undone(input.a, squared)
@@ -162,92 +191,4 @@ proof fn dividing_is_undone(part: F64, squared: F64) {
   spec length = squared.sqrt()
 
   claim (part / length * length - part).abs() <= 1e-15 * length
-}
-
-spec fn Parts.all(size: F64) -> Parts { Parts { a: size, b: size, c: size, d: size } }
-
-proof fn precise_squares_are_not_extreme(input: Parts) {
-  require input.has_precise_square()
-
-  claim not input.is_extreme() by {
-    if input.are_within(1e-148) {
-      squared_length_is_below(input, 1e-148)
-      products_keep_order(input.squared_length(), Parts.all(1e-148).squared_length(), F64.epsilon())
-    }
-
-    if input.reach(1e155) { squared_length_is_above(input, 1e155) }
-  }
-}
-
-// Where the prover can't follow rounding, it still knows that rounding keeps numbers in order. So
-// the quotients are bounded by what the ends of a band of sizes would give.
-proof fn stays_ordinary_in_band(input: Parts, low: F64, high: F64) {
-  spec longest = min(Parts.all(high).squared_length(), F64.max_value()).sqrt()
-  spec shortest = (low * low).sqrt()
-
-  require input.has_precise_square(), 0 < low <= high, high.is_finite(), shortest > 0
-  require low / longest >= 1e-20, high / shortest <= 1e20
-
-  claim if input.is_sized(low, high) { input.over_length().is_ordinary() } by {
-    length = input.squared_length().sqrt()
-    squared_length_is_above(input, low)
-    squared_length_is_below(input, high)
-    roots_keep_order(low * low, input.squared_length())
-    quotient_is_in_band(input.a, length, low, high, shortest, longest)
-    quotient_is_in_band(input.b, length, low, high, shortest, longest)
-    quotient_is_in_band(input.c, length, low, high, shortest, longest)
-    quotient_is_in_band(input.d, length, low, high, shortest, longest)
-  }
-}
-
-proof fn quotient_is_in_band(
-  part: F64,
-  length: F64,
-  low: F64,
-  high: F64,
-  shortest: F64,
-  longest: F64,
-) {
-  require 0 < shortest <= length <= longest,
-    longest.is_finite(),
-    part.abs() <= high,
-    high.is_finite(),
-    0 < low
-
-  claim (part / length).abs() <= high / shortest by {
-    prove (part / length).abs() == part.abs() / length
-    prove part.abs() / length <= high / length
-  }
-
-  claim if part.abs() >= low { (part / length).abs() >= low / longest } by {
-    prove part.abs() / length >= low / length
-  }
-}
-
-proof fn squared_length_is_below(input: Parts, high: F64) {
-  require input.are_within(high), high.is_finite()
-
-  claim 0 <= input.squared_length() <= Parts.all(high).squared_length() by {
-    // Each square is at most the largest, and so is each partial sum of them.
-    squares_keep_order(input.a, high)
-    squares_keep_order(input.b, high)
-    squares_keep_order(input.c, high)
-    squares_keep_order(input.d, high)
-    one = 0.0 + input.a * input.a
-    two = one + input.b * input.b
-    most = high * high
-    sums_keep_order(one, 0.0 + most, input.b * input.b, most)
-    sums_keep_order(two, 0.0 + most + most, input.c * input.c, most)
-  }
-}
-
-proof fn squared_length_is_above(input: Parts, low: F64) {
-  require input.reach(low), low > 0, input.are_within(F64.max_value())
-
-  claim input.squared_length() >= low * low by {
-    if input.a.abs() >= low { squares_keep_order(low, input.a) }
-    if input.b.abs() >= low { squares_keep_order(low, input.b) }
-    if input.c.abs() >= low { squares_keep_order(low, input.c) }
-    if input.d.abs() >= low { squares_keep_order(low, input.d) }
-  }
 }

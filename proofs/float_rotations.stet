@@ -10,6 +10,14 @@ spec fn has_small_parts<From, To>(turn: Quaternion<F64, From, To>) -> Bool {
   parts4(turn).are_within(1.1)
 }
 
+proof fn no_part_exceeds_a_unit(a: F64, b: F64, c: F64, d: F64) {
+  spec unit = Parts { a, b, c, d }
+
+  require unit.is_unit(1e-15)
+
+  claim unit.are_within(1.0 + 3e-15) by { a_unit_is_ordinary(unit) }
+}
+
 proof fn joining_gives_nearly_a_unit(cos: F64, sin: F64, x: F64, y: F64, z: F64) {
   require is_on_the_circle(cos, sin), cos.abs() <= 1.1, sin.abs() <= 1.1
   require (Parts { a: x, b: y, c: z }).is_unit(1e-14),

@@ -76,7 +76,7 @@ test "two turns can leave the same numbers as a very thin scale, which is invert
 test "after more turns, a flattening is refused or has a huge inverse that fits its numbers" {
   var rng = random.new(1), inverted2 = 0, inverted3 = 0
   steps = each(2, 3, 10, 100)
-  for _ in 0..500 {
+  for _ in 0..3000 {
     var flat = turn2(10 * rng.below(36)).then(Flat<F64>.scaling(1, 0))
     var solid = turn3(edit rng).then(Solid<F64>.scaling(1, 1, 0))
     for _ in 0..steps {
@@ -96,7 +96,7 @@ test "after more turns, a flattening is refused or has a huge inverse that fits 
   }
 
   // Both kinds of case were reached, and most were refused.
-  expect 0 < inverted2 < 100 and 0 < inverted3 < 100
+  expect 0 < inverted2 < 600 and 0 < inverted3 < 600
 }
 
 fn inverse2(flat: Flat<F64>) -> Flat<F64>? {

@@ -65,8 +65,8 @@ test "even the largest is" {
   check_normalized([F32.max_value(); 3])
 }
 
-// Each set of numbers has a whole length. This passes through the sizes that the proofs leave out,
-// and the two at which the code begins to rescale.
+// Each set of numbers has a whole length. This passes through the two sizes at which `length`
+// begins to rescale.
 fn check_every_size<T: Float + Ordered + SquareRoot>(lowest_power: Int, highest_power: Int) {
   for power in lowest_power..=highest_power {
     size = T(1.0.ldexp(power))
@@ -76,6 +76,9 @@ fn check_every_size<T: Float + Ordered + SquareRoot>(lowest_power: Int, highest_
     expect are_near([flat.x, flat.y], [-5, 12], 13)
     expect are_near([solid.x, solid.y, solid.z], [2, -3, 6], 7)
     expect are_near([turn.w, turn.x, turn.y, turn.z], [1, 2, -4, 10], 11)
+
+    length = Vector3<T, Page>(2 * size, -3 * size, 6 * size).length()
+    expect F64(length / size).is_near(7, 7 * F64(T.epsilon()))
   }
 }
 
@@ -85,7 +88,7 @@ fn are_near<T: Float + Ordered>(unit: [T], numbers: [Int], length: F64) -> Bool 
   }
 }
 
-test "a direction is the same at every size" {
+test "a direction is the same at every size, and a length is in proportion" {
   check_every_size<F64>(-1074, 1020)
   check_every_size<F32>(-149, 124)
 }

@@ -99,7 +99,7 @@ fn check_unit<T: Float + Ordered + Scalar>(turn: Turn<T>) {
   expect squared.is_near(1, 4 * F64(T.epsilon()))
 }
 
-// The proofs leave out F32, and axes that are very long or very short.
+// The proofs leave out F32, and suppose a fact about sin and cos.
 fn check_lengths<T: Float + Ordered + SquareRoot + Trigonometry>(size: F64, angle: F64) {
   var rng = random.new(5)
   for _ in 0..20 {
