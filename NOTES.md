@@ -26,6 +26,8 @@
   flattening into a very thin scale along an axis, that scale is inverted.
 - A transform may be refused as singular if the entries in one row of its matrix differ by more than
   the scalar's range (about 1e307 for F64, and 1e37 for F32).
+- With fixed point, each entry of a transform is taken to be off by up to a step. So a scale of four
+  steps or less is refused as singular, as is any transform that a few steps would flatten.
 - `from_unit_parts` accepts a squared length that's within 16 of the scalar's rounding errors of 1.
 - `slerp` and `lerp` carry on past their ends, for a fraction outside 0 to 1. At 1, `slerp` may give
   the end's negation, which is the same rotation.

@@ -12,6 +12,19 @@ internal fn Estimate.rounded(value: T) -> Estimate<T> {
   Estimate { value, error: value.rounding_error() }
 }
 
+// A rounded number, divided by an exact scale. A float's error is relative, and stays so. With
+// fixed point the number may be off by a whole step, and scaling it up scales that step too.
+internal fn Estimate.scaled(number: T, scale: T) -> Estimate<T> {
+  quotient = Estimate.rounded(number.over(scale))
+  if not rounds_by_steps<T>() or not scale.is_less(T.one()) { return quotient }
+  Estimate { ..quotient, error: number.rounding_error().over(scale) }
+}
+
+// Whether a small number is rounded by as much as a large one.
+internal fn rounds_by_steps<T: Field>() -> Bool {
+  not T.zero().rounding_error().is_less(T.one().rounding_error())
+}
+
 // The margin of 4 allows for the rounding of the error itself, and for the few roundings that built
 // the transform.
 internal fn Estimate.is_clear_of_zero(self) -> Bool {
@@ -54,13 +67,18 @@ internal fn row_scales<T: Field, n>(rows: [[T; n]; n]) -> [T; n] fails Refusal {
 
   if not are_all_finite(rows) { fail :out_of_range }
   scales = array_by<T, n>(row => largest_magnitude(rows[row]))
-  if not scales.all(scale => is_positive(scale)) { fail :singular }
+  if not scales.all(scale => is_more_than_rounding(scale)) { fail :singular }
   if not scales.all(scale => has_reciprocal(scale)) { fail :out_of_range }
   scales
 }
 
 internal fn are_all_finite<T: Field, n>(rows: [[T; n]; n]) -> Bool {
   rows.all(row => are_finite(row))
+}
+
+// A fixed-point row of only a few steps may be all rounding, and its reciprocal may overflow.
+fn is_more_than_rounding<T: Field>(scale: T) -> Bool {
+  is_positive(scale) and (not rounds_by_steps<T>() or Estimate.rounded(scale).is_clear_of_zero())
 }
 
 // A large fixed-point number has none, since it would round to zero.
@@ -98,7 +116,7 @@ internal fn Elimination.start(rows: [[T; n]; n], scales: [T; n]) -> Elimination<
 
   Elimination {
     left: square<Estimate<T>, n>((row, column) => {
-      Estimate.rounded(rows[row][column].over(scales[row]))
+      Estimate.scaled(rows[row][column], scales[row])
     }),
     right: square<T, n>((row, column) => if row == column { T.one() } else { T.zero() }),
     places: array_by<Int, n>(column => column),
