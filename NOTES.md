@@ -4,10 +4,15 @@
 - **When is a rounded transform singular?** SPEC.md leaves tolerances to the builder. A transform is
   refused if rounding can't tell it from one that flattens its space. Being small isn't enough, since
   a scale of 1e-12 may only be a change of units.
-- **Is a chain that has a singular step itself singular?** On paper it is, but two or more rounded
-  turns after a flattening can leave the numbers of a very thin scale, which is inverted. In 2D, with
-  turns in multiples of 10 degrees, that's about one chain in ten. Refusing those would mean refusing
-  axes in very different units, or storing more in a transform than its columns.
+- **Is a chain that has a singular step itself singular?** On paper it is, but rounded turns after
+  a flattening can leave the numbers of a very thin scale, which is inverted. With F64, for a turn, a
+  scale of zero and two more turns, that's 9% of 2D chains in multiples of 10 degrees, 0.8% at random
+  angles, and 0.01% in 3D. After an oblique flattening, one turn can be enough. Refusing those would
+  mean refusing axes in very different units, or storing more in a transform than its columns.
+- **Should a scalar have to say what its largest number is?** Now it doesn't, so in one without
+  infinities, a long `length` or an inverse that's too large overflows as that scalar does. With a new
+  member of `Field`, the first could be answered and the second refused, but every user's scalar
+  would need it.
 - **Is a quaternion always a rotation?** SPEC.md speaks only of "quaternion rotations", so here it is.
   It names two spaces as a transform does, and there's no arithmetic on general quaternions.
 
@@ -26,6 +31,11 @@
   flattening into a very thin scale along an axis, that scale is inverted.
 - A transform may be refused as singular if the entries in one row of its matrix differ by more than
   the scalar's range (about 1e307 for F64, and 1e37 for F32).
+- If the axes have very different units both before and after a turn, the inverse may lose as many
+  digits as the units differ by, and isn't refused. With F64, units 1e12 apart can leave four.
+- A transform with an entry above about 4e307 (8e37 for F32) is refused as `:out_of_range`.
+- A scalar has to hold the negation of each number that it's given. So the least number of a two's
+  complement type overflows, even in `normalized`. `inverse` needs room for four times each entry.
 - With fixed point, each entry of a transform is taken to be off by up to a step. So a scale of four
   steps or less is refused as singular, as is any transform that a few steps would flatten.
 - `from_unit_parts` accepts a squared length that's within 16 of the scalar's rounding errors of 1.

@@ -40,6 +40,10 @@ A call with a * can fail with a `Refusal`: `:singular`, `:zero_length`, `:not_un
 `:out_of_range` for a number that isn't finite or an answer that T can't hold. Other calls just do
 T's arithmetic, so a NaN passes through them, and an integer that overflows panics.
 
+Overflow can only be noticed in a T that has infinities. In one that hasn't, `inverse` and `slerp`
+overflow as T's arithmetic does, if the answer or the angle is too large. So does a `length` whose
+square T can't hold, which for 16.16 fixed point is any above 181. A direction is found at any size.
+
 F32 and F64 have all four traits, and Int and i32 are `Scalar`. To bring your own, give it a line for
 each trait that you need. scalar.stet describes them, and tests/scalars.tests has exact fractions and
 fixed point.
@@ -70,12 +74,13 @@ expect Vector2<Parity, Board>.unit_x().squared_length().is_odd
   `z_axis` (3D) and `origin`. A quaternion is `w`, `x`, `y` and `z`, and keeps its length at 1.
 - **Tolerances.** `==` is exact. `inverse` keeps track of its own rounding, through T's
   `rounding_error`, and refuses a transform that it can't tell from a singular one. So scaling by
-  1e-200 inverts, and squeezing an oblique axis to 1e-16 of the others doesn't. With an exact T, only
-  a determinant of zero is refused. `normalized` takes any finite vector but zero.
+  1e-200 inverts, and squeezing an oblique axis to 1e-16 of the others usually doesn't. With an
+  exact T, only a determinant of zero is refused. `normalized` takes any finite vector but zero.
 - **A flattening can be lost to rounding.** `inverse` judges the numbers that it's given, and not
   how they were made. A turn of 30 degrees, then `scaling(1, 0)`, then turns of 10 and 80 degrees
   leaves noise where a row of zeros should be. That looks just like a very thin scale, so it's
-  inverted, with entries near 1e17. If a step may be singular, invert it before you compose it.
+  inverted, with entries near 1e17. After a flattening onto an oblique line, one turn can be enough.
+  If a step may be singular, invert it before you compose it.
 - **Interpolation.** `slerp` turns at a steady speed, the shorter way round.
 - **Changing a tag.** `point.retag<Screen>()` and `transform.retag<Page, Screen>()` keep the numbers
   and change the spaces. A constructor also takes your word for its spaces, so `identity()` between
@@ -127,10 +132,13 @@ calls that don't overflow. The claims are in the proved*.stet files, and their s
   ratio of the largest stretch to the smallest, for points and translations of about the unit size.
 - Other transforms whose numbers are singular are refused, with floats, fractions and fixed point.
   That includes three axes in an oblique plane.
-- A flattening that's followed by one turn or reflection is refused. After two or more turns it may
-  be inverted instead. In the tests, with F64, that inverse is at least 1e14 in size, and is right
-  for the rounded numbers to within an eighth of that size.
+- A scale of zero between two turns or two reflections is refused. With fixed point, so is a singular
+  transform that's been rounded to a step. A flattening in any other chain may be inverted instead.
+  In the tests, with F64, that inverse is at least 1e14 in size, and is right for the rounded numbers
+  to within an eighth of that size.
 - Directions and quaternions have a length of 1 in F32, and over the range of 32-bit fixed point.
+- The arithmetic of points and vectors, and what `scaling`, `translated` and a plane's `determinant`
+  give.
 - The values of lengths and angles, which rotation `from_axis_angle`, `from_unit_parts`, `rotation`
   and `slerp` give, and that `slerp` isn't refused.
 - All other rounding.

@@ -22,7 +22,8 @@ pub trait Field: Scalar {
   // exact fractions, and one step for fixed point. It's the only tolerance that the package has.
   rounding_error(self) -> Self
 
-  // False for an infinity or a NaN. A type that has neither returns true.
+  // False for an infinity or a NaN. A type that has neither returns true, and then the package
+  // can't tell when it overflows.
   is_finite(self) -> Bool
 }
 

@@ -1,6 +1,6 @@
-// A flattening that's followed by two or more steps can be rounded into a transform that's only
-// very thin, and is then inverted. These tests say how far that goes.
-import geometry { Quaternion, Vector3 }
+// A flattening that's followed by more steps can be rounded into a transform that's only very
+// thin, and is then inverted. These tests say how far that goes.
+import geometry { Point2, Quaternion, Vector2, Vector3 }
 import math { pi }
 import random { Rng }
 import ./samples { Flat, Solid, vector3 }
@@ -70,6 +70,14 @@ test "the same holds in three dimensions" {
 test "two turns can leave the same numbers as a very thin scale, which is inverted" {
   blurred = turn2(30).then(Flat<F64>.scaling(1, 0)).then(turn2(10)).then(turn2(80))
   expect blurred.x_axis.x.abs() < 1e-15 and blurred.y_axis.x.abs() < 1e-15
+  check_thin(axes2(blurred), axes2(blurred.inverse()))
+}
+
+test "one turn is enough for that, if the flattening is onto an oblique line" {
+  oblique = Flat<F64> { x_axis: Vector2(1, 1), y_axis: Vector2(3, 3), origin: Point2.origin() }
+  expect oblique.inverse() fails :singular
+
+  blurred = oblique.then(turn2(45))
   check_thin(axes2(blurred), axes2(blurred.inverse()))
 }
 
