@@ -53,6 +53,8 @@ pub proof fn from_axis_angle_is_unit<From, To>(axis: Vector3<F64, From>, angle: 
     normalizing_gives_the_direction3(axis)
     half = angle / (1.0 + 1.0)
     prove half.is_finite()
+
+    // This is where the supposition about sin and cos is used.
     prove is_on_the_circle(half.cos_full_range(), half.sin_full_range())
     unit = axis.normalized()
     a_unit_is_ordinary(parts3(unit))

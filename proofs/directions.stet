@@ -122,7 +122,6 @@ proof fn rescaling_is_undone(part: F64, scale: F64, before: F64, after: F64) {
 
   claim (part / scale / after.sqrt() * length - part).abs() <= 2e-15 * length by {
     roots_are_in_proportion(scale, before, after)
-    prove 1e-21 <= length <= 1e21 and 0.99 <= after.sqrt() <= 3
     both_divisions_are_undone(part, scale, length, after.sqrt())
   }
 }

@@ -15,7 +15,7 @@ proof fn no_part_exceeds_a_unit(a: F64, b: F64, c: F64, d: F64) {
 
   require unit.is_unit(1e-15)
 
-  claim unit.are_within(1.0 + 3e-15) by { a_unit_is_ordinary(unit) }
+  claim unit.are_within(1.0 + 3e-15)
 }
 
 proof fn joining_gives_nearly_a_unit(cos: F64, sin: F64, x: F64, y: F64, z: F64) {

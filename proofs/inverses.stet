@@ -160,7 +160,6 @@ proof fn starting_is_on_track<n>(
     } by {
       the_identity_picks_an_entry(column_of(start, c))
       prove limits_at(0, size).error >= 1e-14 and limits_at(0, size).right >= 1
-      cases r
     }
   }
 }
@@ -349,7 +348,6 @@ proof fn the_transform_is_undone3(t: Transform3<F64, A, B>) {
     the_matrix_is_undone(rows)
     found = geometry.inverted(rows)
     prove every r in 0..3 { undoes_row3(found, t, r) } by {
-      prove undoes_at(found, rows, r, 0), undoes_at(found, rows, r, 1), undoes_at(found, rows, r, 2)
       origins_cancel3(row_of(found[r]), Triple { x: t.origin.x, y: t.origin.y, z: t.origin.z })
     }
   }
