@@ -1,6 +1,9 @@
 // Lengths in a scalar that has no infinity, and can't hold the square of most of its numbers.
 import geometry { Point2, Point3, Vector2, Vector3 }
-import ./formats { Format, Number, Panicking, Saturating, Wide, Wrapping }
+import random
+import sim
+import tasks
+import ./formats { Format, Number, Panicking, Saturating, Wide, Wrapping, whole_root }
 import ./spaces { Page }
 
 fn flat<F: Format>(x: F64, y: F64) -> Point2<Number<F>, Page> { Point2(Number(x), Number(y)) }
@@ -37,3 +40,79 @@ test "a screen is measured with a scalar that saturates" { check_examples<Satura
 test "a screen is measured with a scalar that wraps" { check_examples<Wrapping>() }
 
 test "a screen is measured with 64 bits" { check_examples<Wide>() }
+
+fn most_steps<F: Format>() -> Int { Int((i128(1) << (F.bits - 1)) - 1) }
+
+// Measures two or three coordinates as a vector, and both ways between points that far apart.
+fn measurements<F: Format>(steps: [Int]) -> [Number<F>; 3] {
+  offset = steps.map(count => Number<F> { steps: count })
+  back = steps.map(count => Number<F> { steps: -count / 3 })
+  if steps.size == 2 {
+    vector = Vector2<Number<F>, Page>(offset[0], offset[1])
+    start = Point2<Number<F>, Page>(back[0], back[1])
+    [vector.length(), start.distance_to(start.plus(vector)), start.plus(vector).distance_to(start)]
+  } else {
+    vector = Vector3<Number<F>, Page>(offset[0], offset[1], offset[2])
+    start = Point3<Number<F>, Page>(back[0], back[1], back[2])
+    [vector.length(), start.distance_to(start.plus(vector)), start.plus(vector).distance_to(start)]
+  }
+}
+
+// The answer has to be what the scalar makes of the true length, even if that overflows.
+fn check_length<F: Format>(steps: [Int]) {
+  exact = whole_root(steps.map(count => i128(count) * count).sum())
+  if exact > most_steps<F>() and F.overflow is :panics { return }  // This has its own test.
+  for length in measurements<F>(steps) {
+    expect (length.steps - Number<F>.fitted(exact).steps).abs() <= 8
+    expect (length.steps == 0) == (exact == 0)
+  }
+}
+
+// Draws coordinates from the whole range, and halves them down to zero: all together, and then
+// leaving one or two of them long.
+fn check_every_size<F: Format>(seed: u64) {
+  var rng = random.new(seed)
+  drawn = List.filled_by(3, _ => (1 + rng.below(most_steps<F>())) * (2 * rng.below(2) - 1))
+  for halvings in 0..F.bits {
+    for long in 0..3 {
+      var steps = copy drawn
+      for edit count in steps[long..] { count = count.sign() * (count.abs() >> halvings) }
+      rng.shuffle(edit steps)
+      check_length<F>(steps)
+      check_length<F>(steps[..2])
+    }
+  }
+}
+
+test "a 16.16 length is right at every size, whatever the scalar does on overflow" (seed: u64) {
+  check_every_size<Panicking>(seed)
+  check_every_size<Saturating>(seed)
+  check_every_size<Wrapping>(seed)
+}
+
+test "so is a length with that step and 64 bits" (seed: u64) { check_every_size<Wide>(seed) }
+
+// Equal coordinates have the largest squares for their size, and these include the range's ends.
+fn check_diagonals<F: Format>() {
+  var size = most_steps<F>()
+  while size > 0 {
+    check_length<F>([0, -size])
+    check_length<F>([size, size])
+    check_length<F>([size, -size, size])
+    size -= size.ceil_div(16)
+  }
+}
+
+test "a length is right along the axes and the diagonals" {
+  check_diagonals<Panicking>()
+  check_diagonals<Saturating>()
+  check_diagonals<Wrapping>()
+  check_diagonals<Wide>()
+}
+
+test "a length that the scalar can't hold panics, if that's how the scalar overflows" {
+  sim.allow_panics(1)
+  size = each(18919.0, 32767.0)
+  vector = solid<Panicking>(size, -size, size).from_origin()
+  expect tasks.isolated(() => vector.length()) fails tasks.StopReport { .. }
+}
