@@ -9,10 +9,6 @@
   scale of zero and two more turns, that's 9% of 2D chains in multiples of 10 degrees, 0.8% at random
   angles, and 0.01% in 3D. After an oblique flattening, one turn can be enough. Refusing those would
   mean refusing axes in very different units, or storing more in a transform than its columns.
-- **Should a scalar have to say what its largest number is?** Now it doesn't, so in one without
-  infinities, a long `length` or an inverse that's too large overflows as that scalar does. With a new
-  member of `Field`, the first could be answered and the second refused, but every user's scalar
-  would need it.
 - **Is a quaternion always a rotation?** SPEC.md speaks only of "quaternion rotations", so here it is.
   It names two spaces as a transform does, and there's no arithmetic on general quaternions.
 
@@ -25,6 +21,9 @@
    infinity or a NaN.
 6. A translation moves points and leaves vectors alone.
 7. A rotation never stretches or mirrors what it turns.
+8. In 16.16 fixed point, a length or a distance of up to 32,000 is right to within 8 steps, whatever
+   the scalar does on overflow. With that step and more bits, so is any that the scalar can hold.
+9. Only a zero vector has a length of zero.
 
 ## Other rules
 - An inverse is judged from the numbers in the transform. If earlier rounding has already turned a
@@ -34,8 +33,13 @@
 - If the axes have very different units both before and after a turn, the inverse may lose as many
   digits as the units differ by, and isn't refused. With F64, units 1e12 apart can leave four.
 - A transform with an entry above about 4e307 (8e37 for F32) is refused as `:out_of_range`.
+- A scalar doesn't have to say what its largest number is, and no trait gains a member that a user
+  must write.
+- A scalar whose `rounding_error` is above zero, and no larger at 1 than at 0, is taken to be fixed
+  point, with that as its step.
 - A scalar has to hold the negation of each number that it's given. So the least number of a two's
-  complement type overflows, even in `normalized`. `inverse` needs room for four times each entry.
+  complement type overflows, even in `normalized`. If the type wraps, a vector with that coordinate
+  has it as its length. `inverse` needs room for four times each entry.
 - With fixed point, each entry of a transform is taken to be off by up to a step. So a scale of four
   steps or less is refused as singular, as is any transform that a few steps would flatten.
 - `from_unit_parts` accepts a squared length that's within 16 of the scalar's rounding errors of 1.

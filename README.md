@@ -41,8 +41,14 @@ A call with a * can fail with a `Refusal`: `:singular`, `:zero_length`, `:not_un
 T's arithmetic, so a NaN passes through them, and an integer that overflows panics.
 
 Overflow can only be noticed in a T that has infinities. In one that hasn't, `inverse` and `slerp`
-overflow as T's arithmetic does, if the answer or the angle is too large. So does a `length` whose
-square T can't hold, which for 16.16 fixed point is any above 181. A direction is found at any size.
+overflow as T's arithmetic does, if the answer or the angle is too large. A direction is found at any
+size.
+
+In 16.16 fixed point, or with that step and more bits, `length` and `distance_to` are within 8 steps
+at any size. The limit is that T has to hold the answer, which in 16.16 means less than 32,768. A
+longer one overflows as T does. From 90.5 up they're worked out a bit at a time, which is far slower,
+so a `squared_length` that fits is the quicker way to compare. A type with fewer bits before its
+point than after, such as 8.24, also has to hold the length's square.
 
 F32 and F64 have all four traits, and Int and i32 are `Scalar`. To bring your own, give it a line for
 each trait that you need. scalar.stet describes them, and tests/scalars.tests has exact fractions and
@@ -137,8 +143,11 @@ calls that don't overflow. The claims are in the proved*.stet files, and their s
   In the tests, with F64, that inverse is at least 1e14 in size, and is right for the rounded numbers
   to within an eighth of that size.
 - Directions and quaternions have a length of 1 in F32, and over the range of 32-bit fixed point.
+- Fixed-point lengths and distances are within 8 steps, are zero only for a zero vector, and overflow
+  only if the answer does. That's tried over the range of 64 bits, and of 16.16 types that panic,
+  saturate and wrap.
 - The arithmetic of points and vectors, and what `scaling`, `translated` and a plane's `determinant`
   give.
-- The values of lengths and angles, which rotation `from_axis_angle`, `from_unit_parts`, `rotation`
-  and `slerp` give, and that `slerp` isn't refused.
+- The values of other lengths and of angles, which rotation `from_axis_angle`, `from_unit_parts`,
+  `rotation` and `slerp` give, and that `slerp` isn't refused.
 - All other rounding.

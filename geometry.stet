@@ -6,7 +6,7 @@
 
 pub module
 
-part scalar, vector2, vector3, transform2, transform3, quaternion, matrix, length
+part scalar, vector2, vector3, transform2, transform3, quaternion, matrix, length, fixed_length
 part proofs/matrix
 
 // Why an operation has no answer.

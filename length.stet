@@ -2,8 +2,17 @@
 part of geometry
 
 // If the sum of squares vanishes or is infinite, the coordinates are first divided by the largest
-// of them. Always doing so would cost a long fixed-point length its last digits.
+// of them. Fixed point has no infinity, so there a long length has to be noticed beforehand.
 fn length_of<T: SquareRoot, n>(numbers: [T; n]) -> T {
+  if is_fixed_point<T>() and are_finite(numbers) {
+    // The magnitude of a wrapping type's least number is negative, and would be taken for zero.
+    for number in numbers {
+      if magnitude(number).is_less(T.zero()) { return magnitude(number) }
+    }
+
+    if not is_safe_to_square(largest_magnitude(numbers)) { return long_length_of(numbers) }
+  }
+
   squared = sum_of_squares(numbers)
   if has_full_precision(squared) { return squared.sqrt() }
   if not are_finite(numbers) { return squared }  // It's an infinity or a NaN too.

@@ -1,4 +1,5 @@
 // Lengths in a scalar that has no infinity, and can't hold the square of most of its numbers.
+import big { Integer }
 import geometry { Point2, Point3, Vector2, Vector3 }
 import random
 import sim
@@ -58,9 +59,15 @@ fn measurements<F: Format>(steps: [Int]) -> [Number<F>; 3] {
   }
 }
 
+fn exact_length(steps: [Int]) -> i128 {
+  var sum = Integer.from_int(0)
+  for count in steps { sum = sum.add(Integer.from_i128(i128(count) * count)) }
+  whole_root(sum)
+}
+
 // The answer has to be what the scalar makes of the true length, even if that overflows.
 fn check_length<F: Format>(steps: [Int]) {
-  exact = whole_root(steps.map(count => i128(count) * count).sum())
+  exact = exact_length(steps)
   if exact > most_steps<F>() and F.overflow is :panics { return }  // This has its own test.
   for length in measurements<F>(steps) {
     expect (length.steps - Number<F>.fitted(exact).steps).abs() <= 8
@@ -115,4 +122,10 @@ test "a length that the scalar can't hold panics, if that's how the scalar overf
   size = each(18919.0, 32767.0)
   vector = solid<Panicking>(size, -size, size).from_origin()
   expect tasks.isolated(() => vector.length()) fails tasks.StopReport { .. }
+}
+
+test "a distance that wraps to the least number isn't taken for zero" {
+  expect flat<Wrapping>(-16384, 0).distance_to(flat(16384, 0)) == Number<Wrapping>(-32768)
+  expect solid<Wrapping>(0, -32768, -32768).from_origin().length() == Number<Wrapping>(-32768)
+  check_length<Saturating>([0, -0x8000_0000])
 }

@@ -1,5 +1,6 @@
 // Fixed point as different users might write it: at any width and step, and with each way to round
 // and to overflow.
+import big { Integer }
 import geometry { Field, Scalar, SquareRoot }
 
 pub type Overflow = panics | saturates | wraps
@@ -16,10 +17,18 @@ pub type Panicking {}
 pub Panicking is Format
 
 pub type Saturating {}
-pub Saturating is Format { overflow = :saturates; rounding = :half_even }
+
+pub Saturating is Format {
+  overflow = :saturates
+  rounding = :half_even
+}
 
 pub type Wrapping {}
-pub Wrapping is Format { overflow = :wraps; rounding = :floor }
+
+pub Wrapping is Format {
+  overflow = :wraps
+  rounding = :floor
+}
 
 pub type Wide {}
 pub Wide is Format { bits = 64 }
@@ -63,18 +72,14 @@ pub Number<F: Format> is Scalar, Field, SquareRoot {
   fn rounding_error(self) -> Number<F> { Number { steps: 1 } }
   fn is_finite(self) -> Bool { true }
 
-  fn sqrt(self) -> Number<F> { Number.fitted(whole_root(i128(@steps) * F.steps_in_one)) }
+  fn sqrt(self) -> Number<F> {
+    Number.fitted(whole_root(Integer.from_i128(i128(@steps) * F.steps_in_one)))
+  }
 }
 
 // The square root, rounded down.
-pub fn whole_root(square: i128) -> i128 {
-  require square >= 0
+pub fn whole_root(square: Integer) -> i128 {
+  require not square.negative
 
-  var root: i128 = 0
-  for place in reverse 0..64 {
-    next = root + (i128(1) << place)
-    if next <= square / next { root = next }
-  }
-
-  root
+  square.magnitude.sqrt().to_integer().to_i128() else panic("the root fits")
 }

@@ -1,0 +1,100 @@
+// Long lengths in fixed point. Their squares may overflow unnoticed, and dividing by the largest
+// coordinate first, as a float does, would cost a step of error for each unit of length.
+part of geometry
+
+// Whether T rounds by the same step at any size. For a float, this is settled at build time.
+fn is_fixed_point<T: Field>() -> Bool {
+  is_positive(step<T>()) and not step<T>().is_less(T.one().rounding_error())
+}
+
+fn step<T: Field>() -> T { T.zero().rounding_error() }
+
+// Whether three squares of this size are known to fit. A scalar doesn't say where its range ends,
+// so it's taken to have at least as many bits before its point as after. Then a square below
+// 1 / (8 * step) is safe, which in 16.16 is a size below 90.5.
+fn is_safe_to_square<T: Field>(size: T) -> Bool {
+  scaled = size.times(doubled(doubled(doubled(step<T>()))))
+
+  // The first test keeps the second from overflowing.
+  scaled.is_less(T.one()) and scaled.times(size).is_less(T.one())
+}
+
+// The length of two or three coordinates, rounded down to a step. It's the largest of them plus an
+// excess, where excess * (2 * largest + excess) is the sum of the others' squares.
+//
+// Both sides are built up a bit at a time, from the top, as in a longhand square root, and only
+// their difference is kept. Nothing is rounded, and no number exceeds `largest` until the last sum,
+// which overflows only if the answer does.
+fn long_length_of<T: Field, n>(numbers: [T; n]) -> T {
+  (largest, others) = split_off_largest(numbers)
+  (top, places) = top_bit(largest)
+  var bit = top, unread = copy others, excess = T.zero()
+
+  // This is the sum of other * (other - unread), less excess * (2 * largest + excess), over `bit`.
+  // Each of those is taken as a whole number of steps.
+  var remainder = Remainder { base: largest, bases: 0, rest: T.zero() }
+  for _ in 0..=places {
+    remainder = remainder.doubled()
+    for at, other in others {
+      if not unread[at].is_less(bit) {
+        unread[at] = unread[at].minus(bit)
+        remainder = remainder.plus(other)
+      }
+    }
+
+    // Raising the excess by `bit` takes 2 * largest + excess + raised from the remainder.
+    while remainder.bases >= 2 {
+      raised = excess.plus(bit)
+      left = remainder.minus(excess).minus(raised)
+      if left.bases < 2 { break }
+      remainder = Remainder { ..left, bases: left.bases - 2 }
+      excess = raised
+    }
+
+    bit = halved(bit)
+  }
+
+  largest.plus(excess)
+}
+
+// Doubles a step for as long as it stays within `size`. Returns that, and how often it was doubled.
+fn top_bit<T: Field>(size: T) -> (T, Int) {
+  var bit = step<T>(), places = 0
+  while not size.minus(bit).is_less(bit) {
+    decreases Int.max_value() - places
+
+    bit = doubled(bit)
+    places += 1
+  }
+
+  (bit, places)
+}
+
+// The largest magnitude, and the other magnitudes along with a zero.
+fn split_off_largest<T: Field, n>(numbers: [T; n]) -> (T, [T; n]) {
+  var largest = T.zero(), others = copy numbers
+  for edit other in others {
+    other = magnitude(other)
+    if largest.is_less(other) { swap(edit largest, edit other) }
+  }
+
+  (largest, others)
+}
+
+// The number bases * base + rest, which may be several times more than T can hold. The rest is from
+// zero to just under the base, and an amount that's added or taken away is from zero to the base.
+data Remainder<T: Field> { base: T, bases: Int, rest: T }
+
+fn Remainder.plus(self, amount: T) -> Remainder<T> {
+  Remainder { ..self, bases: @bases + 1 }.minus(@base.minus(amount))
+}
+
+fn Remainder.minus(self, amount: T) -> Remainder<T> {
+  if @rest.is_less(amount) {
+    Remainder { ..self, bases: @bases - 1, rest: @base.minus(amount).plus(@rest) }
+  } else {
+    Remainder { ..self, rest: @rest.minus(amount) }
+  }
+}
+
+fn Remainder.doubled(self) -> Remainder<T> { Remainder { ..self, bases: 2 * @bases }.plus(@rest) }
