@@ -129,3 +129,12 @@ test "a distance that wraps to the least number isn't taken for zero" {
   expect solid<Wrapping>(0, -32768, -32768).from_origin().length() == Number<Wrapping>(-32768)
   check_length<Saturating>([0, -0x8000_0000])
 }
+
+type RoundingUp {}
+
+RoundingUp is Format { rounding = :up }
+
+test "a tiny vector is measured with a scalar that rounds away from zero" {
+  tiny = Vector2<Number<RoundingUp>, Page>(Number { steps: 3 }, Number { steps: 4 })
+  expect tiny.length().steps == 5
+}
