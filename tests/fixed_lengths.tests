@@ -138,3 +138,7 @@ test "a tiny vector is measured with a scalar that rounds away from zero" {
   tiny = Vector2<Number<RoundingUp>, Page>(Number { steps: 3 }, Number { steps: 4 })
   expect tiny.length().steps == 5
 }
+
+test "a 16.16 length is right at every size, if the scalar rounds away from zero" (seed: u64) {
+  check_every_size<RoundingUp>(seed)
+}
