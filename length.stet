@@ -39,9 +39,17 @@ internal fn rescaled<T: Field, n>(numbers: [T; n]) -> [T; n] fails Refusal {
 
 // Whether a number is above zero, and has as many significant digits as 1 does.
 fn has_full_precision<T: Field>(number: T) -> Bool {
+  // Fixed point may round the product below up to a step, however small the number is.
+  if is_fixed_point<T>() and is_below_half(number) { return false }
+
   is_positive(number)
     and number.is_finite()
     and not number.times(T.one().rounding_error()).is_less(number.rounding_error())
+}
+
+fn is_below_half<T: Field>(number: T) -> Bool {
+  // The first test keeps the second from overflowing.
+  number.is_less(T.one()) and doubled(number).is_less(T.one())
 }
 
 internal fn sum_of_squares<T: Scalar, n>(numbers: [T; n]) -> T {
