@@ -144,8 +144,8 @@ calls that don't overflow. The claims are in the proved*.stet files, and their s
   to within an eighth of that size.
 - Directions and quaternions have a length of 1 in F32, and over the range of 32-bit fixed point.
 - Fixed-point lengths and distances are within 8 steps, are zero only for a zero vector, and overflow
-  only if the answer does. That's tried over the range of 64 bits, and of 16.16 types that panic,
-  saturate and wrap.
+  only if the answer does. That's tried over the whole range of 16.16 types that panic, saturate and
+  wrap, and of 48.16, 32.32, 8.8 and thousandths.
 - The arithmetic of points and vectors, and what `scaling`, `translated` and a plane's `determinant`
   give.
 - The values of other lengths and of angles, which rotation `from_axis_angle`, `from_unit_parts`,

@@ -1,6 +1,6 @@
 // Lengths in a scalar that has no infinity, and can't hold the square of most of its numbers.
 import big { Integer }
-import geometry { Point2, Point3, Vector2, Vector3 }
+import geometry { Field, Point2, Point3, Scalar, SquareRoot, Vector2, Vector3 }
 import random
 import sim
 import tasks
@@ -141,4 +141,78 @@ test "a tiny vector is measured with a scalar that rounds away from zero" {
 
 test "a 16.16 length is right at every size, if the scalar rounds away from zero" (seed: u64) {
   check_every_size<RoundingUp>(seed)
+}
+
+type Narrow {}
+
+Narrow is Format {
+  bits = 16
+  steps_in_one = 256
+}
+
+type Fine {}
+
+Fine is Format {
+  bits = 64
+  steps_in_one = 1 << 32
+}
+
+type Thousandths {}
+Thousandths is Format { steps_in_one = 1000 }
+
+test "a length is right with other steps and widths" (seed: u64) {
+  check_every_size<Narrow>(seed)
+  check_every_size<Fine>(seed)
+  check_every_size<Thousandths>(seed)
+}
+
+// Its largest number is 63 steps, and 8 steps or more is too long to square.
+type Tiny {}
+
+Tiny is Format {
+  bits = 7
+  steps_in_one = 8
+}
+
+test "in a tiny format, every long length that fits is the true one, rounded down" {
+  for x in 0..64 {
+    for y in 0..64 {
+      for z in 8..64 {
+        exact = (x * x + y * y + z * z).isqrt()
+        vector =
+          Vector3<Number<Tiny>, Page>(Number { steps: x }, Number { steps: y }, Number { steps: z })
+        if exact < 64 { expect vector.length().steps == exact }
+      }
+    }
+  }
+}
+
+// A float that gives one tolerance for every size, and so passes for fixed point.
+data Loose { value: F64 }
+
+Loose is Scalar, Field, SquareRoot {
+  fn zero() -> Loose { Loose { value: 0 } }
+  fn one() -> Loose { Loose { value: 1 } }
+  fn plus(self, other: Loose) -> Loose { Loose { value: @value + other.value } }
+  fn minus(self, other: Loose) -> Loose { Loose { value: @value - other.value } }
+  fn times(self, other: Loose) -> Loose { Loose { value: @value * other.value } }
+  fn over(self, divisor: Loose) -> Loose { Loose { value: @value / divisor.value } }
+  fn is_less(self, other: Loose) -> Bool { @value < other.value }
+  fn rounding_error(self) -> Loose { Loose { value: 1e-9 } }
+  fn is_finite(self) -> Bool { @value.is_finite() }
+  fn sqrt(self) -> Loose { Loose { value: @value.sqrt() } }
+}
+
+fn loose_length(x: F64, y: F64) -> F64 {
+  Vector2<Loose, Page>(Loose { value: x }, Loose { value: y }).length().value
+}
+
+test "a user's float that passes for fixed point is still measured" {
+  for power in -300..=300 {
+    size = 10.0.powi(power)
+    expect loose_length(5 * size, -12 * size).is_near(13 * size, 2e-9 + 1e-13 * size)
+  }
+
+  expect loose_length(1e6, F64.infinity()) == F64.infinity()
+  expect loose_length(1e6, F64.nan()).is_nan()
 }

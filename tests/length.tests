@@ -1,4 +1,6 @@
 import geometry { Point2, Point3, Quaternion, SquareRoot, Vector2, Vector3 }
+import random
+import ./samples { vector3 }
 import ./scalars { Fixed, fixed }
 import ./spaces { Page }
 
@@ -18,6 +20,21 @@ test "a length is right even if its square would overflow or vanish" {
   expect Solid(0, 3 * unit, -4 * unit).length() == 5 * unit
   expect Flat(3 * unit, -4 * unit).normalized() == Flat(0.6, -0.8)
   expect Solid(0, 3 * unit, -4 * unit).normalized() == Solid(0, 0.6, -0.8)
+}
+
+fn check_plain_root<T: Float + Ordered + SquareRoot>(seed: u64, highest_power: Int) {
+  var rng = random.new(seed)
+  for power in 0..=highest_power {
+    vector = vector3<T>(edit rng).times(T(1.0.ldexp(power)))
+    expect vector.length() == T(F64(vector.squared_length()).sqrt())
+  }
+}
+
+test "a float's length is the root of its squared length to the bit, until that overflows" (
+  seed: u64,
+) {
+  check_plain_root<F64>(seed, 511)
+  check_plain_root<F32>(seed, 63)
 }
 
 test "a length is infinite or NaN if a coordinate is" {
