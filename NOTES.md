@@ -1,16 +1,7 @@
 # Notes
 
 ## Open questions about the spec
-- **When is a rounded transform singular?** SPEC.md leaves tolerances to the builder. A transform is
-  refused if rounding can't tell it from one that flattens its space. Being small isn't enough, since
-  a scale of 1e-12 may only be a change of units.
-- **Is a chain that has a singular step itself singular?** On paper it is, but rounded turns after
-  a flattening can leave the numbers of a very thin scale, which is inverted. With F64, for a turn, a
-  scale of zero and two more turns, that's 9% of 2D chains in multiples of 10 degrees, 0.8% at random
-  angles, and 0.01% in 3D. After an oblique flattening, one turn can be enough. Refusing those would
-  mean refusing axes in very different units, or storing more in a transform than its columns.
-- **Is a quaternion always a rotation?** SPEC.md speaks only of "quaternion rotations", so here it is.
-  It names two spaces as a transform does, and there's no arithmetic on general quaternions.
+None.
 
 ## Rules that must always hold
 1. A program that mixes two spaces, or composes transforms whose spaces don't meet, doesn't compile.
@@ -26,6 +17,8 @@
 9. Only a zero vector has a length of zero.
 
 ## Other rules
+- A transform is singular if rounding can't tell it from one that flattens its space. One that's
+  merely small is inverted.
 - An inverse is judged from the numbers in the transform. If earlier rounding has already turned a
   flattening into a very thin scale along an axis, that scale is inverted.
 - A transform may be refused as singular if the entries in one row of its matrix differ by more than
@@ -42,6 +35,7 @@
   has it as its length. `inverse` needs room for four times each entry.
 - With fixed point, each entry of a transform is taken to be off by up to a step. So a scale of four
   steps or less is refused as singular, as is any transform that a few steps would flatten.
+- A quaternion is always a rotation, and there's no arithmetic on general quaternions.
 - `from_unit_parts` accepts a squared length that's within 16 of the scalar's rounding errors of 1.
 - `slerp` and `lerp` carry on past their ends, for a fraction outside 0 to 1. At 1, `slerp` may give
   the end's negation, which is the same rotation.
