@@ -1,4 +1,4 @@
-import geometry { Point2, Transform2, Vector2, Vector3 }
+import geometry { Point2, Quaternion, Transform2, Vector2, Vector3 }
 import math { pi }
 import ./spaces { Page, Screen }
 
@@ -35,6 +35,46 @@ test "angle_to gives back the angle of a rotation, with its sign" {
   start = Flat(2, 5).times(each(1e-200, 1.0, 1e200))
   end = Transform2<F64, Page, Page>.rotation(angle).apply_to_vector(start)
   expect start.angle_to(end).is_near(angle, 1e-15)
+}
+
+test "in F32 too, a turn from y toward x is negative" {
+  start = Vector2<F32, Page>(1, 0)
+  expect F64(start.angle_to(Vector2(0, -1))).is_near(-pi / 2, 1e-6)
+  expect F64(start.angle_to(Vector2(-1, -1))).is_near(-3 * pi / 4, 1e-6)
+  expect F64(start.angle_to(Vector2(-1, 1))).is_near(3 * pi / 4, 1e-6)
+  expect F64(start.angle_to(Vector2(-1, 0))).is_near(pi, 1e-6)
+}
+
+// This is worked out in F64, so that it owes nothing to F32's trigonometry.
+fn heading(degrees: Int, size: F64 = 1) -> Vector2<F32, Page> {
+  angle = F64(degrees).to_radians()
+  Vector2(F32(size * angle.cos()), F32(size * angle.sin()))
+}
+
+// A half turn is left to the test above, since rounding decides its sign.
+test "F32's angle_to is right all the way round, from any start" {
+  size = each(1e-30, 1.0, 1e30)
+  for first in 0..360 by 15 {
+    for degrees in -179..=179 {
+      start = heading(first, size)
+      end = heading(first + degrees, 3 * size)
+      expect F64(start.angle_to(end)).is_near(F64(degrees).to_radians(), 1e-6)
+    }
+  }
+}
+
+test "so are F32's rotations, and its angles in three dimensions" {
+  for degrees in -180..=180 {
+    angle = F64(degrees).to_radians()
+    flat = heading(degrees)
+    expect Transform2<F32, Page, Page>.rotation(F32(angle)).x_axis.minus(flat).length() < 1e-6
+
+    solid = Vector3<F32, Page>(flat.x, flat.y, 0)
+    turn = Quaternion<F32, Page, Page>.from_axis_angle(Vector3.unit_z(), F32(angle))
+    expect turn.apply_to_vector(Vector3.unit_x()).minus(solid).length() < 1e-6
+    expect F64(turn.angle()).is_near(angle.abs(), 1e-6)
+    expect F64(solid.angle_to(Vector3.unit_x())).is_near(angle.abs(), 1e-6)
+  }
 }
 
 test "in three dimensions an angle goes from 0 to pi" {
