@@ -2,10 +2,8 @@
 // coordinate first, as a float does, would cost a step of error for each unit of length.
 part of geometry
 
-// Whether T rounds by the same step at any size. For a float, this is settled at build time.
-fn is_fixed_point<T: Field>() -> Bool {
-  is_positive(step<T>()) and not step<T>().is_less(T.one().rounding_error())
-}
+// An exact scalar has a step of zero. For a float, this is settled at build time.
+fn is_fixed_point<T: Field>() -> Bool { rounds_by_steps<T>() and is_positive(step<T>()) }
 
 fn step<T: Field>() -> T { T.zero().rounding_error() }
 
