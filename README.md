@@ -116,7 +116,7 @@ calls that don't overflow. The claims are in the proved*.stet files, and their s
 - `normalized` is refused just when the vector is zero or isn't finite, and never panics.
 - At any size, `normalized` and `from_parts` give a squared length that's within 1e-14 of 1. The
   answer points the same way as the input divided by its largest number, to within 1e-15. If that
-  number is from 1e-20 to 1e20 in size, the same holds of the input itself, to within 2e-15.
+  number is from 1e-20 to 1e20 in size, the same holds of the input itself, also to within 1e-15.
 
 **Rotating**
 - With Int, the quaternion formulas are right. Applying one is the textbook's rotation matrix, and

@@ -3,7 +3,7 @@ import ./geometry { Quaternion, Vector2, Vector3 }
 import ./proved { A, B }
 import ./proofs/float_order { largest_becomes_one }
 
-part proofs/directions
+part proofs/directions, proofs/rescaling
 
 // The numbers in a vector or a quaternion. A vector is padded with zeros, so that one proof serves
 // all three sizes.
@@ -50,13 +50,13 @@ spec fn Parts.over(self, divisor: F64) -> Parts {
   Parts { a: @a / divisor, b: @b / divisor, c: @c / divisor, d: @d / divisor }
 }
 
-// Whether multiplying by the input's length gives the input back, to within `gap` of that length.
-spec fn Parts.points_along(self, input: Parts, gap: F64) -> Bool {
+// Whether multiplying by the input's length gives the input back, to within 1e-15 of that length.
+spec fn Parts.points_along(self, input: Parts) -> Bool {
   length = input.squared_length().sqrt()
-  (@a * length - input.a).abs() <= gap * length
-    and (@b * length - input.b).abs() <= gap * length
-    and (@c * length - input.c).abs() <= gap * length
-    and (@d * length - input.d).abs() <= gap * length
+  (@a * length - input.a).abs() <= 1e-15 * length
+    and (@b * length - input.b).abs() <= 1e-15 * length
+    and (@c * length - input.c).abs() <= 1e-15 * length
+    and (@d * length - input.d).abs() <= 1e-15 * length
 }
 
 // A direction has a length of 1, and points the way that the input does. An input whose own length
@@ -64,8 +64,8 @@ spec fn Parts.points_along(self, input: Parts, gap: F64) -> Bool {
 pub spec fn Parts.is_direction_of(self, input: Parts) -> Bool {
   @is_ordinary()
     and @is_unit(1e-14)
-    and @points_along(input.over(input.largest()), 1e-15)
-    and (if input.is_ordinary() { @points_along(input, 2e-15) } else { true })
+    and @points_along(input.over(input.largest()))
+    and (if input.is_ordinary() { @points_along(input) } else { true })
 }
 
 pub proof fn normalizing_gives_the_direction2(vector: Vector2<F64, A>) {

@@ -78,70 +78,6 @@ proof fn the_model_gives_the_direction(input: Parts) {
   }
 }
 
-proof fn rescaling_keeps_the_direction(input: Parts) {
-  require input.is_ordinary()
-
-  claim input.normalized().points_along(input, 2e-15) by {
-    scale = input.largest()
-    moderate = input.over(scale)
-    rescaling_makes_them_ordinary(input)
-    prove 1e-20 <= scale <= 1e20 and input.are_within(scale)
-    prove 1e-41 <= input.squared_length() <= 1e41
-    prove 0.99 <= moderate.squared_length() <= 5
-    rescaling_scales_the_square(input.a, input.b, input.c, input.d, scale)
-    rescaling_is_undone(input.a, scale, input.squared_length(), moderate.squared_length())
-    rescaling_is_undone(input.b, scale, input.squared_length(), moderate.squared_length())
-    rescaling_is_undone(input.c, scale, input.squared_length(), moderate.squared_length())
-    rescaling_is_undone(input.d, scale, input.squared_length(), moderate.squared_length())
-  }
-}
-
-// These take the squared lengths before and after the parts were divided by `scale`.
-spec fn are_in_range(scale: F64, before: F64, after: F64) -> Bool {
-  1e-20 <= scale <= 1e20 and 1e-41 <= before <= 1e41 and 0.99 <= after <= 5
-}
-
-spec fn are_in_proportion(scale: F64, before: F64, after: F64) -> Bool {
-  (after * scale * scale - before).abs() <= 2e-15 * before
-}
-
-proof fn rescaling_scales_the_square(a: F64, b: F64, c: F64, d: F64, scale: F64) {
-  spec input = Parts { a, b, c, d }
-  spec after = input.over(scale).squared_length()
-
-  require input.are_within(scale), are_in_range(scale, input.squared_length(), after)
-
-  claim are_in_proportion(scale, input.squared_length(), after)
-}
-
-proof fn rescaling_is_undone(part: F64, scale: F64, before: F64, after: F64) {
-  require are_in_range(scale, before, after), are_in_proportion(scale, before, after)
-  require part.abs() <= scale
-
-  spec length = before.sqrt()
-
-  claim (part / scale / after.sqrt() * length - part).abs() <= 2e-15 * length by {
-    roots_are_in_proportion(scale, before, after)
-    both_divisions_are_undone(part, scale, length, after.sqrt())
-  }
-}
-
-proof fn roots_are_in_proportion(scale: F64, before: F64, after: F64) {
-  require 1e-20 <= scale <= 1e20, 1e-41 <= before <= 1e41, 0.9 <= after <= 5
-  require are_in_proportion(scale, before, after)
-
-  claim (after.sqrt() * scale - before.sqrt()).abs() <= 1.5e-15 * before.sqrt()
-}
-
-proof fn both_divisions_are_undone(part: F64, scale: F64, length: F64, divisor: F64) {
-  require 1e-20 <= scale <= 1e20, 1e-21 <= length <= 1e21, 0.99 <= divisor <= 3
-  require part.abs() <= scale, (divisor * scale - length).abs() <= 1.5e-15 * length
-
-  claim (part / scale / divisor * length - part).abs() <= 2e-15 * length by {
-    prove part.abs() <= 1.02 * length
-  }
-}
-
 proof fn rescaling_makes_them_ordinary(input: Parts) {
   require input.has_direction()
 
@@ -159,7 +95,7 @@ proof fn ordinary_parts_are_normalized(input: Parts) {
   spec squared = input.squared_length()
   spec unit = input.over_length()
 
-  claim unit.is_unit(1e-14) and unit.is_ordinary() and unit.points_along(input, 1e-15) by {
+  claim unit.is_unit(1e-14) and unit.is_ordinary() and unit.points_along(input) by {
     prove 1e-41 <= squared <= 1e41
     dividing_gives_a_length_of_one(input.a, input.b, input.c, input.d)
     dividing_is_undone(input.a, squared)

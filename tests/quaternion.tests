@@ -80,6 +80,12 @@ test "parts are scaled to a length of 1, and read back in the same order" {
   expect "{Turn<F64>.from_parts(0, 0, 3, 4)}" == `Quaternion { w: 0, x: 0, y: 0.6, z: 0.8 }`
 }
 
+test "large parts keep their direction to within 1e-15" {
+  turn = Turn<F64>.from_parts(1e19, 2e19, 2e19, 4e19)
+  expect turn.w.is_near(0.2, 1e-15) and turn.x.is_near(0.4, 1e-15)
+  expect turn.y.is_near(0.4, 1e-15) and turn.z.is_near(0.8, 1e-15)
+}
+
 test "a quaternion's own parts are accepted as unit parts" {
   var rng = random.new(3)
   for _ in 0..500 {
