@@ -111,7 +111,6 @@ pub proof fn slerp_keeps_it_unit(
   claim if start.slerp(end, fraction) returns turn { is_unit(turn) } by {
     whole_way = start.inverse().then(end)
     axis = whole_way.axis() catch _ { Vector3<F64, B>.unit_x() }
-    axes_are_ordinary(whole_way)
     angle = whole_way.angle() * fraction
     if angle.is_finite() {
       from_axis_angle_is_unit<B, B>(axis, angle)

@@ -82,19 +82,6 @@ proof fn negating_keeps_the_square(part: F64) {
   }
 }
 
-proof fn axes_are_ordinary(turn: Quaternion<F64, B, B>) {
-  claim if turn.axis() returns axis { parts3(axis).is_ordinary() } by {
-    vector = Vector3<F64, B>(turn.x, turn.y, turn.z)
-    normalizing_gives_the_direction3(vector)
-    if vector.normalized() returns unit {
-      prove parts3(unit).is_ordinary()
-      prove (0.0 - unit.x).abs() == unit.x.abs()
-      prove (0.0 - unit.y).abs() == unit.y.abs()
-      prove (0.0 - unit.z).abs() == unit.z.abs()
-    }
-  }
-}
-
 // Any quaternion scales a vector by its own squared length, which for a unit is too near 1 to show.
 spec fn is_grown(growth: F64, start: F64, end: F64) -> Bool {
   (end - growth * growth * start).abs() <= 5e-12

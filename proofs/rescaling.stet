@@ -15,6 +15,8 @@ proof fn rescaling_keeps_the_direction(input: Parts) {
     prove 1e-20 <= scale <= 1e20 and input.is_sized(scale, scale)
     prove 1e-41 <= input.squared_length() <= 1e41
     prove 0.9 <= moderate.squared_length() <= 5
+
+    // From here on, both squared lengths are plain sums of four squares.
     zero_adds_nothing(input)
     zero_adds_nothing(moderate)
     lengths_are_in_proportion(input.a, input.b, input.c, input.d, scale)
