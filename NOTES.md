@@ -4,7 +4,8 @@
 None.
 
 ## Rules that must always hold
-1. A program that mixes two spaces, or composes transforms whose spaces don't meet, doesn't compile.
+1. A program that mixes two spaces, or composes transforms or poses whose spaces don't meet, doesn't
+   compile.
 2. A tag holds no data: a point is its coordinates and nothing more.
 3. Applying a composed transform gives what applying its parts in turn gives, up to rounding.
 4. An inverse undoes its transform, up to rounding that grows near singularity.
@@ -15,6 +16,16 @@ None.
 8. In 16.16 fixed point, a length or a distance of up to 32,000 is right to within 8 steps, whatever
    the scalar does on overflow. With that step and more bits, so is any that the scalar can hold.
 9. Only a zero vector has a length of zero.
+10. However many poses are composed, inverted or blended, the result never stretches or mirrors,
+    beyond rounding that doesn't grow with the chain. Setting its numbers so that it would doesn't
+    compile.
+11. A pose does what its transform does, a composed pose applies its parts in turn, and its inverse
+    undoes it, all up to rounding. With exact fractions, they're exact.
+12. A pose that's made from a transform has exactly its position, and no entry of its axes is more
+    than four tolerances from the transform's, apart from rounding. A finite transform that isn't
+    rigid is refused as that, however large its entries are, in fixed point too.
+13. Reading roll, pitch and yaw is never refused, and they make the same rotation again at any pitch.
+    No coordinate of a turned unit vector differs by more than 1e-12 with F64, or 2e-5 with F32.
 
 ## Other rules
 - A transform is singular if rounding can't tell it from one that flattens its space. One that's
@@ -40,3 +51,9 @@ None.
 - `slerp` and `lerp` carry on past their ends, for a fraction outside 0 to 1. At 1, `slerp` may give
   the end's negation, which is the same rotation.
 - Asking for the angle to a zero vector, or for the axis of a rotation that turns nothing, is refused.
+- A pose is made with any position, even one that isn't finite, as a translation is. But `blend` is
+  refused as `:out_of_range` if the position or the angle that it works out isn't finite, as with a
+  huge fraction.
+- A blended position is the points' `lerp`. So T has to hold each end times its share, which outside
+  0 to 1 may be more than the answer.
+- A heading, a roll or a yaw of half a turn may be read as pi or as -pi.
