@@ -1,4 +1,4 @@
-// Points, vectors, quaternions and affine transforms in two and three dimensions.
+// Points, vectors, quaternions, rigid poses and affine transforms in two and three dimensions.
 //
 // Each type takes a scalar T and one or two spaces. A space is any type of your own, such as
 // `type Page {}`. No value of it is ever made or stored: it's only there so that mixing two spaces
@@ -7,6 +7,7 @@
 pub module
 
 part scalar, vector2, vector3, transform2, transform3, quaternion, matrix, length, fixed_length
+part pose3
 part proofs/matrix
 
 // Why an operation has no answer.

@@ -1,5 +1,5 @@
 #!/bin/sh
-# Builds small programs that mix spaces or forge a quaternion, and expects the compiler to refuse
+# Builds small programs that mix spaces or forge a rotation, and expects the compiler to refuse
 # each for the right reason.
 set -e
 
@@ -10,7 +10,7 @@ trap 'rm -f tmp/misuse tmp/misuse.stet tmp/misuse.log' EXIT
 # Builds a program from the given statements. A value's name begins with its spaces.
 build() {
   cat > $program <<END
-import geometry { Point2, Point3, Quaternion, Transform2, Transform3, Vector2, Vector3 }
+import geometry { Point2, Point3, Pose3, Quaternion, Transform2, Transform3, Vector2, Vector3 }
 
 type Page {}
 type Screen {}
@@ -29,6 +29,8 @@ const page_to_screen3 = Transform3<F64, Page, Screen>.identity()
 const screen_to_page3 = Transform3<F64, Screen, Page>.identity()
 const page_to_screen_turn = Quaternion<F64, Page, Screen>.identity()
 const screen_to_page_turn = Quaternion<F64, Screen, Page>.identity()
+const page_to_screen_pose3 = Pose3<F64, Page, Screen>.identity()
+const screen_to_page_pose3 = Pose3<F64, Screen, Page>.identity()
 
 fn main() {
 $1
@@ -128,6 +130,30 @@ refused private-field "_ = Quaternion { ..page_to_screen_turn, w: 2 }"
 # Nor can they call the helpers that leave the length unchecked.
 refused not-public "_ = Quaternion<F64, Page, Screen>.joined(2, page_vector3)"
 refused not-public "_ = page_to_screen_turn.raw_then(screen_to_page_turn)"
+
+for n in 3; do
+  pose=page_to_screen_pose$n
+  back=screen_to_page_pose$n
+  fits_only "$pose.apply_to_point(?)" page_point$n screen_point$n
+  fits_only "$pose.apply_to_point(?)" page_point$n page_vector$n
+  fits_only "$pose.apply_to_vector(?)" page_vector$n screen_vector$n
+  fits_only "$pose.apply_to_point(page_point$n) == ?" screen_point$n page_point$n
+  fits_only "$pose.apply_to_vector(page_vector$n) == ?" screen_vector$n page_vector$n
+  fits_only "$pose.position == ?" screen_point$n page_point$n
+  fits_only "$pose.then($back).position == ?" page_point$n screen_point$n
+  fits_only "$pose.inverse() == ?" $back $pose
+  fits_only "$pose.to_transform() == ?" page_to_screen$n screen_to_page$n
+  fits_only "$pose == ?" "$back.retag<Page, Screen>()" $back
+
+  # This chain's middle link can't be left out.
+  fits_only "$pose?.then($back.inverse())" ".then($back)" ""
+done
+
+fits_only "Pose3<F64, Page, Screen>(page_to_screen_turn, ?)" screen_point3 page_point3
+fits_only "Pose3<F64, Page, Screen>(?, screen_point3)" page_to_screen_turn screen_to_page_turn
+
+# A pose's rotation is as well protected as a quaternion is.
+refused private-field "var pose = page_to_screen_pose3; pose.rotation.w = 2; _ = pose"
 
 if ! build "$allowed"; then
   cat tmp/misuse.log

@@ -1,5 +1,5 @@
 import bytes
-import geometry { Point2, Point3, Quaternion, Transform2, Transform3, Vector2, Vector3 }
+import geometry { Point2, Point3, Pose3, Quaternion, Transform2, Transform3, Vector2, Vector3 }
 
 // A tag that would be noticed if it were stored.
 type Bulky { name: Text, numbers: [Int; 100] }
@@ -23,4 +23,8 @@ test "a transform takes only the room of its columns" {
 
 test "a quaternion takes only the room of its four parts" {
   expect room_for(Quaternion<F32, Bulky, Bulky>.identity()) == room_for([F32(0); 4])
+}
+
+test "a pose takes only the room of its rotation and position" {
+  expect room_for(Pose3<F32, Bulky, Bulky>.identity()) == room_for([F32(0); 7])
 }

@@ -1,16 +1,12 @@
 import geometry { Point3, Quaternion, Scalar, SquareRoot, Trigonometry, Vector3 }
 import math { pi }
-import random { Rng }
-import ./samples { number, vector3 }
+import random
+import ./samples { number, random_turn, vector3 }
 import ./scalars { Fraction, fraction }
 import ./spaces { Page, Screen }
 
 type Turn<T: Scalar> = Quaternion<T, Page, Page>
 type Vector = Vector3<F64, Page>
-
-fn random_turn<T: Float + SquareRoot>(edit rng: Rng) -> Turn<T> {
-  Quaternion.from_parts(number(edit rng), number(edit rng), number(edit rng), number(edit rng))
-}
 
 test "a quarter turn about each axis is right-handed" {
   about_x = Turn<F64>.from_axis_angle(Vector(5, 0, 0), pi / 2)

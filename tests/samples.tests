@@ -1,5 +1,7 @@
 // Random values for the tests of rounding, in F32 or F64.
-import geometry { Point2, Point3, Scalar, Transform2, Transform3, Vector2, Vector3 }
+import geometry {
+  Point2, Point3, Pose3, Quaternion, Scalar, SquareRoot, Transform2, Transform3, Vector2, Vector3,
+}
 import random { Rng }
 import ./spaces { Page }
 
@@ -15,6 +17,18 @@ pub fn vector2<T: Float + Scalar>(edit rng: Rng) -> Vector2<T, Page> {
 
 pub fn vector3<T: Float + Scalar>(edit rng: Rng) -> Vector3<T, Page> {
   Vector3(number(edit rng), number(edit rng), number(edit rng))
+}
+
+pub fn point3<T: Float + Scalar>(edit rng: Rng) -> Point3<T, Page> {
+  Point3(number(edit rng), number(edit rng), number(edit rng))
+}
+
+pub fn random_turn<T: Float + SquareRoot>(edit rng: Rng) -> Quaternion<T, Page, Page> {
+  Quaternion.from_parts(number(edit rng), number(edit rng), number(edit rng), number(edit rng))
+}
+
+pub fn pose3<T: Float + SquareRoot>(edit rng: Rng) -> Pose3<T, Page, Page> {
+  Pose3(random_turn(edit rng), point3(edit rng))
 }
 
 // A reflection keeps lengths, so it can hide a scaling's axes without changing how singular it is.

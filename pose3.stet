@@ -1,0 +1,50 @@
+// Rigid poses in three dimensions.
+part of geometry
+
+// A rotation and then a translation, from one space to another. The position is where From's origin
+// lands. Unlike a transform, it can't stretch or mirror, since a quaternion can't.
+pub data Pose3<T: Scalar, From, To> { rotation: Quaternion<T, From, To>, position: Point3<T, To> }
+
+pub fn Pose3.new(rotation: Quaternion<T, From, To>, position: Point3<T, To>) -> Pose3<T, From, To> {
+  Pose3 { rotation, position }
+}
+
+// Leaves every coordinate as it is. Between two different spaces, it declares that they coincide.
+pub fn Pose3.identity() -> Pose3<T, From, To> { Pose3(Quaternion.identity(), Point3.origin()) }
+
+pub fn Pose3.apply_to_point(self, point: Point3<T, From>) -> Point3<T, To> {
+  @to_transform().apply_to_point(point)
+}
+
+// A vector has no position, so it's only turned.
+pub fn Pose3.apply_to_vector(self, vector: Vector3<T, From>) -> Vector3<T, To> {
+  // The quaternion's own formula is quicker, but it doubles the vector along the way. So in the top
+  // half of T's range, it would overflow where the transform doesn't.
+  @to_transform().apply_to_vector(vector)
+}
+
+// The pose that applies this one first, and `next` after it. However many are composed, it never
+// begins to stretch.
+pub fn Pose3.then<T: Field, From, To, Next>(
+  self,
+  next: Pose3<T, To, Next>,
+) -> Pose3<T, From, Next> {
+  Pose3(@rotation.then(next.rotation), next.apply_to_point(@position))
+}
+
+// The pose that undoes this one. There always is one.
+pub fn Pose3.inverse(self) -> Pose3<T, To, From> {
+  back = Pose3<T, To, From>(@rotation.inverse(), Point3.origin())
+  Pose3 { ..back, position: back.position.minus(back.apply_to_vector(@position.from_origin())) }
+}
+
+// The same mapping as an affine transform, to compose with scalings. It's also quicker to apply to
+// many points.
+pub fn Pose3.to_transform(self) -> Transform3<T, From, To> {
+  Transform3 { ..@rotation.to_transform(), origin: @position }
+}
+
+// Declares that the same numbers map between two other spaces. Nothing is converted.
+pub fn Pose3.retag<T: Scalar, From, To, NewFrom, NewTo>(self) -> Pose3<T, NewFrom, NewTo> {
+  Pose3(@rotation.retag(), @position.retag())
+}
