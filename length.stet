@@ -37,6 +37,13 @@ internal fn rescaled<T: Field, n>(numbers: [T; n]) -> [T; n] fails Refusal {
   divided(numbers, scale)
 }
 
+// The factor that brings a length that's nearly 1 back to 1, by one step of Newton's method. That
+// needs no square root, and changes nothing if the length is exactly 1.
+fn correction_for<T: Field, n>(numbers: [T; n]) -> T {
+  excess = sum_of_squares(numbers).minus(T.one())
+  T.one().minus(halved(excess))
+}
+
 // Whether a number is above zero, and has as many significant digits as 1 does.
 fn has_full_precision<T: Field>(number: T) -> Bool {
   // Fixed point may round the product below up to a step, however small the number is.

@@ -149,10 +149,8 @@ internal fn Quaternion.raw_then<T: Scalar, From, To, Next>(
   Quaternion.joined(w, first.times(next.w).plus(second.times(@w)).plus(second.cross(first)))
 }
 
-// Brings a length that's nearly 1 back to 1, by one step of Newton's method. That needs no square
-// root, and changes nothing if the scalar is exact.
+// Brings a length that's nearly 1 back to 1.
 internal fn Quaternion.corrected<T: Field, From, To>(self) -> Quaternion<T, From, To> {
-  excess = sum_of_squares([@w, @x, @y, @z]).minus(T.one())
-  factor = T.one().minus(halved(excess))
+  factor = correction_for([@w, @x, @y, @z])
   Quaternion.joined(@w.times(factor), @vector_part().times(factor))
 }

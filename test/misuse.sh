@@ -10,7 +10,9 @@ trap 'rm -f tmp/misuse tmp/misuse.stet tmp/misuse.log' EXIT
 # Builds a program from the given statements. A value's name begins with its spaces.
 build() {
   cat > $program <<END
-import geometry { Point2, Point3, Pose3, Quaternion, Transform2, Transform3, Vector2, Vector3 }
+import geometry {
+  Point2, Point3, Pose2, Pose3, Quaternion, Transform2, Transform3, Vector2, Vector3,
+}
 
 type Page {}
 type Screen {}
@@ -29,6 +31,8 @@ const page_to_screen3 = Transform3<F64, Page, Screen>.identity()
 const screen_to_page3 = Transform3<F64, Screen, Page>.identity()
 const page_to_screen_turn = Quaternion<F64, Page, Screen>.identity()
 const screen_to_page_turn = Quaternion<F64, Screen, Page>.identity()
+const page_to_screen_pose2 = Pose2<F64, Page, Screen>.identity()
+const screen_to_page_pose2 = Pose2<F64, Screen, Page>.identity()
 const page_to_screen_pose3 = Pose3<F64, Page, Screen>.identity()
 const screen_to_page_pose3 = Pose3<F64, Screen, Page>.identity()
 
@@ -131,7 +135,7 @@ refused private-field "_ = Quaternion { ..page_to_screen_turn, w: 2 }"
 refused not-public "_ = Quaternion<F64, Page, Screen>.joined(2, page_vector3)"
 refused not-public "_ = page_to_screen_turn.raw_then(screen_to_page_turn)"
 
-for n in 3; do
+for n in 2 3; do
   pose=page_to_screen_pose$n
   back=screen_to_page_pose$n
   fits_only "$pose.apply_to_point(?)" page_point$n screen_point$n
@@ -149,11 +153,17 @@ for n in 3; do
   fits_only "$pose?.then($back.inverse())" ".then($back)" ""
 done
 
+fits_only "Pose2<F64, Page, Screen>(1, ?)" screen_point2 page_point2
 fits_only "Pose3<F64, Page, Screen>(page_to_screen_turn, ?)" screen_point3 page_point3
 fits_only "Pose3<F64, Page, Screen>(?, screen_point3)" page_to_screen_turn screen_to_page_turn
 
 # A pose's rotation is as well protected as a quaternion is.
 refused private-field "var pose = page_to_screen_pose3; pose.rotation.w = 2; _ = pose"
+refused private-field "var pose = page_to_screen_pose2; pose.x_axis = screen_vector2; _ = pose"
+refused private-field "var pose = page_to_screen_pose2; pose.x_axis.x = 2; _ = pose"
+refused private-field "_ = Pose2 { ..page_to_screen_pose2, x_axis: screen_vector2 }"
+refused private-field \
+  "_ = Pose2<F64, Page, Screen> { x_axis: screen_vector2, position: screen_point2 }"
 
 if ! build "$allowed"; then
   cat tmp/misuse.log

@@ -1,5 +1,7 @@
 import bytes
-import geometry { Point2, Point3, Pose3, Quaternion, Transform2, Transform3, Vector2, Vector3 }
+import geometry {
+  Point2, Point3, Pose2, Pose3, Quaternion, Transform2, Transform3, Vector2, Vector3,
+}
 
 // A tag that would be noticed if it were stored.
 type Bulky { name: Text, numbers: [Int; 100] }
@@ -26,5 +28,6 @@ test "a quaternion takes only the room of its four parts" {
 }
 
 test "a pose takes only the room of its rotation and position" {
+  expect room_for(Pose2<F32, Bulky, Bulky>.identity()) == room_for([F32(0); 4])
   expect room_for(Pose3<F32, Bulky, Bulky>.identity()) == room_for([F32(0); 7])
 }

@@ -1,6 +1,7 @@
 // Random values for the tests of rounding, in F32 or F64.
 import geometry {
-  Point2, Point3, Pose3, Quaternion, Scalar, SquareRoot, Transform2, Transform3, Vector2, Vector3,
+  Field, Point2, Point3, Pose2, Pose3, Quaternion, Scalar, SquareRoot, Transform2, Transform3,
+  Trigonometry, Vector2, Vector3,
 }
 import random { Rng }
 import ./spaces { Page }
@@ -19,12 +20,20 @@ pub fn vector3<T: Float + Scalar>(edit rng: Rng) -> Vector3<T, Page> {
   Vector3(number(edit rng), number(edit rng), number(edit rng))
 }
 
+pub fn point2<T: Float + Scalar>(edit rng: Rng) -> Point2<T, Page> {
+  Point2(number(edit rng), number(edit rng))
+}
+
 pub fn point3<T: Float + Scalar>(edit rng: Rng) -> Point3<T, Page> {
   Point3(number(edit rng), number(edit rng), number(edit rng))
 }
 
 pub fn random_turn<T: Float + SquareRoot>(edit rng: Rng) -> Quaternion<T, Page, Page> {
   Quaternion.from_parts(number(edit rng), number(edit rng), number(edit rng), number(edit rng))
+}
+
+pub fn pose2<T: Float + Field + Trigonometry>(edit rng: Rng) -> Pose2<T, Page, Page> {
+  Pose2(4 * number<T>(edit rng), point2(edit rng))
 }
 
 pub fn pose3<T: Float + SquareRoot>(edit rng: Rng) -> Pose3<T, Page, Page> {
