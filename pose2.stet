@@ -64,6 +64,19 @@ pub fn Pose2.inverse(self) -> Pose2<T, To, From> {
   Pose2 { ..back, position: back.position.minus(back.apply_to_vector(@position.from_origin())) }
 }
 
+// Goes from this pose, at 0, to `end`, at 1, and on past either. The position moves in a straight
+// line and the rotation turns the shorter way round, both at a steady speed.
+pub fn Pose2.blend<T: Field + Trigonometry, From, To>(
+  self,
+  end: Pose2<T, From, To>,
+  fraction: T,
+) -> Pose2<T, From, To> fails Refusal {
+  position = @position.lerp(end.position, fraction)
+  if not are_finite([fraction, position.x, position.y]) { fail :out_of_range }
+  turn = Pose2<T, To, To>(@x_axis.angle_to(end.x_axis).times(fraction), Point2.origin())
+  Pose2 { ..@then(turn), position }
+}
+
 // The same mapping as an affine transform, to compose with scalings.
 pub fn Pose2.to_transform(self) -> Transform2<T, From, To> {
   Transform2 { x_axis: @x_axis, y_axis: @x_axis.perpendicular(), origin: @position }

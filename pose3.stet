@@ -38,6 +38,18 @@ pub fn Pose3.inverse(self) -> Pose3<T, To, From> {
   Pose3 { ..back, position: back.position.minus(back.apply_to_vector(@position.from_origin())) }
 }
 
+// Goes from this pose, at 0, to `end`, at 1, and on past either. The position moves in a straight
+// line and the rotation turns the shorter way round, both at a steady speed.
+pub fn Pose3.blend<T: SquareRoot + Trigonometry, From, To>(
+  self,
+  end: Pose3<T, From, To>,
+  fraction: T,
+) -> Pose3<T, From, To> fails Refusal {
+  position = @position.lerp(end.position, fraction)
+  if not are_finite([fraction, position.x, position.y, position.z]) { fail :out_of_range }
+  Pose3(@rotation.slerp(end.rotation, fraction), position)
+}
+
 // The same mapping as an affine transform, to compose with scalings. It's also quicker to apply to
 // many points.
 pub fn Pose3.to_transform(self) -> Transform3<T, From, To> {

@@ -145,6 +145,7 @@ for n in 2 3; do
   fits_only "$pose.apply_to_vector(page_vector$n) == ?" screen_vector$n page_vector$n
   fits_only "$pose.position == ?" screen_point$n page_point$n
   fits_only "$pose.then($back).position == ?" page_point$n screen_point$n
+  fits_only "$pose.blend(?, 0.5)" $pose $back
   fits_only "$pose.inverse() == ?" $back $pose
   fits_only "$pose.to_transform() == ?" page_to_screen$n screen_to_page$n
   fits_only "$pose == ?" "$back.retag<Page, Screen>()" $back
