@@ -1,6 +1,6 @@
 // Two small uses of the package: a drawing program's view, and a robot arm that's watched by a
 // camera.
-import geometry { Point2, Point3, Quaternion, Transform2, Vector2, Vector3 }
+import geometry { Point2, Point3, Pose3, Quaternion, Transform2, Vector2, Vector3 }
 
 type Page {}    // Millimeters, with y going up.
 type Screen {}  // Pixels, with y going down.
@@ -26,19 +26,20 @@ type Camera {}
 
 fn show_arm() {
   // The shoulder swings about the vertical, and the elbow stays bent.
-  parked = Quaternion<F64, UpperArm, Base>.identity()
-  reaching = Quaternion<F64, UpperArm, Base>.from_axis_angle(Vector3.unit_z(), 90.0.to_radians())
+  mount = Point3<F64, Base>(0, 0, 0.5)
+  swing = Quaternion<F64, UpperArm, Base>.from_axis_angle(Vector3.unit_z(), 90.0.to_radians())
+  parked = Pose3<F64, UpperArm, Base>(Quaternion.identity(), mount)
+  reaching = Pose3(swing, mount)
   bend = Quaternion<F64, Forearm, UpperArm>.from_axis_angle(Vector3.unit_y(), 30.0.to_radians())
-  elbow = bend.to_transform().translated(Vector3(0.4, 0, 0))
+  elbow = Pose3(bend, Point3<F64, UpperArm>(0.4, 0, 0))
   fingertip = Point3<F64, Forearm>(0.3, 0, 0)
 
   // The camera hangs two meters up, and looks down.
   downward = Quaternion<F64, Camera, Base>.from_axis_angle(Vector3.unit_x(), 180.0.to_radians())
-  base_to_camera = downward.to_transform().translated(Vector3(-0.1, -0.1, 2)).inverse()
+  base_to_camera = Pose3(downward, Point3<F64, Base>(-0.1, -0.1, 2)).inverse()
 
   for percent in [0, 50, 100] {
-    swing = parked.slerp(reaching, F64(percent) / 100)
-    shoulder = swing.to_transform().translated(Vector3(0, 0, 0.5))
+    shoulder = parked.blend(reaching, F64(percent) / 100)
 
     // Leaving out a link, or swapping two, wouldn't compile.
     seen = elbow.then(shoulder).then(base_to_camera).apply_to_point(fingertip)
