@@ -7,7 +7,7 @@
 pub module
 
 part scalar, vector2, vector3, transform2, transform3, quaternion, matrix, length, fixed_length
-part pose2, pose3
+part pose2, pose3, rigid
 part proofs/matrix
 
 // Why an operation has no answer.
@@ -16,7 +16,9 @@ part proofs/matrix
 // - zero_length: a direction was needed, and the vector is zero.
 // - not_unit: parts that should have had a length of 1 didn't.
 // - out_of_range: an input is infinite or NaN, or the scalar can't hold the answer.
-pub type Refusal = singular | zero_length | not_unit | out_of_range
+//   A tolerance that isn't from 0 to 1/8 is out of range too.
+// - not_rigid: a pose was wanted, and the transform stretches, shears or mirrors.
+pub type Refusal = singular | zero_length | not_unit | out_of_range | not_rigid
 
 Refusal is Shown {
   fn text(self) -> Text {
@@ -25,6 +27,7 @@ Refusal is Shown {
       :zero_length => "the length is zero, so there's no direction"
       :not_unit => "the quaternion's length isn't 1"
       :out_of_range => "a number isn't finite, or the answer is out of the scalar's range"
+      :not_rigid => "the transform isn't rigid: it stretches, shears or mirrors"
     }
   }
 }

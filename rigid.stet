@@ -1,0 +1,101 @@
+// Making a pose from a transform that's nearly rigid.
+part of geometry
+
+// Takes a transform that's rigid to within `tolerance`, as Pose3.from_transform does. It needs no
+// square root, so it's how to give a pose a turn in exact fractions.
+pub fn Pose2.from_transform<T: Field, From, To>(
+  transform: Transform2<T, From, To>,
+  tolerance: T,
+) -> Pose2<T, From, To> fails Refusal {
+  Transform2 { x_axis: x, y_axis: y, origin } = transform
+  check_orthonormal([[x.x, x.y], [y.x, y.y]], [origin.x, origin.y], tolerance)
+  if not is_positive(transform.determinant()) { fail :not_rigid }
+
+  // Each axis says where the x axis should be, and the nearest rotation is halfway between them.
+  mean = Vector2<T, To>(halved(x.x.plus(y.y)), halved(x.y.minus(y.x)))
+  Pose2 { x_axis: mean.corrected().put_on_circle(), position: origin }
+}
+
+// Takes a transform that doesn't mirror, if each axis's squared length is within `tolerance` of 1,
+// and each two axes' dot product is within it of 0. The tolerance has to be from 0 to 1/8.
+//
+// The position is kept exactly, and each entry of the axes to within four tolerances.
+pub fn Pose3.from_transform<T: SquareRoot, From, To>(
+  transform: Transform3<T, From, To>,
+  tolerance: T,
+) -> Pose3<T, From, To> fails Refusal {
+  Transform3 { x_axis: x, y_axis: y, z_axis: z, origin } = transform
+  check_orthonormal(
+    [[x.x, x.y, x.z], [y.x, y.y, y.z], [z.x, z.y, z.z]],
+    [origin.x, origin.y, origin.z],
+    tolerance,
+  )
+  if not is_positive(transform.determinant()) { fail :not_rigid }
+
+  parts = transform.rotation_parts()
+  Pose3(Quaternion.from_parts(parts[0], parts[1], parts[2], parts[3]), origin)
+}
+
+// Fails unless the numbers are in range, and the axes have a length of 1 and are at right angles.
+fn check_orthonormal<T: Field, n>(axes: [[T; n]; n], origin: [T; n], tolerance: T) fails Refusal {
+  if not is_tolerance(tolerance) { fail :out_of_range }
+  if not (are_finite(origin) and axes.all(axis => are_finite(axis))) { fail :out_of_range }
+
+  // An entry that's too large by itself is refused first, since its square might overflow. So might
+  // its magnitude, if it's the least number of a two's complement type.
+  limit = T.one().plus(tolerance)
+  if not axes.all(axis => axis.all(entry => is_within(entry, limit))) { fail :not_rigid }
+
+  // With two or three axes, pairing each with the next covers every pair.
+  for at, axis in axes {
+    if not is_within(sum_of_squares(axis).minus(T.one()), tolerance) { fail :not_rigid }
+    if not is_within(dot_of(axis, axes[(at + 1) % n]), tolerance) { fail :not_rigid }
+  }
+}
+
+// Whether a number is from 0 to 1/8, which T itself may only be able to round.
+fn is_tolerance<T: Field>(number: T) -> Bool {
+  if not number.is_finite() or number.is_less(T.zero()) { return false }
+
+  // The first test keeps the second from overflowing.
+  is_below_half(number) and not T.one().is_less(doubled(doubled(doubled(number))))
+}
+
+fn is_within<T: Field>(number: T, limit: T) -> Bool {
+  not (number.is_less(negative(limit)) or limit.is_less(number))
+}
+
+fn dot_of<T: Scalar, n>(first: [T; n], second: [T; n]) -> T {
+  var sum = T.zero()
+  for at, number in first { sum = sum.plus(number.times(second[at])) }
+  sum
+}
+
+// Moves a vector whose length is nearly 1 to a nearby one whose length is exactly 1, apart from
+// rounding. That's (1, 0) or (-1, 0), reflected in the line that's halfway from there to the
+// vector.
+internal fn Vector2.put_on_circle<T: Field, Space>(self) -> Vector2<T, Space> {
+  slope = @y.over(T.one().plus(magnitude(@x)))
+  squared = slope.times(slope)
+  [x, y] = divided([T.one().minus(squared), doubled(slope)], T.one().plus(squared))
+  Vector2(if @x.is_less(T.zero()) { negative(x) } else { x }, y)
+}
+
+// A multiple of the w, x, y and z of a transform that only turns, by Shepperd's method. Each row is
+// those four times 4w, 4x, 4y or 4z. The largest is the one that errors in the axes disturb least.
+internal fn Transform3.rotation_parts<T: Field, From, To>(self) -> [T; 4] {
+  Transform3 { x_axis: x, y_axis: y, z_axis: z, .. } = self
+  rows = [
+    [T.one().plus(x.x).plus(y.y).plus(z.z), y.z.minus(z.y), z.x.minus(x.z), x.y.minus(y.x)],
+    [y.z.minus(z.y), T.one().plus(x.x).minus(y.y).minus(z.z), x.y.plus(y.x), z.x.plus(x.z)],
+    [z.x.minus(x.z), x.y.plus(y.x), T.one().minus(x.x).plus(y.y).minus(z.z), y.z.plus(z.y)],
+    [x.y.minus(y.x), z.x.plus(x.z), y.z.plus(z.y), T.one().minus(x.x).minus(y.y).plus(z.z)],
+  ]
+
+  var best = 0
+  for at in 1..4 {
+    if rows[best][best].is_less(rows[at][at]) { best = at }
+  }
+
+  rows[best]
+}
