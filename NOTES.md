@@ -57,3 +57,5 @@ None.
 - A blended position is the points' `lerp`. So T has to hold each end times its share, which outside
   0 to 1 may be more than the answer.
 - A heading, a roll or a yaw of half a turn may be read as pi or as -pi.
+- A pitch is read as exactly pi/2 or -pi/2, with a roll of 0, if its cosine is at most 16 of the
+  scalar's rounding errors at 1. That's 3.6e-15 for F64, 1.9e-6 for F32, and 16 steps in fixed point.

@@ -30,8 +30,7 @@ pub fn Quaternion.from_axis_angle<T: SquareRoot + Trigonometry, From, To>(
   angle: T,
 ) -> Quaternion<T, From, To> fails Refusal {
   if not angle.is_finite() { fail :out_of_range }
-  half = halved(angle)
-  Quaternion<T, From, To>.joined(half.cos(), axis.normalized().times(half.sin())).corrected()
+  Quaternion.about(axis.normalized(), angle)
 }
 
 // Takes parts of any length but zero, and scales them to 1. Note that w comes first.
@@ -56,7 +55,7 @@ pub fn Quaternion.from_unit_parts<T: Field, From, To>(
 
   // The squared length may be 16 rounding errors from 1. A part that's too large by itself is
   // refused first, since its square might overflow.
-  allowed = doubled(doubled(doubled(doubled(T.one().rounding_error()))))
+  allowed = unit_tolerance<T>()
   if T.one().plus(allowed).is_less(largest_magnitude([w, x, y, z])) { fail :not_unit }
   if allowed.is_less(magnitude(sum_of_squares([w, x, y, z]).minus(T.one()))) { fail :not_unit }
   Quaternion<T, From, To> { w, x, y, z }.corrected()
@@ -132,8 +131,20 @@ pub fn Quaternion.retag<T: Scalar, From, To, NewFrom, NewTo>(
   Quaternion { w: @w, x: @x, y: @y, z: @z }
 }
 
+// How far rounding is taken to move a product of a quaternion's parts: 16 rounding errors.
+fn unit_tolerance<T: Field>() -> T { doubled(doubled(doubled(doubled(T.one().rounding_error())))) }
+
 internal fn Quaternion.joined(w: T, vector_part: Vector3<T, From>) -> Quaternion<T, From, To> {
   Quaternion { w, x: vector_part.x, y: vector_part.y, z: vector_part.z }
+}
+
+// Turns by a finite angle, about an axis that already has a length of 1.
+internal fn Quaternion.about<T: Field + Trigonometry, From, To>(
+  axis: Vector3<T, From>,
+  angle: T,
+) -> Quaternion<T, From, To> {
+  half = halved(angle)
+  Quaternion<T, From, To>.joined(half.cos(), axis.times(half.sin())).corrected()
 }
 
 fn Quaternion.vector_part(self) -> Vector3<T, From> { Vector3(@x, @y, @z) }

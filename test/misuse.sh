@@ -133,6 +133,7 @@ refused private-field "_ = Quaternion { ..page_to_screen_turn, w: 2 }"
 
 # Nor can they call the helpers that leave the length unchecked.
 refused not-public "_ = Quaternion<F64, Page, Screen>.joined(2, page_vector3)"
+refused not-public "_ = Quaternion<F64, Page, Screen>.about(page_vector3, 1)"
 refused not-public "_ = page_to_screen_turn.raw_then(screen_to_page_turn)"
 
 for n in 2 3; do
