@@ -8,11 +8,13 @@ import ./proved_directions {
 
 part proofs/float_rotations
 
-spec fn is_unit<From, To>(turn: Quaternion<F64, From, To>) -> Bool { parts4(turn).is_unit(1e-13) }
+pub spec fn is_unit<From, To>(turn: Quaternion<F64, From, To>) -> Bool {
+  parts4(turn).is_unit(1e-13)
+}
 
 // The prover can't follow sin and cos, so the claims that need them suppose this.
 // tests/angle.tests tries it.
-spec fn sines_lie_on_the_circle() -> Bool {
+pub spec fn sines_lie_on_the_circle() -> Bool {
   every angle: F64 {
     if angle.is_finite() {
       is_on_the_circle(angle.cos_full_range(), angle.sin_full_range())
@@ -20,7 +22,7 @@ spec fn sines_lie_on_the_circle() -> Bool {
   }
 }
 
-spec fn is_on_the_circle(cos: F64, sin: F64) -> Bool { Parts { a: cos, b: sin }.is_unit(1e-14) }
+pub spec fn is_on_the_circle(cos: F64, sin: F64) -> Bool { Parts { a: cos, b: sin }.is_unit(1e-14) }
 
 pub proof fn the_identity_is_unit() { claim is_unit(Quaternion<F64, A, B>.identity()) }
 
@@ -51,27 +53,22 @@ pub proof fn from_axis_angle_is_unit<From, To>(axis: Vector3<F64, From>, angle: 
 
   claim is_unit(Quaternion<F64, From, To>.from_axis_angle(axis, angle)) by {
     normalizing_gives_the_direction3(axis)
-    half = angle / (1.0 + 1.0)
-    prove half.is_finite()
+    turning_about_a_unit_is_unit<From, To>(axis.normalized(), angle)
+  }
+}
 
-    // This is where the supposition about sin and cos is used.
-    prove is_on_the_circle(half.cos_full_range(), half.sin_full_range())
-    unit = axis.normalized()
-    a_unit_is_ordinary(parts3(unit))
-    a_unit_is_ordinary(Parts { a: half.cos_full_range(), b: half.sin_full_range() })
-    joining_gives_nearly_a_unit(
-      half.cos_full_range(),
-      half.sin_full_range(),
-      unit.x,
-      unit.y,
-      unit.z,
-    )
-    correcting_restores_the_length(
-      Quaternion<F64, From, To>.joined(
-        half.cos_full_range(),
-        axis.normalized().times(half.sin_full_range()),
-      )
-    )
+pub proof fn from_roll_pitch_yaw_is_unit(roll: F64, pitch: F64, yaw: F64) {
+  require sines_lie_on_the_circle(), roll.is_finite(), pitch.is_finite(), yaw.is_finite()
+
+  claim is_unit(Quaternion<F64, A, B>.from_roll_pitch_yaw(roll, pitch, yaw)) by {
+    turning_about_a_unit_is_unit<A, B>(Vector3.unit_x(), roll)
+    turning_about_a_unit_is_unit<B, B>(Vector3.unit_y(), pitch)
+    turning_about_a_unit_is_unit<B, B>(Vector3.unit_z(), yaw)
+    first = Quaternion<F64, A, B>.about(Vector3.unit_x(), roll)
+    second = Quaternion<F64, B, B>.about(Vector3.unit_y(), pitch)
+    third = Quaternion<F64, B, B>.about(Vector3.unit_z(), yaw)
+    float_rotations_never_drift(first, second)
+    float_rotations_never_drift(first.then(second), third)
   }
 }
 
@@ -120,15 +117,15 @@ pub proof fn slerp_keeps_it_unit(
 }
 
 // The rest are about a vector whose coordinates are within 1 and -1. Rounding scales with its size.
-spec fn is_small<Space>(vector: Vector3<F64, Space>) -> Bool { parts3(vector).are_within(1) }
+pub spec fn is_small<Space>(vector: Vector3<F64, Space>) -> Bool { parts3(vector).are_within(1) }
 
-spec fn is_near<Space>(a: Vector3<F64, Space>, b: Vector3<F64, Space>, gap: F64) -> Bool {
+pub spec fn is_near<Space>(a: Vector3<F64, Space>, b: Vector3<F64, Space>, gap: F64) -> Bool {
   (a.x - b.x).abs() <= gap and (a.y - b.y).abs() <= gap and (a.z - b.z).abs() <= gap
 }
 
-spec fn squared<Space>(v: Vector3<F64, Space>) -> F64 { v.x * v.x + v.y * v.y + v.z * v.z }
+pub spec fn squared<Space>(v: Vector3<F64, Space>) -> F64 { v.x * v.x + v.y * v.y + v.z * v.z }
 
-spec fn is_right_handed(t: Transform3<F64, A, B>) -> Bool {
+pub spec fn is_right_handed(t: Transform3<F64, A, B>) -> Bool {
   (t.x_axis.y * t.y_axis.z - t.x_axis.z * t.y_axis.y - t.z_axis.x).abs() <= 1e-11
     and (t.x_axis.z * t.y_axis.x - t.x_axis.x * t.y_axis.z - t.z_axis.y).abs() <= 1e-11
     and (t.x_axis.x * t.y_axis.y - t.x_axis.y * t.y_axis.x - t.z_axis.z).abs() <= 1e-11

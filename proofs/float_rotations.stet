@@ -6,7 +6,7 @@ spec fn is_nearly_unit<From, To>(turn: Quaternion<F64, From, To>) -> Bool {
 }
 
 // The bounds on rounding need a range for each part.
-spec fn has_small_parts<From, To>(turn: Quaternion<F64, From, To>) -> Bool {
+pub spec fn has_small_parts<From, To>(turn: Quaternion<F64, From, To>) -> Bool {
   parts4(turn).are_within(1.1)
 }
 
@@ -16,6 +16,30 @@ proof fn no_part_exceeds_a_unit(a: F64, b: F64, c: F64, d: F64) {
   require unit.is_unit(1e-15)
 
   claim unit.are_within(1.0 + 3e-15)
+}
+
+proof fn turning_about_a_unit_is_unit<From, To>(unit: Vector3<F64, From>, angle: F64) {
+  require sines_lie_on_the_circle(), parts3(unit).is_unit(1e-14), angle.is_finite()
+
+  claim is_unit(Quaternion<F64, From, To>.about(unit, angle)) by {
+    half = angle / (1.0 + 1.0)
+    prove half.is_finite()
+
+    // This is where the supposition about sin and cos is used.
+    prove is_on_the_circle(half.cos_full_range(), half.sin_full_range())
+    a_unit_is_ordinary(parts3(unit))
+    a_unit_is_ordinary(Parts { a: half.cos_full_range(), b: half.sin_full_range() })
+    joining_gives_nearly_a_unit(
+      half.cos_full_range(),
+      half.sin_full_range(),
+      unit.x,
+      unit.y,
+      unit.z,
+    )
+    correcting_restores_the_length(
+      Quaternion<F64, From, To>.joined(half.cos_full_range(), unit.times(half.sin_full_range()))
+    )
+  }
 }
 
 proof fn joining_gives_nearly_a_unit(cos: F64, sin: F64, x: F64, y: F64, z: F64) {
@@ -83,11 +107,11 @@ proof fn negating_keeps_the_square(part: F64) {
 }
 
 // Any quaternion scales a vector by its own squared length, which for a unit is too near 1 to show.
-spec fn is_grown(growth: F64, start: F64, end: F64) -> Bool {
+pub spec fn is_grown(growth: F64, start: F64, end: F64) -> Bool {
   (end - growth * growth * start).abs() <= 5e-12
 }
 
-proof fn growth_is_negligible(growth: F64, start: F64, end: F64) {
+pub proof fn growth_is_negligible(growth: F64, start: F64, end: F64) {
   require (growth - 1.0).abs() <= 1e-13, start.abs() <= 3.1, is_grown(growth, start, end)
 
   claim (end - start).abs() <= 1e-11

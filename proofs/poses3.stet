@@ -1,0 +1,118 @@
+// The steps behind the claims on poses in three dimensions. The first few say what a unit
+// quaternion's matrix is like, and the rest only need to know that much of it.
+part of proved_poses3
+
+spec fn has_small_axes<From, To>(t: Transform3<F64, From, To>) -> Bool {
+  parts3(t.x_axis).are_within(1.1)
+    and parts3(t.y_axis).are_within(1.1)
+    and parts3(t.z_axis).are_within(1.1)
+}
+
+spec fn is_orthonormal<From, To>(t: Transform3<F64, From, To>) -> Bool {
+  (squared(t.x_axis) - 1.0).abs() <= 1e-11
+    and (squared(t.y_axis) - 1.0).abs() <= 1e-11
+    and (squared(t.z_axis) - 1.0).abs() <= 1e-11
+    and t.x_axis.dot(t.y_axis).abs() <= 1e-11
+    and t.y_axis.dot(t.z_axis).abs() <= 1e-11
+    and t.z_axis.dot(t.x_axis).abs() <= 1e-11
+}
+
+proof fn the_axes_are_orthonormal<From, To>(turn: Quaternion<F64, From, To>) {
+  require is_unit(turn), has_small_parts(turn)
+
+  spec axes = turn.to_transform()
+
+  claim is_orthonormal(axes) by {
+    the_axes_are_square(turn)
+    growth_is_negligible(parts4(turn).squared_length(), 1.0, squared(axes.x_axis))
+    growth_is_negligible(parts4(turn).squared_length(), 1.0, squared(axes.y_axis))
+    growth_is_negligible(parts4(turn).squared_length(), 1.0, squared(axes.z_axis))
+  }
+}
+
+proof fn the_axes_are_square<From, To>(turn: Quaternion<F64, From, To>) {
+  require has_small_parts(turn)
+
+  spec axes = turn.to_transform()
+
+  claim is_grown(parts4(turn).squared_length(), 1.0, squared(axes.x_axis))
+  claim is_grown(parts4(turn).squared_length(), 1.0, squared(axes.y_axis))
+  claim is_grown(parts4(turn).squared_length(), 1.0, squared(axes.z_axis))
+  claim axes.x_axis.dot(axes.y_axis).abs() <= 1e-11
+  claim axes.y_axis.dot(axes.z_axis).abs() <= 1e-11
+  claim axes.z_axis.dot(axes.x_axis).abs() <= 1e-11
+}
+
+proof fn a_unit_axis_is_small<Space>(axis: Vector3<F64, Space>) {
+  require (squared(axis) - 1.0).abs() <= 1e-11
+
+  claim parts3(axis).are_within(1.1)
+}
+
+proof fn the_axes_are_rigid<From, To>(turn: Quaternion<F64, From, To>) {
+  require is_unit(turn)
+
+  spec axes = turn.to_transform()
+
+  claim has_small_parts(turn) and is_orthonormal(axes) and has_small_axes(axes) by {
+    a_unit_is_ordinary(parts4(turn))
+    the_axes_are_orthonormal(turn)
+    a_unit_axis_is_small(axes.x_axis)
+    a_unit_axis_is_small(axes.y_axis)
+    a_unit_axis_is_small(axes.z_axis)
+  }
+}
+
+// What's near the quaternion's answer is near its matrix's too.
+proof fn the_matrix_agrees<From, To>(
+  turn: Quaternion<F64, From, To>,
+  axis: Vector3<F64, From>,
+  end: Vector3<F64, To>,
+) {
+  require has_small_parts(turn), parts3(axis).are_within(1.1), parts3(end).are_within(1.1)
+  require is_near(end, turn.apply_to_vector(axis), 1e-10)
+
+  claim is_near(end, turn.to_transform().apply_to_vector(axis), 2e-10)
+}
+
+proof fn orthonormal_axes_keep_lengths(t: Transform3<F64, A, B>, vector: Vector3<F64, A>) {
+  require is_orthonormal(t), has_small_axes(t), is_small(vector)
+
+  claim (squared(t.apply_to_vector(vector)) - squared(vector)).abs() <= 1e-10
+}
+
+proof fn undoing_the_axes_undoes_a_point(
+  t: Transform3<F64, A, B>,
+  back: Transform3<F64, B, A>,
+  point: Point3<F64, A>,
+) {
+  require has_small_axes(t), has_small_axes(back)
+  require is_near(Vector3<F64, A>.unit_x(), back.apply_to_vector(t.x_axis), 2e-10)
+  require is_near(Vector3<F64, A>.unit_y(), back.apply_to_vector(t.y_axis), 2e-10)
+  require is_near(Vector3<F64, A>.unit_z(), back.apply_to_vector(t.z_axis), 2e-10)
+  require is_small(t.origin.from_origin()), is_small(point.from_origin())
+
+  spec origin = Point3<F64, A>.origin().minus(back.apply_to_vector(t.origin.from_origin()))
+  spec end = origin.plus(back.apply_to_vector(t.apply_to_point(point).from_origin()))
+
+  claim is_near(end.from_origin(), point.from_origin(), 1e-9)
+}
+
+proof fn near_axes_give_near_points(
+  first: Transform3<F64, A, B>,
+  second: Transform3<F64, B, C>,
+  both: Transform3<F64, A, C>,
+  point: Point3<F64, A>,
+) {
+  require has_small_axes(first), has_small_axes(second), has_small_axes(both)
+  require is_small(first.origin.from_origin()), is_small(second.origin.from_origin())
+  require is_small(point.from_origin())
+  require is_near(both.x_axis, second.apply_to_vector(first.x_axis), 2e-10)
+  require is_near(both.y_axis, second.apply_to_vector(first.y_axis), 2e-10)
+  require is_near(both.z_axis, second.apply_to_vector(first.z_axis), 2e-10)
+
+  spec at_once = second.apply_to_point(first.origin).plus(both.apply_to_vector(point.from_origin()))
+  spec in_turn = second.apply_to_point(first.apply_to_point(point))
+
+  claim is_near(at_once.from_origin(), in_turn.from_origin(), 1e-9)
+}
