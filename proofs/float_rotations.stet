@@ -87,9 +87,9 @@ proof fn scaling_scales_the_length(a: F64, b: F64, c: F64, d: F64, factor: F64) 
   claim end.is_unit(1e-13)
 }
 
-spec fn newton_factor(squared: F64) -> F64 { 1.0 - (squared - 1.0) / (1.0 + 1.0) }
+pub spec fn newton_factor(squared: F64) -> F64 { 1.0 - (squared - 1.0) / (1.0 + 1.0) }
 
-proof fn newton_step_converges(squared: F64) {
+pub proof fn newton_step_converges(squared: F64) {
   require (squared - 1.0).abs() <= 1e-9
 
   spec factor = newton_factor(squared)
@@ -98,7 +98,7 @@ proof fn newton_step_converges(squared: F64) {
   claim (squared * factor * factor - 1.0).abs() <= 1e-14
 }
 
-proof fn negating_keeps_the_square(part: F64) {
+pub proof fn negating_keeps_the_square(part: F64) {
   require part.abs() <= 1.1
 
   claim (0.0 - part) * (0.0 - part) == part * part by {
