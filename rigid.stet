@@ -8,7 +8,9 @@ pub fn Pose2.from_transform<T: Field, From, To>(
   tolerance: T,
 ) -> Pose2<T, From, To> fails Refusal {
   Transform2 { x_axis: x, y_axis: y, origin } = transform
-  check_orthonormal([[x.x, x.y], [y.x, y.y]], [origin.x, origin.y], tolerance)
+  check_sizes([x.x, x.y, y.x, y.y], [origin.x, origin.y], tolerance)
+  errors = [x.squared_length().minus(T.one()), y.squared_length().minus(T.one()), x.dot(y)]
+  if not errors.all(error => is_within(error, tolerance)) { fail :not_rigid }
   if not is_positive(transform.determinant()) { fail :not_rigid }
 
   // Each axis says where the x axis should be, and the nearest rotation is halfway between them.
@@ -25,32 +27,33 @@ pub fn Pose3.from_transform<T: SquareRoot, From, To>(
   tolerance: T,
 ) -> Pose3<T, From, To> fails Refusal {
   Transform3 { x_axis: x, y_axis: y, z_axis: z, origin } = transform
-  check_orthonormal(
-    [[x.x, x.y, x.z], [y.x, y.y, y.z], [z.x, z.y, z.z]],
-    [origin.x, origin.y, origin.z],
-    tolerance,
-  )
+  entries = [x.x, x.y, x.z, y.x, y.y, y.z, z.x, z.y, z.z]
+  check_sizes(entries, [origin.x, origin.y, origin.z], tolerance)
+  errors = [
+    x.squared_length().minus(T.one()),
+    y.squared_length().minus(T.one()),
+    z.squared_length().minus(T.one()),
+    x.dot(y),
+    y.dot(z),
+    z.dot(x),
+  ]
+  if not errors.all(error => is_within(error, tolerance)) { fail :not_rigid }
   if not is_positive(transform.determinant()) { fail :not_rigid }
 
   parts = transform.rotation_parts()
   Pose3(Quaternion.from_parts(parts[0], parts[1], parts[2], parts[3]), origin)
 }
 
-// Fails unless the numbers are in range, and the axes have a length of 1 and are at right angles.
-fn check_orthonormal<T: Field, n>(axes: [[T; n]; n], origin: [T; n], tolerance: T) fails Refusal {
-  if not is_tolerance(tolerance) { fail :out_of_range }
-  if not (are_finite(origin) and axes.all(axis => are_finite(axis))) { fail :out_of_range }
-
-  // An entry that's too large by itself is refused first, since its square might overflow. So might
-  // its magnitude, if it's the least number of a two's complement type.
-  limit = T.one().plus(tolerance)
-  if not axes.all(axis => axis.all(entry => is_within(entry, limit))) { fail :not_rigid }
-
-  // With two or three axes, pairing each with the next covers every pair.
-  for at, axis in axes {
-    if not is_within(sum_of_squares(axis).minus(T.one()), tolerance) { fail :not_rigid }
-    if not is_within(dot_of(axis, axes[(at + 1) % n]), tolerance) { fail :not_rigid }
+// Fails unless the numbers are in range, and the axes' entries are small enough to multiply.
+fn check_sizes<T: Field, m, n>(entries: [T; m], origin: [T; n], tolerance: T) fails Refusal {
+  if not (is_tolerance(tolerance) and are_finite(entries) and are_finite(origin)) {
+    fail :out_of_range
   }
+
+  // No tolerance allows an entry beyond 1.5, and its square might overflow. So might its magnitude,
+  // if it's the least number of a two's complement type.
+  limit = T.one().plus(halved(T.one()))
+  if not entries.all(entry => is_within(entry, limit)) { fail :not_rigid }
 }
 
 // Whether a number is from 0 to 1/8, which T itself may only be able to round.
@@ -63,12 +66,6 @@ fn is_tolerance<T: Field>(number: T) -> Bool {
 
 fn is_within<T: Field>(number: T, limit: T) -> Bool {
   not (number.is_less(negative(limit)) or limit.is_less(number))
-}
-
-fn dot_of<T: Scalar, n>(first: [T; n], second: [T; n]) -> T {
-  var sum = T.zero()
-  for at, number in first { sum = sum.plus(number.times(second[at])) }
-  sum
 }
 
 // Moves a vector whose length is nearly 1 to a nearby one whose length is exactly 1, apart from
