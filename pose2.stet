@@ -74,7 +74,7 @@ pub fn Pose2.blend<T: Field + Trigonometry, From, To>(
   position = @position.lerp(end.position, fraction)
   if not are_finite([fraction, position.x, position.y]) { fail :out_of_range }
   turn = Pose2<T, To, To>(@x_axis.angle_to(end.x_axis).times(fraction), Point2.origin())
-  Pose2 { ..@then(turn), position }
+  Pose2 { x_axis: turn.apply_to_vector(@x_axis).corrected(), position }
 }
 
 // The same mapping as an affine transform, to compose with scalings.

@@ -32,12 +32,7 @@ pub proof fn poses_never_drift2<From, To, Next>(
 ) {
   require is_rigid(first), is_rigid(second)
 
-  claim is_rigid(first.then(second)) by {
-    a_unit_is_ordinary(parts2(first.x_axis))
-    a_unit_is_ordinary(parts2(second.x_axis))
-    a_turned_axis_is_nearly_a_unit(first, second)
-    correcting_restores_the_axis(second.apply_to_vector(first.x_axis))
-  }
+  claim is_rigid(first.then(second)) by { a_turned_axis_is_restored(first, second) }
 }
 
 pub proof fn inverting_and_retagging_keep_it_rigid(pose: Pose2<F64, A, B>) {
@@ -59,7 +54,7 @@ pub proof fn blending_never_drifts2(start: Pose2<F64, A, B>, end: Pose2<F64, A, 
       angle = whole_way * fraction
       if angle.is_finite() {
         a_new_pose_is_rigid<B, B>(angle, Point2.origin())
-        poses_never_drift2(start, Pose2<F64, B, B>(angle, Point2.origin()))
+        a_turned_axis_is_restored(start, Pose2<F64, B, B>(angle, Point2.origin()))
       }
     }
   }

@@ -32,6 +32,20 @@ proof fn a_turned_axis_is_nearly_a_unit<From, To, Next>(
   claim parts2(second.apply_to_vector(first.x_axis)).is_unit(5e-13)
 }
 
+proof fn a_turned_axis_is_restored<From, To, Next>(
+  first: Pose2<F64, From, To>,
+  second: Pose2<F64, To, Next>,
+) {
+  require is_rigid(first), is_rigid(second)
+
+  claim parts2(second.apply_to_vector(first.x_axis).corrected()).is_unit(1e-13) by {
+    a_unit_is_ordinary(parts2(first.x_axis))
+    a_unit_is_ordinary(parts2(second.x_axis))
+    a_turned_axis_is_nearly_a_unit(first, second)
+    correcting_restores_the_axis(second.apply_to_vector(first.x_axis))
+  }
+}
+
 proof fn the_correction_is_slight(axis: Vector2<F64, C>) {
   require parts2(axis).is_unit(5e-13)
 

@@ -2,6 +2,7 @@ import geometry { Point2, Point3, Pose2, Pose3, Quaternion, Vector3 }
 import math { pi }
 import random
 import ./samples { number, pose2, pose3 }
+import ./scalars { Fixed32, fixed32 }
 import ./spaces { Page }
 
 type Flat = Pose2<F64, Page, Page>
@@ -112,4 +113,18 @@ test "no mix of composing, inverting and blending begins to stretch or mirror" {
     expect axes.determinant().is_near(1, 3e-6)
     expect flat.to_transform().determinant().is_near(1, 1e-6)
   }
+}
+
+// Turning this position about the origin would overflow, and a blend has no need to.
+test "a fixed-point blend works in the far corner of the range" {
+  far = fixed32(30_000)
+  corner = Point2<Fixed32, Page>(far, far)
+  start = Pose2<Fixed32, Page, Page>(fixed32(0), corner)
+  flat = start.blend(Pose2(fixed32(1.5), corner), fixed32(0.5))
+  expect flat.position == corner and flat.heading().float().is_near(0.75, 1e-3)
+
+  turn = Quaternion<Fixed32, Page, Page>.from_axis_angle(Vector3.unit_z(), fixed32(1.5))
+  end = Pose3(turn, Point3<Fixed32, Page>(far, far, far))
+  solid = Pose3 { ..end, rotation: Quaternion.identity() }.blend(end, fixed32(0.5))
+  expect solid.position == end.position and solid.rotation.angle().float().is_near(0.75, 1e-3)
 }
