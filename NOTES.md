@@ -24,8 +24,8 @@ None.
 12. A pose that's made from a transform has exactly its position, and no entry of its axes is more
     than four tolerances from the transform's, apart from rounding. A finite transform that isn't
     rigid is refused as that, however large its entries are, in fixed point too.
-13. Reading roll, pitch and yaw is never refused, and they make the same rotation again at any pitch.
-    No coordinate of a turned unit vector differs by more than 1e-12 with F64, or 2e-5 with F32.
+13. Reading roll, pitch and yaw is never refused, and they make the same rotation at any pitch. No
+    coordinate of a turned unit vector differs by more than 1e-12 with F64, or 2e-5 with F32.
 
 ## Other rules
 - A transform is singular if rounding can't tell it from one that flattens its space. One that's

@@ -1,7 +1,7 @@
 # geometry
 
-Points, vectors, quaternions and affine transforms in two and three dimensions. They're generic over
-their scalar, and tagged so that mixing coordinate spaces doesn't compile.
+Points, vectors, quaternions, rigid poses and affine transforms in two and three dimensions. They're
+generic over their scalar, and tagged so that mixing coordinate spaces doesn't compile.
 
 Add it to a program with `stet add PATH/TO/THIS/FOLDER local/geometry`, and declare a type for each
 of your spaces.
@@ -22,21 +22,22 @@ fn main() {
 }
 ```
 
-demo/main.stet goes on to relate a robot arm's joints to its camera.
+demo/main.stet goes on to relate a robot arm's joints to its camera, with poses.
 
 ## Types and scalars
-The types are `Point2<T, Space>`, `Vector2<T, Space>` and `Transform2<T, From, To>`, the same three
-ending in 3, and `Quaternion<T, From, To>`. Each operation asks no more of the scalar T than it needs.
+The types are `Point2<T, Space>`, `Vector2<T, Space>`, `Transform2<T, From, To>` and
+`Pose2<T, From, To>`, the same four ending in 3, and `Quaternion<T, From, To>`. Each operation asks no
+more of the scalar T than it needs.
 
 | If T is | Points have | Vectors have | Transforms have | Quaternions have |
 |-|-|-|-|-|
 | `Scalar` | `origin`, `plus` and `minus` a vector, `vector_to`, `from_origin`, `squared_distance_to`, `lerp` | `zero`, `unit_x` and so on, `plus`, `minus`, `negated`, `times`, `dot`, `cross`, `squared_length`, `lerp`, `perpendicular` (2D) | `identity`, `translation`, `scaling`, `apply_to_point`, `apply_to_vector`, `then`, `translated`, `determinant` | `identity`, `apply_to_point`, `apply_to_vector`, `inverse`, `to_transform` |
 | `Field` | | | `inverse`* | `then`, `from_unit_parts`* |
 | `SquareRoot` | `distance_to` | `length`, `normalized`* | | `from_parts`\*, `axis`\* |
-| `Trigonometry` | | `angle_to`* (2D, and `Field`) | `rotation` (2D) | |
-| The last two | | `angle_to`* (3D) | | `from_axis_angle`\*, `angle`, `slerp`\* |
+| `Trigonometry` | | `angle_to`* (2D, and `Field`) | `rotation` (2D) | `from_roll_pitch_yaw`* (and `Field`) |
+| The last two | | `angle_to`* (3D) | | `from_axis_angle`\*, `angle`, `slerp`\*, `roll_pitch_yaw` |
 
-A call with a * can fail with a `Refusal`: `:singular`, `:zero_length`, `:not_unit`, or
+A call with a * can fail with a `Refusal`: `:singular`, `:zero_length`, `:not_unit`, `:not_rigid`, or
 `:out_of_range` for a number that isn't finite or an answer that T can't hold. Other calls just do
 T's arithmetic, so a NaN passes through them, and an integer that overflows panics.
 
@@ -72,6 +73,27 @@ type Board {}
 expect Vector2<Parity, Board>.unit_x().squared_length().is_odd
 ```
 
+## Poses
+A pose is a rotation and then a translation. Its `position` is where the first space's origin lands.
+Use one for anything that only turns and shifts, since a chain of poses never begins to stretch, as a
+chain of transforms does, and its inverse is never refused.
+
+| If T is | Both poses have | `Pose2` has | `Pose3` has |
+|-|-|-|-|
+| `Scalar` | `identity`, `position`, `apply_to_point`, `apply_to_vector`, `inverse`, `to_transform`, `retag` | `x_axis` | `Pose3(rotation, position)`, `rotation` |
+| `Field` | `then` | `from_transform`* | |
+| `SquareRoot` | | | `from_transform`* |
+| `Trigonometry` | | `heading`, and with `Field`, `Pose2(heading, position)`\* and `blend`\* | |
+| The last two | | | `blend`* |
+
+- **Blending.** `start.blend(end, fraction)` moves the position as `lerp` does, and turns as `slerp`
+  does. It carries on outside 0 to 1.
+- **From a transform.** `from_transform(transform, tolerance)` accepts one that doesn't mirror, if
+  each axis's squared length is within the tolerance of 1, and each two axes' dot product is within
+  it of 0. Any other is `:not_rigid`. But first, a tolerance that isn't from 0 to 1/8, or a number
+  that isn't finite, is `:out_of_range`. The position is kept exactly, and each entry of the axes to
+  within four tolerances, apart from rounding. With exact fractions, this is how to turn a `Pose2`.
+
 ## Conventions
 - **Handedness.** Axes are right-handed, and angles are in radians. A positive angle turns x toward
   y, which looks clockwise on a screen whose y goes down.
@@ -88,6 +110,10 @@ expect Vector2<Parity, Board>.unit_x().squared_length().is_odd
   inverted, with entries near 1e17. After a flattening onto an oblique line, one turn can be enough.
   If a step may be singular, invert it before you compose it.
 - **Interpolation.** `slerp` turns at a steady speed, the shorter way round.
+- **Roll, pitch and yaw.** A quaternion rolls about x, then pitches about y, then yaws about z, all
+  about fixed axes. `roll_pitch_yaw()` gives a `RollPitchYaw`, whose `pitch` is from -pi/2 to pi/2,
+  and whose `roll` and `yaw` are from -pi to pi. Where rounding can't tell the pitch from either end,
+  the roll is 0 and the yaw takes the whole turn.
 - **Changing a tag.** `point.retag<Screen>()` and `transform.retag<Page, Screen>()` keep the numbers
   and change the spaces. A constructor also takes your word for its spaces, so `identity()` between
   two of them says that they coincide.
@@ -123,16 +149,32 @@ calls that don't overflow. The claims are in the proved*.stet files, and their s
   the product applies its parts in turn. Apart from scaling by the quaternion's own squared length,
   nothing is stretched or mirrored, and the inverse undoes it.
 - With F64, a quaternion's squared length is within 1e-13 of 1 when it's made, and stays so through
-  any chain of `then`, `inverse`, `slerp` and `retag`. The proofs of `from_axis_angle` and `slerp`
-  suppose that sin² + cos² is within 1e-14 of 1, which is only tested.
+  any chain of `then`, `inverse`, `slerp` and `retag`. The proofs of `from_axis_angle`,
+  `from_roll_pitch_yaw` and `slerp` suppose that sin² + cos² is within 1e-14 of 1, which is only
+  tested.
 - Such a quaternion doesn't mirror. For a vector whose coordinates are within ±1, it keeps the
   squared length to within 1e-11, and its inverse brings each coordinate back to within 1e-11.
   Composing two is within 1e-10 of applying them in turn. Given the same fact about sin and cos, a
   plane `rotation` keeps such a vector's squared length to within 1e-13, and doesn't mirror.
 
+**Poses, with F64**
+- A pose's quaternion, or its x axis in the plane, has a squared length within 1e-13 of 1 when it's
+  made, and stays so through any chain of `then`, `inverse`, `blend` and `retag`. The proofs for a
+  heading and for `blend` suppose the same fact about sin and cos.
+- Such a pose doesn't mirror. For a vector whose coordinates are within ±1, it keeps the squared
+  length to within 1e-10.
+- A pose gives exactly what its transform gives, for any point or vector.
+- If the coordinates of a point and of the positions are within ±1, a composed pose puts each
+  coordinate within 1e-9 of where its two parts do in turn, and an inverse brings it back to within
+  1e-9. In the plane, both are 1e-11.
+- `from_transform` accepts just the transforms that are described above, and refuses the others for
+  the reasons given there. It never panics, and it keeps the position exactly. The rule is stated
+  with the package's own `squared_length`, `dot` and `determinant`. Which rotation it finds is only
+  tested.
+
 ## What's only tested
-- Mixing spaces doesn't compile, and nor does setting a quaternion's parts (test/misuse.sh). Tags
-  take no room.
+- Mixing spaces doesn't compile, and nor does setting a quaternion's parts or a plane pose's axis
+  (test/misuse.sh). Tags take no room.
 - An inverse undoes its transform outside the proved range, in the other order, and with other
   scalars. That's exact with fractions. With floats, the error stays within 16 epsilons times the
   ratio of the largest stretch to the smallest, for points and translations of about the unit size.
@@ -146,6 +188,14 @@ calls that don't overflow. The claims are in the proved*.stet files, and their s
 - Fixed-point lengths and distances are within 8 steps, are zero only for a zero vector, and overflow
   only if the answer does. That's tried over the whole range of 16.16 types that panic, saturate and
   wrap, and of 48.16, 32.32, 8.8 and thousandths.
+- Poses don't drift in F32, or in the plane in fixed point. They compose and invert up to rounding in
+  F32, and exactly with fractions.
+- Which pose a heading or a `blend` gives, and when those are refused.
+- `from_transform` stays within four tolerances of the axes, and refuses large entries in 16.16 types
+  that panic, saturate and wrap.
+- Which rotation roll, pitch and yaw give, and that the angles that are read are in range and make it
+  again, at any distance from a vertical pitch. That's to within 32 epsilons of a radian, which is
+  7.2e-15 for F64 and 3.9e-6 for F32, or 32 steps in 16.16.
 - The arithmetic of points and vectors, and what `scaling`, `translated` and a plane's `determinant`
   give.
 - The values of other lengths and of angles, which rotation `from_axis_angle`, `from_unit_parts`,
