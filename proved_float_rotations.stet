@@ -61,6 +61,7 @@ pub proof fn from_roll_pitch_yaw_is_unit(roll: F64, pitch: F64, yaw: F64) {
   require sines_lie_on_the_circle(), roll.is_finite(), pitch.is_finite(), yaw.is_finite()
 
   claim is_unit(Quaternion<F64, A, B>.from_roll_pitch_yaw(roll, pitch, yaw)) by {
+    // Each of the three turns has a length of 1, and composing them keeps it.
     turning_about_a_unit_is_unit<A, B>(Vector3.unit_x(), roll)
     turning_about_a_unit_is_unit<B, B>(Vector3.unit_y(), pitch)
     turning_about_a_unit_is_unit<B, B>(Vector3.unit_z(), yaw)

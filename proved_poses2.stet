@@ -53,6 +53,7 @@ pub proof fn blending_never_drifts2(start: Pose2<F64, A, B>, end: Pose2<F64, A, 
     if start.x_axis.angle_to(end.x_axis) returns whole_way {
       angle = whole_way * fraction
       if angle.is_finite() {
+        // The start is turned by a new pose.
         a_new_pose_is_rigid<B, B>(angle, Point2.origin())
         a_turned_axis_is_restored(start, Pose2<F64, B, B>(angle, Point2.origin()))
       }
@@ -85,9 +86,7 @@ pub proof fn a_pose_never_stretches_or_mirrors2(pose: Pose2<F64, A, B>, x: F64, 
   spec t = pose.to_transform()
 
   claim (end.x * end.x + end.y * end.y - (x * x + y * y)).abs() <= 1e-12
-      and (t.x_axis.x * t.y_axis.y - t.x_axis.y * t.y_axis.x - 1.0).abs() <= 1e-12 by {
-    a_unit_is_ordinary(parts2(pose.x_axis))
-  }
+    and (t.x_axis.x * t.y_axis.y - t.x_axis.y * t.y_axis.x - 1.0).abs() <= 1e-12
 }
 
 pub proof fn composing_poses_only_rounds2(

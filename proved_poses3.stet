@@ -5,9 +5,9 @@ import ./proved { A, B, C }
 import ./proved_directions { a_unit_is_ordinary, parts3, parts4 }
 import ./proved_float_rotations {
   a_float_rotation_is_undone, a_float_rotation_never_mirrors, composing_float_rotations_only_rounds,
-  float_rotations_never_drift, inverting_and_retagging_keep_it_unit, growth_is_negligible,
-  has_small_parts, is_grown, is_near, is_right_handed, is_small, is_unit, sines_lie_on_the_circle,
-  slerp_keeps_it_unit, squared,
+  float_rotations_never_drift, inverting_and_retagging_keep_it_unit, has_small_parts, is_grown,
+  is_near, is_right_handed, is_small, is_unit, sines_lie_on_the_circle, slerp_keeps_it_unit,
+  squared,
 }
 
 part proofs/poses3

@@ -111,7 +111,7 @@ pub spec fn is_grown(growth: F64, start: F64, end: F64) -> Bool {
   (end - growth * growth * start).abs() <= 5e-12
 }
 
-pub proof fn growth_is_negligible(growth: F64, start: F64, end: F64) {
+proof fn growth_is_negligible(growth: F64, start: F64, end: F64) {
   require (growth - 1.0).abs() <= 1e-13, start.abs() <= 3.1, is_grown(growth, start, end)
 
   claim (end - start).abs() <= 1e-11

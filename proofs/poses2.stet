@@ -39,8 +39,6 @@ proof fn a_turned_axis_is_restored<From, To, Next>(
   require is_rigid(first), is_rigid(second)
 
   claim parts2(second.apply_to_vector(first.x_axis).corrected()).is_unit(1e-13) by {
-    a_unit_is_ordinary(parts2(first.x_axis))
-    a_unit_is_ordinary(parts2(second.x_axis))
     a_turned_axis_is_nearly_a_unit(first, second)
     correcting_restores_the_axis(second.apply_to_vector(first.x_axis))
   }
@@ -49,7 +47,7 @@ proof fn a_turned_axis_is_restored<From, To, Next>(
 proof fn the_correction_is_slight(axis: Vector2<F64, C>) {
   require parts2(axis).is_unit(5e-13)
 
-  claim (correction_of(axis) - 1.0).abs() <= 5e-13 by { a_unit_is_ordinary(parts2(axis)) }
+  claim (correction_of(axis) - 1.0).abs() <= 5e-13
 }
 
 proof fn scaling_the_axis_barely_moves_it(

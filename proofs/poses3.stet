@@ -22,12 +22,7 @@ proof fn the_axes_are_orthonormal<From, To>(turn: Quaternion<F64, From, To>) {
 
   spec axes = turn.to_transform()
 
-  claim is_orthonormal(axes) by {
-    the_axes_are_square(turn)
-    growth_is_negligible(parts4(turn).squared_length(), 1.0, squared(axes.x_axis))
-    growth_is_negligible(parts4(turn).squared_length(), 1.0, squared(axes.y_axis))
-    growth_is_negligible(parts4(turn).squared_length(), 1.0, squared(axes.z_axis))
-  }
+  claim is_orthonormal(axes) by { the_axes_are_square(turn) }
 }
 
 proof fn the_axes_are_square<From, To>(turn: Quaternion<F64, From, To>) {
@@ -55,8 +50,9 @@ proof fn the_axes_are_rigid<From, To>(turn: Quaternion<F64, From, To>) {
   spec axes = turn.to_transform()
 
   claim has_small_parts(turn) and is_orthonormal(axes) and has_small_axes(axes) by {
-    a_unit_is_ordinary(parts4(turn))
     the_axes_are_orthonormal(turn)
+
+    // Each axis has a length of 1, which bounds its entries.
     a_unit_axis_is_small(axes.x_axis)
     a_unit_axis_is_small(axes.y_axis)
     a_unit_axis_is_small(axes.z_axis)

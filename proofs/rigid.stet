@@ -49,9 +49,7 @@ proof fn errors_are_judged_alike(axis: Vector3<F64, B>, next: Vector3<F64, B>, t
     an_error_is_judged_alike(axis.squared_length() - 1.0, tolerance)
   }
 
-  claim is_judged_alike(axis.dot(next), tolerance) by {
-    an_error_is_judged_alike(axis.dot(next), tolerance)
-  }
+  claim is_judged_alike(axis.dot(next), tolerance)
 }
 
 proof fn plane_errors_are_judged_alike(
@@ -65,9 +63,7 @@ proof fn plane_errors_are_judged_alike(
     an_error_is_judged_alike(axis.squared_length() - 1.0, tolerance)
   }
 
-  claim is_judged_alike(axis.dot(next), tolerance) by {
-    an_error_is_judged_alike(axis.dot(next), tolerance)
-  }
+  claim is_judged_alike(axis.dot(next), tolerance)
 }
 
 proof fn it_lands_on_the_circle(vector: Vector2<F64, B>) {
