@@ -1,4 +1,3 @@
-import arrays
 import geometry {
   Field, Point2, Point3, Pose2, Pose3, Quaternion, Refusal, SquareRoot, Vector2, Vector3,
 }
@@ -147,11 +146,16 @@ fn strain(edit rng: Rng, tolerance: F64) -> F64 {
   if rng.below(2) == 0 { size } else { -size }
 }
 
+fn strains(edit rng: Rng, tolerance: F64) -> [F64; 3] {
+  [strain(edit rng, tolerance), strain(edit rng, tolerance), strain(edit rng, tolerance)]
+}
+
 test "a transform at the edge of its tolerance is judged by the rule, and moves by under four" {
   var rng = random.new(1), accepted = 0
   tolerance = each(1e-9, 1e-3, 0.125)
   for _ in 0..10_000 {
-    [xx, yy, zz, xy, xz, yz] = arrays.map([0; 6], _ => strain(edit rng, tolerance))
+    [xx, yy, zz] = strains(edit rng, tolerance)
+    [xy, xz, yz] = strains(edit rng, tolerance)
     given = solid_of([1 + xx, xy, xz], [xy, 1 + yy, yz], [xz, yz, 1 + zz])
       .then(pose3<F64>(edit rng).to_transform())
     (x, y, z) = (given.x_axis, given.y_axis, given.z_axis)
@@ -173,7 +177,7 @@ test "in the plane it moves by under one tolerance" {
   var rng = random.new(2), accepted = 0
   tolerance = each(1e-9, 1e-3, 0.125)
   for _ in 0..5000 {
-    [xx, yy, xy] = arrays.map([0; 3], _ => strain(edit rng, tolerance))
+    [xx, yy, xy] = strains(edit rng, tolerance)
     strained = Flat<F64> {
       x_axis: Vector2(1 + xx, xy),
       y_axis: Vector2(xy, 1 + yy),

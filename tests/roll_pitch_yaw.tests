@@ -1,4 +1,3 @@
-import arrays
 import geometry { Pose3, Quaternion, RollPitchYaw, Scalar, SquareRoot, Trigonometry, Vector3 }
 import math { pi }
 import random
@@ -79,8 +78,8 @@ test "so do those that are made from angles of any size" (roll: F64, pitch: F64,
 
 test "so do those of every mix of eighth turns" {
   for code in 0..17.pow(3) {
-    [roll, pitch, yaw] = arrays.map([1, 17, 289], place => F64(45 * (code / place % 17 - 8)))
-    check_round_trip(from_degrees(roll, pitch, yaw))
+    angles = [1, 17, 289].map(place => F64(45 * (code / place % 17 - 8)))
+    check_round_trip(from_degrees(angles[0], angles[1], angles[2]))
   }
 }
 
