@@ -26,6 +26,12 @@ None.
     rigid is refused as that, however large its entries are, in fixed point too.
 13. Reading roll, pitch and yaw is never refused, and they make the same rotation at any pitch. No
     coordinate of a turned unit vector differs by more than 1e-12 with F64, or 2e-5 with F32.
+14. Converting to another scalar never changes a value's spaces. Nothing is converted unasked, so a
+    program that mixes two scalars doesn't compile.
+15. Each number of a converted point, vector or transform, or of a converted pose's position, is
+    exactly what the conversion gives. So from F32 to F64 and back, they're exactly as they were.
+16. A converted quaternion or pose puts a point where the original does, up to the coarser scalar's
+    rounding. Rules 7, 10 and 11 hold for it at the new scalar's rounding, so exactly with fractions.
 
 ## Other rules
 - A transform is singular if rounding can't tell it from one that flattens its space. One that's
@@ -59,3 +65,11 @@ None.
 - A heading, a roll or a yaw of half a turn may be read as pi or as -pi.
 - A pitch is read as exactly pi/2 or -pi/2, with a roll of 0, if its cosine is at most 16 of the
   scalar's rounding errors at 1. That's 3.6e-15 for F64, 1.9e-6 for F32, and 16 steps in fixed point.
+- A converted rotation keeps the numbers that the conversion gave, if their squared length is within
+  16 of the new scalar's rounding errors of 1. Otherwise they're moved to a length of 1. So a
+  quaternion or a pose that goes to a finer scalar and back may differ in its last digits.
+- A conversion is expected to keep each number's value, up to rounding. If it leaves a rotation's
+  squared length more than 1/2 from 1, as meters to millimeters would, the quaternion or the pose is
+  refused as `:not_unit`. A number that isn't finite comes first, and is `:out_of_range`.
+- A position that's too large for a scalar with no infinity isn't refused when a pose is converted.
+  It panics, saturates or wraps as the conversion does.
