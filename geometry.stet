@@ -7,7 +7,7 @@
 pub module
 
 part scalar, vector2, vector3, transform2, transform3, quaternion, matrix, length, fixed_length
-part pose2, pose3, rigid, roll_pitch_yaw
+part pose2, pose3, rigid, roll_pitch_yaw, conversion
 part proofs/matrix
 
 // Why an operation has no answer.

@@ -1,6 +1,6 @@
 #!/bin/sh
-# Builds small programs that mix spaces or forge a rotation, and expects the compiler to refuse
-# each for the right reason.
+# Builds small programs that mix spaces or scalars, or forge a rotation, and expects the compiler
+# to refuse each for the right reason.
 set -e
 
 mkdir -p tmp
@@ -166,6 +166,17 @@ refused private-field "var pose = page_to_screen_pose2; pose.x_axis.x = 2; _ = p
 refused private-field "_ = Pose2 { ..page_to_screen_pose2, x_axis: screen_vector2 }"
 refused private-field \
   "_ = Pose2<F64, Page, Screen> { x_axis: screen_vector2, position: screen_point2 }"
+
+# Converting keeps a value's spaces, and two scalars don't mix without it.
+for n in 2 3; do
+  for kind in point vector; do
+    fits_only "page_to_screen$n.converted(F32).apply_to_$kind(?)" \
+      "page_$kind$n.converted(F32)" page_$kind$n
+    fits_only "screen_to_page$n.apply_to_$kind(?.converted(F64))" screen_$kind$n page_$kind$n
+  done
+
+  fits_only "page_to_screen$n.converted(F64) == ?" page_to_screen$n screen_to_page$n
+done
 
 if ! build "$allowed"; then
   cat tmp/misuse.log
