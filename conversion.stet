@@ -53,3 +53,39 @@ pub fn Transform3.converted<T: Scalar, From, To, New: Scalar>(
     origin: @origin.converted(convert),
   }
 }
+
+// The same rotation, to within the coarser scalar's rounding. Its length is 1 to within the new
+// scalar's rounding, so its parts may differ slightly from what `convert` gives.
+pub fn Quaternion.converted<T: Scalar, From, To, New: Field>(
+  self,
+  convert: fn(T) -> New,
+) -> Quaternion<New, From, To> fails Refusal {
+  rough = Quaternion<New, From, To>.joined(convert(@w), @vector_part().converted(convert))
+  excess = converted_excess([rough.w, rough.x, rough.y, rough.z])
+  if is_within(excess, unit_tolerance()) { rough } else { rough.corrected().put_on_sphere() }
+}
+
+// How far the squared length of a rotation's converted numbers is above 1. If that's more than
+// rounding could explain, they're refused, since correcting them would give another rotation.
+fn converted_excess<T: Field, n>(numbers: [T; n]) -> T fails Refusal {
+  if not are_finite(numbers) { fail :out_of_range }
+
+  // A number that's too large by itself is refused first, since its square might overflow.
+  half = halved(T.one())
+  if not numbers.all(number => is_within(number, T.one().plus(half))) { fail :not_unit }
+  excess = sum_of_squares(numbers).minus(T.one())
+  if not is_within(excess, half) { fail :not_unit }
+  excess
+}
+
+// What put_on_circle does, for four parts. In exact fractions, `corrected` only ever gets nearer to
+// a length of 1, and this reaches it.
+internal fn Quaternion.put_on_sphere<T: Field, From, To>(self) -> Quaternion<T, From, To> {
+  slopes = divided([@x, @y, @z], T.one().plus(magnitude(@w)))
+  squared = sum_of_squares(slopes)
+  [w, x, y, z] = divided(
+    [T.one().minus(squared), doubled(slopes[0]), doubled(slopes[1]), doubled(slopes[2])],
+    T.one().plus(squared),
+  )
+  Quaternion { w: if @w.is_less(T.zero()) { negative(w) } else { w }, x, y, z }
+}
