@@ -65,6 +65,33 @@ pub fn Quaternion.converted<T: Scalar, From, To, New: Field>(
   if is_within(excess, unit_tolerance()) { rough } else { rough.corrected().put_on_sphere() }
 }
 
+// A pose's position is converted as a point is, and its rotation as a quaternion is.
+pub fn Pose2.converted<T: Scalar, From, To, New: Field>(
+  self,
+  convert: fn(T) -> New,
+) -> Pose2<New, From, To> fails Refusal {
+  position = @position.converted(convert)
+  if not are_finite([position.x, position.y]) { fail :out_of_range }
+  rough = @x_axis.converted(convert)
+  excess = converted_excess([rough.x, rough.y])
+  x_axis = if is_within(excess, unit_tolerance()) {
+    rough
+  } else {
+    rough.corrected().put_on_circle()
+  }
+
+  Pose2 { x_axis, position }
+}
+
+pub fn Pose3.converted<T: Scalar, From, To, New: Field>(
+  self,
+  convert: fn(T) -> New,
+) -> Pose3<New, From, To> fails Refusal {
+  position = @position.converted(convert)
+  if not are_finite([position.x, position.y, position.z]) { fail :out_of_range }
+  Pose3(@rotation.converted(convert), position)
+}
+
 // How far the squared length of a rotation's converted numbers is above 1. If that's more than
 // rounding could explain, they're refused, since correcting them would give another rotation.
 fn converted_excess<T: Field, n>(numbers: [T; n]) -> T fails Refusal {

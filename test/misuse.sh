@@ -176,7 +176,13 @@ for n in 2 3; do
   done
 
   fits_only "page_to_screen$n.converted(F64) == ?" page_to_screen$n screen_to_page$n
+
+  pose=page_to_screen_pose$n
+  fits_only "$pose.blend(?.converted(F64), 0.5)" $pose screen_to_page_pose$n
+  fits_only "$pose.apply_to_point(Point$n<F32, Page>.origin()?)" ".converted(F64)" ""
 done
+
+fits_only "page_to_screen_turn.converted(F64) == ?" page_to_screen_turn screen_to_page_turn
 
 if ! build "$allowed"; then
   cat tmp/misuse.log

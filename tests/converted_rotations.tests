@@ -1,12 +1,15 @@
-import geometry { Field, Quaternion, Scalar }
-import ./formats { Format, Number, Panicking, Wrapping }
-import ./scalars { Fraction, exactly, fraction }
+import geometry { Field, Point2, Point3, Pose2, Pose3, Quaternion, Scalar, Vector3 }
+import math { pi }
+import random
+import ./formats { Format, Number, Panicking, Saturating, Wrapping }
+import ./samples { point2, point3, pose2, pose3 }
+import ./scalars { Fixed32, Fraction, exactly, fraction }
 import ./spaces { Page }
 
 type Turn<T: Scalar> = Quaternion<T, Page, Page>
 
 // A scalar whose errors can be measured exactly, by way of fractions.
-trait Measured: Field {
+trait Measured: Field + Equal {
   nearest(value: Fraction) -> Self
   exact(self) -> Fraction
 }
@@ -118,5 +121,146 @@ test "a conversion that only keeps tenths still gives an exact rotation" (number
   expect coarse.then(coarse.inverse()) == Turn<Fraction>.identity()
   for at, part in [turn.w, turn.x, turn.y, turn.z] {
     expect (exact_parts(coarse)[at].rounded() - part).abs() <= 0.11
+  }
+}
+
+test "an F32 pose, and its quaternion alone, work in F64" {
+  pose = Pose3<F32, Page, Page>(Quaternion.from_unit_parts(0.5, 0.5, 0.5, 0.5), Point3(1, 2, 3.5))
+  expect pose.converted(F64).apply_to_point(Point3(1, 2, 3)).distance_to(Point3(4, 3, 5.5)) <= 1e-12
+
+  turned = pose.rotation.converted(F64).apply_to_vector(Vector3(1, 2, 3))
+  expect turned.minus(Vector3(3, 1, 2)).length() <= 1e-12
+}
+
+test "a pose in fractions works in F64" {
+  pose = Pose3<Fraction, Page, Page>(
+    Quaternion.from_unit_parts(fraction(3, 5), fraction(0), fraction(0), fraction(4, 5)),
+    Point3(fraction(1), fraction(2), fraction(3)),
+  )
+  moved = pose.converted(Fraction.rounded).apply_to_point(Point3(25, 0, 0))
+  expect moved.distance_to(Point3(-6, 26, 3)) <= 1e-12
+}
+
+fn nearest_step(number: F64) -> Fixed32 { Fixed32 { steps: Number<Panicking>(number).steps } }
+
+test "an F64 plane pose works in F32 and in fixed point" {
+  pose = Pose2<F64, Page, Page>(pi / 6, Point2(2, 3))
+  single = pose.converted(F32)
+  expect single.position == Point2<F32, Page>(2, 3)
+  expect single.heading().is_near(0.5235988, 1e-5)
+  expect single.apply_to_point(Point2(2, 0)).distance_to(Point2(3.7320508, 4)) <= 1e-5
+
+  fixed = pose.converted(nearest_step)
+  moved = fixed.apply_to_point(Point2(nearest_step(2), nearest_step(0)))
+  expect fixed.position == Point2<Fixed32, Page>(nearest_step(2), nearest_step(3))
+  expect fixed.heading().float().is_near(0.5235988, 1e-3)
+  expect moved.converted(Fixed32.float).distance_to(Point2(3.7320508, 4)) <= 1e-3
+}
+
+test "a pose is refused if a coordinate of its position isn't finite once it's converted" {
+  far = each(1e300, -1e300, F64.nan())
+  for (x, y) in [(far, 1.0), (1.0, far)] {
+    expect Pose2<F64, Page, Page>(0, Point2(x, y)).converted(F32) fails :out_of_range
+  }
+
+  for (x, y, z) in [(far, 0.0, 0.0), (0.0, far, 0.0), (0.0, 0.0, far)] {
+    pose = Pose3<F64, Page, Page>(Quaternion.identity(), Point3(x, y, z))
+    expect pose.converted(F32) fails :out_of_range
+  }
+}
+
+test "a pose is refused if the conversion spoils its rotation" {
+  flat = Pose2<F64, Page, Page>(0, Point2(1, 1))
+  solid = Pose3<F64, Page, Page>(Quaternion.identity(), Point3(1, 1, 1))
+  expect flat.converted(number => 1 / number) fails :out_of_range
+  expect solid.converted(number => 1 / number) fails :out_of_range
+  expect flat.converted(number => Number<Panicking>(1000 * number)) fails :not_unit
+  expect solid.converted(number => Number<Panicking>(1000 * number)) fails :not_unit
+}
+
+// Poses and points, with coordinates within 1 and -1.
+data Scene<T: Scalar> {
+  flat: Pose2<T, Page, Page>,
+  solid: Pose3<T, Page, Page>,
+  flat_point: Point2<T, Page>,
+  solid_point: Point3<T, Page>,
+}
+
+fn random_scene(edit rng: random.Rng) -> Scene<F64> {
+  Scene {
+    flat: pose2(edit rng),
+    solid: pose3(edit rng),
+    flat_point: point2(edit rng),
+    solid_point: point3(edit rng),
+  }
+}
+
+fn nearest_scene<Old: Measured, New: Measured>(scene: Scene<Old>) -> Scene<New> {
+  Scene {
+    flat: scene.flat.converted(nearest<Old, New>),
+    solid: scene.solid.converted(nearest<Old, New>),
+    flat_point: scene.flat_point.converted(nearest<Old, New>),
+    solid_point: scene.solid_point.converted(nearest<Old, New>),
+  }
+}
+
+// The coordinates at which the poses put the points.
+fn landings<T: Measured>(scene: Scene<T>) -> List<Fraction> {
+  flat = scene.flat.apply_to_point(scene.flat_point)
+  solid = scene.solid.apply_to_point(scene.solid_point)
+  [flat.x, flat.y, solid.x, solid.y, solid.z].map(number => number.exact())
+}
+
+fn check_scene<Old: Measured, New: Measured>(scene: Scene<Old>) {
+  converted = nearest_scene<Old, New>(scene)
+  expect converted.flat.position == scene.flat.position.converted(nearest<Old, New>)
+  expect converted.solid.position == scene.solid.position.converted(nearest<Old, New>)
+  expect is_close<New, New>(converted.flat.x_axis.squared_length().exact(), fraction(1), 16)
+
+  original = landings(scene)
+  for at, number in landings(converted) { expect is_close<Old, New>(number, original[at], 20) }
+}
+
+fn check_scenes_from<Old: Measured>() {
+  var rng = random.new(1)
+  for _ in 0..40 {
+    scene = nearest_scene<F64, Old>(random_scene(edit rng))
+    check_scene<Old, F32>(scene)
+    check_scene<Old, F64>(scene)
+    check_scene<Old, Number<Panicking>>(scene)
+    check_scene<Old, Number<Saturating>>(scene)
+    check_scene<Old, Number<Wrapping>>(scene)
+    check_scene<Old, Fraction>(scene)
+  }
+}
+
+test "a pose puts a point where the original does, between any two scalars" {
+  check_scenes_from<F32>()
+  check_scenes_from<F64>()
+  check_scenes_from<Number<Panicking>>()
+  check_scenes_from<Fraction>()
+}
+
+test "a pose that's converted to fractions is undone exactly" {
+  var rng = random.new(2)
+  for _ in 0..10 {
+    rounded = nearest_scene<F64, F32>(random_scene(edit rng))
+    Scene { flat, solid, .. } = nearest_scene<F32, Fraction>(rounded)
+    expect flat.then(flat.inverse()) == Pose2<Fraction, Page, Page>.identity()
+    expect solid.then(solid.inverse()) == Pose3<Fraction, Page, Page>.identity()
+  }
+}
+
+test "a pose that's passed around a thousand times doesn't wander" {
+  var rng = random.new(3)
+  for _ in 0..20 {
+    start = random_scene(edit rng)
+    var scene = copy start
+    for _ in 0..1000 {
+      scene.flat = scene.flat.converted(F32).converted(F64)
+      scene.solid = scene.solid.converted(F32).converted(F64)
+    }
+
+    for at, number in landings(scene) { expect is_close<F32, F64>(number, landings(start)[at], 20) }
   }
 }
