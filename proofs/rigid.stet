@@ -66,7 +66,7 @@ proof fn plane_errors_are_judged_alike(
   claim is_judged_alike(axis.dot(next), tolerance)
 }
 
-proof fn it_lands_on_the_circle(vector: Vector2<F64, B>) {
+pub proof fn it_lands_on_the_circle(vector: Vector2<F64, B>) {
   require parts2(vector).are_within(10)
 
   claim parts2(vector.put_on_circle()).is_unit(1e-13)
