@@ -94,6 +94,37 @@ chain of transforms does, and its inverse is never refused.
   that isn't finite, is `:out_of_range`. The position is kept exactly, and each entry of the axes to
   within four tolerances, apart from rounding. With exact fractions, this is how to turn a `Pose2`.
 
+## Converting between scalars
+Every type has `converted`, which takes the conversion for a single number. It gives the same kind of
+value in the new scalar, with the same spaces. Without it, mixing two scalars doesn't compile.
+
+```stet
+import local/geometry { Point2, Pose2 }
+
+type Camera {}
+type Base {}
+
+fn main() {
+  camera = Pose2<F32, Camera, Base>(0, Point2(100, 150))
+  seen = Point2<F32, Camera>(0.4, -2.6)
+  target = camera.converted(F64).apply_to_point(seen.converted(F64))
+  cell = target.converted(number => Int(number.round()))  // It's a Point2<Int, Base>.
+  Console.print("{cell.x}, {cell.y}")  // 100, 147
+}
+```
+
+- **Points, vectors and transforms** go between any two scalars, and are never refused. Each number
+  is exactly what your conversion gives.
+- **Quaternions and poses** go from any scalar to a `Field`, and turn as before, to within the coarser
+  scalar's rounding. A position is converted as a point is. A rotation's numbers are adjusted if they
+  have to be, so that it's as rigid as the new scalar allows. In fractions it's exactly rigid, which
+  can take hundreds of digits, so they need integers of any size.
+- **Refusals.** A quaternion or a pose is `:out_of_range` if a converted number isn't finite. Fixed
+  point has no infinity, so there a position that's too large overflows as your conversion does.
+- **It isn't for changing units.** The conversion is given a rotation's numbers too, so it should
+  only round. If it leaves their squared length more than 1/2 from 1, the call is refused as
+  `:not_unit`. To scale a pose's position, set `position`.
+
 ## Conventions
 - **Handedness.** Axes are right-handed, and angles are in radians. A positive angle turns x toward
   y, which looks clockwise on a screen whose y goes down.
@@ -172,9 +203,21 @@ calls that don't overflow. The claims are in the proved*.stet files, and their s
   with the package's own `squared_length`, `dot` and `determinant`. Which rotation it finds is only
   tested.
 
+**Converting, between F32 and F64**
+- For any conversion from F64 to F32, each number of a point, a vector or a transform is exactly what
+  it gives. The rest are for the conversions `F32` and `F64`.
+- A finite point, vector or transform that goes from F32 to F64 and back equals the original.
+- A quaternion or a pose that's converted to F64 has a squared length within 1e-13 of 1, so what's
+  proved above holds for it.
+- A quaternion isn't refused, and each part moves by at most 2e-6 on the way to F64, or 1e-7 on the
+  way to F32. If the coordinates of a point and of the position are within ±1, a pose isn't refused
+  either way, and puts each coordinate within 1e-4 of where the original does, or 1e-5 in the plane.
+  The point has to be one that F32 holds. From F32, these need the rotation's squared length to be
+  within 3e-6 of 1, which is only tested.
+
 ## What's only tested
-- Mixing spaces doesn't compile, and nor does setting a quaternion's parts or a plane pose's axis
-  (test/misuse.sh). Tags take no room.
+- Mixing spaces or scalars doesn't compile, even after a conversion, and nor does setting a
+  quaternion's parts or a plane pose's axis (test/misuse.sh). Tags take no room.
 - An inverse undoes its transform outside the proved range, in the other order, and with other
   scalars. That's exact with fractions. With floats, the error stays within 16 epsilons times the
   ratio of the largest stretch to the smallest, for points and translations of about the unit size.
@@ -196,6 +239,9 @@ calls that don't overflow. The claims are in the proved*.stet files, and their s
 - Which rotation roll, pitch and yaw give, and that the angles that are read are in range and make it
   again, at any distance from a vertical pitch. That's to within 32 epsilons of a radian, which is
   7.2e-15 for F64 and 3.9e-6 for F32, or 32 steps in 16.16.
+- Between any two of F32, F64, 16.16 and fractions, a converted pose puts a point within 20 of the
+  coarser scalar's rounding errors at 1, for coordinates within ±1, and is rigid to the new scalar's
+  rounding. When a conversion is refused, and that infinities, NaNs and -0 come back from F64.
 - The arithmetic of points and vectors, and what `scaling`, `translated` and a plane's `determinant`
   give.
 - The values of other lengths and of angles, which rotation `from_axis_angle`, `from_unit_parts`,

@@ -68,3 +68,8 @@ test "any F32 transform comes back from F64 as it was" (numbers: [F32; 12]) {
   expect "{flat.converted(F64).converted(F32)}" == "{flat}"
   expect "{solid.converted(F64).converted(F32)}" == "{solid}"
 }
+
+test "so does a point with an infinity, a NaN and a negative zero" {
+  back = Point3<F32, Page>(-F32.infinity(), F32.nan(), -0.0).converted(F64).converted(F32)
+  expect back.x == -F32.infinity() and back.y.is_nan() and back.z.bits() == 0x8000_0000
+}
