@@ -264,3 +264,10 @@ test "a pose that's passed around a thousand times doesn't wander" {
     for at, number in landings(scene) { expect is_close<F32, F64>(number, landings(start)[at], 20) }
   }
 }
+
+test "a pose with F64's largest and smallest numbers goes to fractions and back" {
+  far = Point3<F64, Page>(F64.max_value(), -F64.max_value(), 5e-324)
+  pose = Pose3(Turn<F64>.from_parts(-1, 5e-324, 1e-300, 1e-150), far)
+  check_turn<F64, Fraction>(pose.rotation)
+  expect pose.converted(exactly).converted(Fraction.rounded) == pose
+}
