@@ -237,6 +237,8 @@ proof fn near_turns_give_near_axes(narrow: Quaternion<F32, A, B>, wide: Quaterni
     the_axes_only_round(narrow)
     the_axes_are_bounded(rough(narrow))
     the_axes_follow_the_parts(wide, rough(narrow))
+
+    // Each axis is off by no more than the two together.
     axis_gaps_add_up(start.x_axis, middle.x_axis, end.x_axis)
     axis_gaps_add_up(start.y_axis, middle.y_axis, end.y_axis)
     axis_gaps_add_up(start.z_axis, middle.z_axis, end.z_axis)
