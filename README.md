@@ -150,8 +150,12 @@ fn main() {
   two of them says that they coincide.
 
 ## What's proved
-The code is the same for every scalar, and the proofs are for Int and F64. Those for Int cover the
-calls that don't overflow. The claims are in the proved*.stet files, and their steps are in proofs/.
+The proofs are for Int and F64, and for converting between F32 and F64. Those for Int cover the calls
+that don't overflow. Nothing is proved for fixed point or fractions, or about converting to or from
+them. The claims are in the proved*.stet files, and their steps are in proofs/.
+
+Where a rotation is made from angles, or by `slerp` or `blend`, the proofs suppose that sin² + cos² is
+within 1e-14 of 1. That's only tested.
 
 **Composing and translating**
 - With Int, applying a composed transform gives exactly what applying its parts in turn gives. With
@@ -180,21 +184,19 @@ calls that don't overflow. The claims are in the proved*.stet files, and their s
   the product applies its parts in turn. Apart from scaling by the quaternion's own squared length,
   nothing is stretched or mirrored, and the inverse undoes it.
 - With F64, a quaternion's squared length is within 1e-13 of 1 when it's made, and stays so through
-  any chain of `then`, `inverse`, `slerp` and `retag`. The proofs of `from_axis_angle`,
-  `from_roll_pitch_yaw` and `slerp` suppose that sin² + cos² is within 1e-14 of 1, which is only
-  tested.
+  any chain of `then`, `inverse`, `slerp` and `retag`.
 - Such a quaternion doesn't mirror. For a vector whose coordinates are within ±1, it keeps the
   squared length to within 1e-11, and its inverse brings each coordinate back to within 1e-11.
-  Composing two is within 1e-10 of applying them in turn. Given the same fact about sin and cos, a
-  plane `rotation` keeps such a vector's squared length to within 1e-13, and doesn't mirror.
+  Composing two is within 1e-10 of applying them in turn. A plane `rotation` keeps such a vector's
+  squared length to within 1e-13, and doesn't mirror.
 
 **Poses, with F64**
 - A pose's quaternion, or its x axis in the plane, has a squared length within 1e-13 of 1 when it's
-  made, and stays so through any chain of `then`, `inverse`, `blend` and `retag`. The proofs for a
-  heading and for `blend` suppose the same fact about sin and cos.
+  made, and stays so through any chain of `then`, `inverse`, `blend` and `retag`.
 - Such a pose doesn't mirror. For a vector whose coordinates are within ±1, it keeps the squared
   length to within 1e-10.
-- A pose gives exactly what its transform gives, for any point or vector.
+- A pose gives exactly what its transform gives, for any point or vector. That the two put the origin
+  at the pose's `position` is only tested.
 - If the coordinates of a point and of the positions are within ±1, a composed pose puts each
   coordinate within 1e-9 of where its two parts do in turn, and an inverse brings it back to within
   1e-9. In the plane, both are 1e-11.
@@ -204,16 +206,20 @@ calls that don't overflow. The claims are in the proved*.stet files, and their s
   tested.
 
 **Converting, between F32 and F64**
-- For any conversion from F64 to F32, each number of a point, a vector or a transform is exactly what
-  it gives. The rest are for the conversions `F32` and `F64`.
+- From F64 to F32, each number of a point, a vector or a transform is exactly what your conversion
+  gives.
+
+The rest are about `converted(F32)` and `converted(F64)`.
 - A finite point, vector or transform that goes from F32 to F64 and back equals the original.
-- A quaternion or a pose that's converted to F64 has a squared length within 1e-13 of 1, so what's
-  proved above holds for it.
-- A quaternion isn't refused, and each part moves by at most 2e-6 on the way to F64, or 1e-7 on the
-  way to F32. If the coordinates of a point and of the position are within ±1, a pose isn't refused
-  either way, and puts each coordinate within 1e-4 of where the original does, or 1e-5 in the plane.
-  The point has to be one that F32 holds. From F32, these need the rotation's squared length to be
-  within 3e-6 of 1, which is only tested.
+- A quaternion or a pose that goes from F32 to F64 is as rigid as one that's made in F64, so the rules
+  above hold for it.
+- A quaternion isn't refused. Each part moves by at most 2e-6 on the way to F64, or 1e-7 on the way to
+  F32.
+- A pose isn't refused if its position's coordinates are within ±1. For an F32 point in that range
+  too, it puts each coordinate within 1e-4 of where the original does, or 1e-5 in the plane.
+
+From F32, those last two suppose that the rotation's squared length is within 3e-6 of 1. That's only
+tested.
 
 ## What's only tested
 - Mixing spaces or scalars doesn't compile, even after a conversion, and nor does setting a
@@ -241,7 +247,8 @@ calls that don't overflow. The claims are in the proved*.stet files, and their s
   7.2e-15 for F64 and 3.9e-6 for F32, or 32 steps in 16.16.
 - Between any two of F32, F64, 16.16 and fractions, a converted pose puts a point within 20 of the
   coarser scalar's rounding errors at 1, for coordinates within ±1, and is rigid to the new scalar's
-  rounding. When a conversion is refused, and that infinities, NaNs and -0 come back from F64.
+  rounding. Its position is exactly what the conversion gives.
+- Which conversions are refused, and that infinities, NaNs and -0 come back from F64.
 - The arithmetic of points and vectors, and what `scaling`, `translated` and a plane's `determinant`
   give.
 - The values of other lengths and of angles, which rotation `from_axis_angle`, `from_unit_parts`,
