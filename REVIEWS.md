@@ -59,3 +59,75 @@ The documents allow each of these, or can be read to, but it could hurt a user. 
 
 Two limits that the owner has already settled are as NOTES.md says: a flattening that rounding has
 hidden, and a wrapping type's least number. The loss of digits with mixed units didn't show up.
+
+## 2027-01-06, a second look, where the first didn't go
+The code hasn't changed, so the two bugs above are still open.
+
+### What was tried
+A separate program added the package, and gave tests/formats.tests's number other formats: 2.30, 2.14,
+3.29, 4.12, 8.24, 24.8, 26.6, 28.4 and hundredths. It also inverted 3D transforms with mixed units.
+Besides what's listed below, these found nothing wrong:
+- 500,000 singular 3D matrices with rows of very different sizes, in F32, F64 and three kinds of
+  16.16. All were refused.
+- A million calls of `Pose3.from_transform` with all six errors at the edge of the tolerance. None was
+  refused, and no entry moved by more than 2.5 tolerances.
+- Holding a 16.16 quaternion still through 10,000 calls of `then` or `slerp`. It crept by at most 0.1
+  degrees.
+- Headings of 1e10, 1e22 and 1e300, and getting at a pose's quaternion through JSON, which doesn't
+  compile.
+- Spaces that look alike: variants with the same cases, `Joint<1>` and `Joint<2>`, and one name in two
+  modules. None of them mix.
+
+### Bugs
+1. **In fixed point that ends at ±2, rotations stretch or collapse.** That's 2.30 and 2.14, in which
+   motion sensors commonly give quaternions. Every input and right answer here is within ±1, and
+   neither README.md nor NOTES.md asks for a wider range.
+   - If it saturates, `from_parts(0.5, 0.5, 0.5, 0.5)` should keep those parts, and gives **0.7071** for
+     each. That takes (0.25, 0, 0) to (0, **0.5**, 0), though a rotation never stretches (rule 7).
+     `normalized` of (0.5, 0.5, 0.5) has **0.7071** for 0.5774. The `length` of (0.1, 0.1, 0.1) is
+     **0.1414** for 0.1732, though the type holds its square, as README.md asks.
+   - If it wraps, take `step = from_parts(0.9, 0.1, 0.2, 0.3)` and apply `.then(step)` to it
+     repeatedly. The result should keep a unit vector's length (rules 7 and 10). It shrinks it to
+     **0.035** after 14 calls in 2.14, and to **0.08** after 30 in 2.30, with no warning. Converting
+     F64's identity quaternion is refused as `:not_unit`. The `normalized` above asks for a negative
+     number's root, and the first `from_parts` divides by zero, both of which scalar.stet rules out.
+   - If it panics on overflow, so does a quaternion's `identity().then(identity())`.
+   - 3.29, which ends at ±4, has some of this. `Pose3.from_transform` of the identity, with a tolerance
+     of 0.01, panics, or is refused as `:zero_length` if it wraps. In 4.12 all these calls are right.
+
+2. **An 8.24 inverse has the wrong axes, or panics, though it fits.** Invert the `Transform2` with the
+   axes (16, 16) and (16, 15.9375). Unlike in the first review's bug 2, there's no translation.
+   - The determinant is -1, and the right axes are exactly (-15.9375, 16) and (16, -16). 8.24 ends at
+     ±128, so it has the room for four times each entry that NOTES.md asks for.
+   - If it saturates, the axes are **(-7.9375, 8) and (8, -8)**. If it wraps, they're **(0.0625, 0) and
+     (0, 0)**. Neither is refused, and neither undoes the transform (rule 4). If it panics on overflow,
+     the call panics.
+
+3. **A 3D transform that's far from singular is refused as singular.** NOTES.md keeps that refusal for
+   one that rounding can't tell from a flattening.
+   - In F32, take `scaling(1, 1e9, 1)`, then the transform of `from_roll_pitch_yaw` with 0, 30 and 30
+     degrees, then `scaling(1, 1, 1e9)`. NOTES.md says that with mixed units an inverse "isn't
+     refused". The exact inverse, rounded to F32, brings (1, 2e-9, 3) back as (1.0000001, 2e-9, 3).
+     Some other turns are refused with units 1e7 apart, or 1e18 in F64.
+   - In hundredths, take the axes (-0.34, 0.34, -0.13), (-0.31, -0.19, 0.34) and (0.19, 0.31, 0.34),
+     which are a turn and a scale of a half. The inverse's entries are all within ±1.38. Flattening it
+     means moving some entry by about 16 steps or more, and not "a few". In 26.6, over a quarter of the
+     turns that were tried are refused at that scale. In 16.16 none was, even at a scale of 0.001.
+
+### For the owner to decide
+The documents allow each of these, or can be read to, but it could hurt a user. All were seen.
+- **Mixed units do cost digits in 3D,** which the first review didn't see. In F32, take
+  `scaling(1e5, 1e5, 1)`, then a roll, pitch and yaw of 84, 89 and 84 degrees, then
+  `scaling(1e5, 1, 1e5)`. With the units taken out, an entry of its inverse is off by 0.008. With
+  other turns it's 0.59 for units 1e7 apart, and 42 for 1e9, with no refusal.
+- **A blend past its end can overflow on an answer that fits.** In 16.16, blending from x = 20000 to
+  20010 at a fraction of 2 should give 20020. It gives 12768 if the scalar saturates, and panics if the
+  scalar does. In F32, `lerp` from x = 5000000.5 to the same point, at 1000, gives 5000192.
+- **An 8.24 length overflows from 11.3 up.** That of (12, 16) is 11.31 for 20 if the scalar saturates,
+  and panics if the scalar does.
+- **Sixteen steps is a wide tolerance in a coarse type.** In 24.8, a pitch of 87 degrees is read as 90.
+  In 28.4, `from_unit_parts(0, 0, 0, 0)` is accepted, and gives a quaternion of all zeros.
+- **A conversion can't fail.** Giving a point's `converted` a closure that fails doesn't compile. So a
+  user's conversion can't refuse a number that's too large for the new scalar, except by a panic.
+- **Two aliases of one type are one space.** With `type Page = Int` and `type Screen = Int`, mixing
+  them compiles.
