@@ -12,7 +12,8 @@ None.
 5. Inverting a singular transform or normalizing a zero vector is refused. Neither ever hands back an
    infinity or a NaN.
 6. A translation moves points and leaves vectors alone.
-7. A rotation never stretches or mirrors what it turns.
+7. A rotation never stretches or mirrors what it turns. It turns any vector or point whose length
+   the scalar holds with room for rounding, which in 16.16 includes 32,000.
 8. In 16.16 fixed point, a length or a distance of up to 32,000 is right to within 8 steps, whatever
    the scalar does on overflow. With that step and more bits, so is any that the scalar can hold.
 9. Only a zero vector has a length of zero.

@@ -18,9 +18,7 @@ pub fn Pose3.apply_to_point(self, point: Point3<T, From>) -> Point3<T, To> {
 
 // A vector has no position, so it's only turned.
 pub fn Pose3.apply_to_vector(self, vector: Vector3<T, From>) -> Vector3<T, To> {
-  // The quaternion's own formula is quicker, but it doubles the vector along the way. So in the top
-  // half of T's range, it would overflow where the transform doesn't.
-  @to_transform().apply_to_vector(vector)
+  @rotation.apply_to_vector(vector)
 }
 
 // The pose that applies this one first, and `next` after it. However many are composed, it never

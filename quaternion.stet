@@ -62,12 +62,9 @@ pub fn Quaternion.from_unit_parts<T: Field, From, To>(
 }
 
 pub fn Quaternion.apply_to_vector(self, vector: Vector3<T, From>) -> Vector3<T, To> {
-  // This is q v q*, multiplied out.
-  axis = @vector_part()
-  kept = vector.times(@w.times(@w).minus(axis.squared_length()))
-  along = axis.times(doubled(axis.dot(vector)))
-  around = axis.cross(vector).times(doubled(@w))
-  kept.plus(along).plus(around).retag()
+  // Each row of the matrix has a length of 1, so no partial sum exceeds the vector's length. The
+  // usual shortcuts double the vector along the way, and overflow in the top half of T's range.
+  @to_transform().apply_to_vector(vector)
 }
 
 pub fn Quaternion.apply_to_point(self, point: Point3<T, From>) -> Point3<T, To> {
@@ -91,10 +88,13 @@ pub fn Quaternion.inverse(self) -> Quaternion<T, To, From> {
 // The same rotation as an affine transform, to compose with translations and scalings. It's also
 // quicker to apply to many points.
 pub fn Quaternion.to_transform(self) -> Transform3<T, From, To> {
+  (ww, xx, yy, zz) = (@w.times(@w), @x.times(@x), @y.times(@y), @z.times(@z))
+  (wx, wy, wz) = (@w.times(@x), @w.times(@y), @w.times(@z))
+  (xy, xz, yz) = (@x.times(@y), @x.times(@z), @y.times(@z))
   Transform3 {
-    x_axis: @apply_to_vector(Vector3.unit_x()),
-    y_axis: @apply_to_vector(Vector3.unit_y()),
-    z_axis: @apply_to_vector(Vector3.unit_z()),
+    x_axis: Vector3(ww.plus(xx).minus(yy.plus(zz)), doubled(xy.plus(wz)), doubled(xz.minus(wy))),
+    y_axis: Vector3(doubled(xy.minus(wz)), ww.plus(yy).minus(xx.plus(zz)), doubled(yz.plus(wx))),
+    z_axis: Vector3(doubled(xz.plus(wy)), doubled(yz.minus(wx)), ww.plus(zz).minus(xx.plus(yy))),
     origin: Point3.origin(),
   }
 }

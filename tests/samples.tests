@@ -32,12 +32,14 @@ pub fn random_turn<T: Float + SquareRoot>(edit rng: Rng) -> Quaternion<T, Page, 
   Quaternion.from_parts(number(edit rng), number(edit rng), number(edit rng), number(edit rng))
 }
 
-// Half of these have parts of 0, 1 and -1 before they're scaled, as quarter and half turns do. Those
-// take sums of the parts to the ends of their ranges, where a random turn seldom goes.
+// Half of these have parts of 0, 1 and -1 before they're scaled, as quarter and half turns do.
+// Those take sums of the parts to the ends of their ranges, where a random turn seldom goes.
 pub fn turn_or_corner(edit rng: Rng) -> Quaternion<F64, Page, Page> {
   if rng.below(2) == 0 { return random_turn<F64>(edit rng) }
   parts = List.filled_by(4, _ => F64(rng.below(3) - 1))
-  Quaternion.from_parts(parts[0], parts[1], parts[2], parts[3]) catch :zero_length { Quaternion.identity() }
+  Quaternion.from_parts(parts[0], parts[1], parts[2], parts[3]) catch :zero_length {
+    Quaternion.identity()
+  }
 }
 
 pub fn pose2<T: Float + Field + Trigonometry>(edit rng: Rng) -> Pose2<T, Page, Page> {
