@@ -30,6 +30,20 @@ pub proof fn a_widened_pose_is_rigid3(pose: Pose3<F32, A, B>) {
   }
 }
 
+// This holds for any conversion from F64 to F64, and for any numbers.
+pub proof fn a_change_of_units_is_refused(
+  turn: Quaternion<F64, A, B>,
+  flat: Pose2<F64, A, B>,
+  solid: Pose3<F64, A, B>,
+  convert: pure fn(F64) -> F64,
+) {
+  require not (1.0 - 16 * F64.epsilon() <= convert(1.0) <= 1.0 + 16 * F64.epsilon())
+
+  claim turn.converted(convert) fails _
+  claim flat.converted(convert) fails _
+  claim solid.converted(convert) fails _
+}
+
 spec fn are_near(start: Parts, end: Parts, gap: F64) -> Bool {
   (start.a - end.a).abs() <= gap
     and (start.b - end.b).abs() <= gap

@@ -1,6 +1,10 @@
 // A conversion that changes units would bend a rotation, so quaternions and poses refuse it.
-import geometry { Point2, Pose2, Pose3, Quaternion, Refusal }
+import geometry { Field, Point2, Pose2, Pose3, Quaternion, Refusal, Vector3 }
 import math { pi }
+import random
+import ./formats { Number, Panicking, Saturating, Wrapping }
+import ./samples { pose2, pose3 }
+import ./scalars { exactly }
 import ./spaces { Page }
 
 type Turn = Quaternion<F64, Page, Page>
@@ -39,4 +43,55 @@ test "a conversion that only rounds is accepted" {
 
   identity = Pose3<F64, Page, Page>.identity()
   expect identity.converted(to_thousandths) == identity
+}
+
+// The scales close in on 1 from both sides. Each has to be refused, or leave the rotation as it
+// was.
+fn check_scales<T: Field>(seed: u64, narrow: fn(F64) -> T, widen: fn(T) -> F64) {
+  var rng = random.new(seed)
+  error = widen(T.one().rounding_error())
+  for halvings in 0..=52 {
+    scale = 1 + F64(2 * rng.below(2) - 1).ldexp(-halvings)
+    flat = pose2<F64>(edit rng)
+    solid = pose3<F64>(edit rng)
+    if (widen(narrow(scale)) - 1).abs() > 16 * error {
+      expect flat.converted(number => narrow(number * scale)) fails :not_unit
+      expect solid.converted(number => narrow(number * scale)) fails :not_unit
+      expect solid.rotation.converted(number => narrow(number * scale)) fails :not_unit
+    } else {
+      axis = flat.converted(number => narrow(number * scale)).x_axis
+      expect axis.converted(widen).minus(flat.x_axis).length() <= 16 * error
+
+      turn = solid.converted(number => narrow(number * scale)).rotation
+      turned = turn.apply_to_vector(Vector3.unit_x()).converted(widen)
+      expect turned.minus(solid.apply_to_vector(Vector3.unit_x())).length() <= 32 * error
+    }
+  }
+}
+
+test "a scaled rotation is refused, or turns as the original does" (seed: u64) {
+  check_scales<F64>(seed, F64, F64)
+  check_scales<F32>(seed, F32, F64)
+  check_scales(seed, Number<Panicking>.new, Number<Panicking>.float)
+  check_scales(seed, Number<Saturating>.new, Number<Saturating>.float)
+  check_scales(seed, Number<Wrapping>.new, Number<Wrapping>.float)
+}
+
+test "1 may move by 16 of the new scalar's rounding errors, and no more" {
+  turn = Turn.from_parts(1, 2, 4, 10)
+  sign = each(1.0, -1.0)
+  expect turn.converted(part => part * (1 + sign * 16 * F64.epsilon())) succeeds
+  expect turn.converted(part => part * (1 + sign * 17 * F64.epsilon())) fails :not_unit
+  expect turn.converted(part => Number<Panicking>(part * (1 + sign * 16 / 65536))) succeeds
+  expect turn.converted(part => Number<Panicking>(part * (1 + sign * 17 / 65536))) fails :not_unit
+  expect turn.converted(part => exactly(part * (1 + sign * F64.epsilon()))) fails :not_unit
+}
+
+test "it's refused whatever else becomes of 1" {
+  turn = Turn.from_parts(1, 2, 4, 10)
+  one = each(-1.0, F64.nan(), F64.infinity())
+  expect turn.converted(part => if part == 1 { one } else { part }) fails :not_unit
+  expect turn.converted(
+    part => Number<Panicking>(if part == 1 { -32768 } else { part })
+  ) fails :not_unit
 }
