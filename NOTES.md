@@ -33,6 +33,7 @@ None.
     exactly what the conversion gives. So from F32 to F64 and back, they're exactly as they were.
 16. A converted quaternion or pose puts a point where the original does, up to the coarser scalar's
     rounding. Rules 7, 10 and 11 hold for it at the new scalar's rounding, so exactly with fractions.
+    A conversion that changes units is refused.
 
 ## Other rules
 - A transform is singular if rounding can't tell it from one that flattens its space. One that's
@@ -69,8 +70,7 @@ None.
 - A converted rotation keeps the numbers that the conversion gave, if their squared length is within
   16 of the new scalar's rounding errors of 1. Otherwise they're moved to a length of 1. So a
   quaternion or a pose that goes to a finer scalar and back may differ in its last digits.
-- A conversion is expected to keep each number's value, up to rounding. If it leaves a rotation's
-  squared length more than 1/2 from 1, as meters to millimeters would, the quaternion or the pose is
-  refused as `:not_unit`. A number that isn't finite comes first, and is `:out_of_range`.
+- A rotation's conversion is also called on 1. If only that answer isn't finite, the refusal is
+  `:not_unit`. A conversion that keeps 1 but isn't a rounding, such as `abs`, isn't noticed.
 - A position that's too large for a scalar with no infinity isn't refused when a pose is converted.
   It panics, saturates or wraps as the conversion does.

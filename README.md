@@ -122,8 +122,9 @@ fn main() {
 - **Refusals.** A quaternion or a pose is `:out_of_range` if a converted number isn't finite. Fixed
   point has no infinity, so there a position that's too large overflows as your conversion does.
 - **It isn't for changing units.** The conversion is given a rotation's numbers too, so it should
-  only round. If it leaves their squared length more than 1/2 from 1, the call is refused as
-  `:not_unit`. To scale a pose's position, set `position`.
+  only round. A quaternion or a pose is refused as `:not_unit` if the conversion doesn't take 1 to
+  within 16 of the new scalar's rounding errors of 1, or leaves the rotation's squared length more
+  than 1/2 from 1. `:out_of_range` comes first. To scale a pose's position, set `position`.
 
 ## Conventions
 - **Handedness.** Axes are right-handed, and angles are in radians. A positive angle turns x toward
@@ -208,6 +209,8 @@ within 1e-14 of 1. That's only tested.
 **Converting, between F32 and F64**
 - From F64 to F32, each number of a point, a vector or a transform is exactly what your conversion
   gives.
+- From F64 to F64, a quaternion or a pose is refused by any conversion that doesn't take 1 to within
+  16 epsilons of 1.
 
 The rest are about `converted(F32)` and `converted(F64)`.
 - A finite point, vector or transform that goes from F32 to F64 and back equals the original.

@@ -62,6 +62,7 @@ pub fn Quaternion.converted<T: Scalar, From, To, New: Field>(
 ) -> Quaternion<New, From, To> fails Refusal {
   rough = Quaternion<New, From, To>.joined(convert(@w), @vector_part().converted(convert))
   excess = converted_excess([rough.w, rough.x, rough.y, rough.z])
+  check_units(convert)
   if is_within(excess, unit_tolerance()) { rough } else { rough.corrected().put_on_sphere() }
 }
 
@@ -74,6 +75,7 @@ pub fn Pose2.converted<T: Scalar, From, To, New: Field>(
   if not are_finite([position.x, position.y]) { fail :out_of_range }
   rough = @x_axis.converted(convert)
   excess = converted_excess([rough.x, rough.y])
+  check_units(convert)
   x_axis = if is_within(excess, unit_tolerance()) {
     rough
   } else {
@@ -103,6 +105,15 @@ fn converted_excess<T: Field, n>(numbers: [T; n]) -> T fails Refusal {
   excess = sum_of_squares(numbers).minus(T.one())
   if not is_within(excess, half) { fail :not_unit }
   excess
+}
+
+// A conversion that changes units scales a rotation's numbers, and restoring their length would
+// turn it. This comes after the other checks, since such a conversion may overflow when it's
+// given 1.
+fn check_units<T: Scalar, New: Field>(convert: fn(T) -> New) fails Refusal {
+  one = convert(T.one())
+  (low, high) = (New.one().minus(unit_tolerance()), New.one().plus(unit_tolerance()))
+  if not one.is_finite() or one.is_less(low) or high.is_less(one) { fail :not_unit }
 }
 
 // What put_on_circle does, for four parts. In exact fractions, `corrected` only ever gets nearer to

@@ -14,7 +14,8 @@ part proofs/matrix
 // - singular: the transform flattens its space, or comes so close that rounding hides the
 //   difference.
 // - zero_length: a direction was needed, and the vector is zero.
-// - not_unit: parts that should have had a length of 1 didn't.
+// - not_unit: a rotation's numbers should have had a length of 1 and didn't, or a conversion would
+//   have changed their units.
 // - out_of_range: an input is infinite or NaN, or the scalar can't hold the answer.
 //   A tolerance that isn't from 0 to 1/8 is out of range too.
 // - not_rigid: a pose was wanted, and the transform stretches, shears or mirrors.
@@ -25,7 +26,7 @@ Refusal is Shown {
     match self {
       :singular => "the transform is singular, so it has no inverse"
       :zero_length => "the length is zero, so there's no direction"
-      :not_unit => "the quaternion's length isn't 1"
+      :not_unit => "the rotation's numbers don't have a length of 1"
       :out_of_range => "a number isn't finite, or the answer is out of the scalar's range"
       :not_rigid => "the transform isn't rigid: it stretches, shears or mirrors"
     }
