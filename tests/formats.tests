@@ -33,6 +33,16 @@ pub Wrapping is Format {
 pub type Wide {}
 pub Wide is Format { bits = 64 }
 
+// Rounds and overflows as F does, with `whole` bits before its point and `places` after.
+pub type Split<F: Format, whole, places> {}
+
+pub Split<F: Format, whole, places> is Format {
+  bits = whole + places
+  steps_in_one = 1 << places
+  rounding = F.rounding
+  overflow = F.overflow
+}
+
 pub data Number<F: Format> { steps: Int }
 
 pub fn Number.new(value: F64) -> Number<F> {
