@@ -34,6 +34,9 @@ None.
 16. A converted quaternion or pose puts a point where the original does, up to the coarser scalar's
     rounding. Rules 7, 10 and 11 hold for it at the new scalar's rounding, so exactly with fractions.
     A conversion that changes units is refused.
+17. In 2.14, 2.30 and 3.29, lengths, directions, quaternions and poses are right up to rounding,
+    whatever the scalar does on overflow, if every input, position and answer has a length of at
+    most 1. Only a call that blends, or that takes or gives an angle, may need room for 2.
 
 ## Other rules
 - A transform is singular if rounding can't tell it from one that flattens its space. One that's
@@ -55,7 +58,8 @@ None.
 - With fixed point, each entry of a transform is taken to be off by up to a step. So a scale of four
   steps or less is refused as singular, as is any transform that a few steps would flatten.
 - A quaternion is always a rotation, and there's no arithmetic on general quaternions.
-- `from_unit_parts` accepts a squared length that's within 16 of the scalar's rounding errors of 1.
+- `from_unit_parts` accepts a squared length that's within 16 of the scalar's rounding errors of 1. In
+  fixed point with a step of more than 1/32, it may refuse one that's above 1.5 all the same.
 - `slerp` and `lerp` carry on past their ends, for a fraction outside 0 to 1. At 1, `slerp` may give
   the end's negation, which is the same rotation.
 - Asking for the angle to a zero vector, or for the axis of a rotation that turns nothing, is refused.

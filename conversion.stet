@@ -99,9 +99,10 @@ pub fn Pose3.converted<T: Scalar, From, To, New: Field>(
 fn converted_excess<T: Field, n>(numbers: [T; n]) -> T fails Refusal {
   if not are_finite(numbers) { fail :out_of_range }
 
-  // A number that's too large by itself is refused first, since its square might overflow.
+  // Numbers that are far too large are refused first, since their squares might overflow.
   half = halved(T.one())
   if not numbers.all(number => is_within(number, T.one().plus(half))) { fail :not_unit }
+  if not has_room_to_square(numbers) { fail :not_unit }
   excess = sum_of_squares(numbers).minus(T.one())
   if not is_within(excess, half) { fail :not_unit }
   excess
@@ -119,6 +120,11 @@ fn check_units<T: Scalar, New: Field>(convert: fn(T) -> New) fails Refusal {
 // What put_on_circle does, for four parts. In exact fractions, `corrected` only ever gets nearer to
 // a length of 1, and this reaches it.
 internal fn Quaternion.put_on_sphere<T: Field, From, To>(self) -> Quaternion<T, From, To> {
+  if is_fixed_point<T>() {
+    [w, x, y, z] = settled([@w, @x, @y, @z])
+    return Quaternion { w, x, y, z }
+  }
+
   slopes = divided([@x, @y, @z], T.one().plus(magnitude(@w)))
   squared = sum_of_squares(slopes)
   [w, x, y, z] = divided(

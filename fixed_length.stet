@@ -49,7 +49,7 @@ fn long_length_of<T: Field, n>(numbers: [T; n]) -> T {
       excess = raised
     }
 
-    bit = halved(bit)
+    bit = bit.over(doubled(T.one()))  // This is exact even if T can't hold a half.
   }
 
   largest.plus(excess)

@@ -19,13 +19,16 @@ fn length_of<T: SquareRoot, n>(numbers: [T; n]) -> T {
 
   scale = largest_magnitude(numbers)
   if not is_positive(scale) { return T.zero() }
-  sum_of_squares(divided(numbers, scale)).sqrt().times(scale)
+  moderate = divided(numbers, scale)
+  if has_room_to_square(moderate) { return sum_of_squares(moderate).sqrt().times(scale) }
+  sum_of_squares(multiplied(moderate, shrinkage())).sqrt().over(shrinkage()).times(scale)
 }
 
 // The same direction, with a length of 1. It's always rescaled first, since in a scalar that has no
 // infinity, a square that overflowed would panic or pass for a good number.
 internal fn unit_of<T: SquareRoot, n>(numbers: [T; n]) -> [T; n] fails Refusal {
-  moderate = rescaled(numbers)
+  var moderate = rescaled(numbers)
+  if not has_room_to_square(moderate) { moderate = multiplied(moderate, shrinkage()) }
   divided(moderate, sum_of_squares(moderate).sqrt())
 }
 
@@ -37,11 +40,48 @@ internal fn rescaled<T: Field, n>(numbers: [T; n]) -> [T; n] fails Refusal {
   divided(numbers, scale)
 }
 
+// Whether the sum of the squares is known to fit, though fixed point may end just short of 2. It's
+// true if the sum is up to 1.5, and always for other scalars.
+fn has_room_to_square<T: Field, n>(numbers: [T; n]) -> Bool {
+  if not is_fixed_point<T>() { return true }
+  var room = T.one().plus(T.one().minus(step<T>()))
+  for number in numbers {
+    // The first test keeps the second from overflowing.
+    if not is_within(number, T.one().plus(quartered(T.one())))
+        or room.is_less(number.times(number)) {
+      return false
+    }
+
+    room = room.minus(number.times(number))
+  }
+
+  true
+}
+
+// Four numbers of up to 11/16 have room to square. A smaller factor would cost more digits.
+fn shrinkage<T: Field>() -> T {
+  quarter = quartered(T.one())
+  T.one().minus(quarter).minus(quartered(quarter))
+}
+
 // The factor that brings a length that's nearly 1 back to 1, by one step of Newton's method. That
 // needs no square root, and changes nothing if the length is exactly 1.
 fn correction_for<T: Field, n>(numbers: [T; n]) -> T {
   excess = sum_of_squares(numbers).minus(T.one())
   T.one().minus(halved(excess))
+}
+
+// Corrects numbers whose squared length is within 1/2 of 1, until only rounding is left. Each pass
+// doubles the good digits, so eight are more than any fixed point needs.
+fn settled<T: Field, n>(numbers: [T; n]) -> [T; n] {
+  var parts = copy numbers
+  for _ in 0..8 {
+    factor = correction_for(parts)
+    parts = multiplied(parts, factor)
+    if is_within(factor.minus(T.one()), unit_tolerance()) { break }
+  }
+
+  parts
 }
 
 // Whether a number is above zero, and has as many significant digits as 1 does.
@@ -63,6 +103,12 @@ internal fn sum_of_squares<T: Scalar, n>(numbers: [T; n]) -> T {
   var sum = T.zero()
   for number in numbers { sum = sum.plus(number.times(number)) }
   sum
+}
+
+fn multiplied<T: Scalar, n>(numbers: [T; n], factor: T) -> [T; n] {
+  var products = copy numbers
+  for edit number in products { number = number.times(factor) }
+  products
 }
 
 internal fn divided<T: Field, n>(numbers: [T; n], divisor: T) -> [T; n] {

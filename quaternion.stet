@@ -53,10 +53,11 @@ pub fn Quaternion.from_unit_parts<T: Field, From, To>(
 ) -> Quaternion<T, From, To> fails Refusal {
   if not are_finite([w, x, y, z]) { fail :out_of_range }
 
-  // The squared length may be 16 rounding errors from 1. A part that's too large by itself is
-  // refused first, since its square might overflow.
+  // The squared length may be 16 rounding errors from 1. Parts that are far too large are refused
+  // first, since their squares might overflow.
   allowed = unit_tolerance<T>()
   if T.one().plus(allowed).is_less(largest_magnitude([w, x, y, z])) { fail :not_unit }
+  if not has_room_to_square([w, x, y, z]) { fail :not_unit }
   if allowed.is_less(magnitude(sum_of_squares([w, x, y, z]).minus(T.one()))) { fail :not_unit }
   Quaternion<T, From, To> { w, x, y, z }.corrected()
 }

@@ -8,13 +8,13 @@ pub fn Pose2.from_transform<T: Field, From, To>(
   tolerance: T,
 ) -> Pose2<T, From, To> fails Refusal {
   Transform2 { x_axis: x, y_axis: y, origin } = transform
-  check_sizes([x.x, x.y, y.x, y.y], [origin.x, origin.y], tolerance)
+  check_sizes([[x.x, x.y], [y.x, y.y]], [origin.x, origin.y], tolerance)
   errors = [x.squared_length().minus(T.one()), y.squared_length().minus(T.one()), x.dot(y)]
   if not errors.all(error => is_within(error, tolerance)) { fail :not_rigid }
   if not is_positive(transform.determinant()) { fail :not_rigid }
 
   // Each axis says where the x axis should be, and the nearest rotation is halfway between them.
-  mean = Vector2<T, To>(halved(x.x.plus(y.y)), halved(x.y.minus(y.x)))
+  mean = Vector2<T, To>(midway(x.x, y.y), midway(x.y, negative(y.x)))
   Pose2 { x_axis: mean.corrected().put_on_circle(), position: origin }
 }
 
@@ -27,8 +27,8 @@ pub fn Pose3.from_transform<T: SquareRoot, From, To>(
   tolerance: T,
 ) -> Pose3<T, From, To> fails Refusal {
   Transform3 { x_axis: x, y_axis: y, z_axis: z, origin } = transform
-  entries = [x.x, x.y, x.z, y.x, y.y, y.z, z.x, z.y, z.z]
-  check_sizes(entries, [origin.x, origin.y, origin.z], tolerance)
+  axes = [[x.x, x.y, x.z], [y.x, y.y, y.z], [z.x, z.y, z.z]]
+  check_sizes(axes, [origin.x, origin.y, origin.z], tolerance)
   errors = [
     x.squared_length().minus(T.one()),
     y.squared_length().minus(T.one()),
@@ -45,24 +45,30 @@ pub fn Pose3.from_transform<T: SquareRoot, From, To>(
 }
 
 // Fails unless the numbers are in range, and the axes' entries are small enough to multiply.
-fn check_sizes<T: Field, m, n>(entries: [T; m], origin: [T; n], tolerance: T) fails Refusal {
-  if not (is_tolerance(tolerance) and are_finite(entries) and are_finite(origin)) {
+fn check_sizes<T: Field, n>(axes: [[T; n]; n], origin: [T; n], tolerance: T) fails Refusal {
+  if not (is_tolerance(tolerance) and are_all_finite(axes) and are_finite(origin)) {
     fail :out_of_range
   }
 
   // No tolerance allows an entry beyond 1.5, and its square might overflow. So might its magnitude,
   // if it's the least number of a two's complement type.
   limit = T.one().plus(halved(T.one()))
-  if not entries.all(entry => is_within(entry, limit)) { fail :not_rigid }
+  if not axes.all(axis => axis.all(entry => is_within(entry, limit))) { fail :not_rigid }
+  if not axes.all(axis => has_room_to_square(axis)) { fail :not_rigid }
 }
 
 // Whether a number is from 0 to 1/8, which T itself may only be able to round.
 fn is_tolerance<T: Field>(number: T) -> Bool {
   if not number.is_finite() or number.is_less(T.zero()) { return false }
 
-  // The first test keeps the second from overflowing.
-  is_below_half(number) and not T.one().is_less(doubled(doubled(doubled(number))))
+  // Each test keeps the next from overflowing.
+  is_below_half(number)
+    and is_below_half(doubled(number))
+    and not T.one().is_less(doubled(doubled(doubled(number))))
 }
+
+// The mean of two numbers that are near each other. Their sum might overflow.
+fn midway<T: Field>(start: T, end: T) -> T { start.plus(halved(end.minus(start))) }
 
 fn is_within<T: Field>(number: T, limit: T) -> Bool {
   not (number.is_less(negative(limit)) or limit.is_less(number))
@@ -72,6 +78,12 @@ fn is_within<T: Field>(number: T, limit: T) -> Bool {
 // rounding. That's (1, 0) or (-1, 0), reflected in the line that's halfway from there to the
 // vector.
 internal fn Vector2.put_on_circle<T: Field, Space>(self) -> Vector2<T, Space> {
+  // The reflection needs room for 2, and fixed point only has to come within its rounding.
+  if is_fixed_point<T>() {
+    [x, y] = settled([@x, @y])
+    return Vector2(x, y)
+  }
+
   slope = @y.over(T.one().plus(magnitude(@x)))
   squared = slope.times(slope)
   [x, y] = divided([T.one().minus(squared), doubled(slope)], T.one().plus(squared))
@@ -79,14 +91,16 @@ internal fn Vector2.put_on_circle<T: Field, Space>(self) -> Vector2<T, Space> {
 }
 
 // A multiple of the w, x, y and z of a transform that only turns, by Shepperd's method. Each row is
-// those four times 4w, 4x, 4y or 4z. The largest is the one that errors in the axes disturb least.
+// those four times w, x, y or z. The largest is the one that errors in the axes disturb least.
 internal fn Transform3.rotation_parts<T: Field, From, To>(self) -> [T; 4] {
-  Transform3 { x_axis: x, y_axis: y, z_axis: z, .. } = self
+  // Dividing by 4 comes first, since fixed point may not hold the sums.
+  quarter = quartered(T.one())
+  (x, y, z) = (@x_axis.times(quarter), @y_axis.times(quarter), @z_axis.times(quarter))
   rows = [
-    [T.one().plus(x.x).plus(y.y).plus(z.z), y.z.minus(z.y), z.x.minus(x.z), x.y.minus(y.x)],
-    [y.z.minus(z.y), T.one().plus(x.x).minus(y.y).minus(z.z), x.y.plus(y.x), z.x.plus(x.z)],
-    [z.x.minus(x.z), x.y.plus(y.x), T.one().minus(x.x).plus(y.y).minus(z.z), y.z.plus(z.y)],
-    [x.y.minus(y.x), z.x.plus(x.z), y.z.plus(z.y), T.one().minus(x.x).minus(y.y).plus(z.z)],
+    [quarter.plus(x.x).plus(y.y).plus(z.z), y.z.minus(z.y), z.x.minus(x.z), x.y.minus(y.x)],
+    [y.z.minus(z.y), quarter.plus(x.x).minus(y.y).minus(z.z), x.y.plus(y.x), z.x.plus(x.z)],
+    [z.x.minus(x.z), x.y.plus(y.x), quarter.minus(x.x).plus(y.y).minus(z.z), y.z.plus(z.y)],
+    [x.y.minus(y.x), z.x.plus(x.z), y.z.plus(z.y), quarter.minus(x.x).minus(y.y).plus(z.z)],
   ]
 
   var best = 0

@@ -47,7 +47,13 @@ fn negative<T: Scalar>(number: T) -> T { T.zero().minus(number) }
 
 fn doubled<T: Scalar>(number: T) -> T { number.plus(number) }
 
-fn halved<T: Field>(number: T) -> T { number.over(doubled(T.one())) }
+// Fixed point may not hold 2, so there a half is found as one step over two steps.
+fn halved<T: Field>(number: T) -> T {
+  if is_fixed_point<T>() { return number.times(step<T>().over(doubled(step<T>()))) }
+  number.over(doubled(T.one()))
+}
+
+fn quartered<T: Field>(number: T) -> T { number.times(halved(halved(T.one()))) }
 
 fn is_positive<T: Field>(number: T) -> Bool { T.zero().is_less(number) }
 

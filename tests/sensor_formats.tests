@@ -131,7 +131,9 @@ fn check_solid_poses<F: Format>(edit rng: Rng) {
   // From a coarser scalar, the length has to be restored.
   coarse = first.converted(Number<Split<F, 2, 6>>.new)
   fine = coarse.converted(entry => Number<F>(entry.float()))
-  check_solid(fine, coarse.converted(Number<Split<F, 2, 6>>.float))
+  rough = parts(coarse.rotation).map(part => part.float())
+  restored = Quaternion<F64, Page, Page>.from_parts(rough[0], rough[1], rough[2], rough[3])
+  check_solid(fine, Pose3(restored, coarse.position.converted(entry => entry.float())))
 }
 
 fn check_flat<F: Format>(pose: Pose2<Number<F>, Page, Page>, e: Pose2<F64, Page, Page>) {
@@ -155,7 +157,8 @@ fn check_flat_poses<F: Format>(edit rng: Rng) {
 
   coarse = first.converted(Number<Split<F, 2, 6>>.new)
   fine = coarse.converted(entry => Number<F>(entry.float()))
-  check_flat(fine, coarse.converted(Number<Split<F, 2, 6>>.float))
+  heading = coarse.x_axis.y.float().atan2(coarse.x_axis.x.float())
+  check_flat(fine, Pose2(heading, coarse.position.converted(entry => entry.float())))
 }
 
 fn looked_up<F: Format>(pairs: [(F64, Number<F>)], key: F64) -> Number<F> {
