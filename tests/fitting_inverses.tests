@@ -1,7 +1,10 @@
 // Fixed-point inverses that fit their scalar, though the products on the way to them don't.
-import geometry { Point2, Point3, Vector2, Vector3 }
+import geometry { Point2, Point3, Scalar, Vector2, Vector3 }
+import random { Rng }
 import ./formats { Format, Number, Panicking, Saturating, Split, Wrapping }
-import ./samples { Flat, Solid }
+import ./samples { Flat, Solid, number, squeeze2, squeeze3, vector2, vector3 }
+import ./scalars { Fraction, fraction }
+import ./spaces { Page }
 
 // These take the numbers of the axes and then of the origin.
 fn flat<F: Format>(e: [F64]) -> Flat<Number<F>> {
@@ -49,4 +52,80 @@ test "long axes that are nearly parallel are inverted in 8.24" {
   check_close_axes<Split<Saturating, 8, 24>>()
   check_close_axes<Split<Wrapping, 8, 24>>()
   check_close_axes<Split<Panicking, 8, 24>>()
+}
+
+fn numbers2<T: Scalar>(t: Flat<T>) -> List<T> {
+  [t.x_axis.x, t.x_axis.y, t.y_axis.x, t.y_axis.y, t.origin.x, t.origin.y]
+}
+
+fn numbers3<T: Scalar>(t: Solid<T>) -> List<T> {
+  [t.x_axis, t.y_axis, t.z_axis, t.origin.from_origin()].flat_map(v => copy [v.x, v.y, v.z][..])
+}
+
+fn as_fraction<F: Format>(entry: Number<F>) -> Fraction { fraction(entry.steps, F.steps_in_one) }
+
+// Fractions give the exact inverse of the numbers as they're stored.
+fn exact_inverse2<F: Format>(t: Flat<Number<F>>) -> List<F64> {
+  numbers2(t.converted(as_fraction<F>).inverse()).map(Fraction.rounded)
+}
+
+fn exact_inverse3<F: Format>(t: Solid<Number<F>>) -> List<F64> {
+  numbers3(t.converted(as_fraction<F>).inverse()).map(Fraction.rounded)
+}
+
+fn range_of<F: Format>() -> F64 { 1.0.ldexp(F.bits - 1) / F64(F.steps_in_one) }
+
+// Each entry of the axes has to be within a step. The origin is allowed what that does to it.
+fn check_inverse<F: Format>(inverse: [Number<F>], exact: [F64], origin: [F64]) {
+  step = 1 / F64(F.steps_in_one)
+  for at, entry in inverse {
+    steps = if at < origin.size * origin.size { 1 } else { 1 + origin.sum(part => part.abs()) }
+    expect entry.float().is_near(exact[at], steps * step)
+  }
+}
+
+// A stretch that leaves room for four times itself and its reciprocal. Half are at an end.
+fn stretch<F: Format>(edit rng: Rng) -> F64 {
+  power = if rng.below(2) == 0 { number<F64>(edit rng) } else { F64(2 * rng.below(2) - 1) }
+  (range_of<F>() / 4).pow(power)
+}
+
+// The inverse's origin is drawn, and then both are scaled until the further is near the range's
+// end.
+fn check_flat<F: Format>(edit rng: Rng) {
+  linear = squeeze2<F64>(edit rng, stretch<F>(edit rng), stretch<F>(edit rng))
+  stored = Flat<F64> { ..linear, origin: Point2.origin() }.converted(Number<F>.new)
+  start = vector2<F64>(edit rng).normalized()
+  end = stored.converted(Number<F>.float).apply_to_vector(start)
+  origin = end.times(0.99 * range_of<F>() / max(end.length(), 1))
+  t = stored.translated(origin.converted(Number<F>.new))
+  check_inverse(numbers2(t.inverse()), exact_inverse2(t), [origin.x, origin.y])
+}
+
+fn check_solid<F: Format>(edit rng: Rng) {
+  linear = squeeze3<F64>(edit rng, stretch<F>(edit rng), stretch<F>(edit rng), stretch<F>(edit rng))
+  stored = Solid<F64> { ..linear, origin: Point3.origin() }.converted(Number<F>.new)
+  start = vector3<F64>(edit rng).normalized()
+  end = stored.converted(Number<F>.float).apply_to_vector(start)
+  origin = end.times(0.99 * range_of<F>() / max(end.length(), 1))
+  t = stored.translated(origin.converted(Number<F>.new))
+  check_inverse(numbers3(t.inverse()), exact_inverse3(t), [origin.x, origin.y, origin.z])
+}
+
+fn check_fitting<F: Format>(seed: u64) {
+  var rng = random.new(seed)
+  check_flat<F>(edit rng)
+  check_solid<F>(edit rng)
+}
+
+test "a 16.16 inverse is right whenever it has room" (seed: u64) {
+  check_fitting<Saturating>(seed)
+  check_fitting<Wrapping>(seed)
+  check_fitting<Panicking>(seed)
+}
+
+test "so is one in 8.24" (seed: u64) {
+  check_fitting<Split<Saturating, 8, 24>>(seed)
+  check_fitting<Split<Wrapping, 8, 24>>(seed)
+  check_fitting<Split<Panicking, 8, 24>>(seed)
 }
