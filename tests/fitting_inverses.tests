@@ -129,3 +129,27 @@ test "so is one in 8.24" (seed: u64) {
   check_fitting<Split<Wrapping, 8, 24>>(seed)
   check_fitting<Split<Panicking, 8, 24>>(seed)
 }
+
+// A scaling by 100 and then a turn of 30 degrees gives this x axis. The y axis is counted in steps.
+fn uneven<F: Format>(x: F64, y: F64) -> Flat<Number<F>> {
+  flat<F>([5675584, 3276800, x, y, 0, 0].map(steps => F64(steps) / 65536))
+}
+
+fn check_entries<F: Format>(inverse: Flat<Number<F>>, expected: [F64; 4]) {
+  for at, entry in expected {
+    expect numbers2(inverse)[at].float().is_near(entry, max(0.005 * entry.abs(), 8.0 / 65536))
+  }
+}
+
+fn check_uneven_examples<F: Format>() {
+  check_entries(uneven<F>(-328, 568).inverse(), [0.008660, -49.959, 0.005001, 86.531])
+  check_entries(uneven<F>(-3277, 5676).inverse(), [0.008660, -4.9996, 0.005000, 8.6596])
+  expect uneven<F>(0, 0).inverse() fails :singular
+  expect uneven<F>(568, 328).inverse() fails :singular
+}
+
+test "an uneven scale and a turn are inverted in 16.16" {
+  check_uneven_examples<Panicking>()
+  check_uneven_examples<Saturating>()
+  check_uneven_examples<Wrapping>()
+}
