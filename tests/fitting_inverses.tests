@@ -2,7 +2,7 @@
 import geometry { Point2, Point3, Scalar, Vector2, Vector3 }
 import random { Rng }
 import ./formats { Format, Number, Panicking, Saturating, Split, Wrapping }
-import ./samples { Flat, Solid, number, squeeze2, squeeze3, vector2, vector3 }
+import ./samples { Flat, Solid, number, squeeze2, squeeze3, turn_or_corner, vector2, vector3 }
 import ./scalars { Fraction, fraction }
 import ./spaces { Page }
 
@@ -84,11 +84,13 @@ fn check_inverse<F: Format>(inverse: [Number<F>], exact: [F64], origin: [F64]) {
   }
 }
 
-// A stretch that leaves room for four times itself and its reciprocal. Half are at an end.
-fn stretch<F: Format>(edit rng: Rng) -> F64 {
-  power = if rng.below(2) == 0 { number<F64>(edit rng) } else { F64(2 * rng.below(2) - 1) }
-  (range_of<F>() / 4).pow(power)
+// A number from 1 / most to most. Half are at an end.
+fn factor(edit rng: Rng, most: F64) -> F64 {
+  most.pow(if rng.below(2) == 0 { number<F64>(edit rng) } else { F64(2 * rng.below(2) - 1) })
 }
+
+// A stretch that leaves room for four times itself and its reciprocal.
+fn stretch<F: Format>(edit rng: Rng) -> F64 { factor(edit rng, range_of<F>() / 4) }
 
 // The inverse's origin is drawn, and then both are scaled until the further is near the range's
 // end.
@@ -152,4 +154,33 @@ test "an uneven scale and a turn are inverted in 16.16" {
   check_uneven_examples<Panicking>()
   check_uneven_examples<Saturating>()
   check_uneven_examples<Wrapping>()
+}
+
+fn check_share<F: Format>(axes: [Number<F>], exact: [F64]) {
+  largest = exact.map(entry => entry.abs()).max() else panic("there are entries")
+  for at, entry in axes { expect entry.float().is_near(exact[at], 0.005 * largest) }
+}
+
+fn check_uneven<F: Format>(seed: u64) {
+  var rng = random.new(seed)
+  turn2 = Flat<F64>.rotation(4 * number<F64>(edit rng)).converted(Number<F>.new)
+  scale2 = Flat<F64>.scaling(factor(edit rng, 100), factor(edit rng, 100)).converted(Number<F>.new)
+  for t in [scale2.then(turn2), turn2.then(scale2)] {
+    check_share(numbers2(t.inverse())[..4], exact_inverse2(t)[..4])
+  }
+
+  turn3 = turn_or_corner(edit rng).converted(Number<F>.new).to_transform()
+  scale3 = Solid<F64>.scaling(factor(edit rng, 100), factor(edit rng, 100), factor(edit rng, 100))
+    .converted(Number<F>.new)
+  for t in [scale3.then(turn3), turn3.then(scale3)] {
+    check_share(numbers3(t.inverse())[..9], exact_inverse3(t)[..9])
+  }
+}
+
+test "any scaling from 0.01 to 100, before or after a turn, is inverted to within 0.5%" (
+  seed: u64,
+) {
+  check_uneven<Panicking>(seed)
+  check_uneven<Saturating>(seed)
+  check_uneven<Wrapping>(seed)
 }
