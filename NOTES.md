@@ -1,7 +1,10 @@
 # Notes
 
 ## Open questions about the spec
-None.
+- The ticket asks for a fixed-point inverse whenever there's room for four times each entry, and also
+  that a singular transform stays refused. In 16.16 those clash for a 3D transform whose inverse has
+  most of its entries in the thousands (over 3,640), since two steps in each of its own entries can
+  flatten it. A flattening between two turns can leave just such numbers, so it's refused.
 
 ## Rules that must always hold
 1. A program that mixes two spaces, or composes transforms or poses whose spaces don't meet, doesn't
@@ -37,6 +40,10 @@ None.
 17. In 2.14, 2.30 and 3.29, lengths, directions, quaternions and poses are right up to rounding,
     whatever the scalar does on overflow, if every input, position and answer has a length of at
     most 1. Only a call that blends, or that takes or gives an angle, may need room for 2.
+18. In fixed point, each entry of an inverse's axes is the stored numbers' exact one, to the nearest
+    step, whatever the scalar does on overflow. Its origin is what those entries give, to the nearest
+    step. Only the answer has to fit. So in 16.16, a scaling by 0.01 to 100, before or after a turn,
+    is inverted to within 0.5% of the largest entry.
 
 ## Other rules
 - A transform is singular if rounding can't tell it from one that flattens its space. One that's
@@ -54,9 +61,11 @@ None.
   point, with that as its step.
 - A scalar has to hold the negation of each number that it's given. So the least number of a two's
   complement type overflows, even in `normalized`. If the type wraps, a vector with that coordinate
-  has it as its length. `inverse` needs room for four times each entry.
-- With fixed point, each entry of a transform is taken to be off by up to a step. So a scale of four
-  steps or less is refused as singular, as is any transform that a few steps would flatten.
+  has it as its length.
+- With fixed point, a transform is singular if it's flattened by moving one entry up to four steps, or
+  every entry up to two. So a scale of four steps or less is refused.
+- A fixed-point transform with an entry whose reciprocal rounds to a step or less is refused as
+  `:out_of_range`. That takes more range than 16.16 has.
 - A quaternion is always a rotation, and there's no arithmetic on general quaternions.
 - `from_unit_parts` accepts a squared length that's within 16 of the scalar's rounding errors of 1. In
   fixed point with a step of more than 1/32, it may refuse one that's above 1.5 all the same.

@@ -2,8 +2,11 @@
 // coordinate first, as a float does, would cost a step of error for each unit of length.
 part of geometry
 
-// An exact scalar has a step of zero. For a float, this is settled at build time.
-fn is_fixed_point<T: Field>() -> Bool { rounds_by_steps<T>() and is_positive(step<T>()) }
+// Whether a small number is rounded by as much as a large one. An exact scalar has a step of zero.
+// For a float, this is settled at build time.
+fn is_fixed_point<T: Field>() -> Bool {
+  not step<T>().is_less(T.one().rounding_error()) and is_positive(step<T>())
+}
 
 fn step<T: Field>() -> T { T.zero().rounding_error() }
 
@@ -25,7 +28,7 @@ fn is_safe_to_square<T: Field>(size: T) -> Bool {
 // which overflows only if the answer does.
 fn long_length_of<T: Field, n>(numbers: [T; n]) -> T {
   (largest, others) = split_off_largest(numbers)
-  (top, places) = top_bit(largest)
+  (top, places) = top_bit(largest, step<T>())
   var bit = top, unread = copy others, excess = T.zero()
 
   // This is the sum of other * (other - unread), less excess * (2 * largest + excess), over `bit`.
@@ -55,9 +58,9 @@ fn long_length_of<T: Field, n>(numbers: [T; n]) -> T {
   largest.plus(excess)
 }
 
-// Doubles a step for as long as it stays within `size`. Returns that, and how often it was doubled.
-fn top_bit<T: Field>(size: T) -> (T, Int) {
-  var bit = step<T>(), places = 0
+// Doubles a unit for as long as it stays within `size`. Returns that, and how often it was doubled.
+fn top_bit<T: Field>(size: T, unit: T) -> (T, Size) {
+  var bit = copy unit, places: Size = 0
   while not size.minus(bit).is_less(bit) {
     decreases Int.max_value() - places
 

@@ -1,6 +1,6 @@
-// Inverts the square part of a transform, for both dimensions.
+// Inverts a transform, for both dimensions. Fixed point has its own way, in fixed_inverse.stet.
 //
-// It uses Gauss-Jordan elimination. Dividing by the determinant would be shorter, but that
+// This uses Gauss-Jordan elimination. Dividing by the determinant would be shorter, but that
 // overflows or vanishes for a transform that's merely large or small, and loses twice the digits
 // when two axes are squeezed at once.
 part of geometry
@@ -10,19 +10,6 @@ internal data Estimate<T: Field> { value: T, error: T }
 
 internal fn Estimate.rounded(value: T) -> Estimate<T> {
   Estimate { value, error: value.rounding_error() }
-}
-
-// A rounded number, divided by an exact scale. A float's error is relative, and stays so. With
-// fixed point the number may be off by a whole step, and scaling it up scales that step too.
-internal fn Estimate.scaled(number: T, scale: T) -> Estimate<T> {
-  quotient = Estimate.rounded(number.over(scale))
-  if not rounds_by_steps<T>() or not scale.is_less(T.one()) { return quotient }
-  Estimate { ..quotient, error: number.rounding_error().over(scale) }
-}
-
-// Whether a small number is rounded by as much as a large one.
-internal fn rounds_by_steps<T: Field>() -> Bool {
-  not T.zero().rounding_error().is_less(T.one().rounding_error())
 }
 
 // The margin of 4 allows for the rounding of the error itself, and for the few roundings that built
@@ -51,6 +38,23 @@ internal fn Estimate.over(self, divisor: Estimate<T>) -> Estimate<T> {
   Estimate { value, error: inherited.plus(value.rounding_error()) }
 }
 
+// Takes a transform's matrix by rows and its origin, and returns those of its inverse.
+fn inverted_with_origin<T: Field, n>(rows: [[T; n]; n], origin: [T; n]) -> ([[T; n]; n], [T; n])
+    fails Refusal {
+  require 2 <= n <= 3
+
+  if is_fixed_point<T>() { return inverted_in_steps(rows, origin) }
+  inverse = inverted(rows)
+  back = array_by<T, n>(row => {
+    var sum = inverse[row][0].times(origin[0])
+    for at in 1..n { sum = sum.plus(inverse[row][at].times(origin[at])) }
+    negative(sum)
+  })
+
+  if not are_finite(back) { fail :out_of_range }
+  (inverse, back)
+}
+
 // Takes a matrix by rows, and returns its inverse by rows.
 internal fn inverted<T: Field, n>(rows: [[T; n]; n]) -> [[T; n]; n] fails Refusal {
   require n > 0
@@ -67,7 +71,7 @@ internal fn row_scales<T: Field, n>(rows: [[T; n]; n]) -> [T; n] fails Refusal {
 
   if not are_all_finite(rows) { fail :out_of_range }
   scales = array_by<T, n>(row => largest_magnitude(rows[row]))
-  if not scales.all(scale => is_more_than_rounding(scale)) { fail :singular }
+  if not scales.all(scale => is_positive(scale)) { fail :singular }
   if not scales.all(scale => has_reciprocal(scale)) { fail :out_of_range }
   scales
 }
@@ -76,13 +80,10 @@ internal fn are_all_finite<T: Field, n>(rows: [[T; n]; n]) -> Bool {
   rows.all(row => are_finite(row))
 }
 
-// A fixed-point row of only a few steps may be all rounding, and its reciprocal may overflow.
-fn is_more_than_rounding<T: Field>(scale: T) -> Bool {
-  is_positive(scale) and (not rounds_by_steps<T>() or Estimate.rounded(scale).is_clear_of_zero())
-}
-
 // A large fixed-point number has none, since it would round to zero.
 internal fn has_reciprocal<T: Field>(number: T) -> Bool {
+  // A small one's might overflow, and the matrix may yet be refused as singular.
+  if is_fixed_point<T>() and number.is_less(T.one()) { return true }
   reciprocal = T.one().over(number)
   reciprocal.rounding_error().is_less(reciprocal)
 }
@@ -116,7 +117,7 @@ internal fn Elimination.start(rows: [[T; n]; n], scales: [T; n]) -> Elimination<
 
   Elimination {
     left: square<Estimate<T>, n>((row, column) => {
-      Estimate.scaled(rows[row][column], scales[row])
+      Estimate.rounded(rows[row][column].over(scales[row]))
     }),
     right: square<T, n>((row, column) => if row == column { T.one() } else { T.zero() }),
     places: array_by<Int, n>(column => column),

@@ -63,16 +63,13 @@ pub fn Transform2.determinant(self) -> T { @x_axis.cross(@y_axis) }
 
 // The transform that undoes this one, up to rounding, which grows as this one nears a singular one.
 pub fn Transform2.inverse<T: Field, From, To>(self) -> Transform2<T, To, From> fails Refusal {
-  [x, y] = inverted([[@x_axis.x, @y_axis.x], [@x_axis.y, @y_axis.y]])
-  linear = Transform2<T, To, From> {
+  rows = [[@x_axis.x, @y_axis.x], [@x_axis.y, @y_axis.y]]
+  ([x, y], origin) = inverted_with_origin(rows, [@origin.x, @origin.y])
+  Transform2 {
     x_axis: Vector2(x[0], y[0]),
     y_axis: Vector2(x[1], y[1]),
-    origin: Point2.origin(),
+    origin: Point2(origin[0], origin[1]),
   }
-
-  origin = linear.origin.minus(linear.apply_to_vector(@origin.from_origin()))
-  if not are_finite([origin.x, origin.y]) { fail :out_of_range }
-  Transform2 { ..linear, origin }
 }
 
 // Declares that the same numbers map between two other spaces. Nothing is converted.

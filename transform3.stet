@@ -65,22 +65,19 @@ pub fn Transform3.determinant(self) -> T { @x_axis.cross(@y_axis).dot(@z_axis) }
 
 // The transform that undoes this one, up to rounding, which grows as this one nears a singular one.
 pub fn Transform3.inverse<T: Field, From, To>(self) -> Transform3<T, To, From> fails Refusal {
-  [x, y, z] = inverted([
+  rows = [
     [@x_axis.x, @y_axis.x, @z_axis.x],
     [@x_axis.y, @y_axis.y, @z_axis.y],
     [@x_axis.z, @y_axis.z, @z_axis.z],
-  ])
+  ]
 
-  linear = Transform3<T, To, From> {
+  ([x, y, z], origin) = inverted_with_origin(rows, [@origin.x, @origin.y, @origin.z])
+  Transform3 {
     x_axis: Vector3(x[0], y[0], z[0]),
     y_axis: Vector3(x[1], y[1], z[1]),
     z_axis: Vector3(x[2], y[2], z[2]),
-    origin: Point3.origin(),
+    origin: Point3(origin[0], origin[1], origin[2]),
   }
-
-  origin = linear.origin.minus(linear.apply_to_vector(@origin.from_origin()))
-  if not are_finite([origin.x, origin.y, origin.z]) { fail :out_of_range }
-  Transform3 { ..linear, origin }
 }
 
 // Declares that the same numbers map between two other spaces. Nothing is converted.

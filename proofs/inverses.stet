@@ -130,9 +130,7 @@ pub spec fn is_start<n>(
 }
 
 pub proof fn starting_scales_each_row<n>(rows: Matrix<n>, scales: [F64; n]) {
-  claim is_start(rows, scales, geometry.Elimination<F64, n>.start(rows, scales)) by {
-    prove not geometry.rounds_by_steps<F64>()
-  }
+  claim is_start(rows, scales, geometry.Elimination<F64, n>.start(rows, scales))
 }
 
 proof fn starting_is_on_track<n>(

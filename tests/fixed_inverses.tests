@@ -1,8 +1,9 @@
 // Fixed point rounds by a whole step at any size, so a small entry has few good digits.
 import geometry { Point2, Point3, Vector2, Vector3 }
 import random
-import ./samples { Flat, Solid, mirror2, mirror3, squeeze2, squeeze3 }
-import ./scalars { Fixed32, fixed32 }
+import ./formats { Format, Number, Panicking, Saturating, Split, Wrapping }
+import ./samples { Flat, Solid, mirror2, mirror3, number, squeeze2, squeeze3, turn_or_corner }
+import ./scalars { Fixed32, Loose, fixed32 }
 import ./spaces { Page }
 
 fn turn(degrees: F64) -> Flat<Fixed32> { Flat<Fixed32>.rotation(fixed32(degrees.to_radians())) }
@@ -72,4 +73,108 @@ test "one that's clear of singular is inverted, whatever its rows' sizes" (
     expect back3.x.float().is_near(0, allowed) and back3.y.float().is_near(0, allowed)
     expect back3.z.float().is_near(1, allowed)
   }
+}
+
+fn check_flattenings<F: Format>(seed: u64) {
+  var rng = random.new(seed)
+  for halvings in 0..20 {
+    size = Number<F>(30.0.ldexp(-halvings))
+    turns = List.filled_by(2, _ => turn_or_corner(edit rng).converted(Number<F>.new).to_transform())
+    solid = turns[0].then(Solid<Number<F>>.scaling(size, size, Number(0))).then(turns[1])
+    expect solid.inverse() fails :singular
+
+    spins =
+      List.filled_by(2, _ => Flat<F64>.rotation(4 * number<F64>(edit rng)).converted(Number<F>.new))
+    expect spins[0]
+      .then(Flat<Number<F>>.scaling(size, Number(0)))
+      .then(spins[1])
+      .inverse() fails :singular
+  }
+}
+
+test "a flattening between two turns is refused at any size, and doesn't overflow" (seed: u64) {
+  check_flattenings<Panicking>(seed)
+  check_flattenings<Saturating>(seed)
+  check_flattenings<Wrapping>(seed)
+  check_flattenings<Split<Panicking, 8, 24>>(seed)
+}
+
+fn in_steps(x: [Int; 2], y: [Int; 2]) -> Flat<Fixed32> {
+  counts = Flat<Int> {
+    x_axis: Vector2(x[0], x[1]),
+    y_axis: Vector2(y[0], y[1]),
+    origin: Point2.origin(),
+  }
+
+  counts.converted(steps => Fixed32 { steps })
+}
+
+test "it's singular if four steps in one entry would flatten it, or two in each" {
+  expect in_steps([65536, 0], [0, 4]).inverse() fails :singular
+  expect in_steps([65536, 0], [0, 5]).inverse() succeeds
+  expect in_steps([65538, 65534], [65534, 65538]).inverse() fails :singular
+  expect in_steps([65539, 65534], [65534, 65538]).inverse() succeeds
+}
+
+test "the least number can be an origin, or an inverse's" {
+  far = Point2<F64, Page>(-32768, 16384).converted(Number<Panicking>.new)
+  scaling = Flat<F64>.scaling(2, 0.5).converted(Number<Panicking>.new)
+  inverse = Flat<Number<Panicking>> { ..scaling, origin: far }.inverse()
+  expect inverse.origin == Point2<Number<Panicking>, Page>(far.y, far.x)
+}
+
+fn check_too_large<F: Format>(seed: u64) {
+  var rng = random.new(seed)
+  sign = F64(2 * rng.below(2) - 1)
+  for size in [128.1, 256, 128.1 * 10_000.0.pow(rng.float())] {
+    expect Flat<F64>.scaling(1, sign / size).converted(Number<F>.new).inverse() fails :out_of_range
+  }
+
+  far = Flat<F64>.scaling(1, 0.125).translated(Vector2(0, sign * (16.1 + 100 * rng.float())))
+  expect far.converted(Number<F>.new).inverse() fails :out_of_range
+}
+
+test "an inverse that 8.24 can't hold is refused, if the scalar saturates or wraps" (seed: u64) {
+  check_too_large<Split<Saturating, 8, 24>>(seed)
+  check_too_large<Split<Wrapping, 8, 24>>(seed)
+}
+
+type Thousandths {}
+Thousandths is Format { steps_in_one = 1000 }
+
+// The answer has to be F64's, to the nearest step.
+fn check_format<F: Format>(seed: u64, size: F64) {
+  var rng = random.new(seed)
+  stored = squeeze3<F64>(edit rng, size, 1, 0.5).converted(Number<F>.new)
+  (actual, exact) =
+    (stored.inverse().converted(Number<F>.float), stored.converted(Number<F>.float).inverse())
+  for gap in [
+    actual.x_axis.minus(exact.x_axis),
+    actual.y_axis.minus(exact.y_axis),
+    actual.z_axis.minus(exact.z_axis),
+  ] {
+    expect [gap.x, gap.y, gap.z].all(entry => entry.abs() <= 0.501 / F64(F.steps_in_one))
+  }
+}
+
+test "an inverse is right with other steps and widths" (seed: u64) {
+  check_format<Thousandths>(seed, 10)
+  check_format<Split<Panicking, 26, 6>>(seed, 0.5)
+  check_format<Split<Panicking, 32, 32>>(seed, 100)
+}
+
+fn loose(value: F64) -> Loose { Loose { value } }
+
+test "a user's float that passes for fixed point is inverted to a float's digits" (seed: u64) {
+  var rng = random.new(seed)
+  solid = squeeze3<F64>(edit rng, 3, 1, 0.5)
+  round_trip = solid.then(solid.converted(loose).inverse().converted(entry => entry.value))
+  point = Point3<F64, Page>(1, -1, 1)
+  expect round_trip.apply_to_point(point).distance_to(point) <= 1e-13
+}
+
+test "its infinities are still refused" {
+  expect Flat<F64>.scaling(1, F64.infinity()).converted(loose).inverse() fails :out_of_range
+  far = Vector2<F64, Page>(each(F64.nan(), F64.infinity(), 1e308), 0)
+  expect Flat<F64>.scaling(0.25, 1).translated(far).converted(loose).inverse() fails :out_of_range
 }

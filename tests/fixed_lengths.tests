@@ -1,10 +1,11 @@
 // Lengths in a scalar that has no infinity, and can't hold the square of most of its numbers.
 import big { Integer }
-import geometry { Field, Point2, Point3, Scalar, SquareRoot, Vector2, Vector3 }
+import geometry { Point2, Point3, Vector2, Vector3 }
 import random
 import sim
 import tasks
 import ./formats { Format, Number, Panicking, Saturating, Wide, Wrapping, whole_root }
+import ./scalars { Loose }
 import ./spaces { Page }
 
 fn flat<F: Format>(x: F64, y: F64) -> Point2<Number<F>, Page> { Point2(Number(x), Number(y)) }
@@ -185,22 +186,6 @@ test "in a tiny format, every long length that fits is the true one, rounded dow
       }
     }
   }
-}
-
-// A float that gives one tolerance for every size, and so passes for fixed point.
-data Loose { value: F64 }
-
-Loose is Scalar, Field, SquareRoot {
-  fn zero() -> Loose { Loose { value: 0 } }
-  fn one() -> Loose { Loose { value: 1 } }
-  fn plus(self, other: Loose) -> Loose { Loose { value: @value + other.value } }
-  fn minus(self, other: Loose) -> Loose { Loose { value: @value - other.value } }
-  fn times(self, other: Loose) -> Loose { Loose { value: @value * other.value } }
-  fn over(self, divisor: Loose) -> Loose { Loose { value: @value / divisor.value } }
-  fn is_less(self, other: Loose) -> Bool { @value < other.value }
-  fn rounding_error(self) -> Loose { Loose { value: 1e-9 } }
-  fn is_finite(self) -> Bool { @value.is_finite() }
-  fn sqrt(self) -> Loose { Loose { value: @value.sqrt() } }
 }
 
 fn loose_length(x: F64, y: F64) -> F64 {

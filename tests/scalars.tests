@@ -112,3 +112,19 @@ pub Fixed32 is Scalar, Field, SquareRoot, Trigonometry {
   fn cos(self) -> Fixed32 { fixed32(@float().cos()) }
   fn atan2(self, x: Fixed32) -> Fixed32 { fixed32(@float().atan2(x.float())) }
 }
+
+// A float that gives one tolerance for every size, and so passes for fixed point.
+pub data Loose { value: F64 }
+
+pub Loose is Scalar, Field, SquareRoot {
+  fn zero() -> Loose { Loose { value: 0 } }
+  fn one() -> Loose { Loose { value: 1 } }
+  fn plus(self, other: Loose) -> Loose { Loose { value: @value + other.value } }
+  fn minus(self, other: Loose) -> Loose { Loose { value: @value - other.value } }
+  fn times(self, other: Loose) -> Loose { Loose { value: @value * other.value } }
+  fn over(self, divisor: Loose) -> Loose { Loose { value: @value / divisor.value } }
+  fn is_less(self, other: Loose) -> Bool { @value < other.value }
+  fn rounding_error(self) -> Loose { Loose { value: 1e-9 } }
+  fn is_finite(self) -> Bool { @value.is_finite() }
+  fn sqrt(self) -> Loose { Loose { value: @value.sqrt() } }
+}

@@ -1,0 +1,103 @@
+// Inverts a transform in fixed point, by Cramer's rule on whole counts of steps.
+//
+// Elimination in the scalar itself has no safe way to scale its rows. Scaling down leaves a short
+// axis with few digits, and scaling up overflows at a size that the scalar doesn't tell.
+part of geometry
+
+// Each number is rounded once, to the nearest step. The origin is worked out from the rounded
+// entries, so that the inverse takes the transform's origin back to zero.
+fn inverted_in_steps<T: Field, n>(rows: [[T; n]; n], origin: [T; n]) -> ([[T; n]; n], [T; n])
+    fails Refusal {
+  require 2 <= n <= 3
+
+  _ = row_scales(rows)  // This refuses a row that isn't finite, is zero or is too large.
+  unit = finest_step<T>()
+  counts = square<Integer, n>((row, column) => count_of(rows[row][column], unit))
+  cofactors = square<Integer, n>((row, column) => cofactor(counts, row, column))
+  determinant = sum_of_products(counts[0], cofactors[0])
+  if is_nearly_flat(determinant, cofactors, count_of(step<T>(), unit)) { fail :singular }
+  if not are_finite(origin) { fail :out_of_range }
+
+  one = count_of(T.one(), unit)
+  one_squared = one.mul(one)
+  back = array_by<Integer, n>(row => count_of(origin[row], unit).neg())
+  var inverse = copy rows, inverse_origin = copy origin
+  for row in 0..n {
+    entries = array_by<Integer, n>(column => {
+      nearest_quotient(cofactors[column][row].mul(one_squared), determinant)
+    })
+
+    for column, entry in entries { inverse[row][column] = number_of(entry, unit) }
+    inverse_origin[row] = number_of(nearest_quotient(sum_of_products(entries, back), one), unit)
+  }
+
+  (inverse, inverse_origin)
+}
+
+// How much the determinant grows for each unit that's added to the entry at `row` and `column`.
+fn cofactor<n>(counts: [[Integer; n]; n], row: Int, column: Int) -> Integer {
+  require 2 <= n <= 3, 0 <= row < n, 0 <= column < n
+
+  (next, right) = (counts[(row + 1) % n], (column + 1) % n)
+  if n == 2 {
+    return if row == column { next[right] } else { next[right].neg() }
+  }
+
+  (last, left) = (counts[(row + 2) % n], (column + 2) % n)
+  next[right].mul(last[left]).sub(next[left].mul(last[right]))
+}
+
+// Whether the matrix is flattened by moving one entry up to four steps, or every entry up to two. A
+// flattening that's been rounded, or has then been turned, is within that.
+fn is_nearly_flat<n>(
+  determinant: Integer,
+  cofactors: [[Integer; n]; n],
+  step_count: Integer,
+) -> Bool {
+  require 2 <= n <= 3
+
+  (two_steps, four_steps) = (step_count.mul_int(2), step_count.mul_int(4))
+  cofactors.any(row => row.any(change => reaches(change.mul(four_steps), determinant)))
+    or reaches(greatest_change(cofactors).mul(two_steps), determinant)
+}
+
+fn reaches(change: Integer, determinant: Integer) -> Bool {
+  change.magnitude.compare(determinant.magnitude) >= 0
+}
+
+// The most that the determinant changes for each unit that every entry is moved. By Rohn's theorem,
+// the soonest way to flatten it moves each entry by its row's sign times its column's.
+fn greatest_change<n>(cofactors: [[Integer; n]; n]) -> Integer {
+  require 2 <= n <= 3
+
+  var greatest = Integer.from_int(0)
+  for signs in 0..(1 << (n - 1)) {
+    var change = Integer.from_int(0)
+    for row in cofactors {
+      var sum = copy row[0]
+      for column in 1..n {
+        sum = if (signs >> (column - 1)) % 2 == 0 {
+          sum.add(row[column])
+        } else {
+          sum.sub(row[column])
+        }
+      }
+
+      change = change.add(sum.abs())
+    }
+
+    if greatest.compare(change) < 0 { greatest = change }
+  }
+
+  greatest
+}
+
+fn sum_of_products<n>(first: [Integer; n], second: [Integer; n]) -> Integer {
+  var sum = Integer.from_int(0)
+  for at in 0..n { sum = sum.add(first[at].mul(second[at])) }
+  sum
+}
+
+fn nearest_quotient(top: Integer, bottom: Integer) -> Integer {
+  top.div_rounded(bottom, :half_even) else panic("the divisor isn't zero")
+}

@@ -1,0 +1,64 @@
+// Counts a fixed-point number's steps as an integer of any size, and back. A scalar doesn't show
+// its digits, so both go a bit at a time, by sums that are exact and never exceed the number.
+part of geometry
+
+// The unit to count in. A scalar may give several of its true steps as its rounding error, and one
+// that's really a float has no true step, so that's followed for as many more digits as it has.
+fn finest_step<T: Field>() -> T {
+  var unit = step<T>()
+  for _ in 0..64 {
+    half = halved(unit)
+    if not (is_positive(half) and half.is_less(unit)) { break }
+    unit = half
+  }
+
+  unit
+}
+
+// How many units there are in a finite number.
+fn count_of<T: Field>(number: T, unit: T) -> Integer {
+  if not number.is_less(T.zero()) { return whole_units_in(number, unit).to_integer() }
+
+  // The least number of a two's complement type has no negation, but the next one does.
+  Integer.from_int(-1).sub(whole_units_in(negative(number.plus(unit)), unit).to_integer())
+}
+
+fn whole_units_in<T: Field>(size: T, unit: T) -> Nat {
+  if size.is_less(unit) { return Nat.zero() }
+  (top, places) = top_bit(size, unit)
+  var rest = size.minus(top), limbs = List.filled(places / 64 + 1, u64(0))
+  limbs[places / 64] = u64(1) << (places % 64)
+
+  // This is longhand division by `top`. Twice the rest might overflow, so it's compared by its gap.
+  for place in reverse 0..places {
+    gap = top.minus(rest)
+    if rest.is_less(gap) {
+      rest = doubled(rest)
+    } else {
+      rest = rest.minus(gap)
+      limbs[place / 64] |= u64(1) << (place % 64)
+    }
+  }
+
+  Nat { limbs }
+}
+
+// That many units. It's refused if T can't hold them, unless T panics first.
+fn number_of<T: Field>(count: Integer, unit: T) -> T fails Refusal {
+  signed_unit = if count.negative { negative(unit) } else { unit }
+  var number = T.zero()
+  for place in reverse 0..count.magnitude.bit_length() {
+    var next = doubled(number)
+    if count.magnitude.has_bit(place) { next = next.plus(signed_unit) }
+
+    // A sum that wraps has gone backward, and one that saturates has grown too little.
+    for size in [next, next.minus(number)] {
+      falls_short = if count.negative { number.is_less(size) } else { size.is_less(number) }
+      if falls_short or not size.is_finite() { fail :out_of_range }
+    }
+
+    number = next
+  }
+
+  number
+}
