@@ -14,17 +14,17 @@ fn inverted_in_steps<T: Field, n>(rows: [[T; n]; n], origin: [T; n]) -> ([[T; n]
   unit = finest_step<T>()
   counts = square<Integer, n>((row, column) => count_of(rows[row][column], unit))
   cofactors = square<Integer, n>((row, column) => cofactor(counts, row, column))
-  determinant = sum_of_products(counts[0], cofactors[0])
+  determinant = sum_of_products(cofactors[0], counts[0])
   if is_nearly_flat(determinant, cofactors, count_of(step<T>(), unit)) { fail :singular }
   if not are_finite(origin) { fail :out_of_range }
 
   one = count_of(T.one(), unit)
-  one_squared = one.mul(one)
+  one_squared = product(one, one)
   back = array_by<Integer, n>(row => count_of(origin[row], unit).neg())
   var inverse = copy rows, inverse_origin = copy origin
   for row in 0..n {
     entries = array_by<Integer, n>(column => {
-      nearest_quotient(cofactors[column][row].mul(one_squared), determinant)
+      nearest_quotient(product(cofactors[column][row], one_squared), determinant)
     })
 
     for column, entry in entries { inverse[row][column] = number_of(entry, unit) }
@@ -44,7 +44,7 @@ fn cofactor<n>(counts: [[Integer; n]; n], row: Int, column: Int) -> Integer {
   }
 
   (last, left) = (counts[(row + 2) % n], (column + 2) % n)
-  next[right].mul(last[left]).sub(next[left].mul(last[right]))
+  product(next[right], last[left]).sub(product(next[left], last[right]))
 }
 
 // Whether the matrix is flattened by moving one entry up to four steps, or every entry up to two. A
@@ -57,8 +57,8 @@ fn is_nearly_flat<n>(
   require 2 <= n <= 3
 
   (two_steps, four_steps) = (step_count.mul_int(2), step_count.mul_int(4))
-  cofactors.any(row => row.any(change => reaches(change.mul(four_steps), determinant)))
-    or reaches(greatest_change(cofactors).mul(two_steps), determinant)
+  cofactors.any(row => row.any(change => reaches(product(change, four_steps), determinant)))
+    or reaches(product(greatest_change(cofactors), two_steps), determinant)
 }
 
 fn reaches(change: Integer, determinant: Integer) -> Bool {
@@ -94,10 +94,26 @@ fn greatest_change<n>(cofactors: [[Integer; n]; n]) -> Integer {
 
 fn sum_of_products<n>(first: [Integer; n], second: [Integer; n]) -> Integer {
   var sum = Integer.from_int(0)
-  for at in 0..n { sum = sum.add(first[at].mul(second[at])) }
+  for at in 0..n { sum = sum.add(product(first[at], second[at])) }
   sum
 }
 
+// Integer's own `mul` and `div_rounded` are recursive. These two aren't, since a proof that an
+// inverse never panics has to allow for running out of stack in any code that it names, even with
+// F64.
+fn product(first: Integer, second: Integer) -> Integer {
+  if second.to_int() is some(small) { return first.mul_int(small) }
+  var sum = Integer.from_int(0)
+  for limb in reverse second.magnitude.limbs {
+    for half in [limb >> 32, limb & 0xffff_ffff] { sum = sum.shl(32).add(first.mul_int(Int(half))) }
+  }
+
+  if second.negative { sum.neg() } else { sum }
+}
+
+// A tie is rounded away from zero.
 fn nearest_quotient(top: Integer, bottom: Integer) -> Integer {
-  top.div_rounded(bottom, :half_even) else panic("the divisor isn't zero")
+  raised = top.magnitude.add(bottom.magnitude.shr(1))
+  division = raised.long_div_rem(bottom.magnitude) else panic("the divisor isn't zero")
+  Integer.from_sign_and_magnitude(top.negative != bottom.negative, division.quotient)
 }
