@@ -4,7 +4,7 @@ part of geometry
 
 // Whether a small number is rounded by as much as a large one. An exact scalar has a step of zero.
 // For a float, this is settled at build time.
-fn is_fixed_point<T: Field>() -> Bool {
+internal fn is_fixed_point<T: Field>() -> Bool {
   not step<T>().is_less(T.one().rounding_error()) and is_positive(step<T>())
 }
 

@@ -42,6 +42,7 @@ pub proof fn from_unit_parts_is_unit(w: F64, x: F64, y: F64, z: F64) {
   }
 
   claim if Quaternion<F64, A, B>.from_unit_parts(w, x, y, z) returns turn { is_unit(turn) } by {
+    prove not geometry.is_fixed_point<F64>()
     if Quaternion<F64, A, B>.from_unit_parts(w, x, y, z) succeeds {
       correcting_restores_the_length(Quaternion<F64, A, B>.joined(w, Vector3(x, y, z)))
     }

@@ -74,12 +74,12 @@ pub proof fn composing_poses_only_rounds3(
     the_axes_are_rigid(both)
 
     // Each axis lands where the two rotations take it in turn.
-    composing_float_rotations_only_rounds(first.rotation, second.rotation, Vector3.unit_x())
-    the_matrix_agrees(second.rotation, first.to_transform().x_axis, both.to_transform().x_axis)
-    composing_float_rotations_only_rounds(first.rotation, second.rotation, Vector3.unit_y())
-    the_matrix_agrees(second.rotation, first.to_transform().y_axis, both.to_transform().y_axis)
-    composing_float_rotations_only_rounds(first.rotation, second.rotation, Vector3.unit_z())
-    the_matrix_agrees(second.rotation, first.to_transform().z_axis, both.to_transform().z_axis)
+    (start, end) = (first.to_transform(), both.to_transform())
+    units_give_the_axes(start)
+    units_give_the_axes(end)
+    an_axis_is_composed(first.rotation, second.rotation, Vector3.unit_x(), start.x_axis, end.x_axis)
+    an_axis_is_composed(first.rotation, second.rotation, Vector3.unit_y(), start.y_axis, end.y_axis)
+    an_axis_is_composed(first.rotation, second.rotation, Vector3.unit_z(), start.z_axis, end.z_axis)
     near_axes_give_near_points(
       first.to_transform(),
       second.to_transform(),
@@ -102,12 +102,10 @@ pub proof fn a_pose_is_undone3(pose: Pose3<F64, A, B>, point: Point3<F64, A>) {
     the_axes_are_rigid(pose.rotation.inverse())
 
     // Each axis comes back to where it began.
-    a_float_rotation_is_undone(pose.rotation, Vector3.unit_x())
-    the_matrix_agrees<B, A>(pose.rotation.inverse(), pose.to_transform().x_axis, Vector3.unit_x())
-    a_float_rotation_is_undone(pose.rotation, Vector3.unit_y())
-    the_matrix_agrees<B, A>(pose.rotation.inverse(), pose.to_transform().y_axis, Vector3.unit_y())
-    a_float_rotation_is_undone(pose.rotation, Vector3.unit_z())
-    the_matrix_agrees<B, A>(pose.rotation.inverse(), pose.to_transform().z_axis, Vector3.unit_z())
+    units_give_the_axes(pose.to_transform())
+    an_axis_is_undone(pose.rotation, Vector3.unit_x(), pose.to_transform().x_axis)
+    an_axis_is_undone(pose.rotation, Vector3.unit_y(), pose.to_transform().y_axis)
+    an_axis_is_undone(pose.rotation, Vector3.unit_z(), pose.to_transform().z_axis)
     undoing_the_axes_undoes_a_point(
       pose.to_transform(),
       pose.rotation.inverse().to_transform(),

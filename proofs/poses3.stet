@@ -59,16 +59,62 @@ proof fn the_axes_are_rigid<From, To>(turn: Quaternion<F64, From, To>) {
   }
 }
 
-// What's near the quaternion's answer is near its matrix's too.
-proof fn the_matrix_agrees<From, To>(
-  turn: Quaternion<F64, From, To>,
-  axis: Vector3<F64, From>,
-  end: Vector3<F64, To>,
-) {
-  require has_small_parts(turn), parts3(axis).are_within(1.1), parts3(end).are_within(1.1)
-  require is_near(end, turn.apply_to_vector(axis), 1e-10)
+// Turning a unit vector picks an axis, exactly but for the sign of a zero.
+proof fn units_give_the_axes<From, To>(t: Transform3<F64, From, To>) {
+  require has_small_axes(t)
 
-  claim is_near(end, turn.to_transform().apply_to_vector(axis), 2e-10)
+  claim t.apply_to_vector(Vector3.unit_x()) == t.x_axis
+  claim t.apply_to_vector(Vector3.unit_y()) == t.y_axis
+  claim t.apply_to_vector(Vector3.unit_z()) == t.z_axis
+}
+
+// The claims on rotations are about the unit vectors, and these two carry them over to the axes.
+proof fn an_axis_is_composed(
+  first: Quaternion<F64, A, B>,
+  second: Quaternion<F64, B, C>,
+  unit: Vector3<F64, A>,
+  axis: Vector3<F64, B>,
+  end: Vector3<F64, C>,
+) {
+  require is_unit(first), is_unit(second), is_small(unit), has_small_axes(second.to_transform())
+  require first.apply_to_vector(unit) == axis, parts3(axis).are_within(1.1)
+  require first.then(second).apply_to_vector(unit) == end, parts3(end).are_within(1.1)
+
+  claim is_near(end, second.apply_to_vector(axis), 2e-10) by {
+    composing_float_rotations_only_rounds(first, second, unit)
+    equal_vectors_agree(second.to_transform(), first.apply_to_vector(unit), axis)
+  }
+}
+
+proof fn an_axis_is_undone(
+  turn: Quaternion<F64, A, B>,
+  unit: Vector3<F64, A>,
+  axis: Vector3<F64, B>,
+) {
+  require is_unit(turn), is_small(unit), has_small_axes(turn.inverse().to_transform())
+  require turn.apply_to_vector(unit) == axis, parts3(axis).are_within(1.1)
+
+  claim is_near(unit, turn.inverse().apply_to_vector(axis), 2e-10) by {
+    a_float_rotation_is_undone(turn, unit)
+    equal_vectors_agree(turn.inverse().to_transform(), turn.apply_to_vector(unit), axis)
+    nearness_goes_both_ways(turn.inverse().apply_to_vector(axis), unit)
+  }
+}
+
+proof fn equal_vectors_agree<From, To>(
+  t: Transform3<F64, From, To>,
+  vector: Vector3<F64, From>,
+  axis: Vector3<F64, From>,
+) {
+  require has_small_axes(t), parts3(axis).are_within(1.1), vector == axis
+
+  claim t.apply_to_vector(vector) == t.apply_to_vector(axis)
+}
+
+proof fn nearness_goes_both_ways(start: Vector3<F64, A>, end: Vector3<F64, A>) {
+  require is_small(end), is_near(start, end, 1e-11)
+
+  claim is_near(end, start, 2e-10)
 }
 
 proof fn orthonormal_axes_keep_lengths(t: Transform3<F64, A, B>, vector: Vector3<F64, A>) {

@@ -28,7 +28,7 @@ proof fn the_parts_have_a_direction(t: Transform3<F64, A, B>) {
 
   spec parts = t.rotation_parts()
 
-  claim (Parts { a: parts[0], b: parts[1], c: parts[2], d: parts[3] }).is_sized(0.5, 6)
+  claim (Parts { a: parts[0], b: parts[1], c: parts[2], d: parts[3] }).is_sized(0.125, 1.5)
 }
 
 // The code tests an error against both ends, where the claim takes its magnitude.
@@ -75,7 +75,8 @@ pub proof fn it_lands_on_the_circle(vector: Vector2<F64, B>) {
 proof fn the_mean_lands_on_the_circle(x: Vector2<F64, B>, y: Vector2<F64, B>) {
   require parts2(x).are_within(1.5), parts2(y).are_within(1.5)
 
-  spec mean = Vector2<F64, B>((x.x + y.y) / (1.0 + 1.0), (x.y - y.x) / (1.0 + 1.0))
+  spec mean =
+    Vector2<F64, B>(x.x + (y.y - x.x) / (1.0 + 1.0), x.y + (0.0 - y.x - x.y) / (1.0 + 1.0))
 
   claim parts2(mean.corrected().put_on_circle()).is_unit(1e-13) by {
     it_lands_on_the_circle(mean.corrected())
