@@ -1,7 +1,7 @@
 // Fixed point as different users might write it: at any width and step, and with each way to round
 // and to overflow.
 import big { Integer }
-import geometry { Field, Scalar, SquareRoot }
+import geometry { Field, Scalar, SquareRoot, Trigonometry }
 
 pub type Overflow = panics | saturates | wraps
 
@@ -87,6 +87,12 @@ pub Number<F: Format> is Scalar, Field, SquareRoot {
   fn sqrt(self) -> Number<F> {
     Number.fitted(whole_root(Integer.from_i128(i128(@steps) * F.steps_in_one)))
   }
+}
+
+pub Number<F: Format> is Trigonometry {
+  fn sin(self) -> Number<F> { Number(@float().sin()) }
+  fn cos(self) -> Number<F> { Number(@float().cos()) }
+  fn atan2(self, x: Number<F>) -> Number<F> { Number(@float().atan2(x.float())) }
 }
 
 // The square root, rounded down.

@@ -232,3 +232,26 @@ test "so are a quaternion and its pose" (seed: u64) { check_everywhere(seed, :so
 test "what isn't a rotation is refused in each format" (seed: u64) {
   check_everywhere(seed, :refusals)
 }
+
+// 3.29 holds pi, which is all the room that these need.
+type Roomy = Split<Panicking, 3, 29>
+
+test "angles and blends are right in 3.29" (seed: u64) {
+  var rng = random.new(seed)
+  first = solid_pose(edit rng)
+  pose = first.converted(Number<Roomy>.new)
+  check_steps([pose.rotation.angle()], [first.rotation.angle()], 16)
+
+  angles = pose.rotation.roll_pitch_yaw()
+  remade = Turn<Roomy>.from_roll_pitch_yaw(angles.roll, angles.pitch, angles.yaw)
+  check_solid(Pose3(remade, pose.position), first)
+
+  second = solid_pose(edit rng)
+  check_solid(pose.blend(second.converted(Number<Roomy>.new), Number(1)), second)
+
+  (start, end) = (flat_pose(edit rng), flat_pose(edit rng))
+  check_flat(
+    start.converted(Number<Roomy>.new).blend(end.converted(Number<Roomy>.new), Number(1)),
+    end,
+  )
+}
