@@ -53,7 +53,7 @@
 - A transform may be refused as singular if the entries in one row of its matrix differ by more than
   the scalar's range (about 1e307 for F64, and 1e37 for F32).
 - If the axes have very different units both before and after a turn, the inverse may lose as many
-  digits as the units differ by, and isn't refused. With F64, units 1e12 apart can leave four.
+  digits as the units differ by, without a refusal. With F64, units 1e12 apart can leave four.
 - A transform with an entry above about 4e307 (8e37 for F32) is refused as `:out_of_range`.
 - A scalar doesn't have to say what its largest number is, and no trait gains a member that a user
   must write.
@@ -62,10 +62,9 @@
 - A scalar has to hold the negation of each number that it's given. So the least number of a two's
   complement type overflows, even in `normalized`. If the type wraps, a vector with that coordinate
   has it as its length.
-- With fixed point, a transform is singular if it's flattened by moving one entry up to four steps, or
-  every entry up to two. So a scale of four steps or less is refused.
+- With fixed point, a scale of four steps or less is refused as singular.
 - A fixed-point transform with an entry whose reciprocal rounds to a step or less is refused as
-  `:out_of_range`. That takes more range than 16.16 has.
+  `:out_of_range`. 16.16 and 8.24 have no such entry.
 - A quaternion is always a rotation, and there's no arithmetic on general quaternions.
 - `from_unit_parts` accepts a squared length that's within 16 of the scalar's rounding errors of 1. In
   fixed point with a step of more than 1/32, it may refuse one that's above 1.5 all the same.

@@ -41,9 +41,16 @@ A call with a * can fail with a `Refusal`: `:singular`, `:zero_length`, `:not_un
 `:out_of_range` for a number that isn't finite or an answer that T can't hold. Other calls just do
 T's arithmetic, so a NaN passes through them, and an integer that overflows panics.
 
-Overflow can only be noticed in a T that has infinities. In one that hasn't, `inverse` and `slerp`
-overflow as T's arithmetic does, if the answer or the angle is too large. A direction is found at any
-size.
+A T that has no infinities, such as fixed point, may panic, saturate or wrap when it overflows.
+Whichever it does, a direction is found at any size, and these hold:
+- **Turning.** A quaternion or a pose turns any vector whose length T holds with room for rounding.
+  In 16.16, that includes 32,000.
+- **A motion sensor's formats.** In 2.14, 2.30 and 3.29, lengths, directions, quaternions and poses are
+  right up to rounding if every input, position and answer has a length of at most 1.
+- **Inverting.** In fixed point, each entry of an inverse's axes is the exact one to the nearest step,
+  and its origin is what those entries give. Only the answer has to fit. One that doesn't is
+  `:out_of_range`, or a panic if T panics. It's worked out in big integers, which allocates and takes
+  a few microseconds, so keep an inverse that you'll need again.
 
 In 16.16 fixed point, or with that step and more bits, `length` and `distance_to` are within 8 steps
 at any size. The limit is that T has to hold the answer, which in 16.16 means less than 32,768. A
@@ -135,7 +142,8 @@ fn main() {
 - **Tolerances.** `==` is exact. `inverse` keeps track of its own rounding, through T's
   `rounding_error`, and refuses a transform that it can't tell from a singular one. So scaling by
   1e-200 inverts, and squeezing an oblique axis to 1e-16 of the others usually doesn't. With an
-  exact T, only a determinant of zero is refused. `normalized` takes any finite vector but zero.
+  exact T, only a determinant of zero is refused. In fixed point, so is a transform that four steps in
+  one entry would flatten, or two in each. `normalized` takes any finite vector but zero.
 - **A flattening can be lost to rounding.** `inverse` judges the numbers that it's given, and not
   how they were made. A turn of 30 degrees, then `scaling(1, 0)`, then turns of 10 and 80 degrees
   leaves noise where a row of zeros should be. That looks just like a very thin scale, so it's
@@ -149,6 +157,19 @@ fn main() {
 - **Changing a tag.** `point.retag<Screen>()` and `transform.retag<Page, Screen>()` keep the numbers
   and change the spaces. A constructor also takes your word for its spaces, so `identity()` between
   two of them says that they coincide.
+
+## Limits
+- Applying or composing transforms, and blending positions, need room in T for each product and
+  partial sum, even if the answer fits. So does turning a vector whose length T can't hold.
+- A call that takes or gives an angle needs room for pi and for that angle. A blend also needs room
+  for the whole turn times its fraction. So 3.29 is wide enough from 0 to 1, but 2.14 and 2.30 aren't.
+  Without the room, these calls overflow as T does.
+- An invertible transform may be refused as singular in a coarse type such as 26.6, or in floats with
+  very different units on both sides of a turn.
+- A singular transform may be inverted once it's converted to a finer scalar, which no longer takes
+  the old rounding for noise.
+- Two aliases of one type are one space. `type Page = Int` and `type Screen = Int` can be mixed, so
+  write `type Page {}`.
 
 ## What's proved
 The proofs are for Int and F64, and for converting between F32 and F64. Those for Int cover the calls
@@ -232,11 +253,20 @@ tested.
   ratio of the largest stretch to the smallest, for points and translations of about the unit size.
 - Other transforms whose numbers are singular are refused, with floats, fractions and fixed point.
   That includes three axes in an oblique plane.
+- Fixed-point inverses are within a step of the exact ones. That's tried in 16.16 and 8.24 types that
+  panic, saturate and wrap, wherever there's room for four times each entry, and in 26.6, 32.32 and
+  thousandths. In 16.16, a scaling by 0.01 to 100, before or after a turn, is inverted to within 0.5%
+  of the largest entry.
 - A scale of zero between two turns or two reflections is refused. With fixed point, so is a singular
   transform that's been rounded to a step. A flattening in any other chain may be inverted instead.
   In the tests, with F64, that inverse is at least 1e14 in size, and is right for the rounded numbers
   to within an eighth of that size.
 - Directions and quaternions have a length of 1 in F32, and over the range of 32-bit fixed point.
+- A quaternion or a pose turns a vector to within 16 rounding errors for each unit of its length, up
+  to 32,000 in 16.16 and 3.4e38 in F32.
+- In 2.14, 2.30 and 3.29 types that panic, saturate and wrap, lengths, directions and plane poses are
+  within 8 steps of F64's, and 3D poses within 32. What isn't a rotation is refused there too. Angles
+  and blends are tried in 3.29.
 - Fixed-point lengths and distances are within 8 steps, are zero only for a zero vector, and overflow
   only if the answer does. That's tried over the whole range of 16.16 types that panic, saturate and
   wrap, and of 48.16, 32.32, 8.8 and thousandths.
@@ -251,7 +281,7 @@ tested.
 - Between any two of F32, F64, 16.16 and fractions, a converted pose puts a point within 20 of the
   coarser scalar's rounding errors at 1, for coordinates within ±1, and is rigid to the new scalar's
   rounding. Its position is exactly what the conversion gives.
-- Which conversions are refused, and that infinities, NaNs and -0 come back from F64.
+- Which other conversions are refused, and that infinities, NaNs and -0 come back from F64.
 - The arithmetic of points and vectors, and what `scaling`, `translated` and a plane's `determinant`
   give.
 - The values of other lengths and of angles, which rotation `from_axis_angle`, `from_unit_parts`,
