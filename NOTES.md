@@ -2,9 +2,9 @@
 
 ## Open questions about the spec
 - The ticket asks for a fixed-point inverse whenever there's room for four times each entry, and also
-  that a singular transform stays refused. In 16.16 those clash for a 3D transform whose inverse has
-  most of its entries in the thousands (over 3,640), since two steps in each of its own entries can
-  flatten it. A flattening between two turns can leave just such numbers, so it's refused.
+  that a singular transform stays refused. In 16.16 those can clash, for a 3D transform whose
+  inverse's entries average over 3,640 in size. If two steps in each of its own entries would flatten
+  it, it's refused, since a flattening between two turns can leave just such numbers.
 
 ## Rules that must always hold
 1. A program that mixes two spaces, or composes transforms or poses whose spaces don't meet, doesn't
