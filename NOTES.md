@@ -1,70 +1,53 @@
 # Notes
 
-## Open questions about the spec
-- The ticket asks for a fixed-point inverse whenever there's room for four times each entry, and also
-  that a singular transform stays refused. In 16.16 those can clash, for a 3D transform whose
-  inverse's entries average over 3,640 in size. If two steps in each of its own entries would flatten
-  it, it's refused, since a flattening between two turns can leave just such numbers.
-
 ## Rules that must always hold
-1. A program that mixes two spaces, or composes transforms or poses whose spaces don't meet, doesn't
-   compile.
+1. A program doesn't compile if it mixes two spaces or two scalars, or composes transforms or poses
+   whose spaces don't meet. Nothing is converted unasked, and converting never changes the spaces.
 2. A tag holds no data: a point is its coordinates and nothing more.
-3. Applying a composed transform gives what applying its parts in turn gives, up to rounding.
-4. An inverse undoes its transform, up to rounding that grows near singularity.
-5. Inverting a singular transform or normalizing a zero vector is refused. Neither ever hands back an
-   infinity or a NaN.
-6. A translation moves points and leaves vectors alone.
-7. A rotation never stretches or mirrors what it turns. It turns any vector or point whose length
-   the scalar holds with room for rounding, which in 16.16 includes 32,000.
-8. In 16.16 fixed point, a length or a distance of up to 32,000 is right to within 8 steps, whatever
-   the scalar does on overflow. With that step and more bits, so is any that the scalar can hold.
-9. Only a zero vector has a length of zero.
-10. However many poses are composed, inverted or blended, the result never stretches or mirrors,
-    beyond rounding that doesn't grow with the chain. Setting its numbers so that it would doesn't
-    compile.
-11. A pose does what its transform does, a composed pose applies its parts in turn, and its inverse
-    undoes it, all up to rounding. With exact fractions, they're exact.
-12. A pose that's made from a transform has exactly its position, and no entry of its axes is more
-    than four tolerances from the transform's, apart from rounding. A finite transform that isn't
-    rigid is refused as that, however large its entries are, in fixed point too.
-13. Reading roll, pitch and yaw is never refused, and they make the same rotation at any pitch. No
+3. A translation moves points and leaves vectors alone.
+4. A composed transform or pose gives what its parts give in turn, and a pose gives what its
+   transform gives. Both hold up to rounding, and so exactly with fractions.
+5. An inverse undoes its transform or pose, exactly with fractions, and otherwise up to rounding that
+   grows near singularity. In fixed point, each entry of a transform's inverse axes is the stored
+   numbers' exact one, to the nearest step, whatever the scalar does on overflow. Its origin is what
+   those entries give, to the nearest step, and only the answer has to fit. So in 16.16, a scaling by
+   0.01 to 100, before or after a turn, is inverted to within 0.5% of the largest entry.
+6. Inverting a singular transform or normalizing a zero vector is refused, and neither ever hands back
+   an infinity or a NaN. A fixed-point transform that two steps in each entry would flatten is
+   singular, even if its inverse would fit.
+7. A rotation or a pose never stretches or mirrors, however many are composed, inverted, blended or
+   converted. That holds up to its own scalar's rounding, which doesn't grow with the chain, and
+   setting its numbers so that it would doesn't compile. It turns any vector or point whose length the
+   scalar holds with room for rounding, which in 16.16 includes 32,000.
+8. Only a zero vector has a length of zero. In 16.16, a length or a distance of up to 32,000 is right
+   to within 8 steps, whatever the scalar does on overflow. With that step and more bits, so is any
+   that the scalar can hold.
+9. A pose that's made from a transform has exactly its position, and no entry of its axes is more
+   than four tolerances from the transform's, apart from rounding. A finite transform that isn't
+   rigid is refused as that, however large its entries are, in fixed point too.
+10. Reading roll, pitch and yaw is never refused, and they make the same rotation at any pitch. No
     coordinate of a turned unit vector differs by more than 1e-12 with F64, or 2e-5 with F32.
-14. Converting to another scalar never changes a value's spaces. Nothing is converted unasked, so a
-    program that mixes two scalars doesn't compile.
-15. Each number of a converted point, vector or transform, or of a converted pose's position, is
-    exactly what the conversion gives. So from F32 to F64 and back, they're exactly as they were.
-16. A converted quaternion or pose puts a point where the original does, up to the coarser scalar's
-    rounding. Rules 7, 10 and 11 hold for it at the new scalar's rounding, so exactly with fractions.
-    A conversion that changes units is refused.
-17. In 2.14, 2.30 and 3.29, lengths, directions, quaternions and poses are right up to rounding,
+11. Each number of a converted point, vector or transform, or of a converted pose's position, is
+    exactly what the conversion gives. So from F32 to F64 and back, they're exactly as they were. A
+    converted quaternion or pose puts a point where the original does, up to the coarser scalar's
+    rounding, and obeys the other rules at the new scalar's. It refuses a change of units.
+12. In 2.14, 2.30 and 3.29, lengths, directions, quaternions and poses are right up to rounding,
     whatever the scalar does on overflow, if every input, position and answer has a length of at
     most 1. Only a call that blends, or that takes or gives an angle, may need room for 2.
-18. In fixed point, each entry of an inverse's axes is the stored numbers' exact one, to the nearest
-    step, whatever the scalar does on overflow. Its origin is what those entries give, to the nearest
-    step. Only the answer has to fit. So in 16.16, a scaling by 0.01 to 100, before or after a turn,
-    is inverted to within 0.5% of the largest entry.
 
 ## Other rules
-- A transform is singular if rounding can't tell it from one that flattens its space. One that's
-  merely small is inverted.
-- An inverse is judged from the numbers in the transform. If earlier rounding has already turned a
-  flattening into a very thin scale along an axis, that scale is inverted.
 - A transform may be refused as singular if the entries in one row of its matrix differ by more than
   the scalar's range (about 1e307 for F64, and 1e37 for F32).
 - If the axes have very different units both before and after a turn, the inverse may lose as many
   digits as the units differ by, without a refusal. With F64, units 1e12 apart can leave four.
-- A transform with an entry above about 4e307 (8e37 for F32) is refused as `:out_of_range`.
-- A scalar doesn't have to say what its largest number is, and no trait gains a member that a user
-  must write.
-- A scalar whose `rounding_error` is above zero, and no larger at 1 than at 0, is taken to be fixed
-  point, with that as its step.
+- A transform with an entry above about 4e307 (8e37 for F32) is refused as `:out_of_range`. So is a
+  fixed-point one with an entry whose reciprocal rounds to a step or less. 16.16 and 8.24 have no such
+  entry.
+- A scalar doesn't have to say what its largest number is. If its `rounding_error` is above zero, and
+  no larger at 1 than at 0, it's taken to be fixed point, with that as its step.
 - A scalar has to hold the negation of each number that it's given. So the least number of a two's
   complement type overflows, even in `normalized`. If the type wraps, a vector with that coordinate
   has it as its length.
-- With fixed point, a scale of four steps or less is refused as singular.
-- A fixed-point transform with an entry whose reciprocal rounds to a step or less is refused as
-  `:out_of_range`. 16.16 and 8.24 have no such entry.
 - A quaternion is always a rotation, and there's no arithmetic on general quaternions.
 - `from_unit_parts` accepts a squared length that's within 16 of the scalar's rounding errors of 1. In
   fixed point with a step of more than 1/32, it may refuse one that's above 1.5 all the same.
@@ -74,8 +57,8 @@
 - A pose is made with any position, even one that isn't finite, as a translation is. But `blend` is
   refused as `:out_of_range` if the position or the angle that it works out isn't finite, as with a
   huge fraction.
-- A blended position is the points' `lerp`. So T has to hold each end times its share, which outside
-  0 to 1 may be more than the answer.
+- A blended position needs the scalar to hold each end times its share, which outside 0 to 1 may be
+  more than the answer.
 - A heading, a roll or a yaw of half a turn may be read as pi or as -pi.
 - A pitch is read as exactly pi/2 or -pi/2, with a roll of 0, if its cosine is at most 16 of the
   scalar's rounding errors at 1. That's 3.6e-15 for F64, 1.9e-6 for F32, and 16 steps in fixed point.
@@ -84,5 +67,3 @@
   quaternion or a pose that goes to a finer scalar and back may differ in its last digits.
 - A rotation's conversion is also called on 1. If only that answer isn't finite, the refusal is
   `:not_unit`. A conversion that keeps 1 but isn't a rounding, such as `abs`, isn't noticed.
-- A position that's too large for a scalar with no infinity isn't refused when a pose is converted.
-  It panics, saturates or wraps as the conversion does.
