@@ -169,6 +169,13 @@ test "a pose is refused if a coordinate of its position isn't finite once it's c
   }
 }
 
+test "a position that's too large for fixed point overflows as the conversion does" {
+  far = Pose2<F64, Page, Page>(0, Point2(40_000, 1))
+  expect far.converted(Number<Wrapping>.new).position == Point2(Number(-25_536), Number(1))
+  expect far.converted(Number<Saturating>.new).position
+    == Point2(Number { steps: 0x7fff_ffff }, Number(1))
+}
+
 test "a pose is refused if the conversion spoils its rotation" {
   flat = Pose2<F64, Page, Page>(0, Point2(1, 1))
   solid = Pose3<F64, Page, Page>(Quaternion.identity(), Point3(1, 1, 1))

@@ -1,6 +1,8 @@
 // Fixed-point inverses that fit their scalar, though the products on the way to them don't.
 import geometry { Point2, Point3, Scalar, Vector2, Vector3 }
 import random { Rng }
+import sim
+import tasks
 import ./formats { Format, Number, Panicking, Saturating, Split, Wrapping }
 import ./samples { Flat, Solid, number, squeeze2, squeeze3, turn_or_corner, vector2, vector3 }
 import ./scalars { Fraction, fraction }
@@ -183,4 +185,77 @@ test "any scaling from 0.01 to 100, before or after a turn, is inverted to withi
   check_uneven<Panicking>(seed)
   check_uneven<Saturating>(seed)
   check_uneven<Wrapping>(seed)
+}
+
+// Counts of steps, as the numbers that they stand for.
+fn stepped<F: Format>(counts: [Int]) -> List<F64> {
+  counts.map(count => F64(count) / F64(F.steps_in_one))
+}
+
+// Takes nine counts of steps, and renames x, y and z to y, z and x in both spaces, `turns` times.
+fn cycled<F: Format>(axes: [Int], turns: Int) -> Solid<Number<F>> {
+  counts = List.filled_by(9, at => axes[(at / 3 + 2 * turns) % 3 * 3 + (at + 2 * turns) % 3])
+  solid<F>(stepped<F>(counts + [0, 0, 0]))
+}
+
+fn check_edge_of_singular<F: Format>(turns: Int) {
+  flattened = [32770, -16382, 16382, -16382, 32770, 16382, 16382, 16382, 32770]
+  expect cycled<F>(flattened, turns).inverse() fails :singular
+
+  clear = [32771, -16381, 16381, -16381, 32771, 16381, 16381, 16381, 32771]
+  inverse = numbers3(cycled<F>(clear, turns).inverse())
+  axis = inverse[3 * turns..3 * turns + 3]
+  expect [0, 1, 2].map(at => axis[(at + turns) % 3].steps) == [159131117, 159043736, -159043736]
+}
+
+test "what two steps in each entry would flatten is refused, though its inverse would fit" {
+  turns = each(0..3)
+  check_edge_of_singular<Panicking>(turns)
+  check_edge_of_singular<Saturating>(turns)
+  check_edge_of_singular<Wrapping>(turns)
+}
+
+fn squashed<F: Format>(height: F64) -> Solid<Number<F>> {
+  solid<F>([1, 0, 0, 0, 1, 0, 0, 0, 0.25, 0, 0, height])
+}
+
+fn check_far_origin<F: Format>() {
+  expect squashed<F>(8000).inverse() == solid<F>([1, 0, 0, 0, 1, 0, 0, 0, 4, 0, 0, -32000])
+}
+
+test "an inverse's origin can be near the end of 16.16" {
+  check_far_origin<Panicking>()
+  check_far_origin<Saturating>()
+  check_far_origin<Wrapping>()
+}
+
+test "an origin past the end of 16.16 is refused, or panics if the scalar does" {
+  expect squashed<Saturating>(10_000).inverse() fails :out_of_range
+  expect squashed<Wrapping>(10_000).inverse() fails :out_of_range
+
+  sim.allow_panics(1)
+  too_far = squashed<Panicking>(10_000)
+  expect tasks.isolated(() => too_far.inverse()) fails tasks.StopReport { .. }
+}
+
+fn check_ties<F: Format>() {
+  origin = flat<F>(stepped<F>([131072, 0, 0, 131072, 1, -3])).inverse().origin
+  expect origin.x.steps == -1 and origin.y.steps == 2
+}
+
+test "a tie in an inverse's origin is rounded away from zero" {
+  check_ties<Panicking>()
+  check_ties<Saturating>()
+  check_ties<Wrapping>()
+}
+
+fn check_narrow_inverse<F: Format>() {
+  inverse = flat<F>([0, 0.75, -1.25, 0, 0.25, 0.25]).inverse()
+  expect numbers2(inverse).map(entry => entry.steps) == [0, -13107, 21845, 0, -5461, 3277]
+}
+
+test "a transform is inverted in 2.14, which can't hold 2" {
+  check_narrow_inverse<Split<Panicking, 2, 14>>()
+  check_narrow_inverse<Split<Saturating, 2, 14>>()
+  check_narrow_inverse<Split<Wrapping, 2, 14>>()
 }

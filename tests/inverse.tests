@@ -144,6 +144,13 @@ test "an inverse that the scalar can't hold is refused" {
   expect far.inverse() fails :out_of_range
 }
 
+test "an entry is refused once it's so large that its reciprocal loses its digits" {
+  expect Flat<F64>.scaling(4e307, 1).inverse() == Flat<F64>.scaling(1 / 4e307, 1)
+  expect Flat<F64>.scaling(1e308, 1).inverse() fails :out_of_range
+  expect Flat<F32>.scaling(8e37, 1).inverse() == Flat<F32>.scaling(1 / F32(8e37), 1)
+  expect Flat<F32>.scaling(1e38, 1).inverse() fails :out_of_range
+}
+
 test "whatever the numbers, an inverse is finite or refused" (solid: Solid<F64>) {
   inverse = solid.inverse() catch _ { return }
   for column in [inverse.x_axis, inverse.y_axis, inverse.z_axis, inverse.origin.from_origin()] {
