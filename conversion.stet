@@ -60,10 +60,8 @@ pub fn Quaternion.converted<T: Scalar, From, To, New: Field>(
   self,
   convert: fn(T) -> New,
 ) -> Quaternion<New, From, To> fails Refusal {
-  rough = Quaternion<New, From, To>.joined(convert(@w), @vector_part().converted(convert))
-  excess = converted_excess([rough.w, rough.x, rough.y, rough.z])
-  check_units(convert)
-  if is_within(excess, unit_tolerance()) { rough } else { rough.corrected().put_on_sphere() }
+  [w, x, y, z] = as_rotation([convert(@w), convert(@x), convert(@y), convert(@z)], convert)
+  Quaternion { w, x, y, z }
 }
 
 // A pose's position is converted as a point is, and its rotation as a quaternion is.
@@ -73,16 +71,8 @@ pub fn Pose2.converted<T: Scalar, From, To, New: Field>(
 ) -> Pose2<New, From, To> fails Refusal {
   position = @position.converted(convert)
   if not are_finite([position.x, position.y]) { fail :out_of_range }
-  rough = @x_axis.converted(convert)
-  excess = converted_excess([rough.x, rough.y])
-  check_units(convert)
-  x_axis = if is_within(excess, unit_tolerance()) {
-    rough
-  } else {
-    rough.corrected().put_on_circle()
-  }
-
-  Pose2 { x_axis, position }
+  [x, y] = as_rotation([convert(@x_axis.x), convert(@x_axis.y)], convert)
+  Pose2 { x_axis: Vector2(x, y), position }
 }
 
 pub fn Pose3.converted<T: Scalar, From, To, New: Field>(
@@ -94,18 +84,20 @@ pub fn Pose3.converted<T: Scalar, From, To, New: Field>(
   Pose3(@rotation.converted(convert), position)
 }
 
-// How far the squared length of a rotation's converted numbers is above 1. If that's more than
-// rounding could explain, they're refused, since correcting them would give another rotation.
-fn converted_excess<T: Field, n>(numbers: [T; n]) -> T fails Refusal {
-  if not are_finite(numbers) { fail :out_of_range }
+// Takes what `convert` gave for a rotation's numbers, and restores their length if it has to. If
+// that's further from 1 than rounding could explain, they're refused, since restoring it would give
+// another rotation.
+fn as_rotation<T: Scalar, New: Field, n>(take rough: [New; n], convert: fn(T) -> New) -> [New; n]
+    fails Refusal {
+  require n >= 2
 
-  // Numbers that are far too large are refused first, since their squares might overflow.
-  half = halved(T.one())
-  if not numbers.all(number => is_within(number, T.one().plus(half))) { fail :not_unit }
-  if not has_room_to_square(numbers) { fail :not_unit }
-  excess = sum_of_squares(numbers).minus(T.one())
+  if not are_finite(rough) { fail :out_of_range }
+  half = halved(New.one())
+  if not can_square(rough, half) { fail :not_unit }
+  excess = excess_of(rough)
   if not is_within(excess, half) { fail :not_unit }
-  excess
+  check_units(convert)
+  if is_within(excess, unit_tolerance()) { rough } else { restored(rough) }
 }
 
 // A conversion that changes units scales a rotation's numbers, and restoring their length would
@@ -115,21 +107,4 @@ fn check_units<T: Scalar, New: Field>(convert: fn(T) -> New) fails Refusal {
   one = convert(T.one())
   (low, high) = (New.one().minus(unit_tolerance()), New.one().plus(unit_tolerance()))
   if not one.is_finite() or one.is_less(low) or high.is_less(one) { fail :not_unit }
-}
-
-// What put_on_circle does, for four parts. In exact fractions, `corrected` only ever gets nearer to
-// a length of 1, and this reaches it.
-internal fn Quaternion.put_on_sphere<T: Field, From, To>(self) -> Quaternion<T, From, To> {
-  if is_fixed_point<T>() {
-    [w, x, y, z] = settled([@w, @x, @y, @z])
-    return Quaternion { w, x, y, z }
-  }
-
-  slopes = divided([@x, @y, @z], T.one().plus(magnitude(@w)))
-  squared = sum_of_squares(slopes)
-  [w, x, y, z] = divided(
-    [T.one().minus(squared), doubled(slopes[0]), doubled(slopes[1]), doubled(slopes[2])],
-    T.one().plus(squared),
-  )
-  Quaternion { w: if @w.is_less(T.zero()) { negative(w) } else { w }, x, y, z }
 }

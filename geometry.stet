@@ -9,7 +9,7 @@ pub module
 import big { Integer, Nat }
 
 part scalar, vector2, vector3, transform2, transform3, quaternion, matrix, length, fixed_length
-part pose2, pose3, rigid, roll_pitch_yaw, conversion, fixed_inverse, steps
+part pose2, pose3, rigid, roll_pitch_yaw, conversion, fixed_inverse, steps, unit_length
 part proofs/matrix
 
 // Why an operation has no answer.

@@ -64,26 +64,6 @@ fn shrinkage<T: Field>() -> T {
   T.one().minus(quarter).minus(quartered(quarter))
 }
 
-// The factor that brings a length that's nearly 1 back to 1, by one step of Newton's method. That
-// needs no square root, and changes nothing if the length is exactly 1.
-fn correction_for<T: Field, n>(numbers: [T; n]) -> T {
-  excess = sum_of_squares(numbers).minus(T.one())
-  T.one().minus(halved(excess))
-}
-
-// Corrects numbers whose squared length is within 1/2 of 1, until only rounding is left. Each pass
-// doubles the good digits, so eight are more than any fixed point needs.
-fn settled<T: Field, n>(numbers: [T; n]) -> [T; n] {
-  var parts = copy numbers
-  for _ in 0..8 {
-    factor = correction_for(parts)
-    parts = multiplied(parts, factor)
-    if is_within(factor.minus(T.one()), unit_tolerance()) { break }
-  }
-
-  parts
-}
-
 // Whether a number is above zero, and has as many significant digits as 1 does.
 fn has_full_precision<T: Field>(number: T) -> Bool {
   // Fixed point may round the product below up to a step, however small the number is.

@@ -86,8 +86,3 @@ pub fn Pose2.to_transform(self) -> Transform2<T, From, To> {
 pub fn Pose2.retag<T: Scalar, From, To, NewFrom, NewTo>(self) -> Pose2<T, NewFrom, NewTo> {
   Pose2 { x_axis: @x_axis.retag(), position: @position.retag() }
 }
-
-// Brings a length that's nearly 1 back to 1.
-internal fn Vector2.corrected<T: Field, Space>(self) -> Vector2<T, Space> {
-  @times(correction_for([@x, @y]))
-}

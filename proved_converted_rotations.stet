@@ -6,7 +6,7 @@ import ./proved { A, B }
 import ./proved_directions { Parts, parts2, parts3, parts4 }
 import ./proved_float_rotations { is_unit, newton_factor }
 import ./proved_poses2 { is_rigid }
-import ./proved_rigid { it_lands_on_the_circle }
+import ./proved_rigid { it_lands_on_the_circle, projected2 }
 
 part proofs/converted_rotations
 

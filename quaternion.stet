@@ -53,13 +53,14 @@ pub fn Quaternion.from_unit_parts<T: Field, From, To>(
 ) -> Quaternion<T, From, To> fails Refusal {
   if not are_finite([w, x, y, z]) { fail :out_of_range }
 
-  // The squared length may be 16 rounding errors from 1. Parts that are far too large are refused
-  // first, since their squares might overflow.
+  // As in from_parts, a two's complement type's least number overflows when its size is taken.
+  sizes = [magnitude(w), magnitude(x), magnitude(y), magnitude(z)]
   allowed = unit_tolerance<T>()
-  if T.one().plus(allowed).is_less(largest_magnitude([w, x, y, z])) { fail :not_unit }
-  if not has_room_to_square([w, x, y, z]) { fail :not_unit }
-  if allowed.is_less(magnitude(sum_of_squares([w, x, y, z]).minus(T.one()))) { fail :not_unit }
-  Quaternion<T, From, To> { w, x, y, z }.corrected()
+  if not can_square(sizes, allowed) { fail :not_unit }
+  excess = excess_of([w, x, y, z])
+  if not is_within(excess, allowed) { fail :not_unit }
+  unit = multiplied([w, x, y, z], correction_for(excess))
+  Quaternion { w: unit[0], x: unit[1], y: unit[2], z: unit[3] }
 }
 
 pub fn Quaternion.apply_to_vector(self, vector: Vector3<T, From>) -> Vector3<T, To> {
@@ -132,9 +133,6 @@ pub fn Quaternion.retag<T: Scalar, From, To, NewFrom, NewTo>(
   Quaternion { w: @w, x: @x, y: @y, z: @z }
 }
 
-// How far rounding is taken to move a product of a quaternion's parts: 16 rounding errors.
-fn unit_tolerance<T: Field>() -> T { doubled(doubled(doubled(doubled(T.one().rounding_error())))) }
-
 internal fn Quaternion.joined(w: T, vector_part: Vector3<T, From>) -> Quaternion<T, From, To> {
   Quaternion { w, x: vector_part.x, y: vector_part.y, z: vector_part.z }
 }
@@ -159,10 +157,4 @@ internal fn Quaternion.raw_then<T: Scalar, From, To, Next>(
   second = next.vector_part().retag<From>()
   w = @w.times(next.w).minus(first.dot(second))
   Quaternion.joined(w, first.times(next.w).plus(second.times(@w)).plus(second.cross(first)))
-}
-
-// Brings a length that's nearly 1 back to 1.
-internal fn Quaternion.corrected<T: Field, From, To>(self) -> Quaternion<T, From, To> {
-  factor = correction_for([@w, @x, @y, @z])
-  Quaternion.joined(@w.times(factor), @vector_part().times(factor))
 }

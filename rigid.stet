@@ -14,8 +14,8 @@ pub fn Pose2.from_transform<T: Field, From, To>(
   if not is_positive(transform.determinant()) { fail :not_rigid }
 
   // Each axis says where the x axis should be, and the nearest rotation is halfway between them.
-  mean = Vector2<T, To>(midway(x.x, y.y), midway(x.y, negative(y.x)))
-  Pose2 { x_axis: mean.corrected().put_on_circle(), position: origin }
+  [cos, sin] = restored([midway(x.x, y.y), midway(x.y, negative(y.x))])
+  Pose2 { x_axis: Vector2(cos, sin), position: origin }
 }
 
 // Takes a transform that doesn't mirror, if each axis's squared length is within `tolerance` of 1,
@@ -50,11 +50,9 @@ fn check_sizes<T: Field, n>(axes: [[T; n]; n], origin: [T; n], tolerance: T) fai
     fail :out_of_range
   }
 
-  // No tolerance allows an entry beyond 1.5, and its square might overflow. So might its magnitude,
-  // if it's the least number of a two's complement type.
-  limit = T.one().plus(halved(T.one()))
-  if not axes.all(axis => axis.all(entry => is_within(entry, limit))) { fail :not_rigid }
-  if not axes.all(axis => has_room_to_square(axis)) { fail :not_rigid }
+  // No tolerance allows an entry beyond 1.5.
+  half = halved(T.one())
+  if not axes.all(axis => can_square(axis, half)) { fail :not_rigid }
 }
 
 // Whether a number is from 0 to 1/8, which T itself may only be able to round.
@@ -72,22 +70,6 @@ fn midway<T: Field>(start: T, end: T) -> T { start.plus(halved(end.minus(start))
 
 fn is_within<T: Field>(number: T, limit: T) -> Bool {
   not (number.is_less(negative(limit)) or limit.is_less(number))
-}
-
-// Moves a vector whose length is nearly 1 to a nearby one whose length is exactly 1, apart from
-// rounding. That's (1, 0) or (-1, 0), reflected in the line that's halfway from there to the
-// vector.
-internal fn Vector2.put_on_circle<T: Field, Space>(self) -> Vector2<T, Space> {
-  // The reflection needs room for 2, and fixed point only has to come within its rounding.
-  if is_fixed_point<T>() {
-    [x, y] = settled([@x, @y])
-    return Vector2(x, y)
-  }
-
-  slope = @y.over(T.one().plus(magnitude(@x)))
-  squared = slope.times(slope)
-  [x, y] = divided([T.one().minus(squared), doubled(slope)], T.one().plus(squared))
-  Vector2(if @x.is_less(T.zero()) { negative(x) } else { x }, y)
 }
 
 // A multiple of the w, x, y and z of a transform that only turns, by Shepperd's method. Each row is

@@ -6,10 +6,15 @@ spec fn rough(turn: Quaternion<F32, A, B>) -> Quaternion<F64, A, B> {
   Quaternion.joined(F64(turn.w), Vector3(F64(turn.x), F64(turn.y), F64(turn.z)))
 }
 
+spec fn projected4(turn: Quaternion<F64, A, B>) -> Parts {
+  unit = geometry.projected([turn.w, turn.x, turn.y, turn.z])
+  Parts { a: unit[0], b: unit[1], c: unit[2], d: unit[3] }
+}
+
 proof fn it_lands_on_the_sphere(turn: Quaternion<F64, A, B>) {
   require parts4(turn).are_within(10)
 
-  claim is_unit(turn.put_on_sphere()) by {
+  claim projected4(turn).is_unit(1e-13) by {
     run = 1.0 + magnitude(turn.w)
     a_slope_is_bounded(turn.x, turn.w)
     a_slope_is_bounded(turn.y, turn.w)
@@ -50,25 +55,25 @@ proof fn a_near_unit_is_small(parts: Parts) {
 proof fn restoring_barely_moves_it2(axis: Vector2<F64, B>) {
   require parts2(axis).is_unit(3e-6), parts2(axis).are_within(1.1)
 
-  claim are_near(parts2(axis.corrected().put_on_circle()), parts2(axis), 2e-6) by {
+  claim are_near(projected2(axis.corrected()), parts2(axis), 2e-6) by {
     squared = 0.0 + axis.x * axis.x + axis.y * axis.y
     the_factor_is_slight(squared)
     scaling_is_slight2(axis, newton_factor(squared))
     a_near_unit_is_small(parts2(axis.corrected()))
     the_circle_is_near(axis.corrected())
-    gaps_add_up(parts2(axis.corrected().put_on_circle()), parts2(axis.corrected()), parts2(axis))
+    gaps_add_up(projected2(axis.corrected()), parts2(axis.corrected()), parts2(axis))
   }
 }
 
 proof fn restoring_barely_moves_it3(turn: Quaternion<F64, A, B>) {
   require parts4(turn).is_unit(3e-6), parts4(turn).are_within(1.1)
 
-  claim are_near(parts4(turn.corrected().put_on_sphere()), parts4(turn), 2e-6) by {
+  claim are_near(projected4(turn.corrected()), parts4(turn), 2e-6) by {
     the_factor_is_slight(parts4(turn).squared_length())
     scaling_is_slight3(parts4(turn), newton_factor(parts4(turn).squared_length()))
     a_near_unit_is_small(parts4(turn.corrected()))
     the_sphere_is_near(turn.corrected())
-    gaps_add_up(parts4(turn.corrected().put_on_sphere()), parts4(turn.corrected()), parts4(turn))
+    gaps_add_up(projected4(turn.corrected()), parts4(turn.corrected()), parts4(turn))
   }
 }
 
@@ -106,13 +111,13 @@ proof fn scaling_is_slight3(start: Parts, factor: F64) {
 proof fn the_circle_is_near(axis: Vector2<F64, B>) {
   require parts2(axis).is_unit(1e-9), parts2(axis).are_within(1.1)
 
-  claim are_near(parts2(axis.put_on_circle()), parts2(axis), 1e-7)
+  claim are_near(projected2(axis), parts2(axis), 1e-7)
 }
 
 proof fn the_sphere_is_near(turn: Quaternion<F64, A, B>) {
   require parts4(turn).is_unit(1e-9), parts4(turn).are_within(1.1)
 
-  claim are_near(parts4(turn.put_on_sphere()), parts4(turn), 1e-7) by {
+  claim are_near(projected4(turn), parts4(turn), 1e-7) by {
     squared = squared_slope(parts4(turn))
     the_slope_fits(parts4(turn))
     w_is_kept(turn.w, squared)
@@ -128,7 +133,7 @@ spec fn squared_slope(unit: Parts) -> F64 {
   0.0 + x * x + y * y + z * z
 }
 
-// On the sphere, the two divisors in put_on_sphere multiply to 2, which its doubling undoes.
+// On the sphere, the two divisors in `projected` multiply to 2, which its doubling undoes.
 spec fn fits(w: F64, squared: F64) -> Bool {
   w.abs() <= 1.1
     and 0 <= squared <= 4

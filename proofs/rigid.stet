@@ -66,10 +66,15 @@ proof fn plane_errors_are_judged_alike(
   claim is_judged_alike(axis.dot(next), tolerance)
 }
 
+pub spec fn projected2(vector: Vector2<F64, B>) -> Parts {
+  unit = geometry.projected([vector.x, vector.y])
+  Parts { a: unit[0], b: unit[1] }
+}
+
 pub proof fn it_lands_on_the_circle(vector: Vector2<F64, B>) {
   require parts2(vector).are_within(10)
 
-  claim parts2(vector.put_on_circle()).is_unit(1e-13)
+  claim projected2(vector).is_unit(1e-13)
 }
 
 proof fn the_mean_lands_on_the_circle(x: Vector2<F64, B>, y: Vector2<F64, B>) {
@@ -78,7 +83,5 @@ proof fn the_mean_lands_on_the_circle(x: Vector2<F64, B>, y: Vector2<F64, B>) {
   spec mean =
     Vector2<F64, B>(x.x + (y.y - x.x) / (1.0 + 1.0), x.y + (0.0 - y.x - x.y) / (1.0 + 1.0))
 
-  claim parts2(mean.corrected().put_on_circle()).is_unit(1e-13) by {
-    it_lands_on_the_circle(mean.corrected())
-  }
+  claim projected2(mean.corrected()).is_unit(1e-13) by { it_lands_on_the_circle(mean.corrected()) }
 }
