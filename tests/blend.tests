@@ -2,7 +2,7 @@ import geometry { Point2, Point3, Pose2, Pose3, Quaternion, Vector3 }
 import math { pi }
 import random
 import ./samples { number, pose2, pose3 }
-import ./scalars { Fixed32, fixed32 }
+import ./scalars { Fixed, fixed }
 import ./spaces { Page }
 
 type Flat = Pose2<F64, Page, Page>
@@ -117,14 +117,14 @@ test "no mix of composing, inverting and blending begins to stretch or mirror" {
 
 // Turning this position about the origin would overflow, and a blend has no need to.
 test "a fixed-point blend works in the far corner of the range" {
-  far = fixed32(30_000)
-  corner = Point2<Fixed32, Page>(far, far)
-  start = Pose2<Fixed32, Page, Page>(fixed32(0), corner)
-  flat = start.blend(Pose2(fixed32(1.5), corner), fixed32(0.5))
+  far = fixed(30_000)
+  corner = Point2<Fixed, Page>(far, far)
+  start = Pose2<Fixed, Page, Page>(fixed(0), corner)
+  flat = start.blend(Pose2(fixed(1.5), corner), fixed(0.5))
   expect flat.position == corner and flat.heading().float().is_near(0.75, 1e-3)
 
-  turn = Quaternion<Fixed32, Page, Page>.from_axis_angle(Vector3.unit_z(), fixed32(1.5))
-  end = Pose3(turn, Point3<Fixed32, Page>(far, far, far))
-  solid = Pose3 { ..end, rotation: Quaternion.identity() }.blend(end, fixed32(0.5))
+  turn = Quaternion<Fixed, Page, Page>.from_axis_angle(Vector3.unit_z(), fixed(1.5))
+  end = Pose3(turn, Point3<Fixed, Page>(far, far, far))
+  solid = Pose3 { ..end, rotation: Quaternion.identity() }.blend(end, fixed(0.5))
   expect solid.position == end.position and solid.rotation.angle().float().is_near(0.75, 1e-3)
 }

@@ -3,7 +3,7 @@ import math { pi }
 import random
 import ./formats { Format, Number, Panicking, Saturating, Wrapping }
 import ./samples { point2, point3, pose2, pose3 }
-import ./scalars { Fixed32, Fraction, exactly, fraction }
+import ./scalars { Fraction, exactly, fraction }
 import ./spaces { Page }
 
 type Turn<T: Scalar> = Quaternion<T, Page, Page>
@@ -141,8 +141,6 @@ test "a pose in fractions works in F64" {
   expect moved.distance_to(Point3(-6, 26, 3)) <= 1e-12
 }
 
-fn nearest_step(number: F64) -> Fixed32 { Fixed32 { steps: Number<Panicking>(number).steps } }
-
 test "an F64 plane pose works in F32 and in fixed point" {
   pose = Pose2<F64, Page, Page>(pi / 6, Point2(2, 3))
   single = pose.converted(F32)
@@ -150,11 +148,11 @@ test "an F64 plane pose works in F32 and in fixed point" {
   expect single.heading().is_near(0.5235988, 1e-5)
   expect single.apply_to_point(Point2(2, 0)).distance_to(Point2(3.7320508, 4)) <= 1e-5
 
-  fixed = pose.converted(nearest_step)
-  moved = fixed.apply_to_point(Point2(nearest_step(2), nearest_step(0)))
-  expect fixed.position == Point2<Fixed32, Page>(nearest_step(2), nearest_step(3))
+  fixed = pose.converted(Number<Panicking>.new)
+  moved = fixed.apply_to_point(Point2(Number(2), Number(0)))
+  expect fixed.position == Point2<Number<Panicking>, Page>(Number(2), Number(3))
   expect fixed.heading().float().is_near(0.5235988, 1e-3)
-  expect moved.converted(Fixed32.float).distance_to(Point2(3.7320508, 4)) <= 1e-3
+  expect moved.converted(Number<Panicking>.float).distance_to(Point2(3.7320508, 4)) <= 1e-3
 }
 
 test "a pose is refused if a coordinate of its position isn't finite once it's converted" {

@@ -1,34 +1,34 @@
 // Directions in a scalar that has no infinity, and can't hold the square of most of its numbers.
 import geometry { Quaternion, Vector2, Vector3 }
-import ./scalars { Fixed32, Steps, fixed32 }
+import ./scalars { Fixed, Steps, fixed }
 import ./spaces { Page }
 
-type Flat = Vector2<Fixed32, Page>
-type Solid = Vector3<Fixed32, Page>
-type Turn = Quaternion<Fixed32, Page, Page>
+type Flat = Vector2<Fixed, Page>
+type Solid = Vector3<Fixed, Page>
+type Turn = Quaternion<Fixed, Page, Page>
 
 test "a vector is normalized though its squares don't fit the scalar" {
-  expect Flat(fixed32(300), fixed32(400)).normalized() == Flat(fixed32(0.6), fixed32(0.8))
+  expect Flat(fixed(300), fixed(400)).normalized() == Flat(fixed(0.6), fixed(0.8))
 }
 
 test "parts whose squares don't fit the scalar aren't unit parts" {
-  expect Turn.from_unit_parts(fixed32(256), fixed32(1), fixed32(0), fixed32(0)) fails :not_unit
+  expect Turn.from_unit_parts(fixed(256), fixed(1), fixed(0), fixed(0)) fails :not_unit
 }
 
 const step = 1.0 / 65536
 
 // Each check is tried on the drawn numbers, and on their halves, quarters and so on down to zero.
-fn at_every_size(steps: [Steps], check: fn([Fixed32])) {
+fn at_every_size(steps: [Steps], check: fn([Fixed])) {
   for halvings in 0..=31 {
-    check(steps.map(count => Fixed32 { steps: count / 2.pow(halvings) }))
+    check(steps.map(count => Fixed { steps: count / 2.pow(halvings) }))
   }
 }
 
-fn length(numbers: [Fixed32]) -> F64 {
+fn length(numbers: [Fixed]) -> F64 {
   numbers.map(number => number.float() * number.float()).sum().sqrt()
 }
 
-fn check_direction(numbers: [Fixed32], unit: [Fixed32], size: F64 = 1) {
+fn check_direction(numbers: [Fixed], unit: [Fixed], size: F64 = 1) {
   for at, number in numbers {
     expect unit[at].float().is_near(size * number.float() / length(numbers), 8 * step)
   }
@@ -74,7 +74,7 @@ test "any parts or axis but zero make the right rotation" (steps: [Steps; 4]) {
     }
 
     if length([x, y, z]) > 0 {
-      turn = Turn.from_axis_angle(Solid(x, y, z), fixed32(2))
+      turn = Turn.from_axis_angle(Solid(x, y, z), fixed(2))
       check_direction([x, y, z], [turn.x, turn.y, turn.z], 1.0.sin())
     }
   })
@@ -89,7 +89,7 @@ test "unit parts are accepted, and no others" (steps: [Steps; 4]) {
     }
 
     if length(numbers) > 0 {
-      unit = numbers.map(number => fixed32(number.float() / length(numbers)))
+      unit = numbers.map(number => fixed(number.float() / length(numbers)))
       expect Turn.from_unit_parts(unit[0], unit[1], unit[2], unit[3]) succeeds
     }
   })

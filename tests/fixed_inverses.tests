@@ -1,37 +1,37 @@
 // Fixed point rounds by a whole step at any size, so a small entry has few good digits.
 import geometry { Point2, Point3, Vector2, Vector3 }
 import random
-import ./formats { Format, Number, Panicking, Saturating, Split, Wrapping }
+import ./formats { Format, Number, Panicking, Saturating, Split, Thousandths, Wrapping }
 import ./samples { Flat, Solid, mirror2, mirror3, number, squeeze2, squeeze3, turn_or_corner }
-import ./scalars { Fixed32, Loose, fixed32 }
+import ./scalars { Fixed, Loose, fixed }
 import ./spaces { Page }
 
-fn turn(degrees: F64) -> Flat<Fixed32> { Flat<Fixed32>.rotation(fixed32(degrees.to_radians())) }
+fn turn(degrees: F64) -> Flat<Fixed> { Flat<Fixed>.rotation(fixed(degrees.to_radians())) }
 
 test "a flattening that also shrinks is refused after one more turn" {
-  flatten = Flat<Fixed32>.scaling(fixed32(each(1.0, 0.1, 0.01)), fixed32(0))
+  flatten = Flat<Fixed>.scaling(fixed(each(1.0, 0.1, 0.01)), fixed(0))
   expect turn(30).then(flatten).then(turn(each(1.0, 40.0, 90.0))).inverse() fails :singular
 }
 
 // Each row is shrunk or grown by its own power of two, and rounded to a step.
-fn rounded2(flat: Flat<F64>, powers: [Int; 3]) -> Flat<Fixed32> {
+fn rounded2(flat: Flat<F64>, powers: [Int; 3]) -> Flat<Fixed> {
   axes = [flat.x_axis, flat.y_axis].map(axis => {
-    Vector2<Fixed32, Page>(fixed32(axis.x.ldexp(powers[0])), fixed32(axis.y.ldexp(powers[1])))
+    Vector2<Fixed, Page>(fixed(axis.x.ldexp(powers[0])), fixed(axis.y.ldexp(powers[1])))
   })
 
-  Flat<Fixed32> { x_axis: axes[0], y_axis: axes[1], origin: Point2.origin() }
+  Flat<Fixed> { x_axis: axes[0], y_axis: axes[1], origin: Point2.origin() }
 }
 
-fn rounded3(solid: Solid<F64>, powers: [Int; 3]) -> Solid<Fixed32> {
+fn rounded3(solid: Solid<F64>, powers: [Int; 3]) -> Solid<Fixed> {
   axes = [solid.x_axis, solid.y_axis, solid.z_axis].map(axis => {
-    Vector3<Fixed32, Page> {
-      x: fixed32(axis.x.ldexp(powers[0])),
-      y: fixed32(axis.y.ldexp(powers[1])),
-      z: fixed32(axis.z.ldexp(powers[2])),
+    Vector3<Fixed, Page> {
+      x: fixed(axis.x.ldexp(powers[0])),
+      y: fixed(axis.y.ldexp(powers[1])),
+      z: fixed(axis.z.ldexp(powers[2])),
     }
   })
 
-  Solid<Fixed32> { x_axis: axes[0], y_axis: axes[1], z_axis: axes[2], origin: Point3.origin() }
+  Solid<Fixed> { x_axis: axes[0], y_axis: axes[1], z_axis: axes[2], origin: Point3.origin() }
 }
 
 // The least of these scales is half a step.
@@ -99,14 +99,14 @@ test "a flattening between two turns is refused at any size, and doesn't overflo
   check_flattenings<Split<Panicking, 8, 24>>(seed)
 }
 
-fn in_steps(x: [Int; 2], y: [Int; 2]) -> Flat<Fixed32> {
+fn in_steps(x: [Int; 2], y: [Int; 2]) -> Flat<Fixed> {
   counts = Flat<Int> {
     x_axis: Vector2(x[0], x[1]),
     y_axis: Vector2(y[0], y[1]),
     origin: Point2.origin(),
   }
 
-  counts.converted(steps => Fixed32 { steps })
+  counts.converted(steps => Fixed { steps })
 }
 
 test "it's singular if four steps in one entry would flatten it, or two in each" {
@@ -138,9 +138,6 @@ test "an inverse that 8.24 can't hold is refused, if the scalar saturates or wra
   check_too_large<Split<Saturating, 8, 24>>(seed)
   check_too_large<Split<Wrapping, 8, 24>>(seed)
 }
-
-type Thousandths {}
-Thousandths is Format { steps_in_one = 1000 }
 
 // The answer has to be F64's, to the nearest step.
 fn check_format<F: Format>(seed: u64, size: F64) {

@@ -4,7 +4,9 @@ import geometry { Point2, Point3, Vector2, Vector3 }
 import random
 import sim
 import tasks
-import ./formats { Format, Number, Panicking, Saturating, Wide, Wrapping, whole_root }
+import ./formats {
+  Format, Number, Panicking, Saturating, Split, Thousandths, Wide, Wrapping, whole_root,
+}
 import ./scalars { Loose }
 import ./spaces { Page }
 
@@ -144,36 +146,14 @@ test "a 16.16 length is right at every size, if the scalar rounds away from zero
   check_every_size<RoundingUp>(seed)
 }
 
-type Narrow {}
-
-Narrow is Format {
-  bits = 16
-  steps_in_one = 256
-}
-
-type Fine {}
-
-Fine is Format {
-  bits = 64
-  steps_in_one = 1 << 32
-}
-
-type Thousandths {}
-Thousandths is Format { steps_in_one = 1000 }
-
 test "a length is right with other steps and widths" (seed: u64) {
-  check_every_size<Narrow>(seed)
-  check_every_size<Fine>(seed)
+  check_every_size<Split<Panicking, 8, 8>>(seed)
+  check_every_size<Split<Panicking, 32, 32>>(seed)
   check_every_size<Thousandths>(seed)
 }
 
 // Its largest number is 63 steps, and 8 steps or more is too long to square.
-type Tiny {}
-
-Tiny is Format {
-  bits = 7
-  steps_in_one = 8
-}
+type Tiny = Split<Panicking, 4, 3>
 
 test "in a tiny format, every long length that fits is the true one, rounded down" {
   for x in 0..64 {

@@ -30,8 +30,8 @@ pub Wrapping is Format {
   rounding = :floor
 }
 
-pub type Wide {}
-pub Wide is Format { bits = 64 }
+pub type Thousandths {}
+pub Thousandths is Format { steps_in_one = 1000 }
 
 // Rounds and overflows as F does, with `whole` bits before its point and `places` after.
 pub type Split<F: Format, whole, places> {}
@@ -42,6 +42,8 @@ pub Split<F: Format, whole, places> is Format {
   rounding = F.rounding
   overflow = F.overflow
 }
+
+pub type Wide = Split<Panicking, 48, 16>
 
 pub data Number<F: Format> { steps: Int }
 

@@ -1,4 +1,5 @@
 import geometry { Point2, Point3, Scalar, Transform2, Transform3, Vector2, Vector3 }
+import ./formats { Number, Wide }
 import ./samples { Flat, Solid }
 import ./scalars { Fixed, Fraction, fixed, fraction }
 import ./spaces { Page }
@@ -61,7 +62,7 @@ test "rounded scalars refuse just the small matrices whose exact determinant is 
     numbers = small_matrix(code, [0, 1, -3, 7])
     doubles = solid_of(numbers, F64)
     singles = solid_of(numbers, F32)
-    fixeds = solid_of(numbers, number => fixed(F64(number)))
+    fixeds = solid_of(numbers, number => Number<Wide>(F64(number)))
     if solid_of(numbers, number => number).determinant() == 0 {
       expect doubles.inverse() fails :singular
       expect singles.inverse() fails :singular
@@ -87,5 +88,5 @@ test "a fixed-point inverse undoes its transform, to within a few steps" {
 }
 
 test "a fixed-point scale is refused if its reciprocal would round to zero" {
-  expect Flat<Fixed>.scaling(fixed(100_000), fixed(1)).inverse() fails :out_of_range
+  expect Flat<Number<Wide>>.scaling(Number(100_000), Number(1)).inverse() fails :out_of_range
 }

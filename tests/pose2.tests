@@ -2,7 +2,7 @@ import geometry { Field, Point2, Pose2, Scalar, SquareRoot, Transform2, Trigonom
 import math { pi }
 import random
 import ./samples { point2, pose2, vector2 }
-import ./scalars { Fixed32, fixed32 }
+import ./scalars { Fixed, fixed }
 import ./spaces { Page, Screen }
 
 type Pose<T: Scalar> = Pose2<T, Page, Page>
@@ -90,6 +90,6 @@ test "a million small steps in the plane don't stretch an axis" {
 }
 
 test "nor does a long chain in fixed point, which always rounds toward zero" {
-  end = repeated(Pose<Fixed32>(fixed32(0.01), Point2.origin()), 20_000)
-  expect (end.determinant().steps - fixed32(1).steps).abs() <= 8
+  end = repeated(Pose<Fixed>(fixed(0.01), Point2.origin()), 20_000)
+  expect (end.determinant().steps - fixed(1).steps).abs() <= 8
 }

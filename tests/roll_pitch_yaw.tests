@@ -2,7 +2,7 @@ import geometry { Pose3, Quaternion, RollPitchYaw, Scalar, SquareRoot, Trigonome
 import math { pi }
 import random
 import ./samples { number, random_turn }
-import ./scalars { Fixed32, fixed32 }
+import ./scalars { Fixed, fixed }
 import ./spaces { Page }
 
 type Turn<T: Scalar> = Quaternion<T, Page, Page>
@@ -94,8 +94,8 @@ test "so do those at every distance from a vertical pitch" {
       check_round_trip(Turn<F64>.from_roll_pitch_yaw(roll, pitch, yaw))
       check_round_trip(Turn<F32>.from_roll_pitch_yaw(F32(roll), F32(pitch), F32(yaw)))
 
-      fixed = Turn<Fixed32>.from_roll_pitch_yaw(fixed32(roll), fixed32(pitch), fixed32(yaw))
-      expect fixed.inverse().then(remade(fixed)).angle().steps <= 32
+      stepped = Turn<Fixed>.from_roll_pitch_yaw(fixed(roll), fixed(pitch), fixed(yaw))
+      expect stepped.inverse().then(remade(stepped)).angle().steps <= 32
     }
   }
 }
@@ -119,9 +119,9 @@ test "a few roundings don't hide a vertical pitch" {
 
   var rng = random.new(4)
   for _ in 0..2000 {
-    roll = fixed32(4 * number<F64>(edit rng))
-    yaw = fixed32(4 * number<F64>(edit rng))
-    turn = Turn<Fixed32>.from_roll_pitch_yaw(roll, fixed32(pitch), yaw)
+    roll = fixed(4 * number<F64>(edit rng))
+    yaw = fixed(4 * number<F64>(edit rng))
+    turn = Turn<Fixed>.from_roll_pitch_yaw(roll, fixed(pitch), yaw)
     expect turn.roll_pitch_yaw().roll.steps == 0
   }
 }

@@ -57,14 +57,20 @@ pub Fraction is Scalar, Field {
   fn is_finite(self) -> Bool { true }
 }
 
-// A number in steps of 1/65536. Unlike a float's, its rounding is the same at every size.
-pub data Fixed { steps: Int }
+// Plain 16.16 fixed point, and the one to copy for your own. It counts steps of 1/65536 in 32 bits,
+// so it ends just short of ±32768, and a result beyond that panics. Unlike a float's, its rounding
+// is the same at every size. The tests' other formats are all the Number in formats.tests.
+pub data Fixed { steps: Steps }
+
+pub type Steps = Int where -0x7fff_ffff <= it <= 0x7fff_ffff
 
 const steps_in_one = 65536
 
 pub fn fixed(number: F64) -> Fixed { Fixed { steps: Int(number * steps_in_one) } }
 
-pub Fixed is Scalar, Field {
+pub fn Fixed.float(self) -> F64 { F64(@steps) / steps_in_one }
+
+pub Fixed is Scalar, Field, SquareRoot, Trigonometry {
   fn zero() -> Fixed { Fixed { steps: 0 } }
   fn one() -> Fixed { Fixed { steps: steps_in_one } }
   fn plus(self, other: Fixed) -> Fixed { Fixed { steps: @steps + other.steps } }
@@ -74,43 +80,10 @@ pub Fixed is Scalar, Field {
   fn is_less(self, other: Fixed) -> Bool { @steps < other.steps }
   fn rounding_error(self) -> Fixed { Fixed { steps: 1 } }
   fn is_finite(self) -> Bool { true }
-}
-
-pub Fixed is SquareRoot {
   fn sqrt(self) -> Fixed { Fixed { steps: (@steps * steps_in_one).isqrt() } }
-}
-
-// The same steps in 32 bits, as a small processor would have them, so it ends just short of ±32768.
-// A result beyond that panics. Code that never does so also suits a type that wraps or saturates.
-pub data Fixed32 { steps: Steps }
-
-pub type Steps = Int where -0x7fff_ffff <= it <= 0x7fff_ffff
-
-pub fn fixed32(number: F64) -> Fixed32 { Fixed32 { steps: fixed(number).steps } }
-
-pub fn Fixed32.float(self) -> F64 { F64(@steps) / steps_in_one }
-
-pub Fixed32 is Scalar, Field, SquareRoot, Trigonometry {
-  fn zero() -> Fixed32 { Fixed32 { steps: 0 } }
-  fn one() -> Fixed32 { Fixed32 { steps: steps_in_one } }
-  fn plus(self, other: Fixed32) -> Fixed32 { Fixed32 { steps: @steps + other.steps } }
-  fn minus(self, other: Fixed32) -> Fixed32 { Fixed32 { steps: @steps - other.steps } }
-
-  fn times(self, other: Fixed32) -> Fixed32 {
-    Fixed32 { steps: @steps * other.steps / steps_in_one }
-  }
-
-  fn over(self, divisor: Fixed32) -> Fixed32 {
-    Fixed32 { steps: @steps * steps_in_one / divisor.steps }
-  }
-
-  fn is_less(self, other: Fixed32) -> Bool { @steps < other.steps }
-  fn rounding_error(self) -> Fixed32 { Fixed32 { steps: 1 } }
-  fn is_finite(self) -> Bool { true }
-  fn sqrt(self) -> Fixed32 { Fixed32 { steps: (@steps * steps_in_one).isqrt() } }
-  fn sin(self) -> Fixed32 { fixed32(@float().sin()) }
-  fn cos(self) -> Fixed32 { fixed32(@float().cos()) }
-  fn atan2(self, x: Fixed32) -> Fixed32 { fixed32(@float().atan2(x.float())) }
+  fn sin(self) -> Fixed { fixed(@float().sin()) }
+  fn cos(self) -> Fixed { fixed(@float().cos()) }
+  fn atan2(self, x: Fixed) -> Fixed { fixed(@float().atan2(x.float())) }
 }
 
 // A float that gives one tolerance for every size, and so passes for fixed point.
