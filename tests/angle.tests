@@ -1,9 +1,6 @@
-import geometry { Point2, Quaternion, Transform2, Vector2, Vector3 }
+import geometry { Point2, Transform2, Vector2, Vector3 }
 import math { pi }
-import ./spaces { Page, Screen }
-
-type Flat = Vector2<F64, Page>
-type Solid = Vector3<F64, Page>
+import ./shapes { Affine2, Page, Screen, Turn }
 
 test "a positive angle turns x toward y" {
   turn = Transform2<F64, Page, Screen>.rotation(pi / 6)
@@ -15,25 +12,25 @@ test "a positive angle turns x toward y" {
 }
 
 test "a rotation by any finite angle keeps areas" {
-  expect Transform2<F64, Page, Page>.rotation(each(-7.0, 1e300)).determinant().is_near(1, 1e-15)
-  expect Transform2<F32, Page, Page>.rotation(1e30).determinant().is_near(1, 1e-6)
+  expect Affine2<F64>.rotation(each(-7.0, 1e300)).determinant().is_near(1, 1e-15)
+  expect Affine2<F32>.rotation(1e30).determinant().is_near(1, 1e-6)
 }
 
 // proved_float_rotations.stet supposes this of F64.
 test "a rotation's cosine and sine lie on the circle" (double: F64, single: F32) {
   if double.is_finite() {
-    expect Transform2<F64, Page, Page>.rotation(double).x_axis.squared_length().is_near(1, 1e-15)
+    expect Affine2<F64>.rotation(double).x_axis.squared_length().is_near(1, 1e-15)
   }
 
   if single.is_finite() {
-    expect Transform2<F32, Page, Page>.rotation(single).x_axis.squared_length().is_near(1, 1e-6)
+    expect Affine2<F32>.rotation(single).x_axis.squared_length().is_near(1, 1e-6)
   }
 }
 
 test "angle_to gives back the angle of a rotation, with its sign" {
   angle = each(-3.0, -1e-3, 0.0, 1.0, 3.0)
-  start = Flat(2, 5).times(each(1e-200, 1.0, 1e200))
-  end = Transform2<F64, Page, Page>.rotation(angle).apply_to_vector(start)
+  start = Vector2<F64, Page>(2, 5).times(each(1e-200, 1.0, 1e200))
+  end = Affine2<F64>.rotation(angle).apply_to_vector(start)
   expect start.angle_to(end).is_near(angle, 1e-15)
 }
 
@@ -67,10 +64,10 @@ test "so are F32's rotations, and its angles in three dimensions" {
   for degrees in -180..=180 {
     angle = F64(degrees).to_radians()
     flat = heading(degrees)
-    expect Transform2<F32, Page, Page>.rotation(F32(angle)).x_axis.minus(flat).length() < 1e-6
+    expect Affine2<F32>.rotation(F32(angle)).x_axis.minus(flat).length() < 1e-6
 
     solid = Vector3<F32, Page>(flat.x, flat.y, 0)
-    turn = Quaternion<F32, Page, Page>.from_axis_angle(Vector3.unit_z(), F32(angle))
+    turn = Turn<F32>.from_axis_angle(Vector3.unit_z(), F32(angle))
     expect turn.apply_to_vector(Vector3.unit_x()).minus(solid).length() < 1e-6
     expect F64(turn.angle()).is_near(angle.abs(), 1e-6)
     expect F64(solid.angle_to(Vector3.unit_x())).is_near(angle.abs(), 1e-6)
@@ -78,19 +75,19 @@ test "so are F32's rotations, and its angles in three dimensions" {
 }
 
 test "in three dimensions an angle goes from 0 to pi" {
-  expect Solid(0, 0, 3).angle_to(Solid(0, 0, 5)) == 0
-  expect Solid(0, 0, 3).angle_to(Solid(0, -2, 2)).is_near(pi / 4, 1e-15)
-  expect Solid(0, 0, 1e200).angle_to(Solid(0, 0, -1e200)) == pi
+  expect Vector3<F64, Page>(0, 0, 3).angle_to(Vector3<F64, Page>(0, 0, 5)) == 0
+  expect Vector3<F64, Page>(0, 0, 3).angle_to(Vector3<F64, Page>(0, -2, 2)).is_near(pi / 4, 1e-15)
+  expect Vector3<F64, Page>(0, 0, 1e200).angle_to(Vector3<F64, Page>(0, 0, -1e200)) == pi
   expect Vector3<F32, Page>(1, 0, 0).angle_to(Vector3(0, 7, 0)) == F32(pi / 2)
 }
 
 test "a tiny angle keeps its digits" {
-  expect Solid(1, 0, 0).angle_to(Solid(1, 1e-12, 0)).is_near(1e-12, 1e-27)
+  expect Vector3<F64, Page>(1, 0, 0).angle_to(Vector3<F64, Page>(1, 1e-12, 0)).is_near(1e-12, 1e-27)
 }
 
 test "a zero vector makes no angle" {
-  expect Flat.zero().angle_to(Flat(1, 0)) fails :zero_length
-  expect Flat(1, 0).angle_to(Flat.zero()) fails :zero_length
-  expect Solid.zero().angle_to(Solid(1, 0, 0)) fails :zero_length
-  expect Solid(1, 0, 0).angle_to(Solid.zero()) fails :zero_length
+  expect Vector2<F64, Page>.zero().angle_to(Vector2<F64, Page>(1, 0)) fails :zero_length
+  expect Vector2<F64, Page>(1, 0).angle_to(Vector2<F64, Page>.zero()) fails :zero_length
+  expect Vector3<F64, Page>.zero().angle_to(Vector3<F64, Page>(1, 0, 0)) fails :zero_length
+  expect Vector3<F64, Page>(1, 0, 0).angle_to(Vector3<F64, Page>.zero()) fails :zero_length
 }

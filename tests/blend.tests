@@ -3,17 +3,14 @@ import math { pi }
 import random
 import ./samples { number, pose2, pose3 }
 import ./scalars { Fixed, fixed }
-import ./spaces { Page }
+import ./shapes { Page, Rigid2, Rigid3, Turn }
 
-type Flat = Pose2<F64, Page, Page>
-type Solid = Pose3<F64, Page, Page>
-
-fn about_z(angle: F64, position: Point3<F64, Page>) -> Solid {
-  Solid(Quaternion.from_axis_angle(Vector3.unit_z(), angle), position)
+fn about_z(angle: F64, position: Point3<F64, Page>) -> Rigid3<F64> {
+  Rigid3<F64>(Quaternion.from_axis_angle(Vector3.unit_z(), angle), position)
 }
 
 test "a blend turns and shifts by its fraction, and carries on past the end" {
-  start = Solid.identity()
+  start = Rigid3<F64>.identity()
   end = about_z(pi / 2, Point3(2, 0, 4))
   halfway = start.blend(end, 0.5).apply_to_point(Point3(1, 0, 0))
   expect halfway.distance_to(Point3(1.7071067812, 0.7071067812, 2)) < 1e-9
@@ -21,18 +18,18 @@ test "a blend turns and shifts by its fraction, and carries on past the end" {
 }
 
 test "a blend in the plane crosses the half turn rather than going back through zero" {
-  start = Flat(170.0.to_radians(), Point2(0, 0))
-  blended = start.blend(Flat(-(170.0.to_radians()), Point2(4, 8)), 0.75)
+  start = Rigid2<F64>(170.0.to_radians(), Point2(0, 0))
+  blended = start.blend(Rigid2<F64>(-(170.0.to_radians()), Point2(4, 8)), 0.75)
   expect blended.heading().is_near(-(175.0.to_radians()), 1e-9)
   expect blended.position.distance_to(Point2(3, 6)) < 1e-9
 }
 
 // How far one pose is from another, as an angle and a distance.
-fn gaps2(start: Flat, end: Flat) -> [F64; 2] {
+fn gaps2(start: Rigid2<F64>, end: Rigid2<F64>) -> [F64; 2] {
   [start.inverse().then(end).heading().abs(), start.position.distance_to(end.position)]
 }
 
-fn gaps3(start: Solid, end: Solid) -> [F64; 2] {
+fn gaps3(start: Rigid3<F64>, end: Rigid3<F64>) -> [F64; 2] {
   [start.inverse().then(end).rotation.angle(), start.position.distance_to(end.position)]
 }
 
@@ -63,8 +60,8 @@ test "a blend goes at a steady speed along the shortest path" {
 }
 
 test "a blend carries on before its start" {
-  flat = Flat(0.5, Point2(1, 1)).blend(Flat(1, Point2(2, 3)), -3)
-  expect gaps2(flat, Flat(-1, Point2(-2, -5))).all(gap => gap < 1e-14)
+  flat = Rigid2<F64>(0.5, Point2(1, 1)).blend(Rigid2<F64>(1, Point2(2, 3)), -3)
+  expect gaps2(flat, Rigid2<F64>(-1, Point2(-2, -5))).all(gap => gap < 1e-14)
 
   solid = about_z(0.5, Point3(1, 1, 0)).blend(about_z(1, Point3(2, 3, 1)), -3)
   expect gaps3(solid, about_z(-1, Point3(-2, -5, -3))).all(gap => gap < 1e-14)
@@ -72,8 +69,8 @@ test "a blend carries on before its start" {
 
 test "a blend copes with ends that are equal, or half a turn apart" {
   apart = each(0.0, pi)
-  flat = Flat.identity().blend(Flat(apart, Point2.origin()), 0.5)
-  solid = Solid.identity().blend(about_z(apart, Point3.origin()), 0.5)
+  flat = Rigid2<F64>.identity().blend(Rigid2<F64>(apart, Point2.origin()), 0.5)
+  solid = Rigid3<F64>.identity().blend(about_z(apart, Point3.origin()), 0.5)
   expect flat.heading().abs().is_near(apart / 2, 1e-15)
   expect solid.rotation.angle().is_near(apart / 2, 1e-15)
 }
@@ -81,13 +78,13 @@ test "a blend copes with ends that are equal, or half a turn apart" {
 test "a blend refuses a fraction that isn't finite, even between equal poses" {
   bad = each(F64.nan(), F64.infinity(), -F64.infinity())
   apart = each(0.0, 1.0)
-  expect Flat.identity().blend(Flat(apart, Point2(apart, 0)), bad) fails :out_of_range
-  expect Solid.identity().blend(about_z(apart, Point3(apart, 0, 0)), bad) fails :out_of_range
+  expect Rigid2<F64>.identity().blend(Rigid2<F64>(apart, Point2(apart, 0)), bad) fails :out_of_range
+  expect Rigid3<F64>.identity().blend(about_z(apart, Point3(apart, 0, 0)), bad) fails :out_of_range
 }
 
 test "a blend is refused if its position overflows" {
-  expect Flat.identity().blend(Flat(0, Point2(0, 1e10)), 1e300) fails :out_of_range
-  expect Solid.identity().blend(about_z(0, Point3(0, 0, 1e10)), 1e300) fails :out_of_range
+  expect Rigid2<F64>.identity().blend(Rigid2<F64>(0, Point2(0, 1e10)), 1e300) fails :out_of_range
+  expect Rigid3<F64>.identity().blend(about_z(0, Point3(0, 0, 1e10)), 1e300) fails :out_of_range
 }
 
 // Composing a pose with itself doubles its error, so any drift would soon show.
@@ -119,11 +116,11 @@ test "no mix of composing, inverting and blending begins to stretch or mirror" {
 test "a fixed-point blend works in the far corner of the range" {
   far = fixed(30_000)
   corner = Point2<Fixed, Page>(far, far)
-  start = Pose2<Fixed, Page, Page>(fixed(0), corner)
+  start = Rigid2<Fixed>(fixed(0), corner)
   flat = start.blend(Pose2(fixed(1.5), corner), fixed(0.5))
   expect flat.position == corner and flat.heading().float().is_near(0.75, 1e-3)
 
-  turn = Quaternion<Fixed, Page, Page>.from_axis_angle(Vector3.unit_z(), fixed(1.5))
+  turn = Turn<Fixed>.from_axis_angle(Vector3.unit_z(), fixed(1.5))
   end = Pose3(turn, Point3<Fixed, Page>(far, far, far))
   solid = Pose3 { ..end, rotation: Quaternion.identity() }.blend(end, fixed(0.5))
   expect solid.position == end.position and solid.rotation.angle().float().is_near(0.75, 1e-3)

@@ -1,7 +1,6 @@
 import geometry { Point2, Point3, Transform2, Transform3, Vector2, Vector3 }
-import ./samples { Flat, Solid }
 import ./scalars { Fraction, fraction }
-import ./spaces { Page, Screen }
+import ./shapes { Affine2, Affine3, Page, Screen }
 
 test "an F32 point or vector keeps its exact value in F64, and comes back" {
   tenth = 0.100000001490116119384765625
@@ -47,18 +46,18 @@ test "a point, a vector or a transform isn't refused for a number that becomes i
   endless = Vector2<F32, Page>(F32.infinity(), 1)
   expect Point2<F64, Page>(1e300, 1).converted(F32) == Point2<F32, Page>(F32.infinity(), 1)
   expect far.converted(F32) == endless
-  expect Flat<F64>.translation(far).converted(F32) == Flat<F32>.translation(endless)
+  expect Affine2<F64>.translation(far).converted(F32) == Affine2<F32>.translation(endless)
 }
 
 // They're compared as text, since a NaN doesn't equal itself.
 test "any F32 transform comes back from F64 as it was" (numbers: [F32; 12]) {
-  flat = Flat<F32> {
+  flat = Affine2<F32> {
     x_axis: Vector2(numbers[0], numbers[1]),
     y_axis: Vector2(numbers[2], numbers[3]),
     origin: Point2(numbers[4], numbers[5]),
   }
 
-  solid = Solid<F32> {
+  solid = Affine3<F32> {
     x_axis: Vector3(numbers[0], numbers[1], numbers[2]),
     y_axis: Vector3(numbers[3], numbers[4], numbers[5]),
     z_axis: Vector3(numbers[6], numbers[7], numbers[8]),

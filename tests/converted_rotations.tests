@@ -1,12 +1,10 @@
-import geometry { Field, Point2, Point3, Pose2, Pose3, Quaternion, Scalar, Vector3 }
+import geometry { Field, Point2, Point3, Pose3, Quaternion, Scalar, Vector3 }
 import math { pi }
 import random
 import ./formats { Format, Number, Panicking, Saturating, Wrapping }
 import ./samples { point2, point3, pose2, pose3 }
 import ./scalars { Fraction, exactly, fraction }
-import ./spaces { Page }
-
-type Turn<T: Scalar> = Quaternion<T, Page, Page>
+import ./shapes { Page, Rigid2, Rigid3, Turn }
 
 // A scalar whose errors can be measured exactly, by way of fractions.
 trait Measured: Field + Equal {
@@ -125,7 +123,7 @@ test "a conversion that only keeps tenths still gives an exact rotation" (number
 }
 
 test "an F32 pose, and its quaternion alone, work in F64" {
-  pose = Pose3<F32, Page, Page>(Quaternion.from_unit_parts(0.5, 0.5, 0.5, 0.5), Point3(1, 2, 3.5))
+  pose = Rigid3<F32>(Quaternion.from_unit_parts(0.5, 0.5, 0.5, 0.5), Point3(1, 2, 3.5))
   expect pose.converted(F64).apply_to_point(Point3(1, 2, 3)).distance_to(Point3(4, 3, 5.5)) <= 1e-12
 
   turned = pose.rotation.converted(F64).apply_to_vector(Vector3(1, 2, 3))
@@ -133,7 +131,7 @@ test "an F32 pose, and its quaternion alone, work in F64" {
 }
 
 test "a pose in fractions works in F64" {
-  pose = Pose3<Fraction, Page, Page>(
+  pose = Rigid3<Fraction>(
     Quaternion.from_unit_parts(fraction(3, 5), fraction(0), fraction(0), fraction(4, 5)),
     Point3(fraction(1), fraction(2), fraction(3)),
   )
@@ -142,7 +140,7 @@ test "a pose in fractions works in F64" {
 }
 
 test "an F64 plane pose works in F32 and in fixed point" {
-  pose = Pose2<F64, Page, Page>(pi / 6, Point2(2, 3))
+  pose = Rigid2<F64>(pi / 6, Point2(2, 3))
   single = pose.converted(F32)
   expect single.position == Point2<F32, Page>(2, 3)
   expect single.heading().is_near(0.5235988, 1e-5)
@@ -158,25 +156,25 @@ test "an F64 plane pose works in F32 and in fixed point" {
 test "a pose is refused if a coordinate of its position isn't finite once it's converted" {
   far = each(1e300, -1e300, F64.nan())
   for (x, y) in [(far, 1.0), (1.0, far)] {
-    expect Pose2<F64, Page, Page>(0, Point2(x, y)).converted(F32) fails :out_of_range
+    expect Rigid2<F64>(0, Point2(x, y)).converted(F32) fails :out_of_range
   }
 
   for (x, y, z) in [(far, 0.0, 0.0), (0.0, far, 0.0), (0.0, 0.0, far)] {
-    pose = Pose3<F64, Page, Page>(Quaternion.identity(), Point3(x, y, z))
+    pose = Rigid3<F64>(Quaternion.identity(), Point3(x, y, z))
     expect pose.converted(F32) fails :out_of_range
   }
 }
 
 test "a position that's too large for fixed point overflows as the conversion does" {
-  far = Pose2<F64, Page, Page>(0, Point2(40_000, 1))
+  far = Rigid2<F64>(0, Point2(40_000, 1))
   expect far.converted(Number<Wrapping>.new).position == Point2(Number(-25_536), Number(1))
   expect far.converted(Number<Saturating>.new).position
     == Point2(Number { steps: 0x7fff_ffff }, Number(1))
 }
 
 test "a pose is refused if the conversion spoils its rotation" {
-  flat = Pose2<F64, Page, Page>(0, Point2(1, 1))
-  solid = Pose3<F64, Page, Page>(Quaternion.identity(), Point3(1, 1, 1))
+  flat = Rigid2<F64>(0, Point2(1, 1))
+  solid = Rigid3<F64>(Quaternion.identity(), Point3(1, 1, 1))
   expect flat.converted(number => 1 / number) fails :out_of_range
   expect solid.converted(number => 1 / number) fails :out_of_range
   expect flat.converted(number => Number<Panicking>(1000 * number)) fails :not_unit
@@ -185,8 +183,8 @@ test "a pose is refused if the conversion spoils its rotation" {
 
 // Poses and points, with coordinates within 1 and -1.
 data Scene<T: Scalar> {
-  flat: Pose2<T, Page, Page>,
-  solid: Pose3<T, Page, Page>,
+  flat: Rigid2<T>,
+  solid: Rigid3<T>,
   flat_point: Point2<T, Page>,
   solid_point: Point3<T, Page>,
 }
@@ -251,8 +249,8 @@ test "a pose that's converted to fractions is undone exactly" {
   for _ in 0..10 {
     rounded = nearest_scene<F64, F32>(random_scene(edit rng))
     Scene { flat, solid, .. } = nearest_scene<F32, Fraction>(rounded)
-    expect flat.then(flat.inverse()) == Pose2<Fraction, Page, Page>.identity()
-    expect solid.then(solid.inverse()) == Pose3<Fraction, Page, Page>.identity()
+    expect flat.then(flat.inverse()) == Rigid2<Fraction>.identity()
+    expect solid.then(solid.inverse()) == Rigid3<Fraction>.identity()
   }
 }
 

@@ -4,13 +4,13 @@ import random { Rng }
 import sim
 import tasks
 import ./formats { Format, Number, Panicking, Saturating, Split, Wrapping }
-import ./samples { Flat, Solid, number, squeeze2, squeeze3, turn_or_corner, vector2, vector3 }
+import ./samples { number, squeeze2, squeeze3, turn_or_corner, vector2, vector3 }
 import ./scalars { Fraction, fraction }
-import ./spaces { Page }
+import ./shapes { Affine2, Affine3 }
 
 // These take the numbers of the axes and then of the origin.
-fn flat<F: Format>(e: [F64]) -> Flat<Number<F>> {
-  exact = Flat<F64> {
+fn flat<F: Format>(e: [F64]) -> Affine2<Number<F>> {
+  exact = Affine2<F64> {
     x_axis: Vector2(e[0], e[1]),
     y_axis: Vector2(e[2], e[3]),
     origin: Point2(e[4], e[5]),
@@ -19,8 +19,8 @@ fn flat<F: Format>(e: [F64]) -> Flat<Number<F>> {
   exact.converted(Number<F>.new)
 }
 
-fn solid<F: Format>(e: [F64]) -> Solid<Number<F>> {
-  exact = Solid<F64> {
+fn solid<F: Format>(e: [F64]) -> Affine3<Number<F>> {
+  exact = Affine3<F64> {
     x_axis: Vector3(e[0], e[1], e[2]),
     y_axis: Vector3(e[3], e[4], e[5]),
     z_axis: Vector3(e[6], e[7], e[8]),
@@ -56,22 +56,22 @@ test "long axes that are nearly parallel are inverted in 8.24" {
   check_close_axes<Split<Panicking, 8, 24>>()
 }
 
-fn numbers2<T: Scalar>(t: Flat<T>) -> List<T> {
+fn numbers2<T: Scalar>(t: Affine2<T>) -> List<T> {
   [t.x_axis.x, t.x_axis.y, t.y_axis.x, t.y_axis.y, t.origin.x, t.origin.y]
 }
 
-fn numbers3<T: Scalar>(t: Solid<T>) -> List<T> {
+fn numbers3<T: Scalar>(t: Affine3<T>) -> List<T> {
   [t.x_axis, t.y_axis, t.z_axis, t.origin.from_origin()].flat_map(v => copy [v.x, v.y, v.z][..])
 }
 
 fn as_fraction<F: Format>(entry: Number<F>) -> Fraction { fraction(entry.steps, F.steps_in_one) }
 
 // Fractions give the exact inverse of the numbers as they're stored.
-fn exact_inverse2<F: Format>(t: Flat<Number<F>>) -> List<F64> {
+fn exact_inverse2<F: Format>(t: Affine2<Number<F>>) -> List<F64> {
   numbers2(t.converted(as_fraction<F>).inverse()).map(Fraction.rounded)
 }
 
-fn exact_inverse3<F: Format>(t: Solid<Number<F>>) -> List<F64> {
+fn exact_inverse3<F: Format>(t: Affine3<Number<F>>) -> List<F64> {
   numbers3(t.converted(as_fraction<F>).inverse()).map(Fraction.rounded)
 }
 
@@ -98,7 +98,7 @@ fn stretch<F: Format>(edit rng: Rng) -> F64 { factor(edit rng, range_of<F>() / 4
 // end.
 fn check_flat<F: Format>(edit rng: Rng) {
   linear = squeeze2<F64>(edit rng, stretch<F>(edit rng), stretch<F>(edit rng))
-  stored = Flat<F64> { ..linear, origin: Point2.origin() }.converted(Number<F>.new)
+  stored = Affine2<F64> { ..linear, origin: Point2.origin() }.converted(Number<F>.new)
   start = vector2<F64>(edit rng).normalized()
   end = stored.converted(Number<F>.float).apply_to_vector(start)
   origin = end.times(0.99 * range_of<F>() / max(end.length(), 1))
@@ -108,7 +108,7 @@ fn check_flat<F: Format>(edit rng: Rng) {
 
 fn check_solid<F: Format>(edit rng: Rng) {
   linear = squeeze3<F64>(edit rng, stretch<F>(edit rng), stretch<F>(edit rng), stretch<F>(edit rng))
-  stored = Solid<F64> { ..linear, origin: Point3.origin() }.converted(Number<F>.new)
+  stored = Affine3<F64> { ..linear, origin: Point3.origin() }.converted(Number<F>.new)
   start = vector3<F64>(edit rng).normalized()
   end = stored.converted(Number<F>.float).apply_to_vector(start)
   origin = end.times(0.99 * range_of<F>() / max(end.length(), 1))
@@ -135,11 +135,11 @@ test "so is one in 8.24" (seed: u64) {
 }
 
 // A scaling by 100 and then a turn of 30 degrees gives this x axis. The y axis is counted in steps.
-fn uneven<F: Format>(x: F64, y: F64) -> Flat<Number<F>> {
+fn uneven<F: Format>(x: F64, y: F64) -> Affine2<Number<F>> {
   flat<F>([5675584, 3276800, x, y, 0, 0].map(steps => F64(steps) / 65536))
 }
 
-fn check_entries<F: Format>(inverse: Flat<Number<F>>, expected: [F64; 4]) {
+fn check_entries<F: Format>(inverse: Affine2<Number<F>>, expected: [F64; 4]) {
   for at, entry in expected {
     expect numbers2(inverse)[at].float().is_near(entry, max(0.005 * entry.abs(), 8.0 / 65536))
   }
@@ -165,14 +165,15 @@ fn check_share<F: Format>(axes: [Number<F>], exact: [F64]) {
 
 fn check_uneven<F: Format>(seed: u64) {
   var rng = random.new(seed)
-  turn2 = Flat<F64>.rotation(4 * number<F64>(edit rng)).converted(Number<F>.new)
-  scale2 = Flat<F64>.scaling(factor(edit rng, 100), factor(edit rng, 100)).converted(Number<F>.new)
+  turn2 = Affine2<F64>.rotation(4 * number<F64>(edit rng)).converted(Number<F>.new)
+  scale2 =
+    Affine2<F64>.scaling(factor(edit rng, 100), factor(edit rng, 100)).converted(Number<F>.new)
   for t in [scale2.then(turn2), turn2.then(scale2)] {
     check_share(numbers2(t.inverse())[..4], exact_inverse2(t)[..4])
   }
 
   turn3 = turn_or_corner(edit rng).converted(Number<F>.new).to_transform()
-  scale3 = Solid<F64>.scaling(factor(edit rng, 100), factor(edit rng, 100), factor(edit rng, 100))
+  scale3 = Affine3<F64>.scaling(factor(edit rng, 100), factor(edit rng, 100), factor(edit rng, 100))
     .converted(Number<F>.new)
   for t in [scale3.then(turn3), turn3.then(scale3)] {
     check_share(numbers3(t.inverse())[..9], exact_inverse3(t)[..9])
@@ -193,7 +194,7 @@ fn stepped<F: Format>(counts: [Int]) -> List<F64> {
 }
 
 // Takes nine counts of steps, and renames x, y and z to y, z and x in both spaces, `turns` times.
-fn cycled<F: Format>(axes: [Int], turns: Int) -> Solid<Number<F>> {
+fn cycled<F: Format>(axes: [Int], turns: Int) -> Affine3<Number<F>> {
   counts = List.filled_by(9, at => axes[(at / 3 + 2 * turns) % 3 * 3 + (at + 2 * turns) % 3])
   solid<F>(stepped<F>(counts + [0, 0, 0]))
 }
@@ -215,7 +216,7 @@ test "what two steps in each entry would flatten is refused, though its inverse 
   check_edge_of_singular<Wrapping>(turns)
 }
 
-fn squashed<F: Format>(height: F64) -> Solid<Number<F>> {
+fn squashed<F: Format>(height: F64) -> Affine3<Number<F>> {
   solid<F>([1, 0, 0, 0, 1, 0, 0, 0, 0.25, 0, 0, height])
 }
 

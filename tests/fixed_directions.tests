@@ -1,18 +1,15 @@
 // Directions in a scalar that has no infinity, and can't hold the square of most of its numbers.
-import geometry { Quaternion, Vector2, Vector3 }
+import geometry { Vector2, Vector3 }
 import ./scalars { Fixed, Steps, fixed }
-import ./spaces { Page }
-
-type Flat = Vector2<Fixed, Page>
-type Solid = Vector3<Fixed, Page>
-type Turn = Quaternion<Fixed, Page, Page>
+import ./shapes { Page, Turn }
 
 test "a vector is normalized though its squares don't fit the scalar" {
-  expect Flat(fixed(300), fixed(400)).normalized() == Flat(fixed(0.6), fixed(0.8))
+  expect Vector2<Fixed, Page>(fixed(300), fixed(400)).normalized()
+    == Vector2<Fixed, Page>(fixed(0.6), fixed(0.8))
 }
 
 test "parts whose squares don't fit the scalar aren't unit parts" {
-  expect Turn.from_unit_parts(fixed(256), fixed(1), fixed(0), fixed(0)) fails :not_unit
+  expect Turn<Fixed>.from_unit_parts(fixed(256), fixed(1), fixed(0), fixed(0)) fails :not_unit
 }
 
 const step = 1.0 / 65536
@@ -37,12 +34,12 @@ fn check_direction(numbers: [Fixed], unit: [Fixed], size: F64 = 1) {
 test "every vector but zero has a direction" (steps: [Steps; 3]) {
   at_every_size(steps, numbers => {
     if length(numbers[..2]) > 0 {
-      flat = Flat(numbers[0], numbers[1]).normalized()
+      flat = Vector2<Fixed, Page>(numbers[0], numbers[1]).normalized()
       check_direction(numbers[..2], [flat.x, flat.y])
     }
 
     if length(numbers) > 0 {
-      solid = Solid(numbers[0], numbers[1], numbers[2]).normalized()
+      solid = Vector3<Fixed, Page>(numbers[0], numbers[1], numbers[2]).normalized()
       check_direction(numbers, [solid.x, solid.y, solid.z])
     }
   })
@@ -52,13 +49,13 @@ test "every vector but zero makes an angle" (steps: [Steps; 3]) {
   at_every_size(steps, numbers => {
     [x, y, z] = numbers else panic("three were drawn")
     if length([x, y]) > 0 {
-      expect Flat.unit_x()
-        .angle_to(Flat(x, y))
+      expect Vector2<Fixed, Page>.unit_x()
+        .angle_to(Vector2<Fixed, Page>(x, y))
         .float()
         .abs()
         .is_near(y.float().atan2(x.float()).abs(), 8 * step)
-      expect Solid.unit_x()
-        .angle_to(Solid(x, y, z))
+      expect Vector3<Fixed, Page>.unit_x()
+        .angle_to(Vector3<Fixed, Page>(x, y, z))
         .float()
         .is_near(length([y, z]).atan2(x.float()), 8 * step)
     }
@@ -69,12 +66,12 @@ test "any parts or axis but zero make the right rotation" (steps: [Steps; 4]) {
   at_every_size(steps, numbers => {
     [w, x, y, z] = numbers else panic("four were drawn")
     if length(numbers) > 0 {
-      turn = Turn.from_parts(w, x, y, z)
+      turn = Turn<Fixed>.from_parts(w, x, y, z)
       check_direction(numbers, [turn.w, turn.x, turn.y, turn.z])
     }
 
     if length([x, y, z]) > 0 {
-      turn = Turn.from_axis_angle(Solid(x, y, z), fixed(2))
+      turn = Turn<Fixed>.from_axis_angle(Vector3<Fixed, Page>(x, y, z), fixed(2))
       check_direction([x, y, z], [turn.x, turn.y, turn.z], 1.0.sin())
     }
   })
@@ -85,12 +82,12 @@ test "unit parts are accepted, and no others" (steps: [Steps; 4]) {
   at_every_size(steps, numbers => {
     [w, x, y, z] = numbers else panic("four were drawn")
     if not length(numbers).powi(2).is_near(1, 20 * step) {
-      expect Turn.from_unit_parts(w, x, y, z) fails :not_unit
+      expect Turn<Fixed>.from_unit_parts(w, x, y, z) fails :not_unit
     }
 
     if length(numbers) > 0 {
       unit = numbers.map(number => fixed(number.float() / length(numbers)))
-      expect Turn.from_unit_parts(unit[0], unit[1], unit[2], unit[3]) succeeds
+      expect Turn<Fixed>.from_unit_parts(unit[0], unit[1], unit[2], unit[3]) succeeds
     }
   })
 }

@@ -2,27 +2,27 @@
 import geometry { Point2, Point3, Vector2, Vector3 }
 import random
 import ./formats { Format, Number, Panicking, Saturating, Split, Thousandths, Wrapping }
-import ./samples { Flat, Solid, mirror2, mirror3, number, squeeze2, squeeze3, turn_or_corner }
+import ./samples { mirror2, mirror3, number, squeeze2, squeeze3, turn_or_corner }
 import ./scalars { Fixed, Loose, fixed }
-import ./spaces { Page }
+import ./shapes { Affine2, Affine3, Page }
 
-fn turn(degrees: F64) -> Flat<Fixed> { Flat<Fixed>.rotation(fixed(degrees.to_radians())) }
+fn turn(degrees: F64) -> Affine2<Fixed> { Affine2<Fixed>.rotation(fixed(degrees.to_radians())) }
 
 test "a flattening that also shrinks is refused after one more turn" {
-  flatten = Flat<Fixed>.scaling(fixed(each(1.0, 0.1, 0.01)), fixed(0))
+  flatten = Affine2<Fixed>.scaling(fixed(each(1.0, 0.1, 0.01)), fixed(0))
   expect turn(30).then(flatten).then(turn(each(1.0, 40.0, 90.0))).inverse() fails :singular
 }
 
 // Each row is shrunk or grown by its own power of two, and rounded to a step.
-fn rounded2(flat: Flat<F64>, powers: [Int; 3]) -> Flat<Fixed> {
+fn rounded2(flat: Affine2<F64>, powers: [Int; 3]) -> Affine2<Fixed> {
   axes = [flat.x_axis, flat.y_axis].map(axis => {
     Vector2<Fixed, Page>(fixed(axis.x.ldexp(powers[0])), fixed(axis.y.ldexp(powers[1])))
   })
 
-  Flat<Fixed> { x_axis: axes[0], y_axis: axes[1], origin: Point2.origin() }
+  Affine2<Fixed> { x_axis: axes[0], y_axis: axes[1], origin: Point2.origin() }
 }
 
-fn rounded3(solid: Solid<F64>, powers: [Int; 3]) -> Solid<Fixed> {
+fn rounded3(solid: Affine3<F64>, powers: [Int; 3]) -> Affine3<Fixed> {
   axes = [solid.x_axis, solid.y_axis, solid.z_axis].map(axis => {
     Vector3<Fixed, Page> {
       x: fixed(axis.x.ldexp(powers[0])),
@@ -31,7 +31,7 @@ fn rounded3(solid: Solid<F64>, powers: [Int; 3]) -> Solid<Fixed> {
     }
   })
 
-  Solid<Fixed> { x_axis: axes[0], y_axis: axes[1], z_axis: axes[2], origin: Point3.origin() }
+  Affine3<Fixed> { x_axis: axes[0], y_axis: axes[1], z_axis: axes[2], origin: Point3.origin() }
 }
 
 // The least of these scales is half a step.
@@ -80,13 +80,15 @@ fn check_flattenings<F: Format>(seed: u64) {
   for halvings in 0..20 {
     size = Number<F>(30.0.ldexp(-halvings))
     turns = List.filled_by(2, _ => turn_or_corner(edit rng).converted(Number<F>.new).to_transform())
-    solid = turns[0].then(Solid<Number<F>>.scaling(size, size, Number(0))).then(turns[1])
+    solid = turns[0].then(Affine3<Number<F>>.scaling(size, size, Number(0))).then(turns[1])
     expect solid.inverse() fails :singular
 
-    spins =
-      List.filled_by(2, _ => Flat<F64>.rotation(4 * number<F64>(edit rng)).converted(Number<F>.new))
+    spins = List.filled_by(
+      2,
+      _ => Affine2<F64>.rotation(4 * number<F64>(edit rng)).converted(Number<F>.new),
+    )
     expect spins[0]
-      .then(Flat<Number<F>>.scaling(size, Number(0)))
+      .then(Affine2<Number<F>>.scaling(size, Number(0)))
       .then(spins[1])
       .inverse() fails :singular
   }
@@ -99,8 +101,8 @@ test "a flattening between two turns is refused at any size, and doesn't overflo
   check_flattenings<Split<Panicking, 8, 24>>(seed)
 }
 
-fn in_steps(x: [Int; 2], y: [Int; 2]) -> Flat<Fixed> {
-  counts = Flat<Int> {
+fn in_steps(x: [Int; 2], y: [Int; 2]) -> Affine2<Fixed> {
+  counts = Affine2<Int> {
     x_axis: Vector2(x[0], x[1]),
     y_axis: Vector2(y[0], y[1]),
     origin: Point2.origin(),
@@ -118,8 +120,8 @@ test "it's singular if four steps in one entry would flatten it, or two in each"
 
 test "the least number can be an origin, or an inverse's" {
   far = Point2<F64, Page>(-32768, 16384).converted(Number<Panicking>.new)
-  scaling = Flat<F64>.scaling(2, 0.5).converted(Number<Panicking>.new)
-  inverse = Flat<Number<Panicking>> { ..scaling, origin: far }.inverse()
+  scaling = Affine2<F64>.scaling(2, 0.5).converted(Number<Panicking>.new)
+  inverse = Affine2<Number<Panicking>> { ..scaling, origin: far }.inverse()
   expect inverse.origin == Point2<Number<Panicking>, Page>(far.y, far.x)
 }
 
@@ -127,10 +129,12 @@ fn check_too_large<F: Format>(seed: u64) {
   var rng = random.new(seed)
   sign = F64(2 * rng.below(2) - 1)
   for size in [128.1, 256, 128.1 * 10_000.0.pow(rng.float())] {
-    expect Flat<F64>.scaling(1, sign / size).converted(Number<F>.new).inverse() fails :out_of_range
+    expect Affine2<F64>.scaling(1, sign / size)
+      .converted(Number<F>.new)
+      .inverse() fails :out_of_range
   }
 
-  far = Flat<F64>.scaling(1, 0.125).translated(Vector2(0, sign * (16.1 + 100 * rng.float())))
+  far = Affine2<F64>.scaling(1, 0.125).translated(Vector2(0, sign * (16.1 + 100 * rng.float())))
   expect far.converted(Number<F>.new).inverse() fails :out_of_range
 }
 
@@ -171,7 +175,10 @@ test "a user's float that passes for fixed point is inverted to a float's digits
 }
 
 test "its infinities are still refused" {
-  expect Flat<F64>.scaling(1, F64.infinity()).converted(loose).inverse() fails :out_of_range
+  expect Affine2<F64>.scaling(1, F64.infinity()).converted(loose).inverse() fails :out_of_range
   far = Vector2<F64, Page>(each(F64.nan(), F64.infinity(), 1e308), 0)
-  expect Flat<F64>.scaling(0.25, 1).translated(far).converted(loose).inverse() fails :out_of_range
+  expect Affine2<F64>.scaling(0.25, 1)
+    .translated(far)
+    .converted(loose)
+    .inverse() fails :out_of_range
 }

@@ -8,7 +8,7 @@ import ./formats {
   Format, Number, Panicking, Saturating, Split, Thousandths, Wide, Wrapping, whole_root,
 }
 import ./scalars { Loose }
-import ./spaces { Page }
+import ./shapes { Page }
 
 fn flat<F: Format>(x: F64, y: F64) -> Point2<Number<F>, Page> { Point2(Number(x), Number(y)) }
 

@@ -1,22 +1,22 @@
 // A flattening that's followed by more steps can be rounded into a transform that's only very
 // thin, and is then inverted. These tests say how far that goes.
-import geometry { Point2, Quaternion, Vector2, Vector3 }
+import geometry { Point2, Vector2, Vector3 }
 import math { pi }
 import random { Rng }
-import ./samples { Flat, Solid, vector3 }
+import ./samples { vector3 }
 import ./scalars { Fraction, exactly, fraction }
-import ./spaces { Page }
+import ./shapes { Affine2, Affine3, Page, Turn }
 
-fn turn2(degrees: Int) -> Flat<F64> { Flat<F64>.rotation(F64(degrees) * pi / 180) }
+fn turn2(degrees: Int) -> Affine2<F64> { Affine2<F64>.rotation(F64(degrees) * pi / 180) }
 
 // Turns about one axis often add up to a quarter turn, which is when a flattening is most easily
 // lost.
-fn turn3(edit rng: Rng) -> Solid<F64> {
+fn turn3(edit rng: Rng) -> Affine3<F64> {
   axis = if rng.below(2) == 0 { Vector3<F64, Page>.unit_x() } else { vector3<F64>(edit rng) }
-  Quaternion<F64, Page, Page>.from_axis_angle(axis, F64(rng.below(36)) * pi / 18).to_transform()
+  Turn<F64>.from_axis_angle(axis, F64(rng.below(36)) * pi / 18).to_transform()
 }
 
-fn axes2(flat: Flat<F64>) -> List<Vector3<F64, Page>> {
+fn axes2(flat: Affine2<F64>) -> List<Vector3<F64, Page>> {
   [
     Vector3(flat.x_axis.x, flat.x_axis.y, 0),
     Vector3(flat.y_axis.x, flat.y_axis.y, 0),
@@ -24,7 +24,7 @@ fn axes2(flat: Flat<F64>) -> List<Vector3<F64, Page>> {
   ]
 }
 
-fn axes3(solid: Solid<F64>) -> List<Vector3<F64, Page>> {
+fn axes3(solid: Affine3<F64>) -> List<Vector3<F64, Page>> {
   [solid.x_axis, solid.y_axis, solid.z_axis]
 }
 
@@ -52,7 +52,7 @@ test "a flattening is refused after one more turn, whatever the angles" {
   for before in 0..360 by 5 {
     for after in 0..360 by 5 {
       expect turn2(before)
-        .then(Flat<F64>.scaling(1, 0))
+        .then(Affine2<F64>.scaling(1, 0))
         .then(turn2(after))
         .inverse() fails :singular
     }
@@ -62,19 +62,19 @@ test "a flattening is refused after one more turn, whatever the angles" {
 test "the same holds in three dimensions" {
   var rng = random.new(2)
   for _ in 0..2000 {
-    flattened = turn3(edit rng).then(Solid<F64>.scaling(1, 1, 0))
+    flattened = turn3(edit rng).then(Affine3<F64>.scaling(1, 1, 0))
     expect flattened.then(turn3(edit rng)).inverse() fails :singular
   }
 }
 
 test "two turns can leave the same numbers as a very thin scale, which is inverted" {
-  blurred = turn2(30).then(Flat<F64>.scaling(1, 0)).then(turn2(10)).then(turn2(80))
+  blurred = turn2(30).then(Affine2<F64>.scaling(1, 0)).then(turn2(10)).then(turn2(80))
   expect blurred.x_axis.x.abs() < 1e-15 and blurred.y_axis.x.abs() < 1e-15
   check_thin(axes2(blurred), axes2(blurred.inverse()))
 }
 
 test "one turn is enough for that, if the flattening is onto an oblique line" {
-  oblique = Flat<F64> { x_axis: Vector2(1, 1), y_axis: Vector2(3, 3), origin: Point2.origin() }
+  oblique = Affine2<F64> { x_axis: Vector2(1, 1), y_axis: Vector2(3, 3), origin: Point2.origin() }
   expect oblique.inverse() fails :singular
 
   blurred = oblique.then(turn2(45))
@@ -85,8 +85,8 @@ test "after more turns, a flattening is refused or has a huge inverse that fits 
   var rng = random.new(1), inverted2 = 0, inverted3 = 0
   steps = each(2, 3, 10, 100)
   for _ in 0..3000 {
-    var flat = turn2(10 * rng.below(36)).then(Flat<F64>.scaling(1, 0))
-    var solid = turn3(edit rng).then(Solid<F64>.scaling(1, 1, 0))
+    var flat = turn2(10 * rng.below(36)).then(Affine2<F64>.scaling(1, 0))
+    var solid = turn3(edit rng).then(Affine3<F64>.scaling(1, 1, 0))
     for _ in 0..steps {
       flat = flat.then(turn2(10 * rng.below(36)))
       solid = solid.then(turn3(edit rng))
@@ -107,10 +107,10 @@ test "after more turns, a flattening is refused or has a huge inverse that fits 
   expect 0 < inverted2 < 600 and 0 < inverted3 < 600
 }
 
-fn inverse2(flat: Flat<F64>) -> Flat<F64>? {
+fn inverse2(flat: Affine2<F64>) -> Affine2<F64>? {
   flat.inverse() catch :singular { return none }
 }
 
-fn inverse3(solid: Solid<F64>) -> Solid<F64>? {
+fn inverse3(solid: Affine3<F64>) -> Affine3<F64>? {
   solid.inverse() catch :singular { return none }
 }

@@ -1,12 +1,11 @@
 import geometry { Field, Point2, Point3, Transform2, Transform3, Vector2, Vector3 }
 import math { pi }
 import random
-import ./samples { Flat, Solid, mirror3, squeeze2, squeeze3, vector2, vector3 }
-import ./spaces { Page, Screen }
+import ./samples { mirror3, squeeze2, squeeze3, vector2, vector3 }
+import ./shapes { Affine2, Affine3, Page, Screen }
 
 test "an inverse maps back to the first space" {
-  zoom =
-    Transform2<F64, Page, Page>.scaling(2, -4).then<Screen>(Transform2.translation(Vector2(10, 20)))
+  zoom = Affine2<F64>.scaling(2, -4).then<Screen>(Transform2.translation(Vector2(10, 20)))
   expect zoom.inverse().apply_to_point(Point2(16, 4)) == Point2<F64, Page>(3, 4)
 
   cycle = Transform3<F32, Page, Screen> {
@@ -55,8 +54,8 @@ test "the same holds in F32" {
 test "axes in very different units aren't mistaken for a singular transform" {
   var rng = random.new(2)
   size = each(1e20, 1e100)
-  units = Solid<F64>.scaling(size, 1, 1 / size)
-  unscale = Solid<F64>.scaling(1 / size, 1, size)
+  units = Affine3<F64>.scaling(size, 1, 1 / size)
+  unscale = Affine3<F64>.scaling(1 / size, 1, size)
   for _ in 0..100 {
     turn = mirror3<F64>(edit rng)
     vector = vector3<F64>(edit rng)
@@ -74,20 +73,20 @@ test "axes in very different units aren't mistaken for a singular transform" {
 
 // The turn's tiny entries are large once they're scaled, and mustn't be taken for pivots.
 test "an uneven scale keeps its digits when it's followed by nearly a quarter turn" {
-  units = Flat<F64>.scaling(each(1.0, 1e10, 1e20), each(1.0, 1e10, 1e20))
-  turn = Flat<F64>.rotation(each(0.0, pi / 2) + each(0.0, 1e-9, 1e-5))
+  units = Affine2<F64>.scaling(each(1.0, 1e10, 1e20), each(1.0, 1e10, 1e20))
+  turn = Affine2<F64>.rotation(each(0.0, pi / 2) + each(0.0, 1e-9, 1e-5))
   vector = Vector2<F64, Page>(0.3, 0.7)
   back = units.then(turn).inverse().apply_to_vector(turn.apply_to_vector(vector))
   expect units.apply_to_vector(back).minus(vector).length() <= 1e-15
 }
 
 test "a scale of zero is refused" {
-  expect Flat<F64>.scaling(each(0.0, 1.0), 0).inverse() fails :singular
-  expect Solid<F32>.scaling(1, 0, 1).inverse() fails :singular
+  expect Affine2<F64>.scaling(each(0.0, 1.0), 0).inverse() fails :singular
+  expect Affine3<F32>.scaling(1, 0, 1).inverse() fails :singular
 }
 
 test "a singular transform is refused when its determinant rounds to something else" {
-  tenths = Solid<F64> {
+  tenths = Affine3<F64> {
     x_axis: Vector3(0.1, 0.2, 0.3),
     y_axis: Vector3(0.4, 0.5, 0.6),
     z_axis: Vector3(0.7, 0.8, 0.9),
@@ -126,32 +125,38 @@ test "three axes in one plane are refused" (
     Vector3<F64, Page>(numbers[0], numbers[1], numbers[2])
   })
 
-  plane = Solid<F64> { x_axis: axes[0], y_axis: axes[1], z_axis: axes[2], origin: Point3.origin() }
+  plane = Affine3<F64> {
+    x_axis: axes[0],
+    y_axis: axes[1],
+    z_axis: axes[2],
+    origin: Point3.origin(),
+  }
+
   expect plane.inverse() fails :singular
 }
 
 test "a number that isn't finite is refused" {
   bad = each(F64.nan(), F64.infinity(), -F64.infinity())
-  expect Flat<F64>.scaling(1, bad).inverse() fails :out_of_range
-  expect Flat<F64>.translation(Vector2(0, bad)).inverse() fails :out_of_range
-  expect Solid<F64>.scaling(1, 1, bad).inverse() fails :out_of_range
-  expect Solid<F64>.translation(Vector3(0, 0, bad)).inverse() fails :out_of_range
+  expect Affine2<F64>.scaling(1, bad).inverse() fails :out_of_range
+  expect Affine2<F64>.translation(Vector2(0, bad)).inverse() fails :out_of_range
+  expect Affine3<F64>.scaling(1, 1, bad).inverse() fails :out_of_range
+  expect Affine3<F64>.translation(Vector3(0, 0, bad)).inverse() fails :out_of_range
 }
 
 test "an inverse that the scalar can't hold is refused" {
-  expect Flat<F64>.scaling(1, 1e-320).inverse() fails :out_of_range
-  far = Flat<F64> { ..Flat<F64>.scaling(1e-200, 1), origin: Point2(1e200, 0) }
+  expect Affine2<F64>.scaling(1, 1e-320).inverse() fails :out_of_range
+  far = Affine2<F64> { ..Affine2<F64>.scaling(1e-200, 1), origin: Point2(1e200, 0) }
   expect far.inverse() fails :out_of_range
 }
 
 test "an entry is refused once it's so large that its reciprocal loses its digits" {
-  expect Flat<F64>.scaling(4e307, 1).inverse() == Flat<F64>.scaling(1 / 4e307, 1)
-  expect Flat<F64>.scaling(1e308, 1).inverse() fails :out_of_range
-  expect Flat<F32>.scaling(8e37, 1).inverse() == Flat<F32>.scaling(1 / F32(8e37), 1)
-  expect Flat<F32>.scaling(1e38, 1).inverse() fails :out_of_range
+  expect Affine2<F64>.scaling(4e307, 1).inverse() == Affine2<F64>.scaling(1 / 4e307, 1)
+  expect Affine2<F64>.scaling(1e308, 1).inverse() fails :out_of_range
+  expect Affine2<F32>.scaling(8e37, 1).inverse() == Affine2<F32>.scaling(1 / F32(8e37), 1)
+  expect Affine2<F32>.scaling(1e38, 1).inverse() fails :out_of_range
 }
 
-test "whatever the numbers, an inverse is finite or refused" (solid: Solid<F64>) {
+test "whatever the numbers, an inverse is finite or refused" (solid: Affine3<F64>) {
   inverse = solid.inverse() catch _ { return }
   for column in [inverse.x_axis, inverse.y_axis, inverse.z_axis, inverse.origin.from_origin()] {
     expect column.x.is_finite() and column.y.is_finite() and column.z.is_finite()

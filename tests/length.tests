@@ -1,25 +1,22 @@
-import geometry { Point2, Point3, Quaternion, SquareRoot, Vector2, Vector3 }
+import geometry { Point2, Point3, SquareRoot, Vector2, Vector3 }
 import random
 import ./samples { vector3 }
 import ./scalars { Fixed, fixed }
-import ./spaces { Page }
-
-type Flat = Vector2<F64, Page>
-type Solid = Vector3<F64, Page>
+import ./shapes { Page, Turn }
 
 test "lengths and distances" {
-  expect Flat(5, -12).length() == 13 and Flat.zero().length() == 0
-  expect Solid(2, -3, 6).length() == 7 and Solid.zero().length() == 0
+  expect Vector2<F64, Page>(5, -12).length() == 13 and Vector2<F64, Page>.zero().length() == 0
+  expect Vector3<F64, Page>(2, -3, 6).length() == 7 and Vector3<F64, Page>.zero().length() == 0
   expect Point2<F32, Page>(1, 2).distance_to(Point2(4, 6)) == 5
   expect Point3<F32, Page>(1, 2, 3).distance_to(Point3(3, 5, 9)) == 7
 }
 
 test "a length is right even if its square would overflow or vanish" {
   unit = 1.0.ldexp(each(-1074, -600, -530, 600, 1020))
-  expect Flat(3 * unit, -4 * unit).length() == 5 * unit
-  expect Solid(0, 3 * unit, -4 * unit).length() == 5 * unit
-  expect Flat(3 * unit, -4 * unit).normalized() == Flat(0.6, -0.8)
-  expect Solid(0, 3 * unit, -4 * unit).normalized() == Solid(0, 0.6, -0.8)
+  expect Vector2<F64, Page>(3 * unit, -4 * unit).length() == 5 * unit
+  expect Vector3<F64, Page>(0, 3 * unit, -4 * unit).length() == 5 * unit
+  expect Vector2<F64, Page>(3 * unit, -4 * unit).normalized() == Vector2<F64, Page>(0.6, -0.8)
+  expect Vector3<F64, Page>(0, 3 * unit, -4 * unit).normalized() == Vector3<F64, Page>(0, 0.6, -0.8)
 }
 
 fn check_plain_root<T: Float + Ordered + SquareRoot>(seed: u64, highest_power: Int) {
@@ -38,20 +35,20 @@ test "a float's length is the root of its squared length to the bit, until that 
 }
 
 test "a length is infinite or NaN if a coordinate is" {
-  expect Flat(1, -F64.infinity()).length() == F64.infinity()
-  expect Solid(0, F64.nan(), 0).length().is_nan()
+  expect Vector2<F64, Page>(1, -F64.infinity()).length() == F64.infinity()
+  expect Vector3<F64, Page>(0, F64.nan(), 0).length().is_nan()
 }
 
 test "a zero vector has no direction" {
-  expect Flat(0, -0.0).normalized() fails :zero_length
-  expect Solid.zero().normalized() fails :zero_length
+  expect Vector2<F64, Page>(0, -0.0).normalized() fails :zero_length
+  expect Vector3<F64, Page>.zero().normalized() fails :zero_length
   expect Vector3<Fixed, Page>.zero().normalized() fails :zero_length
 }
 
 test "nor does one that isn't finite" {
   bad = each(F64.nan(), F64.infinity())
-  expect Flat(bad, 0).normalized() fails :out_of_range
-  expect Solid(1, 1, bad).normalized() fails :out_of_range
+  expect Vector2<F64, Page>(bad, 0).normalized() fails :out_of_range
+  expect Vector3<F64, Page>(1, 1, bad).normalized() fails :out_of_range
 }
 
 fn check_normalized<T: Float + Ordered + SquareRoot>(numbers: [T; 3]) {
@@ -89,7 +86,7 @@ fn check_every_size<T: Float + Ordered + SquareRoot>(lowest_power: Int, highest_
     size = T(1.0.ldexp(power))
     flat = Vector2<T, Page>(-5 * size, 12 * size).normalized()
     solid = Vector3<T, Page>(2 * size, -3 * size, 6 * size).normalized()
-    turn = Quaternion<T, Page, Page>.from_parts(size, 2 * size, -4 * size, 10 * size)
+    turn = Turn<T>.from_parts(size, 2 * size, -4 * size, 10 * size)
     expect are_near([flat.x, flat.y], [-5, 12], 13)
     expect are_near([solid.x, solid.y, solid.z], [2, -3, 6], 7)
     expect are_near([turn.w, turn.x, turn.y, turn.z], [1, 2, -4, 10], 11)

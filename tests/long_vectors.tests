@@ -1,15 +1,15 @@
 // Turning a vector that takes up most of the scalar's range.
-import geometry { Field, Point2, Point3, Pose2, Pose3, Quaternion, Vector3 }
+import geometry { Field, Point2, Point3, Pose3, Vector3 }
 import math { pi }
 import random { Rng }
 import ./formats { Format, Number, Panicking, Saturating, Wrapping }
 import ./samples { turn_or_corner, vector2, vector3 }
-import ./spaces { Page }
+import ./shapes { Page, Rigid2, Turn }
 
 type Vector = Vector3<F64, Page>
 
 fn check_example<F: Format>(parts: [F64; 4], start: Vector, end: Vector) {
-  turn = Quaternion<Number<F>, Page, Page>.from_parts(
+  turn = Turn<Number<F>>.from_parts(
     Number(parts[0]),
     Number(parts[1]),
     Number(parts[2]),
@@ -36,7 +36,7 @@ test "a quaternion turns a long vector in 16.16 that wraps" { check_examples<Wra
 
 test "a half turn leaves a huge F32 vector on its axis alone" {
   huge = Vector3<F32, Page>(2e38, 0, 0)
-  turned = Quaternion<F32, Page, Page>.from_parts(0, 1, 0, 0).apply_to_vector(huge)
+  turned = Turn<F32>.from_parts(0, 1, 0, 0).apply_to_vector(huge)
   expect turned.minus(huge).length() <= 1e32
 }
 
@@ -70,7 +70,7 @@ fn check_solid<T: Field>(edit rng: Rng, length: F64, narrow: fn(F64) -> T, widen
 }
 
 fn check_flat<T: Field>(edit rng: Rng, length: F64, narrow: fn(F64) -> T, widen: fn(T) -> F64) {
-  exact = Pose2<F64, Page, Page>(F64(rng.below(48)) * pi / 24, Point2.origin())
+  exact = Rigid2<F64>(F64(rng.below(48)) * pi / 24, Point2.origin())
   start = vector2<F64>(edit rng).normalized().times(length)
   answer = exact.converted(narrow).apply_to_vector(start.converted(narrow))
   allowed = 16 * widen(T.one().rounding_error()) * length

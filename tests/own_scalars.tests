@@ -1,11 +1,10 @@
-import geometry { Point2, Point3, Scalar, Transform2, Transform3, Vector2, Vector3 }
+import geometry { Point2, Point3, Scalar, Transform3, Vector2, Vector3 }
 import ./formats { Number, Wide }
-import ./samples { Flat, Solid }
 import ./scalars { Fixed, Fraction, fixed, fraction }
-import ./spaces { Page }
+import ./shapes { Affine2, Affine3, Page }
 
 // Makes a transform from twelve whole numbers, a column at a time.
-fn solid_of<T: Scalar>(numbers: [Int], convert: fn(Int) -> T) -> Solid<T> {
+fn solid_of<T: Scalar>(numbers: [Int], convert: fn(Int) -> T) -> Affine3<T> {
   entries = numbers.map(convert)
   Transform3 {
     x_axis: Vector3(entries[0], entries[1], entries[2]),
@@ -21,8 +20,8 @@ fn check_exact_inverse(numbers: [Int]) {
     expect solid.inverse() fails :singular
   } else {
     inverse = solid.inverse()
-    expect solid.then(inverse) == Solid<Fraction>.identity()
-    expect inverse.then(solid) == Solid<Fraction>.identity()
+    expect solid.then(inverse) == Affine3<Fraction>.identity()
+    expect inverse.then(solid) == Affine3<Fraction>.identity()
   }
 }
 
@@ -33,7 +32,7 @@ test "with fractions, an inverse is exact, and only a determinant of zero is ref
 }
 
 test "the same holds in two dimensions, for every matrix of small numbers" {
-  flat = Flat<Fraction> {
+  flat = Affine2<Fraction> {
     x_axis: Vector2(fraction(each(-2..=2)), fraction(each(-2..=2))),
     y_axis: Vector2(fraction(each(-2..=2)), fraction(each(-2..=2))),
     origin: Point2(fraction(1, 3), fraction(-5)),
@@ -42,8 +41,8 @@ test "the same holds in two dimensions, for every matrix of small numbers" {
   if flat.determinant() == fraction(0) {
     expect flat.inverse() fails :singular
   } else {
-    expect flat.then(flat.inverse()) == Flat<Fraction>.identity()
-    expect flat.inverse().then(flat) == Flat<Fraction>.identity()
+    expect flat.then(flat.inverse()) == Affine2<Fraction>.identity()
+    expect flat.inverse().then(flat) == Affine2<Fraction>.identity()
   }
 }
 
@@ -76,7 +75,7 @@ test "rounded scalars refuse just the small matrices whose exact determinant is 
 }
 
 test "a fixed-point inverse undoes its transform, to within a few steps" {
-  skew = Flat<Fixed> {
+  skew = Affine2<Fixed> {
     x_axis: Vector2(fixed(0.7), fixed(0.3)),
     y_axis: Vector2(fixed(-0.2), fixed(1.1)),
     origin: Point2(fixed(2), fixed(-1)),
@@ -88,5 +87,5 @@ test "a fixed-point inverse undoes its transform, to within a few steps" {
 }
 
 test "a fixed-point scale is refused if its reciprocal would round to zero" {
-  expect Flat<Number<Wide>>.scaling(Number(100_000), Number(1)).inverse() fails :out_of_range
+  expect Affine2<Number<Wide>>.scaling(Number(100_000), Number(1)).inverse() fails :out_of_range
 }

@@ -1,11 +1,9 @@
-import geometry { Point3, Pose3, Quaternion, Scalar, SquareRoot, Vector3 }
+import geometry { Point3, Pose3, Quaternion, SquareRoot, Vector3 }
 import random
 import ./formats { Number, Panicking }
 import ./samples { point3, pose3, vector3 }
 import ./scalars { Fraction, fraction }
-import ./spaces { Page, Screen }
-
-type Pose<T: Scalar> = Pose3<T, Page, Page>
+import ./shapes { Page, Rigid3, Screen, Turn }
 
 type Base {}
 type UpperArm {}
@@ -36,8 +34,8 @@ test "a chain of poses takes a fingertip to the camera, as its transform does" {
 }
 
 test "a pose gives back its rotation and position, and retag keeps them" {
-  turn = Quaternion<F64, Page, Page>.from_parts(1, 2, 4, 10)
-  pose = Pose<F64>(turn, Point3(1, 2, 3))
+  turn = Turn<F64>.from_parts(1, 2, 4, 10)
+  pose = Rigid3<F64>(turn, Point3(1, 2, 3))
   expect pose.rotation == turn and pose.position == Point3<F64, Page>(1, 2, 3)
   expect pose.apply_to_point(Point3.origin()) == pose.position
   expect pose.retag<Page, Screen>() == Pose3<F64, Page, Screen>(turn.retag(), Point3(1, 2, 3))
@@ -45,7 +43,7 @@ test "a pose gives back its rotation and position, and retag keeps them" {
 
 test "the identity pose moves nothing" (x: i32, y: i32, z: i32) {
   point = Point3<Int, Page>(x, y, z)
-  expect Pose<Int>.identity().apply_to_point(point) == point
+  expect Rigid3<Int>.identity().apply_to_point(point) == point
 }
 
 fn exact_point(x: Int, y: Int, z: Int, bottom: Int = 1) -> Point3<Fraction, Page> {
@@ -53,18 +51,19 @@ fn exact_point(x: Int, y: Int, z: Int, bottom: Int = 1) -> Point3<Fraction, Page
 }
 
 test "with fractions, poses are exact and need no square root" {
-  pose = Pose<Fraction>(
+  pose = Rigid3<Fraction>(
     Quaternion.from_unit_parts(fraction(3, 5), fraction(0), fraction(0), fraction(4, 5)),
     exact_point(1, 2, 3),
   )
   expect pose.apply_to_point(exact_point(25, 0, 0)) == exact_point(-6, 26, 3)
   expect pose.inverse().position == exact_point(-41, 38, -75, bottom: 25)
   expect pose.inverse().apply_to_point(exact_point(-6, 26, 3)) == exact_point(25, 0, 0)
-  expect pose.then(pose.inverse()) == Pose<Fraction>.identity()
-  expect pose.inverse().then(pose) == Pose<Fraction>.identity()
+  expect pose.then(pose.inverse()) == Rigid3<Fraction>.identity()
+  expect pose.inverse().then(pose) == Rigid3<Fraction>.identity()
 
   half = fraction(1, 2)
-  cycle = Pose<Fraction>(Quaternion.from_unit_parts(half, half, half, half), exact_point(10, 0, 0))
+  cycle =
+    Rigid3<Fraction>(Quaternion.from_unit_parts(half, half, half, half), exact_point(10, 0, 0))
   expect pose.then(cycle).apply_to_point(exact_point(25, 0, 0)) == exact_point(13, -6, 26)
 }
 
@@ -95,8 +94,8 @@ test "poses compose, invert and convert, up to rounding" {
 
 test "a million small steps don't stretch an axis" {
   set_time_limit(120s)
-  step = Pose<F32>(Quaternion.from_axis_angle(Vector3(1, 2, 3), 0.001), Point3(0.001, 0, 0))
-  var total = Pose<F32>.identity()
+  step = Rigid3<F32>(Quaternion.from_axis_angle(Vector3(1, 2, 3), 0.001), Point3(0.001, 0, 0))
+  var total = Rigid3<F32>.identity()
   for _ in 0..1_000_000 { total = total.then(step) }
   end = total.to_transform()
   for axis in [end.x_axis, end.y_axis, end.z_axis] { expect axis.length().is_near(1, 1e-6) }
@@ -105,13 +104,13 @@ test "a million small steps don't stretch an axis" {
 
 test "a pose reaches as far as its transform does without overflowing" {
   far = Point3<Number<Panicking>, Page>(Number(32_000), Number(0), Number(0))
-  flip = Pose<Number<Panicking>>(
+  flip = Rigid3<Number<Panicking>>(
     Quaternion.from_unit_parts(Number(0), Number(1), Number(0), Number(0)),
     far,
   )
   expect flip.apply_to_vector(far.from_origin()) == far.from_origin()
-  expect flip.then(flip.inverse()) == Pose<Number<Panicking>>.identity()
+  expect flip.then(flip.inverse()) == Rigid3<Number<Panicking>>.identity()
 
-  huge = Pose<F64>(Quaternion.from_parts(0, 1, 0, 0), Point3(1.5e308, 0, 0))
+  huge = Rigid3<F64>(Quaternion.from_parts(0, 1, 0, 0), Point3(1.5e308, 0, 0))
   expect huge.inverse().position == Point3<F64, Page>(-1.5e308, 0, 0)
 }

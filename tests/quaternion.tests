@@ -3,9 +3,8 @@ import math { pi }
 import random
 import ./samples { number, random_turn, vector3 }
 import ./scalars { Fraction, fraction }
-import ./spaces { Page, Screen }
+import ./shapes { Page, Screen, Turn }
 
-type Turn<T: Scalar> = Quaternion<T, Page, Page>
 type Vector = Vector3<F64, Page>
 
 test "a quarter turn about each axis is right-handed" {

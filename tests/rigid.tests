@@ -1,23 +1,21 @@
-import geometry {
-  Field, Point2, Point3, Pose2, Pose3, Quaternion, Refusal, SquareRoot, Vector2, Vector3,
-}
+import geometry { Field, Point2, Point3, Pose2, Pose3, Refusal, SquareRoot, Vector2, Vector3 }
 import math { pi }
 import random { Rng }
 import ./formats { Format, Number, Panicking, Saturating, Wrapping }
-import ./samples { Flat, Solid, number, pose2, pose3 }
+import ./samples { number, pose2, pose3 }
 import ./scalars { Fraction, fraction }
-import ./spaces { Page }
+import ./shapes { Affine2, Affine3, Page, Rigid2, Rigid3, Turn }
 
-fn rigid2<T: Field>(transform: Flat<T>, tolerance: T) -> Pose2<T, Page, Page> {
+fn rigid2<T: Field>(transform: Affine2<T>, tolerance: T) -> Rigid2<T> {
   Pose2.from_transform(transform, tolerance)
 }
 
-fn rigid3<T: SquareRoot>(transform: Solid<T>, tolerance: T) -> Pose3<T, Page, Page> {
+fn rigid3<T: SquareRoot>(transform: Affine3<T>, tolerance: T) -> Rigid3<T> {
   Pose3.from_transform(transform, tolerance)
 }
 
-fn solid_of(x: [F64; 3], y: [F64; 3], z: [F64; 3]) -> Solid<F64> {
-  Solid<F64> {
+fn solid_of(x: [F64; 3], y: [F64; 3], z: [F64; 3]) -> Affine3<F64> {
+  Affine3<F64> {
     x_axis: Vector3(x[0], x[1], x[2]),
     y_axis: Vector3(y[0], y[1], y[2]),
     z_axis: Vector3(z[0], z[1], z[2]),
@@ -26,12 +24,12 @@ fn solid_of(x: [F64; 3], y: [F64; 3], z: [F64; 3]) -> Solid<F64> {
 }
 
 // Whether each entry of the axes differs by at most `allowed`.
-fn is_near2(a: Flat<F64>, b: Flat<F64>, allowed: F64) -> Bool {
+fn is_near2(a: Affine2<F64>, b: Affine2<F64>, allowed: F64) -> Bool {
   gaps = [a.x_axis.minus(b.x_axis), a.y_axis.minus(b.y_axis)]
   gaps.all(gap => [gap.x, gap.y].all(entry => entry.abs() <= allowed))
 }
 
-fn is_near3(a: Solid<F64>, b: Solid<F64>, allowed: F64) -> Bool {
+fn is_near3(a: Affine3<F64>, b: Affine3<F64>, allowed: F64) -> Bool {
   gaps = [a.x_axis.minus(b.x_axis), a.y_axis.minus(b.y_axis), a.z_axis.minus(b.z_axis)]
   gaps.all(gap => [gap.x, gap.y, gap.z].all(entry => entry.abs() <= allowed))
 }
@@ -50,7 +48,7 @@ test "a calibration that's printed to three decimals becomes a true rotation" {
 test "an exact half turn is accepted with no tolerance" {
   pose = rigid3(solid_of([0, 1, 0], [1, 0, 0], [0, 0, -1]), 0)
   expect pose.apply_to_vector(Vector3(1, 2, 3)).minus(Vector3(2, 1, -3)).length() < 1e-14
-  expect rigid2(Flat<F64>.scaling(-1, -1), each(0.0, 0.125)).heading().abs() == pi
+  expect rigid2(Affine2<F64>.scaling(-1, -1), each(0.0, 0.125)).heading().abs() == pi
 }
 
 test "of the matrices of 0, 1 and -1, just a cube's 24 turns are rigid" {
@@ -67,11 +65,11 @@ test "of the matrices of 0, 1 and -1, just a cube's 24 turns are rigid" {
 }
 
 test "what mirrors, flattens, stretches or shears isn't rigid" {
-  expect rigid3(Solid<F64>.scaling(1, 1, -1), 0.125) fails :not_rigid
-  expect rigid3(Solid<F64>.scaling(1, 1, 0), 0.125) fails :not_rigid
-  expect rigid3(Solid<F64>.scaling(1e200, 1, 1), 0.125) fails :not_rigid
+  expect rigid3(Affine3<F64>.scaling(1, 1, -1), 0.125) fails :not_rigid
+  expect rigid3(Affine3<F64>.scaling(1, 1, 0), 0.125) fails :not_rigid
+  expect rigid3(Affine3<F64>.scaling(1e200, 1, 1), 0.125) fails :not_rigid
   expect rigid3(solid_of([1, 0, 0], [0.6, 0.8, 0], [0, 0, 1]), 0.125) fails :not_rigid
-  expect rigid2(Flat<F64>.scaling(1, each(-1.0, 0.0, 1e200)), 0.125) fails :not_rigid
+  expect rigid2(Affine2<F64>.scaling(1, each(-1.0, 0.0, 1e200)), 0.125) fails :not_rigid
   expect "{Refusal.not_rigid}" == "the transform isn't rigid: it stretches, shears or mirrors"
 }
 
@@ -82,19 +80,19 @@ fn check_fixed<F: Format>() {
   // The first one's square wraps to 1, and the second is the least number, which has no negation.
   for size in [256.001953125, -32768, 32767.99998, -256.001953125, 182] {
     large = Number<F>(size)
-    expect rigid3(Solid<Number<F>>.scaling(large, one, one), eighth) fails :not_rigid
-    expect rigid2(Flat<Number<F>>.scaling(one, large), eighth) fails :not_rigid
+    expect rigid3(Affine3<Number<F>>.scaling(large, one, one), eighth) fails :not_rigid
+    expect rigid2(Affine2<Number<F>>.scaling(one, large), eighth) fails :not_rigid
 
-    var sheared = Solid<Number<F>>.identity()
+    var sheared = Affine3<Number<F>>.identity()
     sheared.z_axis.x = large
     expect rigid3(sheared, eighth) fails :not_rigid
 
-    shift = Solid<Number<F>>.translation(Vector3(large, one, one))
+    shift = Affine3<Number<F>>.translation(Vector3(large, one, one))
     expect rigid3(shift, eighth).to_transform() == shift
     expect rigid3(shift, large) fails :out_of_range
   }
 
-  turn = Quaternion<Number<F>, Page, Page>.from_parts(one, Number(2), Number(4), Number(10))
+  turn = Turn<Number<F>>.from_parts(one, Number(2), Number(4), Number(10))
   made = rigid3(turn.to_transform(), Number<F>(0.001)).rotation
   gaps = [made.w.minus(turn.w), made.x.minus(turn.x), made.y.minus(turn.y), made.z.minus(turn.z)]
   expect gaps.all(gap => gap.steps.abs() <= 8)
@@ -109,18 +107,18 @@ test "in fixed point, a turn is found, and no large entry overflows or passes fo
 test "a bad tolerance is judged before rigidity" {
   bad = each(-1e-320, 0.125 + 3e-17, 1e308, F64.nan(), F64.infinity())
   scale = each(1.0, -5.0)
-  expect rigid2(Flat<F64>.scaling(scale, 1), bad) fails :out_of_range
-  expect rigid3(Solid<F64>.scaling(scale, 1, 1), bad) fails :out_of_range
+  expect rigid2(Affine2<F64>.scaling(scale, 1), bad) fails :out_of_range
+  expect rigid3(Affine3<F64>.scaling(scale, 1, 1), bad) fails :out_of_range
 }
 
 test "so is a number that isn't finite, in an axis or the origin" {
   bad = each(F64.nan(), F64.infinity())
   scale = each(1.0, -5.0)
-  expect rigid2(Flat<F64>.scaling(scale, bad), 0.1) fails :out_of_range
-  expect rigid2(Flat<F64>.scaling(scale, 1).translated(Vector2(0, bad)), 0.1) fails :out_of_range
-  expect rigid3(Solid<F64>.scaling(scale, 1, bad), 0.1) fails :out_of_range
+  expect rigid2(Affine2<F64>.scaling(scale, bad), 0.1) fails :out_of_range
+  expect rigid2(Affine2<F64>.scaling(scale, 1).translated(Vector2(0, bad)), 0.1) fails :out_of_range
+  expect rigid3(Affine3<F64>.scaling(scale, 1, bad), 0.1) fails :out_of_range
 
-  shifted = Solid<F64>.scaling(scale, 1, 1).translated(Vector3(0, 0, bad))
+  shifted = Affine3<F64>.scaling(scale, 1, 1).translated(Vector3(0, 0, bad))
   expect rigid3(shifted, 0.1) fails :out_of_range
 }
 
@@ -131,7 +129,7 @@ test "a squared length or a dot product may be off by just the tolerance" {
     (1.0, 0.125, 0.125),
     (1.0, -0.125, 0.125),
   )
-  flat = Flat<F64> { ..Flat<F64>.identity(), x_axis: Vector2(x, y) }
+  flat = Affine2<F64> { ..Affine2<F64>.identity(), x_axis: Vector2(x, y) }
   solid = solid_of([x, 0, y], [0, 1, 0], [0, 0, 1])
   expect rigid2(flat, off) succeeds
   expect rigid3(solid, off) succeeds
@@ -178,7 +176,7 @@ test "in the plane it moves by under one tolerance" {
   tolerance = each(1e-9, 1e-3, 0.125)
   for _ in 0..5000 {
     [xx, yy, xy] = strains(edit rng, tolerance)
-    strained = Flat<F64> {
+    strained = Affine2<F64> {
       x_axis: Vector2(1 + xx, xy),
       y_axis: Vector2(xy, 1 + yy),
       origin: Point2(1, 2),
@@ -199,9 +197,9 @@ test "in the plane it moves by under one tolerance" {
   expect 500 < accepted < 4500
 }
 
-fn exact_turn(cos: Fraction, sin: Fraction) -> Flat<Fraction> {
+fn exact_turn(cos: Fraction, sin: Fraction) -> Affine2<Fraction> {
   x_axis = Vector2<Fraction, Page>(cos, sin)
-  Flat<Fraction> {
+  Affine2<Fraction> {
     x_axis,
     y_axis: x_axis.perpendicular(),
     origin: Point2(fraction(1), fraction(2)),
@@ -216,5 +214,5 @@ test "with fractions, a plane pose is exactly rigid, and composes and inverts ex
   expect second.to_transform().determinant() == fraction(1)
   expect first.then(second).to_transform() == exact.then(second.to_transform())
   expect first.inverse().to_transform() == exact.inverse()
-  expect second.then(second.inverse()) == Pose2<Fraction, Page, Page>.identity()
+  expect second.then(second.inverse()) == Rigid2<Fraction>.identity()
 }

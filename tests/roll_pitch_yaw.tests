@@ -1,11 +1,9 @@
-import geometry { Pose3, Quaternion, RollPitchYaw, Scalar, SquareRoot, Trigonometry, Vector3 }
+import geometry { Quaternion, RollPitchYaw, SquareRoot, Trigonometry, Vector3 }
 import math { pi }
 import random
 import ./samples { number, random_turn }
 import ./scalars { Fixed, fixed }
-import ./spaces { Page }
-
-type Turn<T: Scalar> = Quaternion<T, Page, Page>
+import ./shapes { Rigid3, Turn }
 
 fn from_degrees(roll: F64, pitch: F64, yaw: F64) -> Turn<F64> {
   Quaternion.from_roll_pitch_yaw(roll.to_radians(), pitch.to_radians(), yaw.to_radians())
@@ -105,7 +103,7 @@ fn check_vertical<T: Float + Ordered + SquareRoot + Trigonometry>(pitch: F64) {
   for _ in 0..2000 {
     turn = Turn<T>.from_roll_pitch_yaw(4 * number<T>(edit rng), T(pitch), 4 * number<T>(edit rng))
     detour = random_turn<T>(edit rng)
-    converted = Pose3<T, Page, Page>.from_transform(turn.to_transform(), T(1e-4)).rotation
+    converted = Rigid3<T>.from_transform(turn.to_transform(), T(1e-4)).rotation
     for same in [turn, turn.then(detour).then(detour.inverse()), converted] {
       expect same.roll_pitch_yaw().roll == 0 and same.roll_pitch_yaw().pitch == T(pitch)
     }

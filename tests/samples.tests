@@ -4,10 +4,7 @@ import geometry {
   Trigonometry, Vector2, Vector3,
 }
 import random { Rng }
-import ./spaces { Page }
-
-pub type Flat<T: Scalar> = Transform2<T, Page, Page>
-pub type Solid<T: Scalar> = Transform3<T, Page, Page>
+import ./shapes { Affine2, Affine3, Page, Rigid2, Rigid3, Turn }
 
 // A number from -1 to 1.
 pub fn number<T: Float>(edit rng: Rng) -> T { T(2 * rng.float() - 1) }
@@ -28,13 +25,13 @@ pub fn point3<T: Float + Scalar>(edit rng: Rng) -> Point3<T, Page> {
   Point3(number(edit rng), number(edit rng), number(edit rng))
 }
 
-pub fn random_turn<T: Float + SquareRoot>(edit rng: Rng) -> Quaternion<T, Page, Page> {
+pub fn random_turn<T: Float + SquareRoot>(edit rng: Rng) -> Turn<T> {
   Quaternion.from_parts(number(edit rng), number(edit rng), number(edit rng), number(edit rng))
 }
 
 // Half of these have parts of 0, 1 and -1 before they're scaled, as quarter and half turns do.
 // Those take sums of the parts to the ends of their ranges, where a random turn seldom goes.
-pub fn turn_or_corner(edit rng: Rng) -> Quaternion<F64, Page, Page> {
+pub fn turn_or_corner(edit rng: Rng) -> Turn<F64> {
   if rng.below(2) == 0 { return random_turn<F64>(edit rng) }
   parts = List.filled_by(4, _ => F64(rng.below(3) - 1))
   Quaternion.from_parts(parts[0], parts[1], parts[2], parts[3]) catch :zero_length {
@@ -42,16 +39,16 @@ pub fn turn_or_corner(edit rng: Rng) -> Quaternion<F64, Page, Page> {
   }
 }
 
-pub fn pose2<T: Float + Field + Trigonometry>(edit rng: Rng) -> Pose2<T, Page, Page> {
+pub fn pose2<T: Float + Field + Trigonometry>(edit rng: Rng) -> Rigid2<T> {
   Pose2(4 * number<T>(edit rng), point2(edit rng))
 }
 
-pub fn pose3<T: Float + SquareRoot>(edit rng: Rng) -> Pose3<T, Page, Page> {
+pub fn pose3<T: Float + SquareRoot>(edit rng: Rng) -> Rigid3<T> {
   Pose3(random_turn(edit rng), point3(edit rng))
 }
 
 // A reflection keeps lengths, so it can hide a scaling's axes without changing how singular it is.
-pub fn mirror2<T: Float + Scalar>(edit rng: Rng) -> Flat<T> {
+pub fn mirror2<T: Float + Scalar>(edit rng: Rng) -> Affine2<T> {
   normal = vector2<T>(edit rng)
   push = normal.times(2 / normal.squared_length())
   Transform2 {
@@ -61,7 +58,7 @@ pub fn mirror2<T: Float + Scalar>(edit rng: Rng) -> Flat<T> {
   }
 }
 
-pub fn mirror3<T: Float + Scalar>(edit rng: Rng) -> Solid<T> {
+pub fn mirror3<T: Float + Scalar>(edit rng: Rng) -> Affine3<T> {
   normal = vector3<T>(edit rng)
   push = normal.times(2 / normal.squared_length())
   Transform3 {
@@ -73,18 +70,18 @@ pub fn mirror3<T: Float + Scalar>(edit rng: Rng) -> Solid<T> {
 }
 
 // A scaling along random axes, between two random translations.
-pub fn squeeze2<T: Float + Scalar>(edit rng: Rng, x: F64, y: F64) -> Flat<T> {
-  Flat<T>.translation(vector2(edit rng))
+pub fn squeeze2<T: Float + Scalar>(edit rng: Rng, x: F64, y: F64) -> Affine2<T> {
+  Affine2<T>.translation(vector2(edit rng))
     .then(mirror2<T>(edit rng))
-    .then(Flat<T>.scaling(T(x), T(y)))
+    .then(Affine2<T>.scaling(T(x), T(y)))
     .then(mirror2<T>(edit rng))
-    .then(Flat<T>.translation(vector2<T>(edit rng).times(T(x))))
+    .then(Affine2<T>.translation(vector2<T>(edit rng).times(T(x))))
 }
 
-pub fn squeeze3<T: Float + Scalar>(edit rng: Rng, x: F64, y: F64, z: F64) -> Solid<T> {
-  Solid<T>.translation(vector3(edit rng))
+pub fn squeeze3<T: Float + Scalar>(edit rng: Rng, x: F64, y: F64, z: F64) -> Affine3<T> {
+  Affine3<T>.translation(vector3(edit rng))
     .then(mirror3<T>(edit rng))
-    .then(Solid<T>.scaling(T(x), T(y), T(z)))
+    .then(Affine3<T>.scaling(T(x), T(y), T(z)))
     .then(mirror3<T>(edit rng))
-    .then(Solid<T>.translation(vector3<T>(edit rng).times(T(x))))
+    .then(Affine3<T>.translation(vector3<T>(edit rng).times(T(x))))
 }

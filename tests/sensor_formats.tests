@@ -1,19 +1,17 @@
 // Rotations in the formats that motion sensors use. 2.14 and 2.30 can't hold 2, and 3.29 can't
 // hold 4.
-import geometry { Point2, Point3, Pose2, Pose3, Quaternion, Transform3, Vector2, Vector3 }
+import geometry { Point2, Point3, Pose2, Pose3, Transform3, Vector2, Vector3 }
 import math { pi }
 import random { Rng }
 import ./formats { Format, Number, Panicking, Saturating, Split, Wrapping }
-import ./samples { Flat, Solid, number, turn_or_corner }
-import ./spaces { Page }
-
-type Turn<F: Format> = Quaternion<Number<F>, Page, Page>
+import ./samples { number, turn_or_corner }
+import ./shapes { Affine2, Affine3, Page, Rigid2, Rigid3, Turn }
 
 fn vector<F: Format>(x: F64, y: F64, z: F64) -> Vector3<Number<F>, Page> {
   Vector3(Number(x), Number(y), Number(z))
 }
 
-fn parts<F: Format>(turn: Turn<F>) -> [Number<F>; 4] { [turn.w, turn.x, turn.y, turn.z] }
+fn parts<F: Format>(turn: Turn<Number<F>>) -> [Number<F>; 4] { [turn.w, turn.x, turn.y, turn.z] }
 
 fn coordinates<F: Format>(v: Vector3<Number<F>, Page>) -> [Number<F>; 3] { [v.x, v.y, v.z] }
 
@@ -23,21 +21,21 @@ fn check_near<F: Format>(numbers: [Number<F>], expected: [F64], allowed: F64) {
 
 fn check_examples<F: Format>(allowed: F64) {
   half = Number<F>(0.5)
-  cycle = Turn<F>.from_parts(half, half, half, half)
+  cycle = Turn<Number<F>>.from_parts(half, half, half, half)
   check_near(parts(cycle), [0.5; 4], allowed)
   check_near(coordinates(cycle.apply_to_vector(vector(0.25, 0, 0))), [0, 0.25, 0], allowed)
   check_near(coordinates(vector<F>(0.5, 0.5, 0.5).normalized()), [1 / 3.0.sqrt(); 3], allowed)
   check_near([vector<F>(0.1, 0.1, 0.1).length()], [0.03.sqrt()], allowed)
 
-  identity = Turn<F>.identity()
+  identity = Turn<Number<F>>.identity()
   expect identity.then(identity) == identity
-  expect Quaternion<F64, Page, Page>.identity().converted(Number<F>.new) == identity
-  expect Pose3<Number<F>, Page, Page>.from_transform(Transform3.identity(), Number(0.01))
-    == Pose3<Number<F>, Page, Page>.identity()
+  expect Turn<F64>.identity().converted(Number<F>.new) == identity
+  expect Rigid3<Number<F>>.from_transform(Transform3.identity(), Number(0.01))
+    == Rigid3<Number<F>>.identity()
 }
 
 fn check_chain<F: Format>(allowed: F64, drift: F64) {
-  step = Turn<F>.from_parts(Number(0.9), Number(0.1), Number(0.2), Number(0.3))
+  step = Turn<Number<F>>.from_parts(Number(0.9), Number(0.1), Number(0.2), Number(0.3))
   var chain = step
   for _ in 1..31 { chain = chain.then(step) }
   sign = F64(chain.w.steps.sign())
@@ -93,7 +91,7 @@ fn check_lengths<F: Format>(edit rng: Rng) {
   }
 }
 
-fn check_solid<F: Format>(pose: Pose3<Number<F>, Page, Page>, exact: Pose3<F64, Page, Page>) {
+fn check_solid<F: Format>(pose: Rigid3<Number<F>>, exact: Rigid3<F64>) {
   (t, e) = (pose.to_transform(), exact.to_transform())
   expected = [e.x_axis, e.y_axis, e.z_axis, e.origin.from_origin()]
   for at, column in [t.x_axis, t.y_axis, t.z_axis, t.origin.from_origin()] {
@@ -101,7 +99,7 @@ fn check_solid<F: Format>(pose: Pose3<Number<F>, Page, Page>, exact: Pose3<F64, 
   }
 }
 
-fn solid_pose(edit rng: Rng) -> Pose3<F64, Page, Page> {
+fn solid_pose(edit rng: Rng) -> Rigid3<F64> {
   Pose3(turn_or_corner(edit rng), Point3<F64, Page>.origin().plus(short_vector(edit rng, 0.5)))
 }
 
@@ -117,8 +115,8 @@ fn check_solid_poses<F: Format>(edit rng: Rng) {
   )
 
   [w, x, y, z] = parts(pose.rotation)
-  check_solid(Pose3(Turn<F>.from_parts(w, x, y, z), pose.position), first)
-  check_solid(Pose3(Turn<F>.from_unit_parts(w, x, y, z), pose.position), first)
+  check_solid(Pose3(Turn<Number<F>>.from_parts(w, x, y, z), pose.position), first)
+  check_solid(Pose3(Turn<Number<F>>.from_unit_parts(w, x, y, z), pose.position), first)
 
   start = short_vector(edit rng, 1)
   end = first.apply_to_vector(start)
@@ -132,16 +130,16 @@ fn check_solid_poses<F: Format>(edit rng: Rng) {
   coarse = first.converted(Number<Split<F, 2, 6>>.new)
   fine = coarse.converted(entry => Number<F>(entry.float()))
   rough = parts(coarse.rotation).map(part => part.float())
-  restored = Quaternion<F64, Page, Page>.from_parts(rough[0], rough[1], rough[2], rough[3])
+  restored = Turn<F64>.from_parts(rough[0], rough[1], rough[2], rough[3])
   check_solid(fine, Pose3(restored, coarse.position.converted(entry => entry.float())))
 }
 
-fn check_flat<F: Format>(pose: Pose2<Number<F>, Page, Page>, e: Pose2<F64, Page, Page>) {
+fn check_flat<F: Format>(pose: Rigid2<Number<F>>, e: Rigid2<F64>) {
   numbers = [pose.x_axis.x, pose.x_axis.y, pose.position.x, pose.position.y]
   check_steps(numbers, [e.x_axis.x, e.x_axis.y, e.position.x, e.position.y], 8)
 }
 
-fn flat_pose(edit rng: Rng) -> Pose2<F64, Page, Page> {
+fn flat_pose(edit rng: Rng) -> Rigid2<F64> {
   heading = if rng.below(2) == 0 { F64(rng.below(8)) * pi / 4 } else { pi * number<F64>(edit rng) }
   offset = short_vector(edit rng, 0.5)
   Pose2(heading, Point2(offset.x, offset.y))
@@ -171,27 +169,30 @@ fn check_refusals<F: Format>(edit rng: Rng) {
   sizes = List.filled_by(4, _ => F64(rng.below(31) - 15) / 8)
   [w, x, y, z] = sizes.map(Number<F>.new) else panic("four were drawn")
   squared = sizes.map(size => size * size).sum()
-  if squared != 1 { expect Turn<F>.from_unit_parts(w, x, y, z) fails :not_unit }
+  if squared != 1 {
+    expect Turn<Number<F>>.from_unit_parts(w, x, y, z) fails :not_unit
+  }
+
   if (squared - 1).abs() > 0.5 {
-    turn = Quaternion<F64, Page, Page>.from_parts(1, 2, 4, 10)
+    turn = Turn<F64>.from_parts(1, 2, 4, 10)
     spoiled = [(turn.w, w), (turn.x, x), (turn.y, y), (turn.z, z), (1.0, Number<F>(1))]
     expect turn.converted(part => looked_up(spoiled, part)) fails :not_unit
   }
 
   eighth = Number<F>(0.125)
   if (sizes[..3].map(size => size * size).sum() - 1).abs() > 0.125 {
-    solid = Solid<Number<F>> { ..Solid<Number<F>>.identity(), y_axis: Vector3(w, x, y) }
-    expect Pose3<Number<F>, Page, Page>.from_transform(solid, eighth) fails :not_rigid
+    solid = Affine3<Number<F>> { ..Affine3<Number<F>>.identity(), y_axis: Vector3(w, x, y) }
+    expect Rigid3<Number<F>>.from_transform(solid, eighth) fails :not_rigid
   }
 
   x_axis = Vector2<Number<F>, Page>(w, x)
-  flat = Flat<Number<F>> { x_axis, y_axis: x_axis.perpendicular(), origin: Point2.origin() }
+  flat = Affine2<Number<F>> { x_axis, y_axis: x_axis.perpendicular(), origin: Point2.origin() }
   if (sizes[..2].map(size => size * size).sum() - 1).abs() > 0.125 {
-    expect Pose2<Number<F>, Page, Page>.from_transform(flat, eighth) fails :not_rigid
+    expect Rigid2<Number<F>>.from_transform(flat, eighth) fails :not_rigid
   }
 
   if not (0 <= sizes[0] <= 0.125) {
-    expect Pose2<Number<F>, Page, Page>.from_transform(flat, w) fails :out_of_range
+    expect Rigid2<Number<F>>.from_transform(flat, w) fails :out_of_range
   }
 }
 
@@ -243,7 +244,7 @@ test "angles and blends are right in 3.29" (seed: u64) {
   check_steps([pose.rotation.angle()], [first.rotation.angle()], 16)
 
   angles = pose.rotation.roll_pitch_yaw()
-  remade = Turn<Roomy>.from_roll_pitch_yaw(angles.roll, angles.pitch, angles.yaw)
+  remade = Turn<Number<Roomy>>.from_roll_pitch_yaw(angles.roll, angles.pitch, angles.yaw)
   check_solid(Pose3(remade, pose.position), first)
 
   second = solid_pose(edit rng)

@@ -1,14 +1,18 @@
 import geometry { Point2, Point3, Transform2, Transform3, Vector2, Vector3 }
 import random
 import ./samples { squeeze2, squeeze3, vector2, vector3 }
-import ./spaces { Page, Screen, Sketch }
+import ./shapes { Page, Screen, Sketch }
 
-type Flat = Transform2<Int, Page, Screen>
-type Solid = Transform3<Int, Page, Screen>
+type PageToScreen2 = Transform2<Int, Page, Screen>
+type PageToScreen3 = Transform3<Int, Page, Screen>
 
-const flat = Flat { x_axis: Vector2(1, 2), y_axis: Vector2(3, 4), origin: Point2(500, 600) }
+const flat = PageToScreen2 {
+  x_axis: Vector2(1, 2),
+  y_axis: Vector2(3, 4),
+  origin: Point2(500, 600),
+}
 
-const solid = Solid {
+const solid = PageToScreen3 {
   x_axis: Vector3(1, 2, 3),
   y_axis: Vector3(4, 5, 6),
   z_axis: Vector3(7, 8, 10),
@@ -23,32 +27,33 @@ test "the columns say where the axes and the origin land" {
 }
 
 test "the identity changes nothing" {
-  expect Flat.identity().apply_to_point(Point2(3, 4)) == Point2(3, 4)
-  expect Solid.identity().apply_to_point(Point3(3, 4, 5)) == Point3(3, 4, 5)
+  expect PageToScreen2.identity().apply_to_point(Point2(3, 4)) == Point2(3, 4)
+  expect PageToScreen3.identity().apply_to_point(Point3(3, 4, 5)) == Point3(3, 4, 5)
 }
 
 test "a translation moves points and leaves vectors alone" {
-  shift = Flat.translation(Vector2(10, 20))
+  shift = PageToScreen2.translation(Vector2(10, 20))
   expect shift.apply_to_point(Point2(3, 4)) == Point2(13, 24)
   expect shift.apply_to_vector(Vector2(3, 4)) == Vector2(3, 4)
 
-  lift = Solid.translation(Vector3(10, 20, 30))
+  lift = PageToScreen3.translation(Vector3(10, 20, 30))
   expect lift.apply_to_point(Point3(3, 4, 5)) == Point3(13, 24, 35)
   expect lift.apply_to_vector(Vector3(3, 4, 5)) == Vector3(3, 4, 5)
 }
 
 test "a scaling stretches each axis by its own factor" {
-  expect Flat.scaling(2, -3).apply_to_point(Point2(3, 4)) == Point2(6, -12)
-  expect Solid.scaling(2, -3, 7).apply_to_point(Point3(3, 4, 5)) == Point3(6, -12, 35)
+  expect PageToScreen2.scaling(2, -3).apply_to_point(Point2(3, 4)) == Point2(6, -12)
+  expect PageToScreen3.scaling(2, -3, 7).apply_to_point(Point3(3, 4, 5)) == Point3(6, -12, 35)
 }
 
 test "then applies its receiver first" {
   double = Transform2<Int, Sketch, Page>.scaling(2, 2)
-  expect double.then(Flat.translation(Vector2(10, 20))).apply_to_point(Point2(3, 4))
+  expect double.then(PageToScreen2.translation(Vector2(10, 20))).apply_to_point(Point2(3, 4))
     == Point2(16, 28)
 
   lift = Transform3<Int, Sketch, Page>.translation(Vector3(10, 20, 30))
-  expect lift.then(Solid.scaling(2, 2, 2)).apply_to_point(Point3(3, 4, 5)) == Point3(26, 48, 70)
+  expect lift.then(PageToScreen3.scaling(2, 2, 2)).apply_to_point(Point3(3, 4, 5))
+    == Point3(26, 48, 70)
 }
 
 test "translated is short for composing with a translation" {
@@ -60,8 +65,8 @@ test "translated is short for composing with a translation" {
 }
 
 test "the determinant is the growth in area or volume, and negative for a mirror" {
-  expect Flat.scaling(2, 3).determinant() == 6 and flat.determinant() == -2
-  expect Solid.scaling(2, 3, 4).determinant() == 24 and solid.determinant() == -3
+  expect PageToScreen2.scaling(2, 3).determinant() == 6 and flat.determinant() == -2
+  expect PageToScreen3.scaling(2, 3, 4).determinant() == 24 and solid.determinant() == -3
 }
 
 test "retag keeps the numbers" {

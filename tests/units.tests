@@ -1,20 +1,18 @@
 // A conversion that changes units would bend a rotation, so quaternions and poses refuse it.
-import geometry { Field, Point2, Pose2, Pose3, Quaternion, Refusal, Vector3 }
+import geometry { Field, Point2, Refusal, Vector3 }
 import math { pi }
 import random
 import ./formats { Number, Panicking, Saturating, Wrapping }
 import ./samples { pose2, pose3 }
 import ./scalars { exactly }
-import ./spaces { Page }
-
-type Turn = Quaternion<F64, Page, Page>
+import ./shapes { Page, Rigid2, Rigid3, Turn }
 
 test "a slight change of units is refused" {
   scale = each(0.9144, 1.001, 1.2)
-  flat = Pose2<F64, Page, Page>(pi / 2, Point2(10, 20))
+  flat = Rigid2<F64>(pi / 2, Point2(10, 20))
   expect flat.converted(number => number * scale) fails :not_unit
-  expect Turn.from_parts(0.6, 0, 0, 0.8).converted(number => number * scale) fails :not_unit
-  expect Pose3<F64, Page, Page>.identity().converted(number => number * scale) fails :not_unit
+  expect Turn<F64>.from_parts(0.6, 0, 0, 0.8).converted(number => number * scale) fails :not_unit
+  expect Rigid3<F64>.identity().converted(number => number * scale) fails :not_unit
 }
 
 test "the refusal's text suits a plane pose" {
@@ -28,20 +26,20 @@ test "a point still changes its units" {
 }
 
 test "a number that isn't finite is judged before the units" {
-  far = Pose2<F64, Page, Page>(pi / 2, Point2(F64.infinity(), 0))
+  far = Rigid2<F64>(pi / 2, Point2(F64.infinity(), 0))
   expect far.converted(to_meters) fails :out_of_range
 }
 
 fn to_thousandths(number: F64) -> F64 { (number * 1000).round() / 1000 }
 
 test "a conversion that only rounds is accepted" {
-  flat = Pose2<F64, Page, Page>(pi / 2, Point2(10, 20)).converted(to_thousandths)
+  flat = Rigid2<F64>(pi / 2, Point2(10, 20)).converted(to_thousandths)
   expect flat.heading() == pi / 2 and flat.position == Point2<F64, Page>(10, 20)
 
-  turn = Turn.from_parts(0.6, 0, 0, 0.8).converted(to_thousandths)
+  turn = Turn<F64>.from_parts(0.6, 0, 0, 0.8).converted(to_thousandths)
   expect [turn.w, turn.x, turn.y, turn.z] == [0.6, 0, 0, 0.8]
 
-  identity = Pose3<F64, Page, Page>.identity()
+  identity = Rigid3<F64>.identity()
   expect identity.converted(to_thousandths) == identity
 }
 
@@ -78,7 +76,7 @@ test "a scaled rotation is refused, or turns as the original does" (seed: u64) {
 }
 
 test "1 may move by 16 of the new scalar's rounding errors, and no more" {
-  turn = Turn.from_parts(1, 2, 4, 10)
+  turn = Turn<F64>.from_parts(1, 2, 4, 10)
   sign = each(1.0, -1.0)
   expect turn.converted(part => part * (1 + sign * 16 * F64.epsilon())) succeeds
   expect turn.converted(part => part * (1 + sign * 17 * F64.epsilon())) fails :not_unit
@@ -88,7 +86,7 @@ test "1 may move by 16 of the new scalar's rounding errors, and no more" {
 }
 
 test "it's refused whatever else becomes of 1" {
-  turn = Turn.from_parts(1, 2, 4, 10)
+  turn = Turn<F64>.from_parts(1, 2, 4, 10)
   one = each(-1.0, F64.nan(), F64.infinity())
   expect turn.converted(part => if part == 1 { one } else { part }) fails :not_unit
   expect turn.converted(

@@ -1,5 +1,5 @@
 import geometry { Point2, Vector2 }
-import ./spaces { Page, Screen }
+import ./shapes { Page, Screen }
 
 type Vector = Vector2<Int, Page>
 type Point = Point2<Int, Page>

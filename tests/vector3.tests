@@ -1,5 +1,5 @@
 import geometry { Point3, Vector3 }
-import ./spaces { Page, Screen }
+import ./shapes { Page, Screen }
 
 type Vector = Vector3<Int, Page>
 type Point = Point3<Int, Page>

@@ -1,4 +1,0 @@
-// The spaces that the tests share.
-pub type Page {}
-pub type Screen {}
-pub type Sketch {}
