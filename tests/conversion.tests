@@ -1,6 +1,6 @@
 import geometry { Point2, Point3, Transform2, Transform3, Vector2, Vector3 }
 import ./scalars { Fraction, fraction }
-import ./shapes { Affine2, Affine3, Page, Screen }
+import ./shapes { Affine2, Page, Screen, affine2, affine3 }
 
 test "an F32 point or vector keeps its exact value in F64, and comes back" {
   tenth = 0.100000001490116119384765625
@@ -51,19 +51,8 @@ test "a point, a vector or a transform isn't refused for a number that becomes i
 
 // They're compared as text, since a NaN doesn't equal itself.
 test "any F32 transform comes back from F64 as it was" (numbers: [F32; 12]) {
-  flat = Affine2<F32> {
-    x_axis: Vector2(numbers[0], numbers[1]),
-    y_axis: Vector2(numbers[2], numbers[3]),
-    origin: Point2(numbers[4], numbers[5]),
-  }
-
-  solid = Affine3<F32> {
-    x_axis: Vector3(numbers[0], numbers[1], numbers[2]),
-    y_axis: Vector3(numbers[3], numbers[4], numbers[5]),
-    z_axis: Vector3(numbers[6], numbers[7], numbers[8]),
-    origin: Point3(numbers[9], numbers[10], numbers[11]),
-  }
-
+  flat = affine2(numbers[..4], numbers[4..6])
+  solid = affine3(numbers[..9], numbers[9..])
   expect "{flat.converted(F64).converted(F32)}" == "{flat}"
   expect "{solid.converted(F64).converted(F32)}" == "{solid}"
 }

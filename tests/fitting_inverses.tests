@@ -1,40 +1,27 @@
 // Fixed-point inverses that fit their scalar, though the products on the way to them don't.
-import geometry { Point2, Point3, Scalar, Vector2, Vector3 }
+import geometry { Point2, Point3, Vector3 }
 import random { Rng }
 import sim
 import tasks
 import ./formats { Format, Number, Panicking, Saturating, Split, Wrapping }
 import ./samples { number, squeeze2, squeeze3, turn_or_corner, vector2, vector3 }
 import ./scalars { Fraction, fraction }
-import ./shapes { Affine2, Affine3 }
+import ./shapes { Affine2, Affine3, affine2, affine3, numbers2, numbers3 }
 
-// These take the numbers of the axes and then of the origin.
-fn flat<F: Format>(e: [F64]) -> Affine2<Number<F>> {
-  exact = Affine2<F64> {
-    x_axis: Vector2(e[0], e[1]),
-    y_axis: Vector2(e[2], e[3]),
-    origin: Point2(e[4], e[5]),
-  }
-
-  exact.converted(Number<F>.new)
+// The inverse is compared by its numbers: those of its axes, and then those of its origin.
+fn check_exact2<F: Format>(t: Affine2<F64>, inverse: [F64]) {
+  expect numbers2(t.converted(Number<F>.new).inverse()) == inverse.map(Number<F>.new)
 }
 
-fn solid<F: Format>(e: [F64]) -> Affine3<Number<F>> {
-  exact = Affine3<F64> {
-    x_axis: Vector3(e[0], e[1], e[2]),
-    y_axis: Vector3(e[3], e[4], e[5]),
-    z_axis: Vector3(e[6], e[7], e[8]),
-    origin: Point3(e[9], e[10], e[11]),
-  }
-
-  exact.converted(Number<F>.new)
+fn check_exact3<F: Format>(t: Affine3<F64>, inverse: [F64]) {
+  expect numbers3(t.converted(Number<F>.new).inverse()) == inverse.map(Number<F>.new)
 }
 
 fn check_distant_origins<F: Format>() {
-  expect flat<F>([0.125, 0, 0.25, 0.25, 6000, 5000]).inverse()
-    == flat<F>([8, 0, -8, 4, -8000, -20000])
-  expect solid<F>([0.125, 0, 0, 0.25, 0.25, 0, 0, 0, 1, 6000, 5000, 7]).inverse()
-    == solid<F>([8, 0, 0, -8, 4, 0, 0, 0, 1, -8000, -20000, -7])
+  check_exact2<F>(affine2([0.125, 0, 0.25, 0.25], [6000, 5000]), [8, 0, -8, 4, -8000, -20000])
+  check_exact3<F>(affine3([0.125, 0, 0, 0.25, 0.25, 0, 0, 0, 1], [6000, 5000, 7]), [
+    8, 0, 0, -8, 4, 0, 0, 0, 1, -8000, -20000, -7,
+  ])
 }
 
 test "an inverse's origin is right in 16.16, though its products don't fit" {
@@ -44,24 +31,17 @@ test "an inverse's origin is right in 16.16, though its products don't fit" {
 }
 
 fn check_close_axes<F: Format>() {
-  expect flat<F>([16, 16, 16, 15.9375, 0, 0]).inverse() == flat<F>([-15.9375, 16, 16, -16, 0, 0])
-  expect solid<F>([16, 16, 0, 16, 15.9375, 0, 0, 0, 1, 0, 0, 0]).inverse()
-    == solid<F>([-15.9375, 16, 0, 16, -16, 0, 0, 0, 1, 0, 0, 0])
-  expect flat<F>([16, 16, 8, 8, 0, 0]).inverse() fails :singular
+  check_exact2<F>(affine2([16, 16, 16, 15.9375], [0, 0]), [-15.9375, 16, 16, -16, 0, 0])
+  check_exact3<F>(affine3([16, 16, 0, 16, 15.9375, 0, 0, 0, 1], [0, 0, 0]), [
+    -15.9375, 16, 0, 16, -16, 0, 0, 0, 1, 0, 0, 0,
+  ])
+  expect affine2<F64>([16, 16, 8, 8], [0, 0]).converted(Number<F>.new).inverse() fails :singular
 }
 
 test "long axes that are nearly parallel are inverted in 8.24" {
   check_close_axes<Split<Saturating, 8, 24>>()
   check_close_axes<Split<Wrapping, 8, 24>>()
   check_close_axes<Split<Panicking, 8, 24>>()
-}
-
-fn numbers2<T: Scalar>(t: Affine2<T>) -> List<T> {
-  [t.x_axis.x, t.x_axis.y, t.y_axis.x, t.y_axis.y, t.origin.x, t.origin.y]
-}
-
-fn numbers3<T: Scalar>(t: Affine3<T>) -> List<T> {
-  [t.x_axis, t.y_axis, t.z_axis, t.origin.from_origin()].flat_map(v => copy [v.x, v.y, v.z][..])
 }
 
 fn as_fraction<F: Format>(entry: Number<F>) -> Fraction { fraction(entry.steps, F.steps_in_one) }
@@ -134,9 +114,9 @@ test "so is one in 8.24" (seed: u64) {
   check_fitting<Split<Panicking, 8, 24>>(seed)
 }
 
-// A scaling by 100 and then a turn of 30 degrees gives this x axis. The y axis is counted in steps.
-fn uneven<F: Format>(x: F64, y: F64) -> Affine2<Number<F>> {
-  flat<F>([5675584, 3276800, x, y, 0, 0].map(steps => F64(steps) / 65536))
+// A scaling by 100 and then a turn of 30 degrees gives this x axis. Both axes are counted in steps.
+fn uneven<F: Format>(x: Int, y: Int) -> Affine2<Number<F>> {
+  affine2([5675584, 3276800, x, y], [0, 0]).converted(Number<F>.counted)
 }
 
 fn check_entries<F: Format>(inverse: Affine2<Number<F>>, expected: [F64; 4]) {
@@ -188,15 +168,10 @@ test "any scaling from 0.01 to 100, before or after a turn, is inverted to withi
   check_uneven<Wrapping>(seed)
 }
 
-// Counts of steps, as the numbers that they stand for.
-fn stepped<F: Format>(counts: [Int]) -> List<F64> {
-  counts.map(count => F64(count) / F64(F.steps_in_one))
-}
-
 // Takes nine counts of steps, and renames x, y and z to y, z and x in both spaces, `turns` times.
 fn cycled<F: Format>(axes: [Int], turns: Int) -> Affine3<Number<F>> {
   counts = List.filled_by(9, at => axes[(at / 3 + 2 * turns) % 3 * 3 + (at + 2 * turns) % 3])
-  solid<F>(stepped<F>(counts + [0, 0, 0]))
+  affine3(counts, [0, 0, 0]).converted(Number<F>.counted)
 }
 
 fn check_edge_of_singular<F: Format>(turns: Int) {
@@ -216,31 +191,28 @@ test "what two steps in each entry would flatten is refused, though its inverse 
   check_edge_of_singular<Wrapping>(turns)
 }
 
-fn squashed<F: Format>(height: F64) -> Affine3<Number<F>> {
-  solid<F>([1, 0, 0, 0, 1, 0, 0, 0, 0.25, 0, 0, height])
-}
-
-fn check_far_origin<F: Format>() {
-  expect squashed<F>(8000).inverse() == solid<F>([1, 0, 0, 0, 1, 0, 0, 0, 4, 0, 0, -32000])
+fn squashed(height: F64) -> Affine3<F64> {
+  Affine3<F64>.scaling(1, 1, 0.25).translated(Vector3(0, 0, height))
 }
 
 test "an inverse's origin can be near the end of 16.16" {
-  check_far_origin<Panicking>()
-  check_far_origin<Saturating>()
-  check_far_origin<Wrapping>()
+  inverse: List<F64> = [1, 0, 0, 0, 1, 0, 0, 0, 4, 0, 0, -32000]
+  check_exact3<Panicking>(squashed(8000), inverse)
+  check_exact3<Saturating>(squashed(8000), inverse)
+  check_exact3<Wrapping>(squashed(8000), inverse)
 }
 
 test "an origin past the end of 16.16 is refused, or panics if the scalar does" {
-  expect squashed<Saturating>(10_000).inverse() fails :out_of_range
-  expect squashed<Wrapping>(10_000).inverse() fails :out_of_range
+  expect squashed(10_000).converted(Number<Saturating>.new).inverse() fails :out_of_range
+  expect squashed(10_000).converted(Number<Wrapping>.new).inverse() fails :out_of_range
 
   sim.allow_panics(1)
-  too_far = squashed<Panicking>(10_000)
+  too_far = squashed(10_000).converted(Number<Panicking>.new)
   expect tasks.isolated(() => too_far.inverse()) fails tasks.StopReport { .. }
 }
 
 fn check_ties<F: Format>() {
-  origin = flat<F>(stepped<F>([131072, 0, 0, 131072, 1, -3])).inverse().origin
+  origin = affine2([131072, 0, 0, 131072], [1, -3]).converted(Number<F>.counted).inverse().origin
   expect origin.x.steps == -1 and origin.y.steps == 2
 }
 
@@ -251,7 +223,7 @@ test "a tie in an inverse's origin is rounded away from zero" {
 }
 
 fn check_narrow_inverse<F: Format>() {
-  inverse = flat<F>([0, 0.75, -1.25, 0, 0.25, 0.25]).inverse()
+  inverse = affine2<F64>([0, 0.75, -1.25, 0], [0.25, 0.25]).converted(Number<F>.new).inverse()
   expect numbers2(inverse).map(entry => entry.steps) == [0, -13107, 21845, 0, -5461, 3277]
 }
 

@@ -1,10 +1,10 @@
 // Fixed point rounds by a whole step at any size, so a small entry has few good digits.
-import geometry { Point2, Point3, Vector2, Vector3 }
+import geometry { Point2, Point3, Vector2 }
 import random
 import ./formats { Format, Number, Panicking, Saturating, Split, Thousandths, Wrapping }
 import ./samples { mirror2, mirror3, number, squeeze2, squeeze3, turn_or_corner }
 import ./scalars { Fixed, Loose, fixed }
-import ./shapes { Affine2, Affine3, Page }
+import ./shapes { Affine2, Affine3, Page, affine2, affine3, numbers2, numbers3 }
 
 fn turn(degrees: F64) -> Affine2<Fixed> { Affine2<Fixed>.rotation(fixed(degrees.to_radians())) }
 
@@ -15,23 +15,13 @@ test "a flattening that also shrinks is refused after one more turn" {
 
 // Each row is shrunk or grown by its own power of two, and rounded to a step.
 fn rounded2(flat: Affine2<F64>, powers: [Int; 3]) -> Affine2<Fixed> {
-  axes = [flat.x_axis, flat.y_axis].map(axis => {
-    Vector2<Fixed, Page>(fixed(axis.x.ldexp(powers[0])), fixed(axis.y.ldexp(powers[1])))
-  })
-
-  Affine2<Fixed> { x_axis: axes[0], y_axis: axes[1], origin: Point2.origin() }
+  axes = List.filled_by(4, at => numbers2(flat)[at].ldexp(powers[at % 2]))
+  affine2(axes, [0, 0]).converted(fixed)
 }
 
 fn rounded3(solid: Affine3<F64>, powers: [Int; 3]) -> Affine3<Fixed> {
-  axes = [solid.x_axis, solid.y_axis, solid.z_axis].map(axis => {
-    Vector3<Fixed, Page> {
-      x: fixed(axis.x.ldexp(powers[0])),
-      y: fixed(axis.y.ldexp(powers[1])),
-      z: fixed(axis.z.ldexp(powers[2])),
-    }
-  })
-
-  Affine3<Fixed> { x_axis: axes[0], y_axis: axes[1], z_axis: axes[2], origin: Point3.origin() }
+  axes = List.filled_by(9, at => numbers3(solid)[at].ldexp(powers[at % 3]))
+  affine3(axes, [0, 0, 0]).converted(fixed)
 }
 
 // The least of these scales is half a step.
@@ -101,21 +91,13 @@ test "a flattening between two turns is refused at any size, and doesn't overflo
   check_flattenings<Split<Panicking, 8, 24>>(seed)
 }
 
-fn in_steps(x: [Int; 2], y: [Int; 2]) -> Affine2<Fixed> {
-  counts = Affine2<Int> {
-    x_axis: Vector2(x[0], x[1]),
-    y_axis: Vector2(y[0], y[1]),
-    origin: Point2.origin(),
-  }
-
-  counts.converted(steps => Fixed { steps })
-}
+fn counted(steps: Int) -> Fixed { Fixed { steps } }
 
 test "it's singular if four steps in one entry would flatten it, or two in each" {
-  expect in_steps([65536, 0], [0, 4]).inverse() fails :singular
-  expect in_steps([65536, 0], [0, 5]).inverse() succeeds
-  expect in_steps([65538, 65534], [65534, 65538]).inverse() fails :singular
-  expect in_steps([65539, 65534], [65534, 65538]).inverse() succeeds
+  expect affine2([65536, 0, 0, 4], [0, 0]).converted(counted).inverse() fails :singular
+  expect affine2([65536, 0, 0, 5], [0, 0]).converted(counted).inverse() succeeds
+  expect affine2([65538, 65534, 65534, 65538], [0, 0]).converted(counted).inverse() fails :singular
+  expect affine2([65539, 65534, 65534, 65538], [0, 0]).converted(counted).inverse() succeeds
 }
 
 test "the least number can be an origin, or an inverse's" {

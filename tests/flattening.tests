@@ -5,7 +5,7 @@ import math { pi }
 import random { Rng }
 import ./samples { vector3 }
 import ./scalars { Fraction, exactly, fraction }
-import ./shapes { Affine2, Affine3, Page, Turn }
+import ./shapes { Affine2, Affine3, Page, Turn, coordinates }
 
 fn turn2(degrees: Int) -> Affine2<F64> { Affine2<F64>.rotation(F64(degrees) * pi / 180) }
 
@@ -27,8 +27,6 @@ fn axes2(flat: Affine2<F64>) -> List<Vector3<F64, Page>> {
 fn axes3(solid: Affine3<F64>) -> List<Vector3<F64, Page>> {
   [solid.x_axis, solid.y_axis, solid.z_axis]
 }
-
-fn coordinates(vector: Vector3<F64, Page>) -> [F64; 3] { [vector.x, vector.y, vector.z] }
 
 // The numbers as they're stored have to have an inverse, which Cramer's rule gives exactly. The
 // answer has to be near that, and so large that it can't be taken for an ordinary transform.

@@ -51,6 +51,8 @@ pub fn Number.new(value: F64) -> Number<F> {
   Number.fitted(Int((value * F64(F.steps_in_one)).round()))
 }
 
+pub fn Number.counted(steps: Int) -> Number<F> { Number { steps } }
+
 pub fn Number.float(self) -> F64 { F64(@steps) / F64(F.steps_in_one) }
 
 // What's left of a count of steps once it has overflowed, if it does.

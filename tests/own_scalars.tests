@@ -1,21 +1,10 @@
-import geometry { Point2, Point3, Scalar, Transform3, Vector2, Vector3 }
+import geometry { Point2, Vector2 }
 import ./formats { Number, Wide }
 import ./scalars { Fixed, Fraction, fixed, fraction }
-import ./shapes { Affine2, Affine3, Page }
+import ./shapes { Affine2, Affine3, Page, affine3 }
 
-// Makes a transform from twelve whole numbers, a column at a time.
-fn solid_of<T: Scalar>(numbers: [Int], convert: fn(Int) -> T) -> Affine3<T> {
-  entries = numbers.map(convert)
-  Transform3 {
-    x_axis: Vector3(entries[0], entries[1], entries[2]),
-    y_axis: Vector3(entries[3], entries[4], entries[5]),
-    z_axis: Vector3(entries[6], entries[7], entries[8]),
-    origin: Point3(entries[9], entries[10], entries[11]),
-  }
-}
-
-fn check_exact_inverse(numbers: [Int]) {
-  solid = solid_of(numbers, number => fraction(number))
+fn check_exact_inverse(whole: Affine3<Int>) {
+  solid = whole.converted(number => fraction(number))
   if solid.determinant() == fraction(0) {
     expect solid.inverse() fails :singular
   } else {
@@ -28,7 +17,7 @@ fn check_exact_inverse(numbers: [Int]) {
 test "with fractions, an inverse is exact, and only a determinant of zero is refused" (
   numbers: [i32; 12],
 ) {
-  check_exact_inverse(numbers.map(Int))
+  check_exact_inverse(affine3(numbers[..9], numbers[9..]).converted(Int))
 }
 
 test "the same holds in two dimensions, for every matrix of small numbers" {
@@ -48,8 +37,9 @@ test "the same holds in two dimensions, for every matrix of small numbers" {
 
 // The digits of `code` pick the nine entries, so counting through the codes reaches every pattern
 // of zeros, and many ties between pivots.
-fn small_matrix(code: Int, choices: [Int]) -> List<Int> {
-  List.filled_by(9, place => choices[code / choices.size.pow(place) % choices.size]) + [1, -2, 3]
+fn small_matrix(code: Int, choices: [Int]) -> Affine3<Int> {
+  axes = List.filled_by(9, place => choices[code / choices.size.pow(place) % choices.size])
+  affine3(axes, [1, -2, 3])
 }
 
 test "with fractions, every pattern of zeros is inverted exactly" {
@@ -58,11 +48,11 @@ test "with fractions, every pattern of zeros is inverted exactly" {
 
 test "rounded scalars refuse just the small matrices whose exact determinant is zero" {
   for code in 0..4.pow(9) by 5 {
-    numbers = small_matrix(code, [0, 1, -3, 7])
-    doubles = solid_of(numbers, F64)
-    singles = solid_of(numbers, F32)
-    fixeds = solid_of(numbers, number => Number<Wide>(F64(number)))
-    if solid_of(numbers, number => number).determinant() == 0 {
+    whole = small_matrix(code, [0, 1, -3, 7])
+    doubles = whole.converted(F64)
+    singles = whole.converted(F32)
+    fixeds = whole.converted(number => Number<Wide>(F64(number)))
+    if whole.determinant() == 0 {
       expect doubles.inverse() fails :singular
       expect singles.inverse() fails :singular
       expect fixeds.inverse() fails :singular

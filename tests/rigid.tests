@@ -4,7 +4,7 @@ import random { Rng }
 import ./formats { Format, Number, Panicking, Saturating, Wrapping }
 import ./samples { number, pose2, pose3 }
 import ./scalars { Fraction, fraction }
-import ./shapes { Affine2, Affine3, Page, Rigid2, Rigid3, Turn }
+import ./shapes { Affine2, Affine3, Page, Rigid2, Rigid3, Turn, affine2, affine3 }
 
 fn rigid2<T: Field>(transform: Affine2<T>, tolerance: T) -> Rigid2<T> {
   Pose2.from_transform(transform, tolerance)
@@ -12,15 +12,6 @@ fn rigid2<T: Field>(transform: Affine2<T>, tolerance: T) -> Rigid2<T> {
 
 fn rigid3<T: SquareRoot>(transform: Affine3<T>, tolerance: T) -> Rigid3<T> {
   Pose3.from_transform(transform, tolerance)
-}
-
-fn solid_of(x: [F64; 3], y: [F64; 3], z: [F64; 3]) -> Affine3<F64> {
-  Affine3<F64> {
-    x_axis: Vector3(x[0], x[1], x[2]),
-    y_axis: Vector3(y[0], y[1], y[2]),
-    z_axis: Vector3(z[0], z[1], z[2]),
-    origin: Point3(1, 2, 3),
-  }
 }
 
 // Whether each entry of the axes differs by at most `allowed`.
@@ -35,7 +26,7 @@ fn is_near3(a: Affine3<F64>, b: Affine3<F64>, allowed: F64) -> Bool {
 }
 
 test "a calibration that's printed to three decimals becomes a true rotation" {
-  printed = solid_of([0.866, 0.5, 0], [-0.5, 0.866, 0], [0, 0, 1])
+  printed = affine3<F64>([0.866, 0.5, 0, -0.5, 0.866, 0, 0, 0, 1], [1, 2, 3])
   pose = rigid3(printed, 1e-4)
   made = pose.to_transform()
   expect pose.position == Point3<F64, Page>(1, 2, 3)
@@ -46,7 +37,7 @@ test "a calibration that's printed to three decimals becomes a true rotation" {
 }
 
 test "an exact half turn is accepted with no tolerance" {
-  pose = rigid3(solid_of([0, 1, 0], [1, 0, 0], [0, 0, -1]), 0)
+  pose = rigid3(affine3<F64>([0, 1, 0, 1, 0, 0, 0, 0, -1], [1, 2, 3]), 0)
   expect pose.apply_to_vector(Vector3(1, 2, 3)).minus(Vector3(2, 1, -3)).length() < 1e-14
   expect rigid2(Affine2<F64>.scaling(-1, -1), each(0.0, 0.125)).heading().abs() == pi
 }
@@ -54,8 +45,7 @@ test "an exact half turn is accepted with no tolerance" {
 test "of the matrices of 0, 1 and -1, just a cube's 24 turns are rigid" {
   var accepted = 0
   for code in 0..3.pow(9) {
-    e = List.filled_by(9, place => F64(code / 3.pow(place) % 3 - 1))
-    solid = solid_of([e[0], e[1], e[2]], [e[3], e[4], e[5]], [e[6], e[7], e[8]])
+    solid = affine3(List.filled_by(9, place => F64(code / 3.pow(place) % 3 - 1)), [1, 2, 3])
     pose = rigid3(solid, 0.125) catch :not_rigid { continue }
     expect is_near3(pose.to_transform(), solid, 1e-15)
     accepted += 1
@@ -68,7 +58,7 @@ test "what mirrors, flattens, stretches or shears isn't rigid" {
   expect rigid3(Affine3<F64>.scaling(1, 1, -1), 0.125) fails :not_rigid
   expect rigid3(Affine3<F64>.scaling(1, 1, 0), 0.125) fails :not_rigid
   expect rigid3(Affine3<F64>.scaling(1e200, 1, 1), 0.125) fails :not_rigid
-  expect rigid3(solid_of([1, 0, 0], [0.6, 0.8, 0], [0, 0, 1]), 0.125) fails :not_rigid
+  expect rigid3(affine3<F64>([1, 0, 0, 0.6, 0.8, 0, 0, 0, 1], [1, 2, 3]), 0.125) fails :not_rigid
   expect rigid2(Affine2<F64>.scaling(1, each(-1.0, 0.0, 1e200)), 0.125) fails :not_rigid
   expect "{Refusal.not_rigid}" == "the transform isn't rigid: it stretches, shears or mirrors"
 }
@@ -130,7 +120,7 @@ test "a squared length or a dot product may be off by just the tolerance" {
     (1.0, -0.125, 0.125),
   )
   flat = Affine2<F64> { ..Affine2<F64>.identity(), x_axis: Vector2(x, y) }
-  solid = solid_of([x, 0, y], [0, 1, 0], [0, 0, 1])
+  solid = affine3<F64>([x, 0, y, 0, 1, 0, 0, 0, 1], [1, 2, 3])
   expect rigid2(flat, off) succeeds
   expect rigid3(solid, off) succeeds
   expect rigid2(flat, off - 2e-17) fails :not_rigid
@@ -154,7 +144,7 @@ test "a transform at the edge of its tolerance is judged by the rule, and moves 
   for _ in 0..10_000 {
     [xx, yy, zz] = strains(edit rng, tolerance)
     [xy, xz, yz] = strains(edit rng, tolerance)
-    given = solid_of([1 + xx, xy, xz], [xy, 1 + yy, yz], [xz, yz, 1 + zz])
+    given = affine3<F64>([1 + xx, xy, xz, xy, 1 + yy, yz, xz, yz, 1 + zz], [1, 2, 3])
       .then(pose3<F64>(edit rng).to_transform())
     (x, y, z) = (given.x_axis, given.y_axis, given.z_axis)
     errors = [x.dot(x) - 1, y.dot(y) - 1, z.dot(z) - 1, x.dot(y), x.dot(z), y.dot(z)]
@@ -176,12 +166,7 @@ test "in the plane it moves by under one tolerance" {
   tolerance = each(1e-9, 1e-3, 0.125)
   for _ in 0..5000 {
     [xx, yy, xy] = strains(edit rng, tolerance)
-    strained = Affine2<F64> {
-      x_axis: Vector2(1 + xx, xy),
-      y_axis: Vector2(xy, 1 + yy),
-      origin: Point2(1, 2),
-    }
-
+    strained = affine2<F64>([1 + xx, xy, xy, 1 + yy], [1, 2])
     given = strained.then(pose2<F64>(edit rng).to_transform())
     (x, y) = (given.x_axis, given.y_axis)
     if [x.dot(x) - 1, y.dot(y) - 1, x.dot(y)].all(error => error.abs() <= tolerance) {

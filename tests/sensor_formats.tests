@@ -5,15 +5,11 @@ import math { pi }
 import random { Rng }
 import ./formats { Format, Number, Panicking, Saturating, Split, Wrapping }
 import ./samples { number, turn_or_corner }
-import ./shapes { Affine2, Affine3, Page, Rigid2, Rigid3, Turn }
+import ./shapes { Affine2, Affine3, Page, Rigid2, Rigid3, Turn, coordinates, numbers3, parts }
 
 fn vector<F: Format>(x: F64, y: F64, z: F64) -> Vector3<Number<F>, Page> {
   Vector3(Number(x), Number(y), Number(z))
 }
-
-fn parts<F: Format>(turn: Turn<Number<F>>) -> [Number<F>; 4] { [turn.w, turn.x, turn.y, turn.z] }
-
-fn coordinates<F: Format>(v: Vector3<Number<F>, Page>) -> [Number<F>; 3] { [v.x, v.y, v.z] }
 
 fn check_near<F: Format>(numbers: [Number<F>], expected: [F64], allowed: F64) {
   for at, number in numbers { expect number.float().is_near(expected[at], allowed) }
@@ -92,11 +88,7 @@ fn check_lengths<F: Format>(edit rng: Rng) {
 }
 
 fn check_solid<F: Format>(pose: Rigid3<Number<F>>, exact: Rigid3<F64>) {
-  (t, e) = (pose.to_transform(), exact.to_transform())
-  expected = [e.x_axis, e.y_axis, e.z_axis, e.origin.from_origin()]
-  for at, column in [t.x_axis, t.y_axis, t.z_axis, t.origin.from_origin()] {
-    check_steps(coordinates(column), [expected[at].x, expected[at].y, expected[at].z], 32)
-  }
+  check_steps(numbers3(pose.to_transform()), numbers3(exact.to_transform()), 32)
 }
 
 fn solid_pose(edit rng: Rng) -> Rigid3<F64> {
