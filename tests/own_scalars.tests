@@ -1,7 +1,7 @@
 import geometry { Point2, Vector2 }
 import ./formats { Number, Wide }
-import ./scalars { Fixed, Fraction, fixed, fraction }
-import ./shapes { Affine2, Affine3, Page, affine3 }
+import ./scalars { Fraction, fraction }
+import ./shapes { Affine2, Affine3, affine3 }
 
 fn check_exact_inverse(whole: Affine3<Int>) {
   solid = whole.converted(number => fraction(number))
@@ -62,20 +62,4 @@ test "rounded scalars refuse just the small matrices whose exact determinant is 
       expect fixeds.inverse() succeeds
     }
   }
-}
-
-test "a fixed-point inverse undoes its transform, to within a few steps" {
-  skew = Affine2<Fixed> {
-    x_axis: Vector2(fixed(0.7), fixed(0.3)),
-    y_axis: Vector2(fixed(-0.2), fixed(1.1)),
-    origin: Point2(fixed(2), fixed(-1)),
-  }
-
-  start = Point2<Fixed, Page>(fixed(1.5), fixed(-0.25))
-  gap = start.vector_to(skew.inverse().apply_to_point(skew.apply_to_point(start)))
-  expect gap.x.steps.abs() <= 8 and gap.y.steps.abs() <= 8
-}
-
-test "a fixed-point scale is refused if its reciprocal would round to zero" {
-  expect Affine2<Number<Wide>>.scaling(Number(100_000), Number(1)).inverse() fails :out_of_range
 }

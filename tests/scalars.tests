@@ -89,6 +89,8 @@ pub Fixed is Scalar, Field, SquareRoot, Trigonometry {
 // A float that gives one tolerance for every size, and so passes for fixed point.
 pub data Loose { value: F64 }
 
+pub fn loose(value: F64) -> Loose { Loose { value } }
+
 pub Loose is Scalar, Field, SquareRoot {
   fn zero() -> Loose { Loose { value: 0 } }
   fn one() -> Loose { Loose { value: 1 } }

@@ -1,12 +1,11 @@
-// Fixed-point inverses that fit their scalar, though the products on the way to them don't.
-import geometry { Point2, Point3, Vector3 }
+// What a fixed-point inverse's numbers are. Only they have to fit the scalar, and not the products
+// on the way to them. fixed_inverse_refusals.tests has the transforms that aren't inverted.
+import geometry { Point2, Point3, Vector2, Vector3 }
 import random { Rng }
-import sim
-import tasks
-import ./formats { Format, Number, Panicking, Saturating, Split, Wrapping }
+import ./formats { Format, Number, Panicking, Saturating, Split, Thousandths, Wrapping }
 import ./samples { number, squeeze2, squeeze3, turn_or_corner, vector2, vector3 }
-import ./scalars { Fraction, fraction }
-import ./shapes { Affine2, Affine3, affine2, affine3, numbers2, numbers3 }
+import ./scalars { Fixed, Fraction, fixed, fraction, loose }
+import ./shapes { Affine2, Affine3, Page, affine2, affine3, numbers2, numbers3 }
 
 // The inverse is compared by its numbers: those of its axes, and then those of its origin.
 fn check_exact2<F: Format>(t: Affine2<F64>, inverse: [F64]) {
@@ -168,47 +167,12 @@ test "any scaling from 0.01 to 100, before or after a turn, is inverted to withi
   check_uneven<Wrapping>(seed)
 }
 
-// Takes nine counts of steps, and renames x, y and z to y, z and x in both spaces, `turns` times.
-fn cycled<F: Format>(axes: [Int], turns: Int) -> Affine3<Number<F>> {
-  counts = List.filled_by(9, at => axes[(at / 3 + 2 * turns) % 3 * 3 + (at + 2 * turns) % 3])
-  affine3(counts, [0, 0, 0]).converted(Number<F>.counted)
-}
-
-fn check_edge_of_singular<F: Format>(turns: Int) {
-  flattened = [32770, -16382, 16382, -16382, 32770, 16382, 16382, 16382, 32770]
-  expect cycled<F>(flattened, turns).inverse() fails :singular
-
-  clear = [32771, -16381, 16381, -16381, 32771, 16381, 16381, 16381, 32771]
-  inverse = numbers3(cycled<F>(clear, turns).inverse())
-  axis = inverse[3 * turns..3 * turns + 3]
-  expect [0, 1, 2].map(at => axis[(at + turns) % 3].steps) == [159131117, 159043736, -159043736]
-}
-
-test "what two steps in each entry would flatten is refused, though its inverse would fit" {
-  turns = each(0..3)
-  check_edge_of_singular<Panicking>(turns)
-  check_edge_of_singular<Saturating>(turns)
-  check_edge_of_singular<Wrapping>(turns)
-}
-
-fn squashed(height: F64) -> Affine3<F64> {
-  Affine3<F64>.scaling(1, 1, 0.25).translated(Vector3(0, 0, height))
-}
-
 test "an inverse's origin can be near the end of 16.16" {
+  squashed = Affine3<F64>.scaling(1, 1, 0.25).translated(Vector3(0, 0, 8000))
   inverse: List<F64> = [1, 0, 0, 0, 1, 0, 0, 0, 4, 0, 0, -32000]
-  check_exact3<Panicking>(squashed(8000), inverse)
-  check_exact3<Saturating>(squashed(8000), inverse)
-  check_exact3<Wrapping>(squashed(8000), inverse)
-}
-
-test "an origin past the end of 16.16 is refused, or panics if the scalar does" {
-  expect squashed(10_000).converted(Number<Saturating>.new).inverse() fails :out_of_range
-  expect squashed(10_000).converted(Number<Wrapping>.new).inverse() fails :out_of_range
-
-  sim.allow_panics(1)
-  too_far = squashed(10_000).converted(Number<Panicking>.new)
-  expect tasks.isolated(() => too_far.inverse()) fails tasks.StopReport { .. }
+  check_exact3<Panicking>(squashed, inverse)
+  check_exact3<Saturating>(squashed, inverse)
+  check_exact3<Wrapping>(squashed, inverse)
 }
 
 fn check_ties<F: Format>() {
@@ -231,4 +195,52 @@ test "a transform is inverted in 2.14, which can't hold 2" {
   check_narrow_inverse<Split<Panicking, 2, 14>>()
   check_narrow_inverse<Split<Saturating, 2, 14>>()
   check_narrow_inverse<Split<Wrapping, 2, 14>>()
+}
+
+test "the least number can be an origin, or an inverse's" {
+  far = Point2<F64, Page>(-32768, 16384).converted(Number<Panicking>.new)
+  scaling = Affine2<F64>.scaling(2, 0.5).converted(Number<Panicking>.new)
+  inverse = Affine2<Number<Panicking>> { ..scaling, origin: far }.inverse()
+  expect inverse.origin == Point2<Number<Panicking>, Page>(far.y, far.x)
+}
+
+// The answer has to be F64's, to the nearest step.
+fn check_format<F: Format>(seed: u64, size: F64) {
+  var rng = random.new(seed)
+  stored = squeeze3<F64>(edit rng, size, 1, 0.5).converted(Number<F>.new)
+  (actual, exact) =
+    (stored.inverse().converted(Number<F>.float), stored.converted(Number<F>.float).inverse())
+  for gap in [
+    actual.x_axis.minus(exact.x_axis),
+    actual.y_axis.minus(exact.y_axis),
+    actual.z_axis.minus(exact.z_axis),
+  ] {
+    expect [gap.x, gap.y, gap.z].all(entry => entry.abs() <= 0.501 / F64(F.steps_in_one))
+  }
+}
+
+test "an inverse is right with other steps and widths" (seed: u64) {
+  check_format<Thousandths>(seed, 10)
+  check_format<Split<Panicking, 26, 6>>(seed, 0.5)
+  check_format<Split<Panicking, 32, 32>>(seed, 100)
+}
+
+test "a fixed-point inverse undoes its transform, to within a few steps" {
+  skew = Affine2<Fixed> {
+    x_axis: Vector2(fixed(0.7), fixed(0.3)),
+    y_axis: Vector2(fixed(-0.2), fixed(1.1)),
+    origin: Point2(fixed(2), fixed(-1)),
+  }
+
+  start = Point2<Fixed, Page>(fixed(1.5), fixed(-0.25))
+  gap = start.vector_to(skew.inverse().apply_to_point(skew.apply_to_point(start)))
+  expect gap.x.steps.abs() <= 8 and gap.y.steps.abs() <= 8
+}
+
+test "a user's float that passes for fixed point is inverted to a float's digits" (seed: u64) {
+  var rng = random.new(seed)
+  solid = squeeze3<F64>(edit rng, 3, 1, 0.5)
+  round_trip = solid.then(solid.converted(loose).inverse().converted(entry => entry.value))
+  point = Point3<F64, Page>(1, -1, 1)
+  expect round_trip.apply_to_point(point).distance_to(point) <= 1e-13
 }

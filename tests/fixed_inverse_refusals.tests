@@ -1,9 +1,12 @@
-// Fixed point rounds by a whole step at any size, so a small entry has few good digits.
-import geometry { Point2, Point3, Vector2 }
+// Which fixed-point transforms are refused, as singular or out of range, and which only just
+// aren't. Fixed point rounds by a whole step at any size, so a small entry has few good digits.
+import geometry { Vector2, Vector3 }
 import random
-import ./formats { Format, Number, Panicking, Saturating, Split, Thousandths, Wrapping }
+import sim
+import tasks
+import ./formats { Format, Number, Panicking, Saturating, Split, Wide, Wrapping }
 import ./samples { mirror2, mirror3, number, squeeze2, squeeze3, turn_or_corner }
-import ./scalars { Fixed, Loose, fixed }
+import ./scalars { Fixed, fixed, loose }
 import ./shapes { Affine2, Affine3, Page, affine2, affine3, numbers2, numbers3 }
 
 fn turn(degrees: F64) -> Affine2<Fixed> { Affine2<Fixed>.rotation(fixed(degrees.to_radians())) }
@@ -100,11 +103,37 @@ test "it's singular if four steps in one entry would flatten it, or two in each"
   expect affine2([65539, 65534, 65534, 65538], [0, 0]).converted(counted).inverse() succeeds
 }
 
-test "the least number can be an origin, or an inverse's" {
-  far = Point2<F64, Page>(-32768, 16384).converted(Number<Panicking>.new)
-  scaling = Affine2<F64>.scaling(2, 0.5).converted(Number<Panicking>.new)
-  inverse = Affine2<Number<Panicking>> { ..scaling, origin: far }.inverse()
-  expect inverse.origin == Point2<Number<Panicking>, Page>(far.y, far.x)
+// Takes nine counts of steps, and renames x, y and z to y, z and x in both spaces, `turns` times.
+fn cycled<F: Format>(axes: [Int], turns: Int) -> Affine3<Number<F>> {
+  counts = List.filled_by(9, at => axes[(at / 3 + 2 * turns) % 3 * 3 + (at + 2 * turns) % 3])
+  affine3(counts, [0, 0, 0]).converted(Number<F>.counted)
+}
+
+fn check_edge_of_singular<F: Format>(turns: Int) {
+  flattened = [32770, -16382, 16382, -16382, 32770, 16382, 16382, 16382, 32770]
+  expect cycled<F>(flattened, turns).inverse() fails :singular
+
+  clear = [32771, -16381, 16381, -16381, 32771, 16381, 16381, 16381, 32771]
+  inverse = numbers3(cycled<F>(clear, turns).inverse())
+  axis = inverse[3 * turns..3 * turns + 3]
+  expect [0, 1, 2].map(at => axis[(at + turns) % 3].steps) == [159131117, 159043736, -159043736]
+}
+
+test "what two steps in each entry would flatten is refused, though its inverse would fit" {
+  turns = each(0..3)
+  check_edge_of_singular<Panicking>(turns)
+  check_edge_of_singular<Saturating>(turns)
+  check_edge_of_singular<Wrapping>(turns)
+}
+
+test "an origin past the end of 16.16 is refused, or panics if the scalar does" {
+  squashed = Affine3<F64>.scaling(1, 1, 0.25).translated(Vector3(0, 0, 10_000))
+  expect squashed.converted(Number<Saturating>.new).inverse() fails :out_of_range
+  expect squashed.converted(Number<Wrapping>.new).inverse() fails :out_of_range
+
+  sim.allow_panics(1)
+  panicking = squashed.converted(Number<Panicking>.new)
+  expect tasks.isolated(() => panicking.inverse()) fails tasks.StopReport { .. }
 }
 
 fn check_too_large<F: Format>(seed: u64) {
@@ -125,38 +154,11 @@ test "an inverse that 8.24 can't hold is refused, if the scalar saturates or wra
   check_too_large<Split<Wrapping, 8, 24>>(seed)
 }
 
-// The answer has to be F64's, to the nearest step.
-fn check_format<F: Format>(seed: u64, size: F64) {
-  var rng = random.new(seed)
-  stored = squeeze3<F64>(edit rng, size, 1, 0.5).converted(Number<F>.new)
-  (actual, exact) =
-    (stored.inverse().converted(Number<F>.float), stored.converted(Number<F>.float).inverse())
-  for gap in [
-    actual.x_axis.minus(exact.x_axis),
-    actual.y_axis.minus(exact.y_axis),
-    actual.z_axis.minus(exact.z_axis),
-  ] {
-    expect [gap.x, gap.y, gap.z].all(entry => entry.abs() <= 0.501 / F64(F.steps_in_one))
-  }
+test "a fixed-point scale is refused if its reciprocal would round to zero" {
+  expect Affine2<Number<Wide>>.scaling(Number(100_000), Number(1)).inverse() fails :out_of_range
 }
 
-test "an inverse is right with other steps and widths" (seed: u64) {
-  check_format<Thousandths>(seed, 10)
-  check_format<Split<Panicking, 26, 6>>(seed, 0.5)
-  check_format<Split<Panicking, 32, 32>>(seed, 100)
-}
-
-fn loose(value: F64) -> Loose { Loose { value } }
-
-test "a user's float that passes for fixed point is inverted to a float's digits" (seed: u64) {
-  var rng = random.new(seed)
-  solid = squeeze3<F64>(edit rng, 3, 1, 0.5)
-  round_trip = solid.then(solid.converted(loose).inverse().converted(entry => entry.value))
-  point = Point3<F64, Page>(1, -1, 1)
-  expect round_trip.apply_to_point(point).distance_to(point) <= 1e-13
-}
-
-test "its infinities are still refused" {
+test "a user's float that passes for fixed point is still refused for its infinities" {
   expect Affine2<F64>.scaling(1, F64.infinity()).converted(loose).inverse() fails :out_of_range
   far = Vector2<F64, Page>(each(F64.nan(), F64.infinity(), 1e308), 0)
   expect Affine2<F64>.scaling(0.25, 1)
