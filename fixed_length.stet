@@ -2,14 +2,6 @@
 // coordinate first, as a float does, would cost a step of error for each unit of length.
 part of geometry
 
-// Whether a small number is rounded by as much as a large one. An exact scalar has a step of zero.
-// For a float, this is settled at build time.
-internal fn is_fixed_point<T: Field>() -> Bool {
-  not step<T>().is_less(T.one().rounding_error()) and is_positive(step<T>())
-}
-
-fn step<T: Field>() -> T { T.zero().rounding_error() }
-
 // Whether three squares of this size are known to fit. A scalar doesn't say where its range ends,
 // so it's taken to have at least as many bits before its point as after. Then a square below
 // 1 / (8 * step) is safe, which in 16.16 is a size below 90.5.
@@ -56,19 +48,6 @@ fn long_length_of<T: Field, n>(numbers: [T; n]) -> T {
   }
 
   largest.plus(excess)
-}
-
-// Doubles a unit for as long as it stays within `size`. Returns that, and how often it was doubled.
-fn top_bit<T: Field>(size: T, unit: T) -> (T, Size) {
-  var bit = copy unit, places: Size = 0
-  while not size.minus(bit).is_less(bit) {
-    decreases Int.max_value() - places
-
-    bit = doubled(bit)
-    places += 1
-  }
-
-  (bit, places)
 }
 
 // The largest magnitude, and the other magnitudes along with a zero.

@@ -8,8 +8,9 @@ pub module
 
 import big { Integer, Nat }
 
-part scalar, vector2, vector3, transform2, transform3, quaternion, matrix, length, fixed_length
-part pose2, pose3, rigid, roll_pitch_yaw, conversion, fixed_inverse, steps, unit_length
+part scalar, vector2, vector3, transform2, transform3, quaternion, roll_pitch_yaw, pose2, pose3
+part rigid, conversion
+part arithmetic, length, unit_length, matrix, fixed_point, fixed_length, fixed_inverse
 part proofs/matrix
 
 // Why an operation has no answer.

@@ -73,26 +73,3 @@ fn has_full_precision<T: Field>(number: T) -> Bool {
     and number.is_finite()
     and not number.times(T.one().rounding_error()).is_less(number.rounding_error())
 }
-
-fn is_below_half<T: Field>(number: T) -> Bool {
-  // The first test keeps the second from overflowing.
-  number.is_less(T.one()) and doubled(number).is_less(T.one())
-}
-
-internal fn sum_of_squares<T: Scalar, n>(numbers: [T; n]) -> T {
-  var sum = T.zero()
-  for number in numbers { sum = sum.plus(number.times(number)) }
-  sum
-}
-
-fn multiplied<T: Scalar, n>(numbers: [T; n], factor: T) -> [T; n] {
-  var products = copy numbers
-  for edit number in products { number = number.times(factor) }
-  products
-}
-
-internal fn divided<T: Field, n>(numbers: [T; n], divisor: T) -> [T; n] {
-  var quotients = copy numbers
-  for edit number in quotients { number = number.over(divisor) }
-  quotients
-}

@@ -76,26 +76,12 @@ internal fn row_scales<T: Field, n>(rows: [[T; n]; n]) -> [T; n] fails Refusal {
   scales
 }
 
-internal fn are_all_finite<T: Field, n>(rows: [[T; n]; n]) -> Bool {
-  rows.all(row => are_finite(row))
-}
-
 // A large fixed-point number has none, since it would round to zero.
 internal fn has_reciprocal<T: Field>(number: T) -> Bool {
   // A small one's might overflow, and the matrix may yet be refused as singular.
   if is_fixed_point<T>() and number.is_less(T.one()) { return true }
   reciprocal = T.one().over(number)
   reciprocal.rounding_error().is_less(reciprocal)
-}
-
-fn square<Entry: Copy + Owned, n>(entry_at: fn(Int, Int) -> Entry) -> [[Entry; n]; n] {
-  array_by<[Entry; n], n>(row => array_by<Entry, n>(column => entry_at(row, column)))
-}
-
-fn array_by<Item: Copy + Owned, n>(item_at: fn(Int) -> Item) -> [Item; n] {
-  var items = [item_at(0); n]
-  for at in 1..n { items[at] = item_at(at) }
-  items
 }
 
 // The row operations that turn `left` into the identity turn `right` into the inverse.

@@ -68,10 +68,6 @@ fn is_tolerance<T: Field>(number: T) -> Bool {
 // The mean of two numbers that are near each other. Their sum might overflow.
 fn midway<T: Field>(start: T, end: T) -> T { start.plus(halved(end.minus(start))) }
 
-fn is_within<T: Field>(number: T, limit: T) -> Bool {
-  not (number.is_less(negative(limit)) or limit.is_less(number))
-}
-
 // A multiple of the w, x, y and z of a transform that only turns, by Shepperd's method. Each row is
 // those four times w, x, y or z. The largest is the one that errors in the axes disturb least.
 internal fn Transform3.rotation_parts<T: Field, From, To>(self) -> [T; 4] {

@@ -43,43 +43,6 @@ pub trait Trigonometry: Scalar {
   atan2(self, x: Self) -> Self
 }
 
-fn negative<T: Scalar>(number: T) -> T { T.zero().minus(number) }
-
-fn doubled<T: Scalar>(number: T) -> T { number.plus(number) }
-
-// Fixed point may not hold 2, so there a half is found as one step over two steps.
-fn halved<T: Field>(number: T) -> T {
-  if is_fixed_point<T>() { return number.times(step<T>().over(doubled(step<T>()))) }
-  number.over(doubled(T.one()))
-}
-
-fn quartered<T: Field>(number: T) -> T { number.times(halved(halved(T.one()))) }
-
-fn is_positive<T: Field>(number: T) -> Bool { T.zero().is_less(number) }
-
-internal fn magnitude<T: Field>(number: T) -> T {
-  if number.is_less(T.zero()) { negative(number) } else { number }
-}
-
-internal fn are_finite<T: Field, n>(numbers: [T; n]) -> Bool {
-  numbers.all(number => number.is_finite())
-}
-
-internal fn largest_magnitude<T: Field, n>(numbers: [T; n]) -> T {
-  var largest = T.zero()
-  for number in numbers {
-    if largest.is_less(magnitude(number)) { largest = magnitude(number) }
-  }
-
-  largest
-}
-
-// This form gives exactly `start` at 0 and exactly `end` at 1, which start + (end - start) *
-// fraction doesn't.
-fn blend<T: Scalar>(start: T, end: T, fraction: T) -> T {
-  start.times(T.one().minus(fraction)).plus(end.times(fraction))
-}
-
 // As anywhere else, an integer that overflows panics.
 pub Int is Scalar {
   fn zero() -> Int { 0 }

@@ -64,7 +64,7 @@ fn Vector2.moderated<T: Field, Space>(self) -> Vector2<T, Space> {
 
 // Goes in a straight line from this vector, at 0, to `end`, at 1, and on past either.
 pub fn Vector2.lerp(self, end: Vector2<T, Space>, fraction: T) -> Vector2<T, Space> {
-  Vector2(blend(@x, end.x, fraction), blend(@y, end.y, fraction))
+  Vector2(interpolated(@x, end.x, fraction), interpolated(@y, end.y, fraction))
 }
 
 // Declares that the same numbers are a vector in another space. Nothing is converted.
@@ -104,7 +104,7 @@ pub fn Point2.distance_to<T: SquareRoot, Space>(self, other: Point2<T, Space>) -
 
 // Goes in a straight line from this point, at 0, to `end`, at 1, and on past either.
 pub fn Point2.lerp(self, end: Point2<T, Space>, fraction: T) -> Point2<T, Space> {
-  Point2(blend(@x, end.x, fraction), blend(@y, end.y, fraction))
+  Point2(interpolated(@x, end.x, fraction), interpolated(@y, end.y, fraction))
 }
 
 // Declares that the same numbers are a point in another space. Nothing is converted.

@@ -65,7 +65,11 @@ pub fn Vector3.angle_to<T: SquareRoot + Trigonometry, Space>(self, other: Vector
 
 // Goes in a straight line from this vector, at 0, to `end`, at 1, and on past either.
 pub fn Vector3.lerp(self, end: Vector3<T, Space>, fraction: T) -> Vector3<T, Space> {
-  Vector3(blend(@x, end.x, fraction), blend(@y, end.y, fraction), blend(@z, end.z, fraction))
+  Vector3(
+    interpolated(@x, end.x, fraction),
+    interpolated(@y, end.y, fraction),
+    interpolated(@z, end.z, fraction),
+  )
 }
 
 // Declares that the same numbers are a vector in another space. Nothing is converted.
@@ -107,7 +111,11 @@ pub fn Point3.distance_to<T: SquareRoot, Space>(self, other: Point3<T, Space>) -
 
 // Goes in a straight line from this point, at 0, to `end`, at 1, and on past either.
 pub fn Point3.lerp(self, end: Point3<T, Space>, fraction: T) -> Point3<T, Space> {
-  Point3(blend(@x, end.x, fraction), blend(@y, end.y, fraction), blend(@z, end.z, fraction))
+  Point3(
+    interpolated(@x, end.x, fraction),
+    interpolated(@y, end.y, fraction),
+    interpolated(@z, end.z, fraction),
+  )
 }
 
 // Declares that the same numbers are a point in another space. Nothing is converted.

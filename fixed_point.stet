@@ -1,6 +1,20 @@
-// Counts a fixed-point number's steps as an integer of any size, and back. A scalar doesn't show
-// its digits, so both go a bit at a time, by sums that are exact and never exceed the number.
+// How the package tells fixed point from other scalars, and how it counts a number's steps.
+//
+// Fixed point rounds by a whole step at any size, and has no infinity to show an overflow. It
+// doesn't say where its range ends, which may be just short of 2. So it has its own way to
+// - measure a length, in fixed_length.stet;
+// - invert a transform, in fixed_inverse.stet;
+// - restore a rotation's length, which is `settled` in unit_length.stet;
+// - halve a number, in arithmetic.stet.
 part of geometry
+
+// Whether a small number is rounded by as much as a large one. An exact scalar has a step of zero.
+// For a float, this is settled at build time.
+internal fn is_fixed_point<T: Field>() -> Bool {
+  not step<T>().is_less(T.one().rounding_error()) and is_positive(step<T>())
+}
+
+fn step<T: Field>() -> T { T.zero().rounding_error() }
 
 // The unit to count in. A scalar may give several of its true steps as its rounding error, and one
 // that's really a float has no true step, so that's followed for as many more digits as it has.
@@ -15,7 +29,8 @@ fn finest_step<T: Field>() -> T {
   unit
 }
 
-// How many units there are in a finite number.
+// How many units there are in a finite number. A scalar doesn't show its digits, so this and
+// `number_of` go a bit at a time, by sums that are exact and never exceed the number.
 fn count_of<T: Field>(number: T, unit: T) -> Integer {
   if not number.is_less(T.zero()) { return whole_units_in(number, unit).to_integer() }
 
@@ -41,6 +56,19 @@ fn whole_units_in<T: Field>(size: T, unit: T) -> Nat {
   }
 
   Nat { limbs }
+}
+
+// Doubles a unit for as long as it stays within `size`. Returns that, and how often it was doubled.
+fn top_bit<T: Field>(size: T, unit: T) -> (T, Size) {
+  var bit = copy unit, places: Size = 0
+  while not size.minus(bit).is_less(bit) {
+    decreases Int.max_value() - places
+
+    bit = doubled(bit)
+    places += 1
+  }
+
+  (bit, places)
 }
 
 // That many units. It's refused if T can't hold them, unless T panics first.
