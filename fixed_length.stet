@@ -1,15 +1,39 @@
-// Long lengths in fixed point. Their squares may overflow unnoticed, and dividing by the largest
-// coordinate first, as a float does, would cost a step of error for each unit of length.
+// Lengths in fixed point, where a square may overflow unnoticed, or round to nothing.
 part of geometry
 
-// Whether three squares of this size are known to fit. A scalar doesn't say where its range ends,
-// so it's taken to have at least as many bits before its point as after. Then a square below
-// 1 / (8 * step) is safe, which in 16.16 is a size below 90.5.
-fn is_safe_to_square<T: Field>(size: T) -> Bool {
+// A long vector is measured without squaring it, and a short one is rescaled as a float's is.
+// Rescaling a long one would cost a step of error for each unit of length.
+fn fixed_length_of<T: SquareRoot, n>(numbers: [T; n]) -> T {
+  if find_least_number(numbers) is some(least) { return least }
+  if is_long(largest_magnitude(numbers)) { return long_length_of(numbers) }
+  squared = sum_of_squares(numbers)
+
+  // Fixed point may round the product in the second test up to a step, however small it is.
+  if is_below_half(squared) or not has_full_precision(squared) {
+    return rescaled_length_of(numbers)
+  }
+
+  squared.sqrt()
+}
+
+// A wrapping type's least number is its own magnitude. That's negative, so it would be passed over
+// for the largest coordinate, and the vector could be taken for zero.
+fn find_least_number<T: Field, n>(numbers: [T; n]) -> T? {
+  for number in numbers {
+    if magnitude(number).is_less(T.zero()) { return magnitude(number) }
+  }
+
+  none
+}
+
+// Whether a coordinate of this size calls for `long_length_of`. That's far slower than squaring, so
+// here the scalar is taken to have at least as many bits before its point as after. Then three
+// squares below 1 / (8 * step) fit, and in 16.16 a size is long from 90.5 up.
+fn is_long<T: Field>(size: T) -> Bool {
   scaled = size.times(doubled(doubled(doubled(step<T>()))))
 
   // The first test keeps the second from overflowing.
-  scaled.is_less(T.one()) and scaled.times(size).is_less(T.one())
+  not (scaled.is_less(T.one()) and scaled.times(size).is_less(T.one()))
 }
 
 // The length of two or three coordinates, rounded down to a step. It's the largest of them plus an

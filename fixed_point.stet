@@ -1,4 +1,5 @@
-// How the package tells fixed point from other scalars, and how it counts a number's steps.
+// How the package tells fixed point from other scalars, keeps its squares in range, and counts its
+// steps.
 //
 // Fixed point rounds by a whole step at any size, and has no infinity to show an overflow. It
 // doesn't say where its range ends, which may be just short of 2. So it has its own way to
@@ -15,6 +16,36 @@ internal fn is_fixed_point<T: Field>() -> Bool {
 }
 
 fn step<T: Field>() -> T { T.zero().rounding_error() }
+
+// Whether the sum of the squares might overflow fixed point that ends just short of 2, which is the
+// least range that the package allows for. It's false if the sum is up to 1.5, and always for other
+// scalars.
+fn squares_might_overflow<T: Field, n>(numbers: [T; n]) -> Bool {
+  if not is_fixed_point<T>() { return false }
+  var room = T.one().plus(T.one().minus(step<T>()))
+  for number in numbers {
+    // The first test keeps the second from overflowing.
+    if not is_within(number, T.one().plus(quartered(T.one())))
+        or room.is_less(number.times(number)) {
+      return true
+    }
+
+    room = room.minus(number.times(number))
+  }
+
+  false
+}
+
+// Takes up to four numbers that are within 1 and -1, and shrinks them if their squares might
+// overflow. Returns them, and the factor if there was one.
+fn shrunk_to_fit<T: Field, n>(take numbers: [T; n]) -> ([T; n], T?) {
+  if not squares_might_overflow(numbers) { return (numbers, none) }
+
+  // Four squares of 11/16 fit. A smaller factor would cost more digits.
+  quarter = quartered(T.one())
+  factor = T.one().minus(quarter).minus(quartered(quarter))
+  (multiplied(numbers, factor), factor)
+}
 
 // The unit to count in. A scalar may give several of its true steps as its rounding error, and one
 // that's really a float has no true step, so that's followed for as many more digits as it has.

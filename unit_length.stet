@@ -19,8 +19,8 @@ fn unit_tolerance<T: Field>() -> T { doubled(doubled(doubled(doubled(T.one().rou
 fn can_square<T: Field, n>(numbers: [T; n], slack: T) -> Bool {
   high = T.one().plus(slack)
   low = negative(high)
-  not numbers.any(number => number.is_less(low) or high.is_less(number))
-    and has_room_to_square(numbers)
+  if numbers.any(number => number.is_less(low) or high.is_less(number)) { return false }
+  not squares_might_overflow(numbers)
 }
 
 // How far the squared length is above 1.
