@@ -10,7 +10,7 @@ fn inverted_in_steps<T: Field, n>(rows: [[T; n]; n], origin: [T; n]) -> ([[T; n]
     fails Refusal {
   require 2 <= n <= 3
 
-  _ = row_scales(rows)  // This refuses a row that isn't finite, is zero or is too large.
+  if row_sizes(rows).any(size => is_too_large_to_invert(size)) { fail :out_of_range }
   unit = finest_step<T>()
   counts = square<Integer, n>((row, column) => count_of(rows[row][column], unit))
   cofactors = square<Integer, n>((row, column) => cofactor(counts, row, column))
@@ -34,17 +34,29 @@ fn inverted_in_steps<T: Field, n>(rows: [[T; n]; n], origin: [T; n]) -> ([[T; n]
   (inverse, inverse_origin)
 }
 
+// Whether a size's reciprocal rounds to a step or less. A small size's isn't worked out, since it
+// might overflow, and the matrix may yet be refused as singular.
+fn is_too_large_to_invert<T: Field>(size: T) -> Bool {
+  not (size.is_less(T.one()) or has_reciprocal(size))
+}
+
 // How much the determinant grows for each unit that's added to the entry at `row` and `column`.
+// That's the determinant of what's left without that row and column, negated if row + column is
+// odd.
 fn cofactor<n>(counts: [[Integer; n]; n], row: Int, column: Int) -> Integer {
   require 2 <= n <= 3, 0 <= row < n, 0 <= column < n
 
-  (next, right) = (counts[(row + 1) % n], (column + 1) % n)
+  // In two dimensions, only the opposite entry is left.
   if n == 2 {
-    return if row == column { next[right] } else { next[right].neg() }
+    opposite = counts[1 - row][1 - column]
+    return if row == column { opposite } else { opposite.neg() }
   }
 
-  (last, left) = (counts[(row + 2) % n], (column + 2) % n)
-  product(next[right], last[left]).sub(product(next[left], last[right]))
+  // In three, the other rows and columns are taken by counting on from this entry and wrapping
+  // round. For the middle row or column, that swaps the other two, which gives the negation.
+  (upper, lower) = (counts[(row + 1) % n], counts[(row + 2) % n])
+  (left, right) = ((column + 1) % n, (column + 2) % n)
+  product(upper[left], lower[right]).sub(product(upper[right], lower[left]))
 }
 
 // Whether the matrix is flattened by moving one entry up to four steps, or every entry up to two. A
@@ -66,21 +78,22 @@ fn reaches(change: Integer, determinant: Integer) -> Bool {
 }
 
 // The most that the determinant changes for each unit that every entry is moved. By Rohn's theorem,
-// the soonest way to flatten it moves each entry by its row's sign times its column's.
+// the soonest way to flatten it gives each row and each column a sign, and moves each entry by its
+// row's sign times its column's.
+//
+// So this tries each choice of signs for the columns. The rows' needn't be tried, since the best
+// sign for a row is the one that makes its sum positive. Negating every column changes nothing, so
+// the first is never negated, which leaves two choices in two dimensions and four in three.
 fn greatest_change<n>(cofactors: [[Integer; n]; n]) -> Integer {
   require 2 <= n <= 3
 
   var greatest = Integer.from_int(0)
-  for signs in 0..(1 << (n - 1)) {
+  for negations in column_negations[..2 * (n - 1)] {
     var change = Integer.from_int(0)
     for row in cofactors {
       var sum = copy row[0]
       for column in 1..n {
-        sum = if (signs >> (column - 1)) % 2 == 0 {
-          sum.add(row[column])
-        } else {
-          sum.sub(row[column])
-        }
+        sum = if negations[column] { sum.sub(row[column]) } else { sum.add(row[column]) }
       }
 
       change = change.add(sum.abs())
@@ -91,6 +104,14 @@ fn greatest_change<n>(cofactors: [[Integer; n]; n]) -> Integer {
 
   greatest
 }
+
+// Each choice of which columns to negate. Two dimensions use just the first two choices.
+const column_negations = [
+  [false, false, false],
+  [false, true, false],
+  [false, false, true],
+  [false, true, true],
+]
 
 fn sum_of_products<n>(first: [Integer; n], second: [Integer; n]) -> Integer {
   var sum = Integer.from_int(0)

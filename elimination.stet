@@ -1,9 +1,42 @@
-// Inverts a transform, for both dimensions. Fixed point has its own way, in fixed_inverse.stet.
+// Inverts a transform in floats or an exact scalar, by Gauss-Jordan elimination.
 //
-// This uses Gauss-Jordan elimination. Dividing by the determinant would be shorter, but that
-// overflows or vanishes for a transform that's merely large or small, and loses twice the digits
-// when two axes are squeezed at once.
+// Dividing by the determinant would be shorter, but that overflows or vanishes for a transform
+// that's merely large or small, and loses twice the digits when two axes are squeezed at once.
 part of geometry
+
+fn inverted_by_elimination<T: Field, n>(rows: [[T; n]; n], origin: [T; n]) -> ([[T; n]; n], [T; n])
+    fails Refusal {
+  require n > 0
+
+  inverse = inverted(rows)
+  back = array_by<T, n>(row => {
+    var sum = inverse[row][0].times(origin[0])
+    for at in 1..n { sum = sum.plus(inverse[row][at].times(origin[at])) }
+    negative(sum)
+  })
+
+  if not are_finite(back) { fail :out_of_range }
+  (inverse, back)
+}
+
+// Takes a matrix by rows, and returns its inverse by rows.
+internal fn inverted<T: Field, n>(rows: [[T; n]; n]) -> [[T; n]; n] fails Refusal {
+  require n > 0
+
+  scales = row_scales(rows)
+  inverse = Elimination.start(rows, scales).finished().inverse(scales)
+  if not are_all_finite(inverse) { fail :out_of_range }
+  inverse
+}
+
+// What to divide each row by, which is the size of its largest entry.
+internal fn row_scales<T: Field, n>(rows: [[T; n]; n]) -> [T; n] fails Refusal {
+  require n > 0
+
+  scales = row_sizes(rows)
+  if not scales.all(scale => has_reciprocal(scale)) { fail :out_of_range }
+  scales
+}
 
 // A computed number, and how far rounding may have moved it from the true one.
 internal data Estimate<T: Field> { value: T, error: T }
@@ -36,52 +69,6 @@ internal fn Estimate.over(self, divisor: Estimate<T>) -> Estimate<T> {
   least_divisor = magnitude(divisor.value).minus(divisor.error)
   inherited = @error.plus(divisor.error.times(magnitude(value))).over(least_divisor)
   Estimate { value, error: inherited.plus(value.rounding_error()) }
-}
-
-// Takes a transform's matrix by rows and its origin, and returns those of its inverse.
-fn inverted_with_origin<T: Field, n>(rows: [[T; n]; n], origin: [T; n]) -> ([[T; n]; n], [T; n])
-    fails Refusal {
-  require 2 <= n <= 3
-
-  if is_fixed_point<T>() { return inverted_in_steps(rows, origin) }
-  inverse = inverted(rows)
-  back = array_by<T, n>(row => {
-    var sum = inverse[row][0].times(origin[0])
-    for at in 1..n { sum = sum.plus(inverse[row][at].times(origin[at])) }
-    negative(sum)
-  })
-
-  if not are_finite(back) { fail :out_of_range }
-  (inverse, back)
-}
-
-// Takes a matrix by rows, and returns its inverse by rows.
-internal fn inverted<T: Field, n>(rows: [[T; n]; n]) -> [[T; n]; n] fails Refusal {
-  require n > 0
-
-  scales = row_scales(rows)
-  inverse = Elimination.start(rows, scales).finished().inverse(scales)
-  if not are_all_finite(inverse) { fail :out_of_range }
-  inverse
-}
-
-// The size of each row's largest entry. It's refused unless the row can be divided by that.
-internal fn row_scales<T: Field, n>(rows: [[T; n]; n]) -> [T; n] fails Refusal {
-  require n > 0
-
-  if not are_all_finite(rows) { fail :out_of_range }
-  scales = array_by<T, n>(row => largest_magnitude(rows[row]))
-  if not scales.all(scale => is_positive(scale)) { fail :singular }
-  if not scales.all(scale => has_reciprocal(scale)) { fail :out_of_range }
-  scales
-}
-
-// A large fixed-point number has none, since it would round to zero.
-internal fn has_reciprocal<T: Field>(number: T) -> Bool {
-  // A small one's might overflow, and the matrix may yet be refused as singular.
-  if is_fixed_point<T>() and number.is_less(T.one()) { return true }
-  reciprocal = T.one().over(number)
-  reciprocal.rounding_error().is_less(reciprocal)
 }
 
 // The row operations that turn `left` into the identity turn `right` into the inverse.
