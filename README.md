@@ -174,7 +174,7 @@ fn main() {
 ## What's proved
 The proofs are for Int and F64, and for converting between F32 and F64. Those for Int cover the calls
 that don't overflow. Nothing is proved for fixed point or fractions, or about converting to or from
-them. The claims are in the proved*.stet files, and their steps are in proofs/.
+them. The claims are in claims/, and proved.stet says which file has what.
 
 Where a rotation is made from angles, or by `slerp` or `blend`, the proofs suppose that sin² + cos² is
 within 1e-14 of 1. That's only tested.

@@ -12,7 +12,7 @@ part scalar, vector2, vector3, transform2, transform3, quaternion, roll_pitch_ya
 part rigid, conversion
 part arithmetic, length, unit_length, inverse, elimination
 part fixed_point, fixed_length, fixed_inverse
-part proofs/elimination_terms
+part claims/proofs/elimination_terms
 
 // Why an operation has no answer.
 // - singular: the transform flattens its space, or comes so close that rounding hides the

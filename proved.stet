@@ -1,164 +1,35 @@
-// The package's laws. They call the real functions, and hold for every call that returns, which for
-// Int means every call that doesn't overflow. Users can't import this file.
-import ./geometry { Point2, Point3, Transform2, Transform3, Vector2, Vector3 }
+// Where to find the package's claims. README.md says in words what they add up to.
+//
+// Each claim calls the real functions, and users can't import any of them. The files in claims/
+// state them, and those in claims/proofs/ have the steps behind them.
 
-pub type A {}
-pub type B {}
-pub type C {}
+// Composing transforms is applying them in turn, and a translation moves only points.
+import ./claims/transforms
 
-pub proof fn composing_is_applying_in_turn2(
-  first: Transform2<Int, A, B>,
-  second: Transform2<Int, B, C>,
-  point: Point2<Int, A>,
-  vector: Vector2<Int, A>,
-) {
-  claim first.then(second).apply_to_point(point)
-    == second.apply_to_point(first.apply_to_point(point))
-  claim first.then(second).apply_to_vector(vector)
-    == second.apply_to_vector(first.apply_to_vector(vector))
-}
+// An inverse undoes a transform that's well clear of singular.
+import ./claims/inverses
 
-pub proof fn composing_is_applying_in_turn3(
-  first: Transform3<Int, A, B>,
-  second: Transform3<Int, B, C>,
-  point: Point3<Int, A>,
-  vector: Vector3<Int, A>,
-) {
-  claim first.then(second).apply_to_point(point)
-    == second.apply_to_point(first.apply_to_point(point))
-  claim first.then(second).apply_to_vector(vector)
-    == second.apply_to_vector(first.apply_to_vector(vector))
-}
+// When inverting and normalizing are refused, and that neither panics.
+import ./claims/refusals
 
-pub proof fn translation_moves_only_points2(
-  offset: Vector2<Int, A>,
-  point: Point2<Int, A>,
-  vector: Vector2<Int, A>,
-) {
-  spec shift = Transform2<Int, A, A>.translation(offset)
+// Normalizing gives a length of 1, and keeps the direction.
+import ./claims/directions
 
-  claim shift.apply_to_point(point).x == point.x + offset.x
-  claim shift.apply_to_point(point).y == point.y + offset.y
-  claim shift.apply_to_vector(vector) == vector
-}
+// The quaternion formulas are right, as whole numbers show.
+import ./claims/whole_rotations
 
-pub proof fn translation_moves_only_points3(
-  offset: Vector3<Int, A>,
-  point: Point3<Int, A>,
-  vector: Vector3<Int, A>,
-) {
-  spec shift = Transform3<Int, A, A>.translation(offset)
+// With F64, a quaternion keeps a length of 1, and is a rotation up to rounding.
+import ./claims/float_rotations
 
-  claim shift.apply_to_point(point).x == point.x + offset.x
-  claim shift.apply_to_point(point).y == point.y + offset.y
-  claim shift.apply_to_point(point).z == point.z + offset.z
-  claim shift.apply_to_vector(vector) == vector
-}
+// A pose stays rigid, and composes and inverts up to rounding.
+import ./claims/poses2
+import ./claims/poses3
 
-// With floats, the law holds to the bit, apart from the sign of a zero.
-pub proof fn float_translation_moves_only_points2(offset: Vector2<F64, A>, x: F64, y: F64) {
-  require x.is_finite(), y.is_finite(), offset.x.is_finite(), offset.y.is_finite()
+// Which transforms become poses.
+import ./claims/rigid
 
-  spec shift = Transform2<F64, A, A>.translation(offset)
+// Converting a point, a vector or a transform converts each number, and does no more.
+import ./claims/conversions
 
-  claim shift.apply_to_point(Point2(x, y)) == Point2<F64, A>(x + offset.x, y + offset.y)
-  claim shift.apply_to_vector(Vector2(x, y)) == Vector2<F64, A>(x, y)
-}
-
-pub proof fn float_translation_moves_only_points3(offset: Vector3<F64, A>, x: F64, y: F64, z: F64) {
-  require x.is_finite(), y.is_finite(), z.is_finite()
-  require offset.x.is_finite(), offset.y.is_finite(), offset.z.is_finite()
-
-  spec shift = Transform3<F64, A, A>.translation(offset)
-
-  claim shift.apply_to_point(Point3(x, y, z))
-    == Point3<F64, A>(x + offset.x, y + offset.y, z + offset.z)
-  claim shift.apply_to_vector(Vector3(x, y, z)) == Vector3<F64, A>(x, y, z)
-}
-
-// A bound on rounding needs a range for each number. These are the ranges of a large drawing.
-const largest_factor = 10.0
-const largest_coordinate = 1e6
-const largest_gap = 1e-5
-
-spec fn is_within2(x: F64, y: F64, limit: F64) -> Bool { x.abs() <= limit and y.abs() <= limit }
-
-spec fn is_within3(x: F64, y: F64, z: F64, limit: F64) -> Bool {
-  is_within2(x, y, limit) and z.abs() <= limit
-}
-
-spec fn has_axes_in_range2<From, To>(t: Transform2<F64, From, To>) -> Bool {
-  is_within2(t.x_axis.x, t.x_axis.y, largest_factor)
-    and is_within2(t.y_axis.x, t.y_axis.y, largest_factor)
-}
-
-spec fn has_axes_in_range3<From, To>(t: Transform3<F64, From, To>) -> Bool {
-  is_within3(t.x_axis.x, t.x_axis.y, t.x_axis.z, largest_factor)
-    and is_within3(t.y_axis.x, t.y_axis.y, t.y_axis.z, largest_factor)
-    and is_within3(t.z_axis.x, t.z_axis.y, t.z_axis.z, largest_factor)
-}
-
-spec fn is_in_range2<From, To>(t: Transform2<F64, From, To>) -> Bool {
-  has_axes_in_range2(t) and is_within2(t.origin.x, t.origin.y, largest_coordinate)
-}
-
-spec fn is_in_range3<From, To>(t: Transform3<F64, From, To>) -> Bool {
-  has_axes_in_range3(t) and is_within3(t.origin.x, t.origin.y, t.origin.z, largest_coordinate)
-}
-
-pub proof fn float_composing_only_rounds2(
-  first: Transform2<F64, A, B>,
-  second: Transform2<F64, B, C>,
-  point: Point2<F64, A>,
-) {
-  require is_in_range2(first), is_in_range2(second)
-  require is_within2(point.x, point.y, largest_coordinate)
-
-  spec at_once = first.then(second).apply_to_point(point)
-  spec in_turn = second.apply_to_point(first.apply_to_point(point))
-
-  claim is_within2(at_once.x - in_turn.x, at_once.y - in_turn.y, largest_gap)
-}
-
-pub proof fn float_composing_only_rounds3(
-  first: Transform3<F64, A, B>,
-  second: Transform3<F64, B, C>,
-  point: Point3<F64, A>,
-) {
-  require is_in_range3(first), is_in_range3(second)
-  require is_within3(point.x, point.y, point.z, largest_coordinate)
-
-  spec at_once = first.then(second).apply_to_point(point)
-  spec in_turn = second.apply_to_point(first.apply_to_point(point))
-
-  claim is_within3(at_once.x - in_turn.x, at_once.y - in_turn.y, at_once.z - in_turn.z, largest_gap)
-}
-
-// Translations don't reach a vector, so these hold whatever the origins are, even NaNs.
-pub proof fn float_composing_only_rounds_vectors2(
-  first: Transform2<F64, A, B>,
-  second: Transform2<F64, B, C>,
-  vector: Vector2<F64, A>,
-) {
-  require has_axes_in_range2(first), has_axes_in_range2(second)
-  require is_within2(vector.x, vector.y, largest_coordinate)
-
-  spec at_once = first.then(second).apply_to_vector(vector)
-  spec in_turn = second.apply_to_vector(first.apply_to_vector(vector))
-
-  claim is_within2(at_once.x - in_turn.x, at_once.y - in_turn.y, largest_gap)
-}
-
-pub proof fn float_composing_only_rounds_vectors3(
-  first: Transform3<F64, A, B>,
-  second: Transform3<F64, B, C>,
-  vector: Vector3<F64, A>,
-) {
-  require has_axes_in_range3(first), has_axes_in_range3(second)
-  require is_within3(vector.x, vector.y, vector.z, largest_coordinate)
-
-  spec at_once = first.then(second).apply_to_vector(vector)
-  spec in_turn = second.apply_to_vector(first.apply_to_vector(vector))
-
-  claim is_within3(at_once.x - in_turn.x, at_once.y - in_turn.y, at_once.z - in_turn.z, largest_gap)
-}
+// A converted quaternion or pose is as good as the original.
+import ./claims/converted_rotations

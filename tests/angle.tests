@@ -16,7 +16,7 @@ test "a rotation by any finite angle keeps areas" {
   expect Affine2<F32>.rotation(1e30).determinant().is_near(1, 1e-6)
 }
 
-// proved_float_rotations.stet supposes this of F64.
+// claims/float_rotations.stet supposes this of F64.
 test "a rotation's cosine and sine lie on the circle" (double: F64, single: F32) {
   if double.is_finite() {
     expect Affine2<F64>.rotation(double).x_axis.squared_length().is_near(1, 1e-15)

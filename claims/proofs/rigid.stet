@@ -1,5 +1,5 @@
 // The steps behind the claims on making a pose from a transform.
-part of proved_rigid
+part of rigid
 
 proof fn an_eighth_is_judged_exactly(tolerance: F64) {
   spec twice = tolerance + tolerance

@@ -1,12 +1,12 @@
 // Between F32 and F64, a converted quaternion or pose is as good as the original.
-import ./geometry {
+import ../geometry {
   magnitude, Point2, Point3, Pose2, Pose3, Quaternion, Transform3, Vector2, Vector3,
 }
-import ./proved { A, B }
-import ./proved_directions { Parts, parts2, parts3, parts4 }
-import ./proved_float_rotations { is_unit, newton_factor }
-import ./proved_poses2 { is_rigid }
-import ./proved_rigid { it_lands_on_the_circle, projected2 }
+import ./transforms { A, B }
+import ./directions { Parts, parts2, parts3, parts4 }
+import ./float_rotations { is_unit, newton_factor }
+import ./poses2 { is_rigid }
+import ./rigid { it_lands_on_the_circle, projected2 }
 
 part proofs/converted_rotations
 

@@ -3,7 +3,7 @@
 // That's barely nine roundings. The two lengths, before and after the parts are divided by the
 // largest, take seven. A largest part becomes exactly 1 or -1, so it only takes two more. Any other
 // part takes three, but they're in proportion to its share of the length, which is smaller.
-part of proved_directions
+part of directions
 
 proof fn rescaling_keeps_the_direction(input: Parts) {
   require input.is_ordinary()

@@ -1,8 +1,8 @@
 // Shows that F64's elimination runs out of pivots.
-import ../geometry { Elimination, Estimate }
+import ../../geometry { Elimination, Estimate }
 import ./float_order { sums_keep_order }
 import ./swaps { Work, exchanged, is_swapped, swapping_moves_entries }
-import ../proved_inverses { Matrix, is_start, starting_scales_each_row }
+import ../inverses { Matrix, is_start, starting_scales_each_row }
 
 // These are worded so that a NaN meets them, since nothing here is known to stay finite.
 spec fn is_void(x: F64) -> Bool { not (x.abs() > 0) }

@@ -1,5 +1,5 @@
 // What rounding does to one row operation, and to the determinant, on plain numbers.
-import ../geometry { Estimate }
+import ../../geometry { Estimate }
 
 pub spec data Triple { x: F64, y: F64, z: F64 }
 

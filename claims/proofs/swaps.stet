@@ -1,5 +1,5 @@
 // Where the elimination's swaps put each entry.
-import ../geometry { Elimination }
+import ../../geometry { Elimination }
 
 pub type Work<n> = Elimination<F64, n>
 

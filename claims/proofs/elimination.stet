@@ -3,7 +3,7 @@
 // At each step, `right` times the input is nearly `left`. Dividing by a small pivot widens that
 // gap, but it makes the determinant of what's left larger in the same proportion. So the limits are
 // multiples of that determinant, which ends at 1.
-import ../geometry { Estimate }
+import ../../geometry { Estimate }
 import ./row_operations { Limits, Triple, determinant2, determinant3 }
 import ./swaps { Work, exchanged, is_swapped, swapping_moves_entries }
 

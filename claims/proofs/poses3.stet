@@ -1,6 +1,6 @@
 // The steps behind the claims on poses in three dimensions. The first few say what a unit
 // quaternion's matrix is like, and the rest only need to know that much of it.
-part of proved_poses3
+part of poses3
 
 spec fn has_small_axes<From, To>(t: Transform3<F64, From, To>) -> Bool {
   parts3(t.x_axis).are_within(1.1)

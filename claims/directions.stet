@@ -1,6 +1,6 @@
-// What normalizing gives with F64. proved_refusals.stet says when it's refused.
-import ./geometry { Quaternion, Vector2, Vector3 }
-import ./proved { A, B }
+// What normalizing gives with F64. refusals.stet says when it's refused.
+import ../geometry { Quaternion, Vector2, Vector3 }
+import ./transforms { A, B }
 import ./proofs/float_order { largest_becomes_one }
 
 part proofs/directions, proofs/rescaling

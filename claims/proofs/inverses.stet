@@ -1,5 +1,5 @@
-// Scales the input for proofs/elimination.stet, and carries its answer back to a transform.
-part of proved_inverses
+// Scales the input for the lemmas in elimination.stet, and carries its answer back to a transform.
+part of inverses
 
 pub type Matrix<n> = [[F64; n]; n]
 

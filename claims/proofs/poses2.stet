@@ -1,5 +1,5 @@
 // The steps behind the claims on poses in the plane.
-part of proved_poses2
+part of poses2
 
 spec fn correction_of<Space>(axis: Vector2<F64, Space>) -> F64 {
   newton_factor(0.0 + axis.x * axis.x + axis.y * axis.y)

@@ -1,7 +1,7 @@
 // With F64, each way to make a quaternion gives it a length of 1, and then it's a rotation.
-import ./geometry { Quaternion, Transform2, Transform3, Vector2, Vector3 }
-import ./proved { A, B, C }
-import ./proved_directions {
+import ../geometry { Quaternion, Transform2, Transform3, Vector2, Vector3 }
+import ./transforms { A, B, C }
+import ./directions {
   a_unit_is_ordinary, from_parts_gives_the_direction, normalizing_gives_the_direction3, Parts,
   parts3, parts4,
 }

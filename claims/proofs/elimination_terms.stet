@@ -1,4 +1,4 @@
-// The terms that the claims in ../elimination.stet use. They hold for any scalar.
+// The terms that the claims in the package's elimination.stet use. They hold for any scalar.
 part of geometry
 
 // Whether `pivot` is the right choice among the entries that come before `row` and `column`.

@@ -1,5 +1,5 @@
 // The steps behind the claims on converting quaternions and poses.
-part of proved_converted_rotations
+part of converted_rotations
 
 // The same parts in F64, with their length left as it was.
 spec fn rough(turn: Quaternion<F32, A, B>) -> Quaternion<F64, A, B> {

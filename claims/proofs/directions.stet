@@ -1,5 +1,5 @@
 // Shows that the code follows a model on four numbers, and then that the model gives a direction.
-part of proved_directions
+part of directions
 
 spec fn Parts.over_length(self) -> Parts { @over(@squared_length().sqrt()) }
 

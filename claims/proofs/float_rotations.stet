@@ -1,5 +1,5 @@
 // The steps behind the claims on F64's rotations.
-part of proved_float_rotations
+part of float_rotations
 
 spec fn is_nearly_unit<From, To>(turn: Quaternion<F64, From, To>) -> Bool {
   parts4(turn).is_unit(1e-9)
