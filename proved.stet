@@ -1,7 +1,8 @@
 // Where to find the package's claims. README.md says in words what they add up to.
 //
 // Each claim calls the real functions, and users can't import any of them. The files in claims/
-// state them, and those in claims/proofs/ have the steps behind them.
+// state them, in terms that claims/terms.stet defines, and claims/proofs/ has the steps behind
+// them.
 
 // Composing transforms is applying them in turn, and a translation moves only points.
 import ./claims/transforms

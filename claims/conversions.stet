@@ -1,6 +1,6 @@
 // Converting a point, a vector or a transform converts each of its numbers, and does no more.
 import ../geometry { Point2, Point3, Transform2, Transform3, Vector2, Vector3 }
-import ./transforms { A, B }
+import ./terms { A, B }
 
 // These two hold for any conversion from F64 to F32.
 pub proof fn each_number_is_converted2(

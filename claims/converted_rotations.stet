@@ -2,8 +2,7 @@
 import ../geometry {
   magnitude, Point2, Point3, Pose2, Pose3, Quaternion, Transform3, Vector2, Vector3,
 }
-import ./transforms { A, B }
-import ./directions { Parts, parts2, parts3, parts4 }
+import ./terms { A, B, Parts, parts2, parts3, parts4 }
 import ./float_rotations { is_unit, newton_factor }
 import ./poses2 { is_rigid }
 import ./rigid { it_lands_on_the_circle, projected2 }

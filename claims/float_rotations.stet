@@ -1,9 +1,8 @@
 // With F64, each way to make a quaternion gives it a length of 1, and then it's a rotation.
 import ../geometry { Quaternion, Transform2, Transform3, Vector2, Vector3 }
-import ./transforms { A, B, C }
+import ./terms { A, B, C, Parts, parts3, parts4 }
 import ./directions {
-  a_unit_is_ordinary, from_parts_gives_the_direction, normalizing_gives_the_direction3, Parts,
-  parts3, parts4,
+  a_unit_is_ordinary, from_parts_gives_the_direction, normalizing_gives_the_direction3,
 }
 
 part proofs/float_rotations

@@ -1,6 +1,6 @@
 // With F64, a transform that's well clear of singular is inverted, and its inverse undoes it.
 import ../geometry { Transform2, Transform3 }
-import ./transforms { A, B }
+import ./terms { A, B }
 import ./proofs/elimination {
   a_step_stays_on_track, column_of, holds_at, is_on_track, is_scaled, limits_at, minor, row_of,
 }

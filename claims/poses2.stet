@@ -1,7 +1,7 @@
 // With F64, a pose in the plane stays rigid, and obeys its laws up to rounding.
 import ../geometry { Point2, Pose2, Vector2 }
-import ./transforms { A, B, C }
-import ./directions { a_unit_is_ordinary, parts2 }
+import ./terms { A, B, C, parts2 }
+import ./directions { a_unit_is_ordinary }
 import ./float_rotations {
   is_on_the_circle, negating_keeps_the_square, newton_factor, newton_step_converges,
   sines_lie_on_the_circle,

@@ -1,8 +1,8 @@
 // With F64, a pose in three dimensions stays rigid, and obeys its laws up to rounding. It's rigid
 // if its quaternion has a length of 1, which float_rotations.stet shows of a new one.
 import ../geometry { Point3, Pose3, Quaternion, Transform3, Vector3 }
-import ./transforms { A, B, C }
-import ./directions { a_unit_is_ordinary, parts3, parts4 }
+import ./terms { A, B, C, parts3, parts4 }
+import ./directions { a_unit_is_ordinary }
 import ./float_rotations {
   a_float_rotation_is_undone, a_float_rotation_never_mirrors, composing_float_rotations_only_rounds,
   float_rotations_never_drift, inverting_and_retagging_keep_it_unit, has_small_parts, is_grown,

@@ -2,7 +2,7 @@
 // the real call, so that a claim can speak of its failure.
 import ../geometry { Transform2, Transform3, Vector2, Vector3 }
 import ./proofs/singular { flat_planes_are_refused, zero_lines_are_refused }
-import ./transforms { A, B }
+import ./terms { A, B }
 
 spec fn is_finite2<Space>(vector: Vector2<F64, Space>) -> Bool {
   vector.x.is_finite() and vector.y.is_finite()

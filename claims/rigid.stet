@@ -1,8 +1,7 @@
 // Which transforms become poses with F64, and what those poses are like. Each function only makes
 // the real call, so that a claim can speak of its failure.
 import ../geometry { Pose2, Pose3, Transform2, Transform3, Vector2, Vector3 }
-import ./transforms { A, B }
-import ./directions { Parts, parts2, parts3 }
+import ./terms { A, B, Parts, parts2, parts3 }
 import ./float_rotations { from_parts_is_unit, is_unit }
 import ./poses2 { is_rigid }
 

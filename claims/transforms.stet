@@ -1,10 +1,7 @@
 // Composing and translating. These claims hold for every call that returns, which for Int means
 // every call that doesn't overflow.
 import ../geometry { Point2, Point3, Transform2, Transform3, Vector2, Vector3 }
-
-pub type A {}
-pub type B {}
-pub type C {}
+import ./terms { A, B, C }
 
 pub proof fn composing_is_applying_in_turn2(
   first: Transform2<Int, A, B>,

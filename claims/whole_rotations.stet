@@ -1,6 +1,6 @@
 // The formulas of quaternions. With Int, they hold for every call that doesn't overflow.
 import ../geometry { Point3, Quaternion, Vector3 }
-import ./transforms { A, B, C }
+import ./terms { A, B, C }
 
 // The only whole quaternions of length 1 are trivial, so the laws for Int are about any length.
 // They show that the formulas are right: where the squared length is 1, each is a law of rotations.

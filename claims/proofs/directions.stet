@@ -1,9 +1,9 @@
 // Shows that the code follows a model on four numbers, and then that the model gives a direction.
 part of directions
 
-spec fn Parts.over_length(self) -> Parts { @over(@squared_length().sqrt()) }
+spec fn over_length(input: Parts) -> Parts { input.over(input.squared_length().sqrt()) }
 
-spec fn Parts.normalized(self) -> Parts { @over(@largest()).over_length() }
+spec fn normalized(input: Parts) -> Parts { over_length(input.over(input.largest())) }
 
 spec fn parts<n>(numbers: [F64; n]) -> Parts {
   Parts {
@@ -18,7 +18,7 @@ proof fn follows_the_model<n>(numbers: [F64; n]) {
   spec input = parts(numbers)
 
   claim if geometry.unit_of(numbers) returns unit {
-    input.has_direction() and identical(parts(unit), input.normalized())
+    input.has_direction() and identical(parts(unit), normalized(input))
   } by {
     rescaling_follows_the_model(numbers)
     if geometry.rescaled(numbers) returns moderate {
@@ -71,7 +71,7 @@ proof fn a_direction_is_found<n>(numbers: [F64; n]) {
 proof fn the_model_gives_the_direction(input: Parts) {
   require input.has_direction()
 
-  claim input.normalized().is_direction_of(input) by {
+  claim is_direction_of(normalized(input), input) by {
     rescaling_makes_them_ordinary(input)
     ordinary_parts_are_normalized(input.over(input.largest()))
     if input.is_ordinary() { rescaling_keeps_the_direction(input) }
@@ -93,9 +93,9 @@ proof fn ordinary_parts_are_normalized(input: Parts) {
   require input.is_ordinary()
 
   spec squared = input.squared_length()
-  spec unit = input.over_length()
+  spec unit = over_length(input)
 
-  claim unit.is_unit(1e-14) and unit.is_ordinary() and unit.points_along(input) by {
+  claim unit.is_unit(1e-14) and unit.is_ordinary() and points_along(unit, input) by {
     prove 1e-41 <= squared <= 1e41
     dividing_gives_a_length_of_one(input.a, input.b, input.c, input.d)
     dividing_is_undone(input.a, squared)
@@ -117,7 +117,7 @@ proof fn dividing_gives_a_length_of_one(a: F64, b: F64, c: F64, d: F64) {
 
   require input.are_within(1e20), 1e-41 <= input.squared_length() <= 1e41
 
-  claim input.over_length().is_unit(1e-14)
+  claim over_length(input).is_unit(1e-14)
 }
 
 proof fn dividing_is_undone(part: F64, squared: F64) {

@@ -8,7 +8,7 @@ part of directions
 proof fn rescaling_keeps_the_direction(input: Parts) {
   require input.is_ordinary()
 
-  claim input.normalized().points_along(input) by {
+  claim points_along(normalized(input), input) by {
     scale = input.largest()
     moderate = input.over(scale)
     rescaling_makes_them_ordinary(input)
