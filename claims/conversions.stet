@@ -34,11 +34,11 @@ pub proof fn each_number_is_converted3(
     and identical(end.origin, transform.origin.converted(convert))
 }
 
-spec fn is_finite2<Space>(v: Vector2<F32, Space>) -> Bool {
+spec fn is_finite_single2<Space>(v: Vector2<F32, Space>) -> Bool {
   v.x.abs() <= F32.max_value() and v.y.abs() <= F32.max_value()
 }
 
-spec fn is_finite3<Space>(v: Vector3<F32, Space>) -> Bool {
+spec fn is_finite_single3<Space>(v: Vector3<F32, Space>) -> Bool {
   v.x.abs() <= F32.max_value() and v.y.abs() <= F32.max_value() and v.z.abs() <= F32.max_value()
 }
 
@@ -47,9 +47,11 @@ pub proof fn widening_is_undone2(
   vector: Vector2<F32, A>,
   t: Transform2<F32, A, B>,
 ) {
-  claim if is_finite2(point.from_origin()) { point.converted(F64).converted(F32) == point }
-  claim if is_finite2(vector) { vector.converted(F64).converted(F32) == vector }
-  claim if is_finite2(t.x_axis) and is_finite2(t.y_axis) and is_finite2(t.origin.from_origin()) {
+  claim if is_finite_single2(point.from_origin()) { point.converted(F64).converted(F32) == point }
+  claim if is_finite_single2(vector) { vector.converted(F64).converted(F32) == vector }
+  claim if is_finite_single2(t.x_axis)
+      and is_finite_single2(t.y_axis)
+      and is_finite_single2(t.origin.from_origin()) {
     t.converted(F64).converted(F32) == t
   }
 }
@@ -59,11 +61,12 @@ pub proof fn widening_is_undone3(
   vector: Vector3<F32, A>,
   t: Transform3<F32, A, B>,
 ) {
-  spec has_finite_axes = is_finite3(t.x_axis) and is_finite3(t.y_axis) and is_finite3(t.z_axis)
+  spec has_finite_axes =
+    is_finite_single3(t.x_axis) and is_finite_single3(t.y_axis) and is_finite_single3(t.z_axis)
 
-  claim if is_finite3(point.from_origin()) { point.converted(F64).converted(F32) == point }
-  claim if is_finite3(vector) { vector.converted(F64).converted(F32) == vector }
-  claim if has_finite_axes and is_finite3(t.origin.from_origin()) {
+  claim if is_finite_single3(point.from_origin()) { point.converted(F64).converted(F32) == point }
+  claim if is_finite_single3(vector) { vector.converted(F64).converted(F32) == vector }
+  claim if has_finite_axes and is_finite_single3(t.origin.from_origin()) {
     t.converted(F64).converted(F32) == t
   }
 }

@@ -2,7 +2,7 @@
 import ../geometry {
   magnitude, Point2, Point3, Pose2, Pose3, Quaternion, Transform3, Vector2, Vector3,
 }
-import ./terms { A, B, Parts, parts2, parts3, parts4 }
+import ./terms { A, B, Parts, are_near, parts2, parts3, parts4 }
 import ./float_rotations { is_unit, newton_factor }
 import ./poses2 { is_rigid }
 import ./rigid { it_lands_on_the_circle, projected2 }
@@ -41,13 +41,6 @@ pub proof fn a_change_of_units_is_refused(
   claim turn.converted(convert) fails _
   claim flat.converted(convert) fails _
   claim solid.converted(convert) fails _
-}
-
-spec fn are_near(start: Parts, end: Parts, gap: F64) -> Bool {
-  (start.a - end.a).abs() <= gap
-    and (start.b - end.b).abs() <= gap
-    and (start.c - end.c).abs() <= gap
-    and (start.d - end.d).abs() <= gap
 }
 
 // An F32 value's numbers, read without the conversions that the claims are about.

@@ -1,6 +1,6 @@
 // With F64, each way to make a quaternion gives it a length of 1, and then it's a rotation.
 import ../geometry { Quaternion, Transform2, Transform3, Vector2, Vector3 }
-import ./terms { A, B, C, Parts, parts3, parts4 }
+import ./terms { A, B, C, Parts, are_near3, is_small3, parts3, parts4 }
 import ./directions {
   a_unit_is_ordinary, from_parts_gives_the_direction, normalizing_gives_the_direction3,
 }
@@ -117,13 +117,6 @@ pub proof fn slerp_keeps_it_unit(
   }
 }
 
-// The rest are about a vector whose coordinates are within 1 and -1. Rounding scales with its size.
-pub spec fn is_small<Space>(vector: Vector3<F64, Space>) -> Bool { parts3(vector).are_within(1) }
-
-pub spec fn is_near<Space>(a: Vector3<F64, Space>, b: Vector3<F64, Space>, gap: F64) -> Bool {
-  (a.x - b.x).abs() <= gap and (a.y - b.y).abs() <= gap and (a.z - b.z).abs() <= gap
-}
-
 pub spec fn squared<Space>(v: Vector3<F64, Space>) -> F64 { v.x * v.x + v.y * v.y + v.z * v.z }
 
 pub spec fn is_right_handed(t: Transform3<F64, A, B>) -> Bool {
@@ -132,11 +125,12 @@ pub spec fn is_right_handed(t: Transform3<F64, A, B>) -> Bool {
     and (t.x_axis.x * t.y_axis.y - t.x_axis.y * t.y_axis.x - t.z_axis.z).abs() <= 1e-11
 }
 
+// The rest are about a vector whose coordinates are within 1 and -1. Rounding scales with its size.
 pub proof fn a_float_rotation_never_stretches(
   turn: Quaternion<F64, A, B>,
   vector: Vector3<F64, A>,
 ) {
-  require is_unit(turn), is_small(vector)
+  require is_unit(turn), is_small3(vector)
 
   claim (squared(turn.apply_to_vector(vector)) - squared(vector)).abs() <= 1e-11 by {
     turning_scales_by_the_length(turn, vector)
@@ -155,11 +149,11 @@ pub proof fn a_float_rotation_never_mirrors(turn: Quaternion<F64, A, B>) {
 }
 
 pub proof fn a_float_rotation_is_undone(turn: Quaternion<F64, A, B>, vector: Vector3<F64, A>) {
-  require is_unit(turn), is_small(vector)
+  require is_unit(turn), is_small3(vector)
 
   spec back = turn.inverse().apply_to_vector(turn.apply_to_vector(vector))
 
-  claim is_near(back, vector, 1e-11) by {
+  claim are_near3(back, vector, 1e-11) by {
     undoing_scales_by_the_length(turn, vector)
 
     // Each coordinate comes back scaled by a number that's nearly 1.
@@ -174,12 +168,12 @@ pub proof fn composing_float_rotations_only_rounds(
   second: Quaternion<F64, B, C>,
   vector: Vector3<F64, A>,
 ) {
-  require is_unit(first), is_unit(second), is_small(vector)
+  require is_unit(first), is_unit(second), is_small3(vector)
 
   spec at_once = first.then(second).apply_to_vector(vector)
   spec in_turn = second.apply_to_vector(first.apply_to_vector(vector))
 
-  claim is_near(at_once, in_turn, 1e-10) by {
+  claim are_near3(at_once, in_turn, 1e-10) by {
     product = first.raw_then(second)
     a_unit_is_ordinary(parts4(first))
     a_unit_is_ordinary(parts4(second))

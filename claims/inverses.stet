@@ -1,6 +1,6 @@
 // With F64, a transform that's well clear of singular is inverted, and its inverse undoes it.
 import ../geometry { Transform2, Transform3 }
-import ./terms { A, B }
+import ./terms { A, B, is_near }
 import ./proofs/elimination {
   a_step_stays_on_track, column_of, holds_at, is_on_track, is_scaled, limits_at, minor, row_of,
 }
@@ -32,27 +32,25 @@ spec fn is_clear_of_singular3(t: Transform3<F64, A, B>) -> Bool {
   1e-9 <= x <= 1e9 and 1e-9 <= y <= 1e9 and 1e-9 <= z <= 1e9 and volume.abs() >= 1e-3 * x * y * z
 }
 
-spec fn is_near(actual: F64, expected: F64) -> Bool { (actual - expected).abs() <= 1e-8 }
-
-spec fn is_nearly_identity2(t: Transform2<F64, A, A>) -> Bool {
-  is_near(t.x_axis.x, 1)
-    and is_near(t.x_axis.y, 0)
-    and is_near(t.y_axis.x, 0)
-    and is_near(t.y_axis.y, 1)
+spec fn is_nearly_identity2(t: Transform2<F64, A, A>, gap: F64) -> Bool {
+  is_near(t.x_axis.x, 1, gap)
+    and is_near(t.x_axis.y, 0, gap)
+    and is_near(t.y_axis.x, 0, gap)
+    and is_near(t.y_axis.y, 1, gap)
     and t.origin.x == 0
     and t.origin.y == 0
 }
 
-spec fn is_nearly_identity3(t: Transform3<F64, A, A>) -> Bool {
-  is_near(t.x_axis.x, 1)
-    and is_near(t.x_axis.y, 0)
-    and is_near(t.x_axis.z, 0)
-    and is_near(t.y_axis.x, 0)
-    and is_near(t.y_axis.y, 1)
-    and is_near(t.y_axis.z, 0)
-    and is_near(t.z_axis.x, 0)
-    and is_near(t.z_axis.y, 0)
-    and is_near(t.z_axis.z, 1)
+spec fn is_nearly_identity3(t: Transform3<F64, A, A>, gap: F64) -> Bool {
+  is_near(t.x_axis.x, 1, gap)
+    and is_near(t.x_axis.y, 0, gap)
+    and is_near(t.x_axis.z, 0, gap)
+    and is_near(t.y_axis.x, 0, gap)
+    and is_near(t.y_axis.y, 1, gap)
+    and is_near(t.y_axis.z, 0, gap)
+    and is_near(t.z_axis.x, 0, gap)
+    and is_near(t.z_axis.y, 0, gap)
+    and is_near(t.z_axis.z, 1, gap)
     and t.origin.x == 0
     and t.origin.y == 0
     and t.origin.z == 0
@@ -61,7 +59,7 @@ spec fn is_nearly_identity3(t: Transform3<F64, A, A>) -> Bool {
 // These two only make the real call, so that a claim can say that it succeeds.
 pub fn undo2(t: Transform2<F64, A, B>) -> Transform2<F64, B, A> {
   proved require is_clear_of_singular2(t), largest(t.origin.x, t.origin.y, 0) <= 1e30
-  claim succeeds and is_nearly_identity2(t.then(result))
+  claim succeeds and is_nearly_identity2(t.then(result), 1e-8)
 
   proof the_transform_is_undone2(t)
   t.inverse()
@@ -69,7 +67,7 @@ pub fn undo2(t: Transform2<F64, A, B>) -> Transform2<F64, B, A> {
 
 pub fn undo3(t: Transform3<F64, A, B>) -> Transform3<F64, B, A> {
   proved require is_clear_of_singular3(t), largest(t.origin.x, t.origin.y, t.origin.z) <= 1e30
-  claim succeeds and is_nearly_identity3(t.then(result))
+  claim succeeds and is_nearly_identity3(t.then(result), 1e-8)
 
   proof the_transform_is_undone3(t)
   t.inverse()

@@ -1,6 +1,6 @@
 // With F64, a pose in the plane stays rigid, and obeys its laws up to rounding.
 import ../geometry { Point2, Pose2, Vector2 }
-import ./terms { A, B, C, parts2 }
+import ./terms { A, B, C, are_near2, is_small2, parts2 }
 import ./directions { a_unit_is_ordinary }
 import ./float_rotations {
   is_on_the_circle, negating_keeps_the_square, newton_factor, newton_step_converges,
@@ -71,14 +71,6 @@ pub proof fn a_pose_does_what_its_transform_does2(
 }
 
 // The rest are about coordinates that are within 1 and -1. Rounding scales with their size.
-spec fn is_small<Space>(point: Point2<F64, Space>) -> Bool {
-  point.x.abs() <= 1 and point.y.abs() <= 1
-}
-
-spec fn is_near<Space>(a: Point2<F64, Space>, b: Point2<F64, Space>) -> Bool {
-  (a.x - b.x).abs() <= 1e-11 and (a.y - b.y).abs() <= 1e-11
-}
-
 pub proof fn a_pose_never_stretches_or_mirrors2(pose: Pose2<F64, A, B>, x: F64, y: F64) {
   require is_rigid(pose), x.abs() <= 1, y.abs() <= 1
 
@@ -95,12 +87,12 @@ pub proof fn composing_poses_only_rounds2(
   point: Point2<F64, A>,
 ) {
   require is_rigid(first), is_rigid(second)
-  require is_small(first.position), is_small(second.position), is_small(point)
+  require is_small2(first.position), is_small2(second.position), is_small2(point)
 
   spec at_once = first.then(second).apply_to_point(point)
   spec in_turn = second.apply_to_point(first.apply_to_point(point))
 
-  claim is_near(at_once, in_turn) by {
+  claim are_near2(at_once, in_turn, 1e-11) by {
     a_unit_is_ordinary(parts2(first.x_axis))
     a_unit_is_ordinary(parts2(second.x_axis))
     a_turned_axis_is_nearly_a_unit(first, second)
@@ -111,9 +103,9 @@ pub proof fn composing_poses_only_rounds2(
 }
 
 pub proof fn a_pose_is_undone2(pose: Pose2<F64, A, B>, point: Point2<F64, A>) {
-  require is_rigid(pose), is_small(pose.position), is_small(point)
+  require is_rigid(pose), is_small2(pose.position), is_small2(point)
 
-  claim is_near(pose.inverse().apply_to_point(pose.apply_to_point(point)), point) by {
+  claim are_near2(pose.inverse().apply_to_point(pose.apply_to_point(point)), point, 1e-11) by {
     a_unit_is_ordinary(parts2(pose.x_axis))
   }
 }

@@ -1,13 +1,12 @@
 // With F64, a pose in three dimensions stays rigid, and obeys its laws up to rounding. It's rigid
 // if its quaternion has a length of 1, which float_rotations.stet shows of a new one.
 import ../geometry { Point3, Pose3, Quaternion, Transform3, Vector3 }
-import ./terms { A, B, C, parts3, parts4 }
+import ./terms { A, B, C, are_near3, is_small3, parts3, parts4 }
 import ./directions { a_unit_is_ordinary }
 import ./float_rotations {
   a_float_rotation_is_undone, a_float_rotation_never_mirrors, composing_float_rotations_only_rounds,
   float_rotations_never_drift, inverting_and_retagging_keep_it_unit, has_small_parts, is_grown,
-  is_near, is_right_handed, is_small, is_unit, sines_lie_on_the_circle, slerp_keeps_it_unit,
-  squared,
+  is_right_handed, is_unit, sines_lie_on_the_circle, slerp_keeps_it_unit, squared,
 }
 
 part proofs/poses3
@@ -35,7 +34,7 @@ pub proof fn blending_never_drifts3(start: Pose3<F64, A, B>, end: Pose3<F64, A, 
 }
 
 pub proof fn a_pose_never_stretches_or_mirrors3(pose: Pose3<F64, A, B>, vector: Vector3<F64, A>) {
-  require is_unit(pose.rotation), is_small(vector)
+  require is_unit(pose.rotation), is_small3(vector)
 
   claim (squared(pose.apply_to_vector(vector)) - squared(vector)).abs() <= 1e-10 by {
     the_axes_are_rigid(pose.rotation)
@@ -60,13 +59,13 @@ pub proof fn composing_poses_only_rounds3(
   second: Pose3<F64, B, C>,
   point: Point3<F64, A>,
 ) {
-  require is_unit(first.rotation), is_unit(second.rotation), is_small(point.from_origin())
-  require is_small(first.position.from_origin()), is_small(second.position.from_origin())
+  require is_unit(first.rotation), is_unit(second.rotation), is_small3(point.from_origin())
+  require is_small3(first.position.from_origin()), is_small3(second.position.from_origin())
 
   spec at_once = first.then(second).apply_to_point(point)
   spec in_turn = second.apply_to_point(first.apply_to_point(point))
 
-  claim is_near(at_once.from_origin(), in_turn.from_origin(), 1e-9) by {
+  claim are_near3(at_once.from_origin(), in_turn.from_origin(), 1e-9) by {
     both = first.rotation.then(second.rotation)
     float_rotations_never_drift(first.rotation, second.rotation)
     the_axes_are_rigid(first.rotation)
@@ -91,12 +90,12 @@ pub proof fn composing_poses_only_rounds3(
 
 pub proof fn a_pose_is_undone3(pose: Pose3<F64, A, B>, point: Point3<F64, A>) {
   require is_unit(pose.rotation),
-    is_small(pose.position.from_origin()),
-    is_small(point.from_origin())
+    is_small3(pose.position.from_origin()),
+    is_small3(point.from_origin())
 
   spec back = pose.inverse().apply_to_point(pose.apply_to_point(point))
 
-  claim is_near(back.from_origin(), point.from_origin(), 1e-9) by {
+  claim are_near3(back.from_origin(), point.from_origin(), 1e-9) by {
     inverting_and_retagging_keep_it_unit(pose.rotation)
     the_axes_are_rigid(pose.rotation)
     the_axes_are_rigid(pose.rotation.inverse())

@@ -2,7 +2,7 @@
 // the real call, so that a claim can speak of its failure.
 import ../geometry { Transform2, Transform3, Vector2, Vector3 }
 import ./proofs/singular { flat_planes_are_refused, zero_lines_are_refused }
-import ./terms { A, B }
+import ./terms { A, B, is_zero_or_ordinary }
 
 spec fn is_finite2<Space>(vector: Vector2<F64, Space>) -> Bool {
   vector.x.is_finite() and vector.y.is_finite()
@@ -50,8 +50,6 @@ pub fn invert3(transform: Transform3<F64, A, B>) -> Transform3<F64, B, A> {
 
   transform.inverse()
 }
-
-spec fn is_zero_or_ordinary(x: F64) -> Bool { x == 0 or 1e-9 <= x.abs() <= 1e9 }
 
 spec fn is_zero(x: F64, y: F64, z: F64) -> Bool { x == 0 and y == 0 and z == 0 }
 

@@ -7,14 +7,15 @@ import ./poses2 { is_rigid }
 
 part proofs/rigid
 
-spec fn is_in_range2(t: Transform2<F64, A, B>, tolerance: F64) -> Bool {
+// Whether the tolerance is from 0 to 1/8, and each of the transform's numbers is finite.
+spec fn are_inputs_valid2(t: Transform2<F64, A, B>, tolerance: F64) -> Bool {
   0 <= tolerance <= 0.125
     and parts2(t.x_axis).are_within(F64.max_value())
     and parts2(t.y_axis).are_within(F64.max_value())
     and parts2(t.origin.from_origin()).are_within(F64.max_value())
 }
 
-spec fn is_in_range3(t: Transform3<F64, A, B>, tolerance: F64) -> Bool {
+spec fn are_inputs_valid3(t: Transform3<F64, A, B>, tolerance: F64) -> Bool {
   0 <= tolerance <= 0.125
     and parts3(t.x_axis).are_within(F64.max_value())
     and parts3(t.y_axis).are_within(F64.max_value())
@@ -41,9 +42,12 @@ spec fn is_nearly_rigid3(t: Transform3<F64, A, B>, tolerance: F64) -> Bool {
 
 pub fn make_pose2(t: Transform2<F64, A, B>, tolerance: F64) -> Pose2<F64, A, B> {
   claim never panics
-  claim if not is_in_range2(t, tolerance) { fails :out_of_range }
-  claim if is_in_range2(t, tolerance) and not is_nearly_rigid2(t, tolerance) { fails :not_rigid }
-  claim if is_in_range2(t, tolerance) and is_nearly_rigid2(t, tolerance) { succeeds }
+  claim if not are_inputs_valid2(t, tolerance) { fails :out_of_range }
+  claim if are_inputs_valid2(t, tolerance) and not is_nearly_rigid2(t, tolerance) {
+    fails :not_rigid
+  }
+
+  claim if are_inputs_valid2(t, tolerance) and is_nearly_rigid2(t, tolerance) { succeeds }
   claim if succeeds { identical(result.position, t.origin) }
   claim if succeeds { is_rigid(result) }
 
@@ -65,9 +69,12 @@ pub fn make_pose2(t: Transform2<F64, A, B>, tolerance: F64) -> Pose2<F64, A, B> 
 
 pub fn make_pose3(t: Transform3<F64, A, B>, tolerance: F64) -> Pose3<F64, A, B> {
   claim never panics
-  claim if not is_in_range3(t, tolerance) { fails :out_of_range }
-  claim if is_in_range3(t, tolerance) and not is_nearly_rigid3(t, tolerance) { fails :not_rigid }
-  claim if is_in_range3(t, tolerance) and is_nearly_rigid3(t, tolerance) { succeeds }
+  claim if not are_inputs_valid3(t, tolerance) { fails :out_of_range }
+  claim if are_inputs_valid3(t, tolerance) and not is_nearly_rigid3(t, tolerance) {
+    fails :not_rigid
+  }
+
+  claim if are_inputs_valid3(t, tolerance) and is_nearly_rigid3(t, tolerance) { succeeds }
   claim if succeeds { identical(result.position, t.origin) }
   claim if succeeds { is_unit(result.rotation) }
 

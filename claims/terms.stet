@@ -1,5 +1,5 @@
 // The terms that several files of claims share.
-import ../geometry { Quaternion, Vector2, Vector3 }
+import ../geometry { Point2, Quaternion, Vector2, Vector3 }
 
 // The spaces that the claims map between.
 pub type A {}
@@ -50,3 +50,31 @@ pub spec fn Parts.has_direction(self) -> Bool { @are_within(F64.max_value()) and
 pub spec fn Parts.over(self, divisor: F64) -> Parts {
   Parts { a: @a / divisor, b: @b / divisor, c: @c / divisor, d: @d / divisor }
 }
+
+pub spec fn is_near(number: F64, other: F64, gap: F64) -> Bool { (number - other).abs() <= gap }
+
+// These three say that of each part or coordinate.
+pub spec fn are_near(start: Parts, end: Parts, gap: F64) -> Bool {
+  is_near(start.a, end.a, gap)
+    and is_near(start.b, end.b, gap)
+    and is_near(start.c, end.c, gap)
+    and is_near(start.d, end.d, gap)
+}
+
+pub spec fn are_near2<Space>(a: Point2<F64, Space>, b: Point2<F64, Space>, gap: F64) -> Bool {
+  is_near(a.x, b.x, gap) and is_near(a.y, b.y, gap)
+}
+
+pub spec fn are_near3<Space>(a: Vector3<F64, Space>, b: Vector3<F64, Space>, gap: F64) -> Bool {
+  is_near(a.x, b.x, gap) and is_near(a.y, b.y, gap) and is_near(a.z, b.z, gap)
+}
+
+// These two say that each coordinate is within 1 and -1.
+pub spec fn is_small2<Space>(point: Point2<F64, Space>) -> Bool {
+  point.x.abs() <= 1 and point.y.abs() <= 1
+}
+
+pub spec fn is_small3<Space>(vector: Vector3<F64, Space>) -> Bool { parts3(vector).are_within(1) }
+
+// Whether a matrix's entry is zero, or of a size that the claims on inverting cover.
+pub spec fn is_zero_or_ordinary(x: F64) -> Bool { x == 0 or 1e-9 <= x.abs() <= 1e9 }

@@ -95,11 +95,11 @@ spec fn has_axes_in_range3<From, To>(t: Transform3<F64, From, To>) -> Bool {
     and is_within3(t.z_axis.x, t.z_axis.y, t.z_axis.z, largest_factor)
 }
 
-spec fn is_in_range2<From, To>(t: Transform2<F64, From, To>) -> Bool {
+spec fn fits_a_drawing2<From, To>(t: Transform2<F64, From, To>) -> Bool {
   has_axes_in_range2(t) and is_within2(t.origin.x, t.origin.y, largest_coordinate)
 }
 
-spec fn is_in_range3<From, To>(t: Transform3<F64, From, To>) -> Bool {
+spec fn fits_a_drawing3<From, To>(t: Transform3<F64, From, To>) -> Bool {
   has_axes_in_range3(t) and is_within3(t.origin.x, t.origin.y, t.origin.z, largest_coordinate)
 }
 
@@ -108,7 +108,7 @@ pub proof fn float_composing_only_rounds2(
   second: Transform2<F64, B, C>,
   point: Point2<F64, A>,
 ) {
-  require is_in_range2(first), is_in_range2(second)
+  require fits_a_drawing2(first), fits_a_drawing2(second)
   require is_within2(point.x, point.y, largest_coordinate)
 
   spec at_once = first.then(second).apply_to_point(point)
@@ -122,7 +122,7 @@ pub proof fn float_composing_only_rounds3(
   second: Transform3<F64, B, C>,
   point: Point3<F64, A>,
 ) {
-  require is_in_range3(first), is_in_range3(second)
+  require fits_a_drawing3(first), fits_a_drawing3(second)
   require is_within3(point.x, point.y, point.z, largest_coordinate)
 
   spec at_once = first.then(second).apply_to_point(point)

@@ -118,7 +118,7 @@ proof fn growth_is_negligible(growth: F64, start: F64, end: F64) {
 }
 
 proof fn turning_scales_by_the_length(turn: Quaternion<F64, A, B>, vector: Vector3<F64, A>) {
-  require has_small_parts(turn), is_small(vector)
+  require has_small_parts(turn), is_small3(vector)
 
   claim is_grown(
     parts4(turn).squared_length(),
@@ -128,7 +128,7 @@ proof fn turning_scales_by_the_length(turn: Quaternion<F64, A, B>, vector: Vecto
 }
 
 proof fn undoing_scales_by_the_length(turn: Quaternion<F64, A, B>, vector: Vector3<F64, A>) {
-  require has_small_parts(turn), is_small(vector)
+  require has_small_parts(turn), is_small3(vector)
 
   spec growth = parts4(turn).squared_length()
   spec back = turn.inverse().apply_to_vector(turn.apply_to_vector(vector))
@@ -149,7 +149,7 @@ proof fn the_product_only_rounds(
   second: Quaternion<F64, B, C>,
   vector: Vector3<F64, A>,
 ) {
-  require has_small_parts(first), has_small_parts(second), is_small(vector)
+  require has_small_parts(first), has_small_parts(second), is_small3(vector)
 
   spec in_turn = second.apply_to_vector(first.apply_to_vector(vector))
   spec at_once = first.raw_then(second).apply_to_vector(vector)
@@ -164,21 +164,23 @@ proof fn scaling_barely_moves_it(
   factor: F64,
   vector: Vector3<F64, A>,
 ) {
-  require has_small_parts(turn), (factor - 1.0).abs() <= 5e-13, is_small(vector)
+  require has_small_parts(turn), (factor - 1.0).abs() <= 5e-13, is_small3(vector)
 
   spec scaled = Quaternion<F64, A, C>.joined(
     turn.w * factor,
     Vector3<F64, A>(turn.x, turn.y, turn.z).times(factor),
   )
 
-  claim is_near(scaled.apply_to_vector(vector), turn.apply_to_vector(vector), 4e-11)
+  claim are_near3(scaled.apply_to_vector(vector), turn.apply_to_vector(vector), 4e-11)
   claim parts3(turn.apply_to_vector(vector)).are_within(100)
 }
 
 proof fn gaps_add_up(start: Vector3<F64, C>, middle: Vector3<F64, C>, end: Vector3<F64, C>) {
-  require parts3(middle).are_within(100), is_near(start, middle, 4e-11), is_near(middle, end, 4e-11)
+  require parts3(middle).are_within(100),
+    are_near3(start, middle, 4e-11),
+    are_near3(middle, end, 4e-11)
 
-  claim is_near(start, end, 1e-10)
+  claim are_near3(start, end, 1e-10)
 }
 
 proof fn the_circle_keeps_lengths(cos: F64, sin: F64, x: F64, y: F64) {

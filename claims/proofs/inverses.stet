@@ -45,7 +45,7 @@ spec fn undoes_at<n>(inverse: Matrix<n>, rows: Matrix<n>, r: Int, c: Int) -> Boo
   require 0 <= r < n, 0 <= c < n
 
   inverse[r][c].abs() <= 1e15
-    and is_near(product_at(inverse, rows, r, c), if r == c { 1.0 } else { 0.0 })
+    and is_near(product_at(inverse, rows, r, c), if r == c { 1.0 } else { 0.0 }, 1e-8)
 }
 
 spec fn undoes<n>(inverse: Matrix<n>, rows: Matrix<n>) -> Bool {
@@ -289,7 +289,7 @@ proof fn unscaling2(row: Triple, x: F64, y: F64, scales: Triple, expected: F64) 
     expected.abs() <= 1
   require (row.dot(Triple { x: x / scales.x, y: y / scales.y, z: 0 }) - expected).abs() <= 3e-9
 
-  claim is_near(row.x / scales.x * x + row.y / scales.y * y, expected)
+  claim is_near(row.x / scales.x * x + row.y / scales.y * y, expected, 1e-8)
 }
 
 proof fn unscaling3(row: Triple, column: Triple, scales: Triple, expected: F64) {
@@ -300,7 +300,7 @@ proof fn unscaling3(row: Triple, column: Triple, scales: Triple, expected: F64) 
   require column.x.abs() <= scales.x, column.y.abs() <= scales.y, column.z.abs() <= scales.z
   require (row.dot(scaled) - expected).abs() <= 3e-9
 
-  claim is_near(unscaled.dot(column), expected)
+  claim is_near(unscaled.dot(column), expected, 1e-8)
 }
 
 proof fn ordinary_scales_have_reciprocals(scale: F64) {

@@ -57,12 +57,12 @@ proof fn scaling_the_axis_barely_moves_it(
   point: Point2<F64, A>,
 ) {
   require parts2(first.x_axis).are_within(1.1), parts2(second.x_axis).are_within(1.1)
-  require is_small(first.position), is_small(second.position), is_small(point)
+  require is_small2(first.position), is_small2(second.position), is_small2(point)
   require (factor - 1.0).abs() <= 5e-13
 
   spec axis = second.apply_to_vector(first.x_axis).times(factor)
   spec turned = axis.times(point.x).plus(axis.perpendicular().times(point.y))
   spec at_once = second.apply_to_point(first.position).plus(turned)
 
-  claim is_near(at_once, second.apply_to_point(first.apply_to_point(point)))
+  claim are_near2(at_once, second.apply_to_point(first.apply_to_point(point)), 1e-11)
 }

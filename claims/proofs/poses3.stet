@@ -76,11 +76,11 @@ proof fn an_axis_is_composed(
   axis: Vector3<F64, B>,
   end: Vector3<F64, C>,
 ) {
-  require is_unit(first), is_unit(second), is_small(unit), has_small_axes(second.to_transform())
+  require is_unit(first), is_unit(second), is_small3(unit), has_small_axes(second.to_transform())
   require first.apply_to_vector(unit) == axis, parts3(axis).are_within(1.1)
   require first.then(second).apply_to_vector(unit) == end, parts3(end).are_within(1.1)
 
-  claim is_near(end, second.apply_to_vector(axis), 2e-10) by {
+  claim are_near3(end, second.apply_to_vector(axis), 2e-10) by {
     composing_float_rotations_only_rounds(first, second, unit)
     equal_vectors_agree(second.to_transform(), first.apply_to_vector(unit), axis)
   }
@@ -91,10 +91,10 @@ proof fn an_axis_is_undone(
   unit: Vector3<F64, A>,
   axis: Vector3<F64, B>,
 ) {
-  require is_unit(turn), is_small(unit), has_small_axes(turn.inverse().to_transform())
+  require is_unit(turn), is_small3(unit), has_small_axes(turn.inverse().to_transform())
   require turn.apply_to_vector(unit) == axis, parts3(axis).are_within(1.1)
 
-  claim is_near(unit, turn.inverse().apply_to_vector(axis), 2e-10) by {
+  claim are_near3(unit, turn.inverse().apply_to_vector(axis), 2e-10) by {
     a_float_rotation_is_undone(turn, unit)
     equal_vectors_agree(turn.inverse().to_transform(), turn.apply_to_vector(unit), axis)
     nearness_goes_both_ways(turn.inverse().apply_to_vector(axis), unit)
@@ -112,13 +112,13 @@ proof fn equal_vectors_agree<From, To>(
 }
 
 proof fn nearness_goes_both_ways(start: Vector3<F64, A>, end: Vector3<F64, A>) {
-  require is_small(end), is_near(start, end, 1e-11)
+  require is_small3(end), are_near3(start, end, 1e-11)
 
-  claim is_near(end, start, 2e-10)
+  claim are_near3(end, start, 2e-10)
 }
 
 proof fn orthonormal_axes_keep_lengths(t: Transform3<F64, A, B>, vector: Vector3<F64, A>) {
-  require is_orthonormal(t), has_small_axes(t), is_small(vector)
+  require is_orthonormal(t), has_small_axes(t), is_small3(vector)
 
   claim (squared(t.apply_to_vector(vector)) - squared(vector)).abs() <= 1e-10
 }
@@ -129,15 +129,15 @@ proof fn undoing_the_axes_undoes_a_point(
   point: Point3<F64, A>,
 ) {
   require has_small_axes(t), has_small_axes(back)
-  require is_near(Vector3<F64, A>.unit_x(), back.apply_to_vector(t.x_axis), 2e-10)
-  require is_near(Vector3<F64, A>.unit_y(), back.apply_to_vector(t.y_axis), 2e-10)
-  require is_near(Vector3<F64, A>.unit_z(), back.apply_to_vector(t.z_axis), 2e-10)
-  require is_small(t.origin.from_origin()), is_small(point.from_origin())
+  require are_near3(Vector3<F64, A>.unit_x(), back.apply_to_vector(t.x_axis), 2e-10)
+  require are_near3(Vector3<F64, A>.unit_y(), back.apply_to_vector(t.y_axis), 2e-10)
+  require are_near3(Vector3<F64, A>.unit_z(), back.apply_to_vector(t.z_axis), 2e-10)
+  require is_small3(t.origin.from_origin()), is_small3(point.from_origin())
 
   spec origin = Point3<F64, A>.origin().minus(back.apply_to_vector(t.origin.from_origin()))
   spec end = origin.plus(back.apply_to_vector(t.apply_to_point(point).from_origin()))
 
-  claim is_near(end.from_origin(), point.from_origin(), 1e-9)
+  claim are_near3(end.from_origin(), point.from_origin(), 1e-9)
 }
 
 proof fn near_axes_give_near_points(
@@ -147,14 +147,14 @@ proof fn near_axes_give_near_points(
   point: Point3<F64, A>,
 ) {
   require has_small_axes(first), has_small_axes(second), has_small_axes(both)
-  require is_small(first.origin.from_origin()), is_small(second.origin.from_origin())
-  require is_small(point.from_origin())
-  require is_near(both.x_axis, second.apply_to_vector(first.x_axis), 2e-10)
-  require is_near(both.y_axis, second.apply_to_vector(first.y_axis), 2e-10)
-  require is_near(both.z_axis, second.apply_to_vector(first.z_axis), 2e-10)
+  require is_small3(first.origin.from_origin()), is_small3(second.origin.from_origin())
+  require is_small3(point.from_origin())
+  require are_near3(both.x_axis, second.apply_to_vector(first.x_axis), 2e-10)
+  require are_near3(both.y_axis, second.apply_to_vector(first.y_axis), 2e-10)
+  require are_near3(both.z_axis, second.apply_to_vector(first.z_axis), 2e-10)
 
   spec at_once = second.apply_to_point(first.origin).plus(both.apply_to_vector(point.from_origin()))
   spec in_turn = second.apply_to_point(first.apply_to_point(point))
 
-  claim is_near(at_once.from_origin(), in_turn.from_origin(), 1e-9)
+  claim are_near3(at_once.from_origin(), in_turn.from_origin(), 1e-9)
 }

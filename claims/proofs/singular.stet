@@ -3,6 +3,7 @@ import ../../geometry { Elimination, Estimate }
 import ./float_order { sums_keep_order }
 import ./swaps { Work, exchanged, is_swapped, swapping_moves_entries }
 import ../inverses { Matrix, is_start, starting_scales_each_row }
+import ../terms { is_zero_or_ordinary }
 
 // These are worded so that a NaN meets them, since nothing here is known to stay finite.
 spec fn is_void(x: F64) -> Bool { not (x.abs() > 0) }
@@ -185,8 +186,6 @@ proof fn subtracting_keeps_errors_positive(
 
   claim not (entry.minus(factor.times(ratio)).error < 0)
 }
-
-spec fn is_zero_or_ordinary(x: F64) -> Bool { x == 0 or 1e-9 <= x.abs() <= 1e9 }
 
 spec fn is_flat(a: F64, b: F64, c: F64, d: F64) -> Bool {
   is_zero_or_ordinary(a)
