@@ -216,7 +216,7 @@ within 1e-14 of 1. That's only tested.
 - A pose's quaternion, or its x axis in the plane, has a squared length within 1e-13 of 1 when it's
   made, and stays so through any chain of `then`, `inverse`, `blend` and `retag`.
 - Such a pose doesn't mirror. For a vector whose coordinates are within ±1, it keeps the squared
-  length to within 1e-10.
+  length to within 1e-11.
 - A pose gives exactly what its transform gives, for any point or vector. That the two put the origin
   at the pose's `position` is only tested.
 - If the coordinates of a point and of the positions are within ±1, a composed pose puts each

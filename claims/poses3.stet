@@ -4,9 +4,10 @@ import ../geometry { Point3, Pose3, Quaternion, Transform3, Vector3 }
 import ./terms { A, B, C, are_near3, is_small3, parts3, parts4 }
 import ./directions { a_unit_is_ordinary }
 import ./float_rotations {
-  a_float_rotation_is_undone, a_float_rotation_never_mirrors, composing_float_rotations_only_rounds,
-  float_rotations_never_drift, inverting_and_retagging_keep_it_unit, has_small_parts, is_grown,
-  is_right_handed, is_unit, sines_lie_on_the_circle, slerp_keeps_it_unit, squared,
+  a_float_rotation_is_undone, a_float_rotation_never_mirrors, a_float_rotation_never_stretches,
+  composing_float_rotations_only_rounds, float_rotations_never_drift,
+  inverting_and_retagging_keep_it_unit, has_small_parts, is_grown, is_right_handed, is_unit,
+  sines_lie_on_the_circle, slerp_keeps_it_unit, squared,
 }
 
 part proofs/poses3
@@ -36,9 +37,8 @@ pub proof fn blending_never_drifts3(start: Pose3<F64, A, B>, end: Pose3<F64, A, 
 pub proof fn a_pose_never_stretches_or_mirrors3(pose: Pose3<F64, A, B>, vector: Vector3<F64, A>) {
   require is_unit(pose.rotation), is_small3(vector)
 
-  claim (squared(pose.apply_to_vector(vector)) - squared(vector)).abs() <= 1e-10 by {
-    the_axes_are_rigid(pose.rotation)
-    orthonormal_axes_keep_lengths(pose.to_transform(), vector)
+  claim (squared(pose.apply_to_vector(vector)) - squared(vector)).abs() <= 1e-11 by {
+    a_float_rotation_never_stretches(pose.rotation, vector)
   }
 
   claim is_right_handed(pose.to_transform()) by { a_float_rotation_never_mirrors(pose.rotation) }
@@ -68,9 +68,9 @@ pub proof fn composing_poses_only_rounds3(
   claim are_near3(at_once.from_origin(), in_turn.from_origin(), 1e-9) by {
     both = first.rotation.then(second.rotation)
     float_rotations_never_drift(first.rotation, second.rotation)
-    the_axes_are_rigid(first.rotation)
-    the_axes_are_rigid(second.rotation)
-    the_axes_are_rigid(both)
+    the_axes_are_small(first.rotation)
+    the_axes_are_small(second.rotation)
+    the_axes_are_small(both)
 
     // Each axis lands where the two rotations take it in turn.
     (start, end) = (first.to_transform(), both.to_transform())
@@ -97,8 +97,8 @@ pub proof fn a_pose_is_undone3(pose: Pose3<F64, A, B>, point: Point3<F64, A>) {
 
   claim are_near3(back.from_origin(), point.from_origin(), 1e-9) by {
     inverting_and_retagging_keep_it_unit(pose.rotation)
-    the_axes_are_rigid(pose.rotation)
-    the_axes_are_rigid(pose.rotation.inverse())
+    the_axes_are_small(pose.rotation)
+    the_axes_are_small(pose.rotation.inverse())
 
     // Each axis comes back to where it began.
     units_give_the_axes(pose.to_transform())

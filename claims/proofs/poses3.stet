@@ -8,24 +8,21 @@ spec fn has_small_axes<From, To>(t: Transform3<F64, From, To>) -> Bool {
     and parts3(t.z_axis).are_within(1.1)
 }
 
-spec fn is_orthonormal<From, To>(t: Transform3<F64, From, To>) -> Bool {
+spec fn has_unit_axes<From, To>(t: Transform3<F64, From, To>) -> Bool {
   (squared(t.x_axis) - 1.0).abs() <= 1e-11
     and (squared(t.y_axis) - 1.0).abs() <= 1e-11
     and (squared(t.z_axis) - 1.0).abs() <= 1e-11
-    and t.x_axis.dot(t.y_axis).abs() <= 1e-11
-    and t.y_axis.dot(t.z_axis).abs() <= 1e-11
-    and t.z_axis.dot(t.x_axis).abs() <= 1e-11
 }
 
-proof fn the_axes_are_orthonormal<From, To>(turn: Quaternion<F64, From, To>) {
+proof fn the_axes_are_units<From, To>(turn: Quaternion<F64, From, To>) {
   require is_unit(turn), has_small_parts(turn)
 
   spec axes = turn.to_transform()
 
-  claim is_orthonormal(axes) by { the_axes_are_square(turn) }
+  claim has_unit_axes(axes) by { the_axes_grow_with_the_length(turn) }
 }
 
-proof fn the_axes_are_square<From, To>(turn: Quaternion<F64, From, To>) {
+proof fn the_axes_grow_with_the_length<From, To>(turn: Quaternion<F64, From, To>) {
   require has_small_parts(turn)
 
   spec axes = turn.to_transform()
@@ -33,9 +30,6 @@ proof fn the_axes_are_square<From, To>(turn: Quaternion<F64, From, To>) {
   claim is_grown(parts4(turn).squared_length(), 1.0, squared(axes.x_axis))
   claim is_grown(parts4(turn).squared_length(), 1.0, squared(axes.y_axis))
   claim is_grown(parts4(turn).squared_length(), 1.0, squared(axes.z_axis))
-  claim axes.x_axis.dot(axes.y_axis).abs() <= 1e-11
-  claim axes.y_axis.dot(axes.z_axis).abs() <= 1e-11
-  claim axes.z_axis.dot(axes.x_axis).abs() <= 1e-11
 }
 
 proof fn a_unit_axis_is_small<Space>(axis: Vector3<F64, Space>) {
@@ -44,13 +38,13 @@ proof fn a_unit_axis_is_small<Space>(axis: Vector3<F64, Space>) {
   claim parts3(axis).are_within(1.1)
 }
 
-proof fn the_axes_are_rigid<From, To>(turn: Quaternion<F64, From, To>) {
+proof fn the_axes_are_small<From, To>(turn: Quaternion<F64, From, To>) {
   require is_unit(turn)
 
   spec axes = turn.to_transform()
 
-  claim has_small_parts(turn) and is_orthonormal(axes) and has_small_axes(axes) by {
-    the_axes_are_orthonormal(turn)
+  claim has_small_parts(turn) and has_small_axes(axes) by {
+    the_axes_are_units(turn)
 
     // Each axis has a length of 1, which bounds its entries.
     a_unit_axis_is_small(axes.x_axis)
@@ -115,12 +109,6 @@ proof fn nearness_goes_both_ways(start: Vector3<F64, A>, end: Vector3<F64, A>) {
   require is_small3(end), are_near3(start, end, 1e-11)
 
   claim are_near3(end, start, 2e-10)
-}
-
-proof fn orthonormal_axes_keep_lengths(t: Transform3<F64, A, B>, vector: Vector3<F64, A>) {
-  require is_orthonormal(t), has_small_axes(t), is_small3(vector)
-
-  claim (squared(t.apply_to_vector(vector)) - squared(vector)).abs() <= 1e-10
 }
 
 proof fn undoing_the_axes_undoes_a_point(
