@@ -41,7 +41,7 @@ internal fn Quaternion.corrected<T: Field, From, To>(self) -> Quaternion<T, From
 
 // Moves numbers whose squared length is within 1/2 of 1 to nearby ones whose length is exactly 1,
 // apart from rounding.
-internal fn restored<T: Field, n>(numbers: [T; n]) -> [T; n] {
+fn restored<T: Field, n>(numbers: [T; n]) -> [T; n] {
   require n >= 2
 
   nearer = multiplied(numbers, correction_for(excess_of(numbers)))
@@ -68,11 +68,12 @@ fn settled<T: Field, n>(numbers: [T; n]) -> [T; n] {
 internal fn projected<T: Field, n>(numbers: [T; n]) -> [T; n] {
   require n >= 2
 
-  run = T.one().plus(magnitude(numbers[0]))
+  one = T.one()
+  run = one.plus(magnitude(numbers[0]))
   slopes = array_by<T, n - 1>(at => numbers[at + 1].over(run))
   squared = sum_of_squares(slopes)
-  size = T.one().plus(squared)
-  first = T.one().minus(squared).over(size)
+  size = one.plus(squared)
+  first = one.minus(squared).over(size)
   signed = if numbers[0].is_less(T.zero()) { negative(first) } else { first }
   array_by<T, n>(at => if at == 0 { signed } else { doubled(slopes[at - 1]).over(size) })
 }
