@@ -1,8 +1,11 @@
-// What the package asks of a number. Each operation asks for the least that it needs.
+// What the package asks of a number. Each operation asks for the least that it needs, so a scalar
+// of your own only needs the traits for the calls that you make. tests/scalars.tests has ones to
+// copy.
 part of geometry
 
 // A number that can be added, subtracted and multiplied. That's enough for points and vectors, and
-// to apply and compose transforms.
+// to apply and compose transforms. It has to hold the negation of each number that the package is
+// given, which leaves out a two's complement type's least number.
 pub trait Scalar: Copy + Owned {
   zero() -> Self
   one() -> Self
@@ -11,7 +14,8 @@ pub trait Scalar: Copy + Owned {
   times(self, other: Self) -> Self
 }
 
-// A Scalar that can also be divided and compared, as inverting a transform needs.
+// A Scalar that can also be divided and compared, as inverting a transform and composing rotations
+// need.
 pub trait Field: Scalar {
   // The package never divides by zero.
   over(self, divisor: Self) -> Self
@@ -19,11 +23,19 @@ pub trait Field: Scalar {
   is_less(self, other: Self) -> Bool
 
   // The most that one operation can have been rounded by, if it gave this number. That's zero for
-  // exact fractions, and one step for fixed point. It's the only tolerance that the package has.
+  // exact fractions, one step for fixed point, and in proportion to the number for a float.
+  //
+  // The package's own tolerances all come from this, such as when a transform counts as singular,
+  // or a length as 1. The only other is the one that you pass to a pose's `from_transform`.
+  //
+  // It also decides whether the scalar is treated as fixed point. If it's above zero at 0, and no
+  // larger at 1, that's taken as the step. Lengths and inverses are then worked out in ways that
+  // avoid overflow, but are slower. So a float shouldn't give one constant for every size.
   rounding_error(self) -> Self
 
-  // False for an infinity or a NaN. A type that has neither returns true, and then the package
-  // can't tell when it overflows.
+  // False for an infinity or a NaN. A type that has neither returns true, and may panic, saturate
+  // or wrap when it overflows. Inverting a fixed-point transform notices the last two, and refuses
+  // an answer that doesn't fit as :out_of_range. No other call notices such an answer.
   is_finite(self) -> Bool
 }
 
