@@ -43,8 +43,6 @@
 - A transform with an entry above about 4e307 (8e37 for F32) is refused as `:out_of_range`. So is a
   fixed-point one with an entry whose reciprocal rounds to a step or less. 16.16 and 8.24 have no such
   entry.
-- A scalar doesn't have to say what its largest number is. If its `rounding_error` is above zero, and
-  no larger at 1 than at 0, it's taken to be fixed point, with that as its step.
 - A scalar has to hold the negation of each number that it's given. So the least number of a two's
   complement type overflows, even in `normalized`. If the type wraps, a vector with that coordinate
   has it as its length.
