@@ -51,7 +51,6 @@ proof fn a_zero_column_is_refused<n>(rows: Matrix<n>, axis: Int) {
   claim not (geometry.inverted(rows) succeeds) by {
     if geometry.row_scales(rows) returns scales {
       start = Elimination<F64, n>.start(rows, scales)
-      starting_scales_each_row(rows, scales)
       a_zero_column_starts_stuck(rows, scales, start, axis)
       being_stuck_never_finishes(start, axis)
     }
